@@ -1,0 +1,15 @@
+# Notes
+
+## Open questions about the spec
+- **What if the child of a link already has a parent?** The spec only refuses a link that would make a cycle. So the child's tree is re-rooted at the child first, and the joined tree keeps the parent's root.
+- **Are values on nodes or on edges?** On nodes, and a fold includes both ends of its path. An edge that needs a value gets a node of its own.
+- **Can a node be removed?** The spec doesn't ask for it, so no. One that's been cut loose can be given a new value and used again.
+
+## What must always hold
+1. Every answer is the one that I'd get by walking plain parent pointers.
+2. A fold combines the current values of just the nodes on my path, in order from its start to its end.
+3. Re-rooting never changes what's connected, or any path's fold.
+4. A link is refused exactly when it would make a cycle, and then no answer changes.
+5. Asking a question never changes a later answer.
+6. A node keeps its value until I set another.
+7. Any run of calls takes logarithmic time per call on average, however deep my trees are.
