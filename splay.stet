@@ -1,0 +1,99 @@
+// Splay trees that share one list of nodes. Each holds one path of the forest, in order from the
+// end that's nearest the root, and may hang from a node of another path.
+//
+// A tree's own root is called its top here, to keep "root" for the forest.
+
+// Ids have 32 bits, with one value left over for none, so that a node's links fit in 16 bytes.
+pub const max_size = 0xffff_ffff
+
+pub type Id = u32 where it < max_size
+
+// Selects one of a node's two children.
+pub type Side = u8 where it <= 1
+
+pub type Links {
+  pub readonly children: [Id?; 2] = [none, none],
+
+  // For a top, this is the node that its path hangs from.
+  pub readonly above: Id? = none,
+
+  // Which child of the node above this is, or none for a top.
+  pub readonly side: Side? = none,
+
+  // This is 1 if the subtree reads the opposite way from the node above, or for a top, from side 1
+  // to side 0. It's never pushed down to the children, so a rotation doesn't touch their siblings.
+  pub readonly mirror: Side = 0,
+}
+
+pub type Trees { pub readonly links: List<Links> = [] }
+
+pub fn opposite(side: Side) -> Side { side ^ 1 }
+
+// Adds a path of one node.
+pub fn Trees.add(edit self) -> Id {
+  require @links.size < max_size
+
+  @links.push(Links {})
+  Id(@links.size - 1)
+}
+
+// Makes a node the top of its tree. The path keeps its order, and hangs from the same node.
+pub fn Trees.splay(edit self, id: Id) {
+  while @links[id].side is some(side) {
+    above = @node_above(id)
+    if @links[above].side is some(upper_side) {
+      is_straight = (side ^ @links[above].mirror) == upper_side
+      @rotate(if is_straight { above } else { id })
+    }
+
+    @rotate(id)
+  }
+}
+
+// Puts a node in the place of the one above it, which becomes its child.
+inline fn Trees.rotate(edit self, id: Id) {
+  above = @node_above(id)
+  side = @links[id].side else panic("a top is never rotated")
+  mirror = @links[id].mirror
+  inner_side = opposite(side ^ mirror)
+
+  @links[id].above = @links[above].above
+  @links[id].side = @links[above].side
+  @links[id].mirror ^= @links[above].mirror
+  if @links[id].side is some(upper_side) { @links[@node_above(id)].children[upper_side] = id }
+
+  @attach(above, side, @links[id].children[inner_side], mirror)
+  @links[above].mirror = 0
+  @attach(id, inner_side, above, mirror)
+}
+
+// Sets one of a node's children, and mirrors that child if `mirror` is 1.
+inline fn Trees.attach(edit self, id: Id, side: Side, child: Id?, mirror: Side) {
+  @links[id].children[side] = child
+  if child is some(below) {
+    edit links = @links[below]
+    links.above = id
+    links.side = side
+    links.mirror ^= mirror
+  }
+}
+
+pub fn Trees.node_above(self, id: Id) -> Id {
+  @links[id].above else panic("only a top can have no node above it")
+}
+
+// Turns a top's whole path around.
+pub fn Trees.reverse(edit self, top: Id) { @links[top].mirror ^= 1 }
+
+// Makes the tree under `tail` the part of a top's path that follows the top. The part that used to
+// follow it becomes a path of its own, which hangs from it.
+pub fn Trees.replace_tail(edit self, top: Id, tail: Id?) {
+  mirror = @links[top].mirror
+  tail_side = opposite(mirror)
+  if @links[top].children[tail_side] is some(old_tail) {
+    @links[old_tail].side = none
+    @links[old_tail].mirror ^= mirror
+  }
+
+  @attach(top, tail_side, tail, mirror)
+}

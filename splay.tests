@@ -1,0 +1,63 @@
+const node_count = 12
+
+type SmallId = Id where it < node_count
+type Step = splay(SmallId) | reverse(SmallId)
+
+// Lists a subtree's nodes, and checks on the way that each child points back.
+fn Trees.in_order(self, id: Id, outer_start: Side = 0) -> List<Id> {
+  start = outer_start ^ @links[id].mirror
+  @child_in_order(id, start, start) + [id] + @child_in_order(id, opposite(start), start)
+}
+
+fn Trees.child_in_order(self, id: Id, side: Side, start: Side) -> List<Id> {
+  child = @links[id].children[side] else return []
+  expect @links[child].above == id and @links[child].side == side
+  @in_order(child, start)
+}
+
+fn Trees.height(self, top: Id?) -> Int {
+  id = top else return 0
+  1 + max(@height(@links[id].children[0]), @height(@links[id].children[1]))
+}
+
+// One path of the nodes in order, with 0 at the top and every other node below the one before it.
+fn chain(size: Size) -> Trees {
+  var trees = Trees {}
+  for _ in 0..size { _ = trees.add() }
+  for index in reverse 1..size { trees.replace_tail(Id(index - 1), Id(index)) }
+  trees
+}
+
+test "a path keeps its order until it's reversed" (steps: List<Step>) {
+  var trees = chain(node_count), path = List.filled_by(node_count, index => Id(index))
+  for step in steps {
+    id = match step {
+      :splay(chosen) | :reverse(chosen) => chosen
+    }
+
+    trees.splay(id)
+    if step is :reverse(_) {
+      trees.reverse(id)
+      path.reverse()
+    }
+
+    expect trees.links[id].side is none and trees.links[id].above is none
+    expect trees.in_order(id) == path
+  }
+}
+
+test "a tail that's replaced keeps its order, and hangs from where it was cut" {
+  var trees = chain(5)
+  trees.reverse(0)
+  trees.splay(2)
+  trees.replace_tail(2, trees.add())
+  trees.splay(0)
+  expect trees.in_order(2) == [4, 3, 2, 5]
+  expect trees.in_order(0) == [1, 0] and trees.links[0].above == 2
+}
+
+test "splaying the deepest node halves a chain's height" {
+  var trees = chain(100)
+  trees.splay(99)
+  expect trees.height(99) <= 52
+}
