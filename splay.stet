@@ -25,7 +25,9 @@ pub type Links {
   pub readonly mirror: Side = 0,
 }
 
-pub type Trees { pub readonly links: List<Links> = [] }
+pub type Trees { pub readonly links: List<Links> }
+
+pub fn Trees.new() -> Trees { Trees { links: [] } }
 
 pub fn opposite(side: Side) -> Side { side ^ 1 }
 
@@ -96,4 +98,29 @@ pub fn Trees.replace_tail(edit self, top: Id, tail: Id?) {
   }
 
   @attach(top, tail_side, tail, mirror)
+}
+
+// Hangs a top's path from a node of another path, or from nothing.
+pub fn Trees.hang(edit self, top: Id, above: Id?) { @links[top].above = above }
+
+// Returns the first node of a top's path, and makes it the top.
+pub fn Trees.splay_first(edit self, top: Id) -> Id { @splay_end(top, @links[top].mirror) }
+
+// Returns the node just before a top in its path, if there is one, and makes it the top.
+pub fn Trees.splay_previous(edit self, top: Id) -> Id? {
+  head_side = @links[top].mirror
+  head = try @links[top].children[head_side]
+  @splay_end(head, opposite(head_side) ^ @links[head].mirror)
+}
+
+// Finds the node at one end of a subtree. Splaying it is what pays for the walk down.
+fn Trees.splay_end(edit self, subtree: Id, end: Side) -> Id {
+  var id = subtree, side = end
+  while @links[id].children[side] is some(child) {
+    id = child
+    side ^= @links[child].mirror
+  }
+
+  @splay(id)
+  id
 }

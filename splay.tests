@@ -22,7 +22,7 @@ fn Trees.height(self, top: Id?) -> Int {
 
 // One path of the nodes in order, with 0 at the top and every other node below the one before it.
 fn chain(size: Size) -> Trees {
-  var trees = Trees {}
+  var trees = Trees.new()
   for _ in 0..size { _ = trees.add() }
   for index in reverse 1..size { trees.replace_tail(Id(index - 1), Id(index)) }
   trees

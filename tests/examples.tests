@@ -1,0 +1,52 @@
+import forest { Forest, Node, WouldCycle }
+import sim
+import tasks
+
+//     a      f
+//    / \
+//   b   c
+//  / \
+// d   e
+fn sample() -> (Forest<Text>, [Node<Text>; 6]) {
+  var letters = Forest<Text>.new()
+  [a, b, c, d, e, f] = ["a", "b", "c", "d", "e", "f"].map(name => letters.add(name)) else never
+  for (child, parent) in [(b, a), (c, a), (d, b), (e, b)] { letters.link(child, parent) }
+  (letters, [a, b, c, d, e, f])
+}
+
+test "links decide parents, roots and what's connected" {
+  var (letters, [a, b, c, d, _, f]) = sample()
+  expect letters.parent(d) == b and letters.parent(a) is none
+  expect letters.root(d) == a and letters.root(f) == f
+  expect letters.is_connected(d, c) and letters.is_connected(f, f)
+  expect not letters.is_connected(d, f)
+}
+
+test "a link that would make a cycle is refused, and re-roots nothing" {
+  var (letters, [a, b, c, d, _, _]) = sample()
+  expect letters.link(d, each(a, b, c, d)) fails WouldCycle {}
+  expect letters.root(d) == a and letters.parent(d) == b
+  expect "{WouldCycle {}}" == "the nodes are already connected, so a link would make a cycle"
+}
+
+test "linking a child that has a parent re-roots its tree first" {
+  var (letters, [a, b, c, d, _, f]) = sample()
+  letters.link(d, f)
+  expect letters.parent(d) == f and letters.parent(b) == d and letters.parent(a) == b
+  expect letters.root(c) == f
+}
+
+test "nodes are numbered in order, and can be keys" {
+  (letters, nodes) = sample()
+  expect nodes.map(node => node.index()) == [0, 1, 2, 3, 4, 5]
+  expect Set.of(nodes).size == letters.size()
+}
+
+test "a node that the forest can't have given out is a panic" {
+  sim.allow_panics(1)
+  (_, nodes) = sample()
+  expect tasks.isolated(() => {
+    var single = Forest<Text>.new()
+    single.link(single.add("only"), nodes[1])
+  }) fails tasks.StopReport { .. }
+}

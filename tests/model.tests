@@ -1,0 +1,37 @@
+// A forest of plain parent pointers, written from the spec. It uses nothing of the package.
+
+pub data Model { parents: List<Int?> = [], values: List<Text> = [] }
+
+pub fn Model.add(edit self, take value: Text) {
+  @parents.push(none)
+  @values.push(value)
+}
+
+// The node, its parent, and so on up to its root.
+pub fn Model.ancestors(self, node: Int) -> List<Int> {
+  var found: List<Int> = [node], at = node
+  while @parents[at] is some(parent) {
+    found.push(parent)
+    at = parent
+  }
+
+  found
+}
+
+pub fn Model.root(self, node: Int) -> Int { @ancestors(node).last() else never }
+
+pub fn Model.is_connected(self, a: Int, b: Int) -> Bool { @root(a) == @root(b) }
+
+pub fn Model.reroot(edit self, node: Int) {
+  path = @ancestors(node)
+  @parents[node] = none
+  for step in 1..path.size { @parents[path[step]] = path[step - 1] }
+}
+
+// Returns false if the link would make a cycle.
+pub fn Model.link(edit self, child: Int, parent: Int) -> Bool {
+  if @is_connected(child, parent) { return false }
+  @reroot(child)
+  @parents[child] = parent
+  true
+}

@@ -1,0 +1,35 @@
+import random
+import ./pair { Pair, calls_on }
+
+// Each node is linked to one of the `reach` nodes before it, so a small reach makes a deep tree.
+fn grown_tree(size: Size, reach: Int, edit rng: random.Rng) -> Pair {
+  var pair = Pair.new(size)
+  for child in 1..size {
+    pair.check(:link(child, child - 1 - rng.below(min(child, reach))))
+  }
+
+  pair
+}
+
+fn check_random_call(edit pair: Pair, edit rng: random.Rng) {
+  calls = calls_on(rng.below(pair.nodes.size), rng.below(pair.nodes.size))
+  pair.check(calls[rng.below(calls.size)])
+}
+
+test "a growing forest agrees with parent pointers after every call" (seed: u64) {
+  var rng = random.new(seed), pair = Pair.new(1)
+  for step in 0..200 {
+    if step % 10 == 0 { pair.add() }
+    check_random_call(edit pair, edit rng)
+    pair.check_nodes()
+  }
+}
+
+test "deep and bushy trees agree with parent pointers" (seed: u64) {
+  var rng = random.new(seed)
+  for reach in [1, 3, 100] {
+    var pair = grown_tree(100, reach, edit rng)
+    for _ in 0..300 { check_random_call(edit pair, edit rng) }
+    pair.check_nodes()
+  }
+}
