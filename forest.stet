@@ -28,6 +28,13 @@ WouldCycle is Shown {
   }
 }
 
+// There's no link between the two nodes of a cut.
+pub data NotLinked {}
+
+NotLinked is Shown {
+  fn text(self) -> Text { "there's no link between the nodes" }
+}
+
 pub fn Forest.new() -> Forest<T> { Forest { trees: Trees.new(), values: [] } }
 
 // The number of nodes.
@@ -53,6 +60,32 @@ pub fn Forest.link(edit self, child: Node<T>, parent: Node<T>) fails WouldCycle 
   @trees.splay(parent.id)
   @trees.reverse(child.id)
   @trees.hang(child.id, parent.id)
+}
+
+// Cuts a node from its parent, so that it becomes the root of its own subtree. Returns the parent
+// that it had, or none if it was a root already.
+pub fn Forest.cut(edit self, node: Node<T>) -> Node<T>? {
+  parent = try @parent(node)
+  @detach(node.id, parent.id)
+  parent
+}
+
+// Cuts the link between two nodes, whichever of them is the child, since re-rooting can change
+// that.
+pub fn Forest.cut_between(edit self, a: Node<T>, b: Node<T>) fails NotLinked {
+  if @parent(a) == b {
+    @detach(a.id, b.id)
+  } else if @parent(b) == a {
+    @detach(b.id, a.id)
+  } else {
+    fail NotLinked {}
+  }
+}
+
+// Makes a node the root of its tree. Parents and children swap along its path to the old root.
+pub fn Forest.reroot(edit self, node: Node<T>) {
+  top = @expose(@id_of(node))
+  @trees.reverse(top)
 }
 
 // Returns none for a root.
@@ -89,6 +122,13 @@ fn Forest.expose(edit self, id: Id) -> Id {
     tail = top
     top = @trees.links[top].above else return top
   }
+}
+
+fn Forest.detach(edit self, child: Id, parent: Id) {
+  // Once the parent ends its path, the child starts another, which hangs from the parent.
+  _ = @expose(parent)
+  @trees.splay(child)
+  @trees.hang(child, none)
 }
 
 fn Forest.id_of(self, node: Node<T>) -> Id {

@@ -1,4 +1,4 @@
-import forest { Forest, Node, WouldCycle }
+import forest { Forest, Node, NotLinked, WouldCycle }
 import sim
 import tasks
 
@@ -34,6 +34,31 @@ test "linking a child that has a parent re-roots its tree first" {
   letters.link(d, f)
   expect letters.parent(d) == f and letters.parent(b) == d and letters.parent(a) == b
   expect letters.root(c) == f
+}
+
+test "a cut takes the node's subtree with it" {
+  var (letters, [a, b, c, d, _, _]) = sample()
+  expect letters.cut(b) == a
+  expect letters.root(d) == b and letters.root(c) == a
+  expect letters.cut(b) is none
+}
+
+test "a link can be cut by its ends, wherever the root is" {
+  var (letters, [a, b, c, d, _, _]) = sample()
+  letters.reroot(each(c, d))
+  expect letters.cut_between(a, d) fails NotLinked {}
+  expect letters.cut_between(a, a) fails NotLinked {}
+  letters.cut_between(a, b)
+  expect letters.is_connected(a, c) and letters.is_connected(b, d)
+  expect not letters.is_connected(a, b)
+  expect "{NotLinked {}}" == "there's no link between the nodes"
+}
+
+test "re-rooting turns just the path to the old root around" {
+  var (letters, [a, b, c, d, e, _]) = sample()
+  letters.reroot(d)
+  expect letters.parent(d) is none and letters.parent(b) == d and letters.parent(a) == b
+  expect letters.parent(c) == a and letters.parent(e) == b
 }
 
 test "nodes are numbered in order, and can be keys" {

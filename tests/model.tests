@@ -35,3 +35,18 @@ pub fn Model.link(edit self, child: Int, parent: Int) -> Bool {
   @parents[child] = parent
   true
 }
+
+// Returns the parent that the node had.
+pub fn Model.cut(edit self, node: Int) -> Int? { @parents[node].take() }
+
+// Returns false if neither node is the other's parent.
+pub fn Model.cut_between(edit self, a: Int, b: Int) -> Bool {
+  for (child, parent) in [(a, b), (b, a)] {
+    if @parents[child] == parent {
+      @parents[child] = none
+      return true
+    }
+  }
+
+  false
+}

@@ -1,10 +1,17 @@
 // Makes each call on both a forest and the model, and expects the same answer.
 
-import forest { Forest, Node, WouldCycle }
+import forest { Forest, Node, NotLinked, WouldCycle }
 import ./model { Model }
 
 // The numbers are nodes' indexes.
-pub type Call = link(Int, Int) | parent(Int) | root(Int) | is_connected(Int, Int)
+pub type Call =
+  | link(Int, Int)
+  | cut(Int)
+  | cut_between(Int, Int)
+  | reroot(Int)
+  | parent(Int)
+  | root(Int)
+  | is_connected(Int, Int)
 
 pub data Pair { forest: Forest<Text>, nodes: List<Node<Text>> = [], model: Model = Model {} }
 
@@ -26,6 +33,16 @@ pub fn Pair.check(edit self, call: Call) {
       @forest.link(@nodes[child], @nodes[parent])
     } else {
       expect @forest.link(@nodes[child], @nodes[parent]) fails WouldCycle {}
+    }
+    :cut(a) => expect @forest.cut(@nodes[a]) == @node(@model.cut(a))
+    :cut_between(a, b) => if @model.cut_between(a, b) {
+      @forest.cut_between(@nodes[a], @nodes[b])
+    } else {
+      expect @forest.cut_between(@nodes[a], @nodes[b]) fails NotLinked {}
+    }
+    :reroot(a) => {
+      @forest.reroot(@nodes[a])
+      @model.reroot(a)
     }
     :parent(a) => expect @forest.parent(@nodes[a]) == @node(@model.parents[a])
     :root(a) => expect @forest.root(@nodes[a]) == @node(@model.root(a))
@@ -49,5 +66,5 @@ pub fn Pair.check_nodes(self) {
 
 // One call of each kind.
 pub fn calls_on(a: Int, b: Int) -> List<Call> {
-  [:link(a, b), :parent(a), :root(a), :is_connected(a, b)]
+  [:link(a, b), :cut(a), :cut_between(a, b), :reroot(a), :parent(a), :root(a), :is_connected(a, b)]
 }

@@ -13,7 +13,11 @@ fn grown_tree(size: Size, reach: Int, edit rng: random.Rng) -> Pair {
 
 fn check_random_call(edit pair: Pair, edit rng: random.Rng) {
   calls = calls_on(rng.below(pair.nodes.size), rng.below(pair.nodes.size))
-  pair.check(calls[rng.below(calls.size)])
+  call = calls[rng.below(calls.size)]
+  pair.check(call)
+
+  // Most cuts are followed by a link, or the trees would soon crumble into single nodes.
+  if call is :cut(node) and rng.chance(0.8) { pair.check(:link(node, rng.below(pair.nodes.size))) }
 }
 
 test "a growing forest agrees with parent pointers after every call" (seed: u64) {
