@@ -103,11 +103,19 @@ pub fn Forest.root(edit self, node: Node<T>) -> Node<T> {
 
 // Whether two nodes are in the same tree.
 pub fn Forest.is_connected(edit self, a: Node<T>, b: Node<T>) -> Bool {
-  first_top = @expose(@id_of(a))
-  second_top = @expose(@id_of(b))
+  @common_ancestor(a, b) is not none
+}
 
-  // Only one node of a tree has nothing above it.
-  first_top == second_top or @trees.links[first_top].above is not none
+// The lowest node that has both of these in its subtree, which may be one of them. Returns none if
+// they're in different trees.
+pub fn Forest.common_ancestor(edit self, a: Node<T>, b: Node<T>) -> Node<T>? {
+  first_top = @expose(@id_of(a))
+  top = @expose(@id_of(b))
+
+  // A tree has just one node with nothing above it, so if both tops are like that, there are two
+  // trees.
+  if first_top != top and @trees.links[first_top].above is none { return none }
+  Node { id: top }
 }
 
 // Rearranges the paths so that one runs from the root to this node and ends there. Returns that

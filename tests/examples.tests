@@ -61,6 +61,15 @@ test "re-rooting turns just the path to the old root around" {
   expect letters.parent(c) == a and letters.parent(e) == b
 }
 
+test "the common ancestor is the lowest one, and depends on the root" {
+  var (letters, [a, b, c, d, e, f]) = sample()
+  expect letters.common_ancestor(d, e) == b and letters.common_ancestor(d, c) == a
+  expect letters.common_ancestor(d, b) == b and letters.common_ancestor(b, d) == b
+  expect letters.common_ancestor(d, d) == d and letters.common_ancestor(d, f) is none
+  letters.reroot(e)
+  expect letters.common_ancestor(d, e) == e and letters.common_ancestor(d, c) == b
+}
+
 test "nodes are numbered in order, and can be keys" {
   (letters, nodes) = sample()
   expect nodes.map(node => node.index()) == [0, 1, 2, 3, 4, 5]

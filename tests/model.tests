@@ -50,3 +50,8 @@ pub fn Model.cut_between(edit self, a: Int, b: Int) -> Bool {
 
   false
 }
+
+pub fn Model.common_ancestor(self, a: Int, b: Int) -> Int? {
+  above_b = @ancestors(b)
+  @ancestors(a).first_where(node => above_b.has(node))
+}

@@ -12,6 +12,7 @@ pub type Call =
   | parent(Int)
   | root(Int)
   | is_connected(Int, Int)
+  | common_ancestor(Int, Int)
 
 pub data Pair { forest: Forest<Text>, nodes: List<Node<Text>> = [], model: Model = Model {} }
 
@@ -49,6 +50,9 @@ pub fn Pair.check(edit self, call: Call) {
     :is_connected(a, b) => {
       expect @forest.is_connected(@nodes[a], @nodes[b]) == @model.is_connected(a, b)
     }
+    :common_ancestor(a, b) => {
+      expect @forest.common_ancestor(@nodes[a], @nodes[b]) == @node(@model.common_ancestor(a, b))
+    }
   }
 }
 
@@ -66,5 +70,14 @@ pub fn Pair.check_nodes(self) {
 
 // One call of each kind.
 pub fn calls_on(a: Int, b: Int) -> List<Call> {
-  [:link(a, b), :cut(a), :cut_between(a, b), :reroot(a), :parent(a), :root(a), :is_connected(a, b)]
+  [
+    :link(a, b),
+    :cut(a),
+    :cut_between(a, b),
+    :reroot(a),
+    :parent(a),
+    :root(a),
+    :is_connected(a, b),
+    :common_ancestor(a, b),
+  ]
 }
