@@ -6,6 +6,7 @@
 
 pub module
 
+import ./folds { Folds }
 import ./splay { Id, Trees }
 
 // Refers to a node for as long as its forest lasts, and to the same node in a copy of that forest.
@@ -17,7 +18,7 @@ Node is Equal
 // Nodes are numbered from 0 in the order that they were added, so this can index a list of yours.
 pub fn Node.index(self) -> Size { @id }
 
-pub type Forest<T: Owned + Copy> { trees: Trees, values: List<T> }
+pub type Forest<T: Owned + Copy> { trees: Trees, folds: Folds<T> }
 
 // The two nodes of a link were already in the same tree.
 pub data WouldCycle {}
@@ -35,7 +36,11 @@ NotLinked is Shown {
   fn text(self) -> Text { "there's no link between the nodes" }
 }
 
-pub fn Forest.new() -> Forest<T> { Forest { trees: Trees.new(), values: [] } }
+// Makes an empty forest, whose folds all use `combine`. That has to be associative, but it needn't
+// be commutative or have an identity. Its first argument is the one from earlier in the path.
+pub fn Forest.new(take combine: fn(T, T) -> T) -> Forest<T> {
+  Forest { trees: Trees.new(), folds: Folds.new(combine) }
+}
 
 // The number of nodes.
 pub fn Forest.size(self) -> Size { @trees.links.size }
@@ -43,11 +48,15 @@ pub fn Forest.size(self) -> Size { @trees.links.size }
 // Adds a node, as a tree of its own. Like a Map, a forest has room for 2^32 - 1.
 pub fn Forest.add(edit self, take value: T) -> Node<T> {
   id = @trees.add()
-  @values.push(value)
+  @folds.add(value)
   Node { id }
 }
 
-pub fn Forest.value(self, node: Node<T>) -> read T { @values[@id_of(node)] }
+pub fn Forest.value(self, node: Node<T>) -> read T { @folds.value(@id_of(node)) }
+
+pub fn Forest.set_value(edit self, node: Node<T>, take value: T) {
+  @folds.set_value(edit @trees, @id_of(node), value)
+}
 
 // Makes `child` a child of `parent`. If it isn't the root of its tree, that tree is re-rooted at it
 // first. The joined tree has the root that `parent` had.
@@ -116,6 +125,18 @@ pub fn Forest.common_ancestor(edit self, a: Node<T>, b: Node<T>) -> Node<T>? {
   // trees.
   if first_top != top and @trees.links[first_top].above is none { return none }
   Node { id: top }
+}
+
+// Combines the values on the path between two nodes, in order, with both ends included. Returns
+// none if they're in different trees.
+pub fn Forest.fold(edit self, from: Node<T>, to: Node<T>) -> T? {
+  turn = try @common_ancestor(from, to)
+
+  // That left `turn` at the top of a path that ends at `to`. The nodes that lead down from it to
+  // `from`, if there are any, are a path of their own.
+  if from == turn { return @folds.fold_route(edit @trees, none, turn.id) }
+  @trees.splay(from.id)
+  @folds.fold_route(edit @trees, from.id, turn.id)
 }
 
 // Rearranges the paths so that one runs from the root to this node and ends there. Returns that

@@ -23,6 +23,10 @@ pub type Links {
   // This is 1 if the subtree reads the opposite way from the node above, or for a top, from side 1
   // to side 0. It's never pushed down to the children, so a rotation doesn't touch their siblings.
   pub readonly mirror: Side = 0,
+
+  // Whether the subtree's fold from each side is cached. It's kept here, and not with the folds, so
+  // that a rotation doesn't have to touch them.
+  pub readonly has_fold: [Bool; 2] = [false, false],
 }
 
 pub type Trees { pub readonly links: List<Links> }
@@ -72,6 +76,7 @@ inline fn Trees.rotate(edit self, id: Id) {
 // Sets one of a node's children, and mirrors that child if `mirror` is 1.
 inline fn Trees.attach(edit self, id: Id, side: Side, child: Id?, mirror: Side) {
   @links[id].children[side] = child
+  @forget_folds(id)
   if child is some(below) {
     edit links = @links[below]
     links.above = id
@@ -124,3 +129,7 @@ fn Trees.splay_end(edit self, subtree: Id, end: Side) -> Id {
   @splay(id)
   id
 }
+
+pub fn Trees.note_fold(edit self, id: Id, start: Side) { @links[id].has_fold[start] = true }
+
+pub fn Trees.forget_folds(edit self, id: Id) { @links[id].has_fold = [false, false] }

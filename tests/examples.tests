@@ -1,6 +1,7 @@
 import forest { Forest, Node, NotLinked, WouldCycle }
 import sim
 import tasks
+import ./pair { joined }
 
 //     a      f
 //    / \
@@ -8,7 +9,7 @@ import tasks
 //  / \
 // d   e
 fn sample() -> (Forest<Text>, [Node<Text>; 6]) {
-  var letters = Forest<Text>.new()
+  var letters = Forest<Text>.new(joined)
   [a, b, c, d, e, f] = ["a", "b", "c", "d", "e", "f"].map(name => letters.add(name)) else never
   for (child, parent) in [(b, a), (c, a), (d, b), (e, b)] { letters.link(child, parent) }
   (letters, [a, b, c, d, e, f])
@@ -70,6 +71,28 @@ test "the common ancestor is the lowest one, and depends on the root" {
   expect letters.common_ancestor(d, e) == e and letters.common_ancestor(d, c) == b
 }
 
+test "a fold follows the path's order, wherever the root is" {
+  var (letters, [a, b, c, d, e, f]) = sample()
+  letters.reroot(each(a, b, c, d, e))
+  expect letters.fold(d, c) == "dbac" and letters.fold(c, d) == "cabd"
+  expect letters.fold(a, e) == "abe" and letters.fold(e, a) == "eba"
+  expect letters.fold(b, b) == "b" and letters.fold(d, f) is none
+}
+
+test "a new value replaces the old one in folds that were already worked out" {
+  var (letters, [_, b, c, d, _, _]) = sample()
+  expect letters.fold(d, c) == "dbac"
+  letters.set_value(b, "B")
+  expect letters.value(b) == "B" and letters.fold(d, c) == "dBac"
+}
+
+test "a copy has the same nodes, and changes by itself" {
+  var (letters, [_, b, c, d, _, _]) = sample()
+  var draft = copy letters
+  _ = draft.cut(b)
+  expect draft.fold(d, c) is none and letters.fold(d, c) == "dbac"
+}
+
 test "nodes are numbered in order, and can be keys" {
   (letters, nodes) = sample()
   expect nodes.map(node => node.index()) == [0, 1, 2, 3, 4, 5]
@@ -80,7 +103,7 @@ test "a node that the forest can't have given out is a panic" {
   sim.allow_panics(1)
   (_, nodes) = sample()
   expect tasks.isolated(() => {
-    var single = Forest<Text>.new()
+    var single = Forest<Text>.new(joined)
     single.link(single.add("only"), nodes[1])
   }) fails tasks.StopReport { .. }
 }

@@ -55,3 +55,12 @@ pub fn Model.common_ancestor(self, a: Int, b: Int) -> Int? {
   above_b = @ancestors(b)
   @ancestors(a).first_where(node => above_b.has(node))
 }
+
+// Joins the values on the way up from one node to the common ancestor, and then down to the other.
+pub fn Model.fold(self, from: Int, to: Int) -> Text? {
+  turn = try @common_ancestor(from, to)
+  up = @ancestors(from)
+  down = @ancestors(to).reversed()
+  path = up[..try up.find(turn)] + down[try down.find(turn)..]
+  path.map(node => @values[node]).join("")
+}

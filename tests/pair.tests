@@ -13,11 +13,16 @@ pub type Call =
   | root(Int)
   | is_connected(Int, Int)
   | common_ancestor(Int, Int)
+  | fold(Int, Int)
+  | change_value(Int)
+
+// Joining is associative and keeps everything, so a fold shows just which values it used, in order.
+pub fn joined(first: Text, second: Text) -> Text { first + second }
 
 pub data Pair { forest: Forest<Text>, nodes: List<Node<Text>> = [], model: Model = Model {} }
 
 pub fn Pair.new(size: Size) -> Pair {
-  var pair = Pair { forest: Forest.new() }
+  var pair = Pair { forest: Forest.new(joined) }
   for _ in 0..size { pair.add() }
   pair
 }
@@ -53,6 +58,11 @@ pub fn Pair.check(edit self, call: Call) {
     :common_ancestor(a, b) => {
       expect @forest.common_ancestor(@nodes[a], @nodes[b]) == @node(@model.common_ancestor(a, b))
     }
+    :fold(a, b) => expect @forest.fold(@nodes[a], @nodes[b]) == @model.fold(a, b)
+    :change_value(a) => {
+      @model.values[a] = "+{@model.values[a]}"
+      @forest.set_value(@nodes[a], @model.values[a])
+    }
   }
 }
 
@@ -79,5 +89,7 @@ pub fn calls_on(a: Int, b: Int) -> List<Call> {
     :root(a),
     :is_connected(a, b),
     :common_ancestor(a, b),
+    :fold(a, b),
+    :change_value(a),
   ]
 }

@@ -37,3 +37,20 @@ test "deep and bushy trees agree with parent pointers" (seed: u64) {
     pair.check_nodes()
   }
 }
+
+// This doesn't consult the model, so it would catch a mistake that the two share.
+test "re-rooting changes no fold, and so nothing that's connected" (seed: u64) {
+  var rng = random.new(seed), pair = grown_tree(10, 3, edit rng)
+  for _ in 0..20 { check_random_call(edit pair, edit rng) }
+  before = every_fold(pair)
+  for node in pair.nodes {
+    pair.forest.reroot(node)
+    expect pair.forest.root(node) == node
+    expect every_fold(pair) == before
+  }
+}
+
+fn every_fold(pair: Pair) -> List<Text?> {
+  var asked = copy pair.forest
+  pair.nodes.flat_map(from => pair.nodes.map(to => asked.fold(from, to)))
+}
