@@ -45,7 +45,7 @@ pub fn Forest.new(take combine: fn(T, T) -> T) -> Forest<T> {
 // The number of nodes.
 pub fn Forest.size(self) -> Size { @trees.links.size }
 
-// Adds a node, as a tree of its own. Like a Map, a forest has room for 2^32 - 1.
+// Adds a node, as a tree of its own. A forest has room for 2^32 of them.
 pub fn Forest.add(edit self, take value: T) -> Node<T> {
   id = @trees.add()
   @folds.add(value)

@@ -3,10 +3,10 @@
 //
 // A tree's own root is called its top here, to keep "root" for the forest.
 
-// Ids have 32 bits, with one value left over for none, so that a node's links fit in 16 bytes.
-pub const max_size = 0xffff_ffff
+// Ids have 32 bits to keep the links small, since a large forest spends its time on cache misses.
+pub type Id = u32
 
-pub type Id = u32 where it < max_size
+pub const max_size = 1 << 32
 
 // Selects one of a node's two children.
 pub type Side = u8 where it <= 1
