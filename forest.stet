@@ -6,6 +6,8 @@
 
 pub module
 
+must only panic explicitly
+
 import ./folds { Folds }
 import ./splay { Id, Trees }
 
@@ -19,6 +21,7 @@ Node is Equal
 pub fn Node.index(self) -> Size { @id }
 
 pub type Forest<T: Owned + Copy> { trees: Trees, folds: Folds<T> }
+  claim @trees.links.size == @folds.cells.size
 
 // The two nodes of a link were already in the same tree.
 pub data WouldCycle {}
@@ -144,6 +147,9 @@ pub fn Forest.fold(edit self, from: Node<T>, to: Node<T>) -> T? {
 //
 // Textbooks go on to splay the node, but the time bound doesn't need that, and most callers don't.
 fn Forest.expose(edit self, id: Id) -> Id {
+  proved require id < @size()
+  claim result < @size()
+
   var top = id, tail: Id? = none
   loop {
     @trees.splay(top)
@@ -154,6 +160,8 @@ fn Forest.expose(edit self, id: Id) -> Id {
 }
 
 fn Forest.detach(edit self, child: Id, parent: Id) {
+  proved require child < @size() and parent < @size()
+
   // Once the parent ends its path, the child starts another, which hangs from the parent.
   _ = @expose(parent)
   @trees.splay(child)

@@ -6,8 +6,6 @@
 // Ids have 32 bits to keep the links small, since a large forest spends its time on cache misses.
 pub type Id = u32
 
-pub const max_size = 1 << 32
-
 // Selects one of a node's two children.
 pub type Side = u8 where it <= 1
 
@@ -30,6 +28,17 @@ pub type Links {
 }
 
 pub type Trees { pub readonly links: List<Links> }
+  // No link leads outside the list.
+  claim every links in @links { links.is_within(@links.size) }
+  claim every method except [add] { @links.size == old @links.size }
+
+spec fn Links.is_within(self, size: Int) -> Bool {
+  is_within(@above, size) and is_within(@children[0], size) and is_within(@children[1], size)
+}
+
+pub spec fn is_within(link: Id?, size: Int) -> Bool {
+  if link is some(id) { id < size } else { true }
+}
 
 pub fn Trees.new() -> Trees { Trees { links: [] } }
 
@@ -37,14 +46,17 @@ pub fn opposite(side: Side) -> Side { side ^ 1 }
 
 // Adds a path of one node.
 pub fn Trees.add(edit self) -> Id {
-  require @links.size < max_size
+  claim result == old @links.size and @links.size == old @links.size + 1
 
+  id = Id.of(@links.size) else panic("a forest has room for 2^32 nodes")
   @links.push(Links {})
-  Id(@links.size - 1)
+  id
 }
 
 // Makes a node the top of its tree. The path keeps its order, and hangs from the same node.
 pub fn Trees.splay(edit self, id: Id) {
+  proved require id < @links.size
+
   while @links[id].side is some(side) {
     above = @node_above(id)
     if @links[above].side is some(upper_side) {
@@ -58,6 +70,8 @@ pub fn Trees.splay(edit self, id: Id) {
 
 // Puts a node in the place of the one above it, which becomes its child.
 inline fn Trees.rotate(edit self, id: Id) {
+  proved require id < @links.size
+
   above = @node_above(id)
   side = @links[id].side else panic("a top is never rotated")
   mirror = @links[id].mirror
@@ -75,6 +89,8 @@ inline fn Trees.rotate(edit self, id: Id) {
 
 // Sets one of a node's children, and mirrors that child if `mirror` is 1.
 inline fn Trees.attach(edit self, id: Id, side: Side, child: Id?, mirror: Side) {
+  proved require id < @links.size and is_within(child, @links.size)
+
   @links[id].children[side] = child
   @forget_folds(id)
   if child is some(below) {
@@ -86,15 +102,23 @@ inline fn Trees.attach(edit self, id: Id, side: Side, child: Id?, mirror: Side) 
 }
 
 pub fn Trees.node_above(self, id: Id) -> Id {
+  proved require id < @links.size
+
   @links[id].above else panic("only a top can have no node above it")
 }
 
 // Turns a top's whole path around.
-pub fn Trees.reverse(edit self, top: Id) { @links[top].mirror ^= 1 }
+pub fn Trees.reverse(edit self, top: Id) {
+  proved require top < @links.size
+
+  @links[top].mirror ^= 1
+}
 
 // Makes the tree under `tail` the part of a top's path that follows the top. The part that used to
 // follow it becomes a path of its own, which hangs from it.
 pub fn Trees.replace_tail(edit self, top: Id, tail: Id?) {
+  proved require top < @links.size and is_within(tail, @links.size)
+
   mirror = @links[top].mirror
   tail_side = opposite(mirror)
   if @links[top].children[tail_side] is some(old_tail) {
@@ -106,13 +130,23 @@ pub fn Trees.replace_tail(edit self, top: Id, tail: Id?) {
 }
 
 // Hangs a top's path from a node of another path, or from nothing.
-pub fn Trees.hang(edit self, top: Id, above: Id?) { @links[top].above = above }
+pub fn Trees.hang(edit self, top: Id, above: Id?) {
+  proved require top < @links.size and is_within(above, @links.size)
+
+  @links[top].above = above
+}
 
 // Returns the first node of a top's path, and makes it the top.
-pub fn Trees.splay_first(edit self, top: Id) -> Id { @splay_end(top, @links[top].mirror) }
+pub fn Trees.splay_first(edit self, top: Id) -> Id {
+  proved require top < @links.size
+
+  @splay_end(top, @links[top].mirror)
+}
 
 // Returns the node just before a top in its path, if there is one, and makes it the top.
 pub fn Trees.splay_previous(edit self, top: Id) -> Id? {
+  proved require top < @links.size
+
   head_side = @links[top].mirror
   head = try @links[top].children[head_side]
   @splay_end(head, opposite(head_side) ^ @links[head].mirror)
@@ -120,6 +154,9 @@ pub fn Trees.splay_previous(edit self, top: Id) -> Id? {
 
 // Finds the node at one end of a subtree. Splaying it is what pays for the walk down.
 fn Trees.splay_end(edit self, subtree: Id, end: Side) -> Id {
+  proved require subtree < @links.size
+  claim result < @links.size
+
   var id = subtree, side = end
   while @links[id].children[side] is some(child) {
     id = child
@@ -130,6 +167,14 @@ fn Trees.splay_end(edit self, subtree: Id, end: Side) -> Id {
   id
 }
 
-pub fn Trees.note_fold(edit self, id: Id, start: Side) { @links[id].has_fold[start] = true }
+pub fn Trees.note_fold(edit self, id: Id, start: Side) {
+  proved require id < @links.size
 
-pub fn Trees.forget_folds(edit self, id: Id) { @links[id].has_fold = [false, false] }
+  @links[id].has_fold[start] = true
+}
+
+pub fn Trees.forget_folds(edit self, id: Id) {
+  proved require id < @links.size
+
+  @links[id].has_fold = [false, false]
+}
