@@ -23,6 +23,22 @@ pub fn Node.index(self) -> Size { @id }
 pub type Forest<T: Owned + Copy> { trees: Trees, folds: Folds<T> }
   claim @trees.links.size == @folds.cells.size
 
+  // Links, cuts, re-rooting and queries leave every node and its value alone.
+  claim every pub method except [add, set_value] { @has_same_nodes(old self) }
+
+pub spec fn Forest.has_same_nodes(self, before: Forest<T>) -> Bool {
+  @size() == before.size() and every node: Node<T> { @keeps(before, node) }
+}
+
+// If the forest had this node before, it still has it, with the same value.
+pub spec fn Forest.keeps(self, before: Forest<T>, node: Node<T>) -> Bool {
+  if node.index() < before.size() {
+    node.index() < @size() and identical(@value(node), before.value(node))
+  } else {
+    true
+  }
+}
+
 // The two nodes of a link were already in the same tree.
 pub data WouldCycle {}
 
@@ -42,6 +58,8 @@ NotLinked is Shown {
 // Makes an empty forest, whose folds all use `combine`. That has to be associative, but it needn't
 // be commutative or have an identity. Its first argument is the one from earlier in the path.
 pub fn Forest.new(take combine: fn(T, T) -> T) -> Forest<T> {
+  claim result.size() == 0
+
   Forest { trees: Trees.new(), folds: Folds.new(combine) }
 }
 
@@ -50,6 +68,10 @@ pub fn Forest.size(self) -> Size { @trees.links.size }
 
 // Adds a node, as a tree of its own. A forest has room for 2^32 of them.
 pub fn Forest.add(edit self, take value: T) -> Node<T> {
+  claim result.index() == (old self).size() and @size() == (old self).size() + 1
+  claim identical(@value(result), old value)
+  claim every other: Node<T> { @keeps(old self, other) }
+
   id = @trees.add()
   @folds.add(value)
   Node { id }
@@ -58,6 +80,9 @@ pub fn Forest.add(edit self, take value: T) -> Node<T> {
 pub fn Forest.value(self, node: Node<T>) -> read T { @folds.value(@id_of(node)) }
 
 pub fn Forest.set_value(edit self, node: Node<T>, take value: T) {
+  claim identical(@value(node), old value) and @size() == (old self).size()
+  claim every other: Node<T> { other == node or @keeps(old self, other) }
+
   @folds.set_value(edit @trees, @id_of(node), value)
 }
 
