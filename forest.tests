@@ -54,3 +54,13 @@ test "reaching a node takes logarithmically many steps on average" {
 
   expect steps <= 2 * size_bits * node_count
 }
+
+test "a link adds weight to no splay node but the parent" {
+  var forest = Forest<Int>.new(add)
+  nodes = List.filled_by(6, _ => forest.add(1))
+  for child in 1..5 { forest.link(nodes[child], nodes[child - 1]) }
+  forest.reroot(nodes[0])
+  parent = nodes[each(0..5)]
+  forest.link(nodes[5], parent)
+  expect forest.steps_to(parent) == 0 and forest.steps_to(nodes[5]) == 1
+}

@@ -61,3 +61,20 @@ test "splaying the deepest node halves a chain's height" {
   trees.splay(99)
   expect trees.height(99) <= 52
 }
+
+test "a chain is halved even if its links only look like a zigzag" {
+  var trees = Trees.new()
+  for _ in 0..100 { _ = trees.add() }
+  for index in 0..100 by 2 { trees.reverse(Id(index)) }
+  for index in reverse 1..100 { trees.replace_tail(Id(index - 1), Id(index)) }
+  trees.splay(99)
+  expect trees.height(99) <= 52
+}
+
+test "a node that a search finds becomes the top, so that the walk isn't repeated" {
+  var trees = chain(9)
+  trees.splay(8)
+  expect trees.splay_first(8) == 0 and trees.links[0].side is none
+  trees.splay(5)
+  expect trees.splay_previous(5) == 4 and trees.links[4].side is none
+}
