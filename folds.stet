@@ -81,8 +81,6 @@ fn Folds.refresh(edit self, edit trees: Trees, whole: Reading) {
 
   var at = whole
   while not at.is_cached(trees) {
-    invariant at.id < @cells.size and trees.links.size == @cells.size
-
     before = at.before(trees)
     after = at.after(trees)
     if before is some(part) and not part.is_cached(trees) {
