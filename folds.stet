@@ -7,7 +7,7 @@
 import ./splay { Id, Side, Trees, is_within, opposite }
 
 // `folds[side]` reads the node's subtree starting from that side. It only means something while the
-// node's links say `has_fold[side]`.
+// node's flags say `has_fold(side)`.
 pub type Cell<T: Owned + Copy> { value: T, folds: [T; 2] }
 
 pub type Folds<T: Owned + Copy> { combine: fn(T, T) -> T, pub readonly cells: List<Cell<T>> }
@@ -23,7 +23,7 @@ pub fn Folds.value(self, id: Id) -> read T {
 }
 
 pub fn Folds.set_value(edit self, edit trees: Trees, id: Id, take value: T) {
-  proved require id < @cells.size and @cells.size == trees.links.size
+  proved require id < @cells.size and @cells.size == trees.size()
 
   // At the top, a node's value is in no fold but its own.
   trees.splay(id)
@@ -34,11 +34,11 @@ pub fn Folds.set_value(edit self, edit trees: Trees, id: Id, take value: T) {
 // Folds a route that goes up the whole path of `climb`, through `turn`, and then down the rest of
 // the path that `turn` is in. Both are tops, and `climb` hangs from `turn`.
 pub fn Folds.fold_route(edit self, edit trees: Trees, climb: Id?, turn: Id) -> T {
-  proved require @cells.size == trees.links.size
+  proved require @cells.size == trees.size()
   proved require is_within(climb, @cells.size) and turn < @cells.size
 
-  up = climb.map(top => Reading { id: top, start: opposite(trees.links[top].mirror) })
-  down = Reading { id: turn, start: trees.links[turn].mirror }.after(trees)
+  up = climb.map(top => Reading { id: top, start: opposite(trees.flags[top].mirror()) })
+  down = Reading { id: turn, start: trees.flags[turn].mirror() }.after(trees)
   if up is some(reading) { @refresh(edit trees, reading) }
   if down is some(reading) { @refresh(edit trees, reading) }
   @combine_around(up, turn, down)
@@ -49,35 +49,35 @@ type Reading { id: Id, start: Side }
 
 // What's read before the subtree's own node.
 fn Reading.before(self, trees: Trees) -> Reading? {
-  proved require @id < trees.links.size
+  proved require @id < trees.size()
 
   @child(trees, @start)
 }
 
 // What's read after the subtree's own node.
 fn Reading.after(self, trees: Trees) -> Reading? {
-  proved require @id < trees.links.size
+  proved require @id < trees.size()
 
   @child(trees, opposite(@start))
 }
 
 fn Reading.child(self, trees: Trees, side: Side) -> Reading? {
-  proved require @id < trees.links.size
+  proved require @id < trees.size()
 
-  id = try trees.links[@id].children[side]
-  Reading { id, start: @start ^ trees.links[id].mirror }
+  id = try trees.child(@id, side)
+  Reading { id, start: @start ^ trees.flags[id].mirror() }
 }
 
 fn Reading.is_cached(self, trees: Trees) -> Bool {
-  proved require @id < trees.links.size
+  proved require @id < trees.size()
 
-  trees.links[@id].has_fold[@start]
+  trees.flags[@id].has_fold(@start)
 }
 
 // Brings a subtree's fold up to date, children first. A splay tree can be as deep as it's large, so
 // this climbs back by the links and doesn't recurse.
 fn Folds.refresh(edit self, edit trees: Trees, whole: Reading) {
-  proved require whole.id < @cells.size and @cells.size == trees.links.size
+  proved require whole.id < @cells.size and @cells.size == trees.size()
 
   var at = whole
   while not at.is_cached(trees) {
@@ -91,7 +91,7 @@ fn Folds.refresh(edit self, edit trees: Trees, whole: Reading) {
       @cells[at.id].folds[at.start] = @combine_around(before, at.id, after)
       trees.note_fold(at.id, at.start)
       if at.id == whole.id { return }
-      at = Reading { id: trees.node_above(at.id), start: at.start ^ trees.links[at.id].mirror }
+      at = Reading { id: trees.above[at.id], start: at.start ^ trees.flags[at.id].mirror() }
     }
   }
 }

@@ -21,7 +21,7 @@ Node is Equal
 pub fn Node.index(self) -> Size { @id }
 
 pub type Forest<T: Owned + Copy> { trees: Trees, folds: Folds<T> }
-  claim @trees.links.size == @folds.cells.size
+  claim @trees.size() == @folds.cells.size
 
   // Links, cuts, re-rooting and queries leave every node and its value alone.
   claim every pub method except [add, set_value] { @has_same_nodes(old self) }
@@ -64,7 +64,7 @@ pub fn Forest.new(take combine: fn(T, T) -> T) -> Forest<T> {
 }
 
 // The number of nodes.
-pub fn Forest.size(self) -> Size { @trees.links.size }
+pub fn Forest.size(self) -> Size { @trees.size() }
 
 // Adds a node, as a tree of its own. A forest has room for 2^32 of them.
 pub fn Forest.add(edit self, take value: T) -> Node<T> {
@@ -129,7 +129,8 @@ pub fn Forest.reroot(edit self, node: Node<T>) {
 pub fn Forest.parent(edit self, node: Node<T>) -> Node<T>? {
   id = @id_of(node)
   @trees.splay(id)
-  Node { id: try (@trees.splay_previous(id) else @trees.links[id].above) }
+  if @trees.splay_previous(id) is some(previous) { return Node { id: previous } }
+  if @trees.flags[id].is_apex() { none } else { Node { id: @trees.above[id] } }
 }
 
 // The root of the tree that a node is in.
@@ -149,9 +150,8 @@ pub fn Forest.common_ancestor(edit self, a: Node<T>, b: Node<T>) -> Node<T>? {
   first_top = @expose(@id_of(a))
   top = @expose(@id_of(b))
 
-  // A tree has just one node with nothing above it, so if both tops are like that, there are two
-  // trees.
-  if first_top != top and @trees.links[first_top].above is none { return none }
+  // A tree has just one apex, so if both tops are apexes, there are two trees.
+  if first_top != top and @trees.flags[first_top].is_apex() { return none }
   Node { id: top }
 }
 
@@ -180,7 +180,8 @@ fn Forest.expose(edit self, id: Id) -> Id {
     @trees.splay(top)
     @trees.replace_tail(top, tail)
     tail = top
-    top = @trees.links[top].above else return top
+    if @trees.flags[top].is_apex() { return top }
+    top = @trees.above[top]
   }
 }
 

@@ -32,8 +32,8 @@ fn add(a: Int, b: Int) -> Int { a + b }
 // The number of rotations and changes of path that it would take to expose a node.
 fn Forest.steps_to(self, node: Node<T>) -> Int {
   var id = node.id, steps = 0
-  while @trees.links[id].above is some(above) {
-    id = above
+  while not @trees.flags[id].is_apex() {
+    id = @trees.above[id]
     steps += 1
   }
 

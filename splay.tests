@@ -5,19 +5,19 @@ type Step = splay(SmallId) | reverse(SmallId)
 
 // Lists a subtree's nodes, and checks on the way that each child points back.
 fn Trees.in_order(self, id: Id, outer_start: Side = 0) -> List<Id> {
-  start = outer_start ^ @links[id].mirror
+  start = outer_start ^ @flags[id].mirror()
   @child_in_order(id, start, start) + [id] + @child_in_order(id, opposite(start), start)
 }
 
 fn Trees.child_in_order(self, id: Id, side: Side, start: Side) -> List<Id> {
-  child = @links[id].children[side] else return []
-  expect @links[child].above == id and @links[child].side == side
+  child = @child(id, side) else return []
+  expect @above[child] == id and not @flags[child].is_top() and @flags[child].side() == side
   @in_order(child, start)
 }
 
 fn Trees.height(self, top: Id?) -> Int {
   id = top else return 0
-  1 + max(@height(@links[id].children[0]), @height(@links[id].children[1]))
+  1 + max(@height(@child(id, 0)), @height(@child(id, 1)))
 }
 
 // One path of the nodes in order, with 0 at the top and every other node below the one before it.
@@ -41,7 +41,7 @@ test "a path keeps its order until it's reversed" (steps: List<Step>) {
       path.reverse()
     }
 
-    expect trees.links[id].side is none and trees.links[id].above is none
+    expect trees.flags[id].is_top() and trees.flags[id].is_apex()
     expect trees.in_order(id) == path
   }
 }
@@ -53,7 +53,7 @@ test "a tail that's replaced keeps its order, and hangs from where it was cut" {
   trees.replace_tail(2, trees.add())
   trees.splay(0)
   expect trees.in_order(2) == [4, 3, 2, 5]
-  expect trees.in_order(0) == [1, 0] and trees.links[0].above == 2
+  expect trees.in_order(0) == [1, 0] and trees.above[0] == 2
 }
 
 test "splaying the deepest node halves a chain's height" {
@@ -74,7 +74,7 @@ test "a chain is halved even if its links only look like a zigzag" {
 test "a node that a search finds becomes the top, so that the walk isn't repeated" {
   var trees = chain(9)
   trees.splay(8)
-  expect trees.splay_first(8) == 0 and trees.links[0].side is none
+  expect trees.splay_first(8) == 0 and trees.flags[0].is_top()
   trees.splay(5)
-  expect trees.splay_previous(5) == 4 and trees.links[4].side is none
+  expect trees.splay_previous(5) == 4 and trees.flags[4].is_top()
 }
