@@ -4,15 +4,25 @@
 // them, and just in the direction that it needs, so no other call has to run `combine`. Each one
 // that's worked out is paid for by the step that marked it.
 
-import ./splay { Id, Side, Trees, is_within, opposite }
+import ./splay { Id, Side, Trees, opposite }
+import ./trail { Route, Trail }
+
+// A list of stale folds that has grown longer than this is freed, since few queries need one.
+const max_idle_stale = 1024
 
 // `folds[side]` reads the node's subtree starting from that side. It only means something while the
 // node's flags say `has_fold(side)`.
 pub type Cell<T: Owned + Copy> { value: T, folds: [T; 2] }
 
-pub type Folds<T: Owned + Copy> { combine: fn(T, T) -> T, pub readonly cells: List<Cell<T>> }
+pub type Folds<T: Owned + Copy> {
+  combine: fn(T, T) -> T,
+  pub readonly cells: List<Cell<T>> = [],
 
-pub fn Folds.new(take combine: fn(T, T) -> T) -> Folds<T> { Folds { combine, cells: [] } }
+  // The folds that the current query has to work out, each before those of its children.
+  stale: List<Reading> = [],
+}
+
+pub fn Folds.new(take combine: fn(T, T) -> T) -> Folds<T> { Folds { combine } }
 
 pub fn Folds.add(edit self, take value: T) { @cells.push(Cell { folds: [value, value], value }) }
 
@@ -22,92 +32,106 @@ pub fn Folds.value(self, id: Id) -> read T {
   @cells[id].value
 }
 
-pub fn Folds.set_value(edit self, edit trees: Trees, id: Id, take value: T) {
-  proved require id < @cells.size and @cells.size == trees.size()
+// The caller has to forget the folds that the old value was in.
+pub fn Folds.set_value(edit self, id: Id, take value: T) {
+  proved require id < @cells.size
 
-  // At the top, a node's value is in no fold but its own.
-  trees.splay(id)
-  trees.forget_folds(id)
   @cells[id].value = value
 }
 
-// Folds a route that goes up the whole path of `climb`, through `turn`, and then down the rest of
-// the path that `turn` is in. Both are tops, and `climb` hangs from `turn`.
-pub fn Folds.fold_route(edit self, edit trees: Trees, climb: Id?, turn: Id) -> T {
-  proved require @cells.size == trees.size()
-  proved require is_within(climb, @cells.size) and turn < @cells.size
+pub inline fn Folds.prefetch(self, id: Id) { @cells.prefetch(id) }
 
-  up = climb.map(top => Reading { id: top, start: opposite(trees.flags[top].mirror()) })
-  down = Reading { id: turn, start: trees.flags[turn].mirror() }.after(trees)
-  if up is some(reading) { @refresh(edit trees, reading) }
-  if down is some(reading) { @refresh(edit trees, reading) }
-  @combine_around(up, turn, down)
+// Folds the path between the nodes that two trails start from, if they're in the same tree.
+pub fn Folds.fold(edit self, edit trees: Trees, from: Trail, to: Trail) -> T? {
+  (from_step, to_step) = try from.meet(to)
+  var back = Route.new(), forth = Route.new()
+  back.follow(trees, from, from_step)
+  forth.follow(trees, to, to_step)
+
+  // Everything is asked for before any of it is used, so that the waits for memory overlap.
+  @stale.clear()
+  for stop in 0..back.size { @request(trees, subtree(trees, back, stop, 1)) }
+  for stop in 0..forth.size { @request(trees, subtree(trees, forth, stop, 0)) }
+  if not @stale.is_empty() { @refresh(edit trees) }
+
+  var total: T = @value(from.ids[from_step])
+  for stop in 0..back.size {
+    if subtree(trees, back, stop, 1) is some(part) { total = @combine(@cached(part), total) }
+    total = @combine(@value(back.ids[stop]), total)
+  }
+
+  for stop in 0..forth.size {
+    if subtree(trees, forth, stop, 0) is some(part) { total = @combine(total, @cached(part)) }
+    total = @combine(total, @value(forth.ids[stop]))
+  }
+
+  total
 }
 
 // A subtree, and the side that it's read from.
 type Reading { id: Id, start: Side }
 
+// The subtree at one of a route's stops. It's read against the route if `mirror` is 1.
+inline fn subtree(trees: Trees, route: Route, stop: Int, mirror: Side) -> Reading? {
+  side = route.sides[stop]
+  Reading { id: route.ids[stop], start: side ^ mirror }.child(trees, side)
+}
+
 // What's read before the subtree's own node.
-fn Reading.before(self, trees: Trees) -> Reading? {
+inline fn Reading.before(self, trees: Trees) -> Reading? {
   proved require @id < trees.size()
 
   @child(trees, @start)
 }
 
 // What's read after the subtree's own node.
-fn Reading.after(self, trees: Trees) -> Reading? {
+inline fn Reading.after(self, trees: Trees) -> Reading? {
   proved require @id < trees.size()
 
   @child(trees, opposite(@start))
 }
 
-fn Reading.child(self, trees: Trees, side: Side) -> Reading? {
+inline fn Reading.child(self, trees: Trees, side: Side) -> Reading? {
   proved require @id < trees.size()
 
   id = try trees.child(@id, side)
   Reading { id, start: @start ^ trees.flags[id].mirror() }
 }
 
-fn Reading.is_cached(self, trees: Trees) -> Bool {
-  proved require @id < trees.size()
-
-  trees.flags[@id].has_fold(@start)
+// Starts to load a subtree's fold, and lists it if it's out of date.
+inline fn Folds.request(edit self, trees: Trees, subtree: Reading?) {
+  part = subtree else return
+  @prefetch(part.id)
+  if not trees.flags[part.id].has_fold(part.start) {
+    trees.children.prefetch(part.id)
+    @stale.push(part)
+  }
 }
 
-// Brings a subtree's fold up to date, children first. A splay tree can be as deep as it's large, so
-// this climbs back by the links and doesn't recurse.
-fn Folds.refresh(edit self, edit trees: Trees, whole: Reading) {
-  proved require whole.id < @cells.size and @cells.size == trees.size()
+// Works out the stale folds, and those that they need. A splay tree can be as deep as it's large,
+// so this doesn't recurse.
+fn Folds.refresh(edit self, edit trees: Trees) {
+  var next = 0
+  while next < @stale.size {
+    whole = @stale[next]
+    @request(trees, whole.before(trees))
+    @request(trees, whole.after(trees))
+    next += 1
+  }
 
-  var at = whole
-  while not at.is_cached(trees) {
-    before = at.before(trees)
-    after = at.after(trees)
-    if before is some(part) and not part.is_cached(trees) {
-      at = part
-    } else if after is some(part) and not part.is_cached(trees) {
-      at = part
-    } else {
-      @cells[at.id].folds[at.start] = @combine_around(before, at.id, after)
-      trees.note_fold(at.id, at.start)
-      if at.id == whole.id { return }
-      at = Reading { id: trees.above[at.id], start: at.start ^ trees.flags[at.id].mirror() }
+  while @stale.pop() is some(whole) {
+    value = @value(whole.id)
+    @cells[whole.id].folds[whole.start] = match (whole.before(trees), whole.after(trees)) {
+      (some(first), some(last)) => @combine(@combine(@cached(first), value), @cached(last))
+      (some(first), none) => @combine(@cached(first), value)
+      (none, some(last)) => @combine(value, @cached(last))
+      (none, none) => value
     }
-  }
-}
 
-// Combines a node's value with the cached folds on each side of it.
-fn Folds.combine_around(self, before: Reading?, id: Id, after: Reading?) -> T {
-  proved require id < @cells.size
-  proved require is_within(before?.id, @cells.size) and is_within(after?.id, @cells.size)
-
-  value = @value(id)
-  match (before, after) {
-    (some(first), some(last)) => @combine(@combine(@cached(first), value), @cached(last))
-    (some(first), none) => @combine(@cached(first), value)
-    (none, some(last)) => @combine(value, @cached(last))
-    (none, none) => value
+    trees.note_fold(whole.id, whole.start)
   }
+
+  if next > max_idle_stale { @stale = [] }
 }
 
 fn Folds.cached(self, reading: Reading) -> read T {

@@ -1,15 +1,17 @@
 // A forest of rooted trees whose shape can keep changing, with a value on each node.
 //
 // It's built on Sleator and Tarjan's link-cut trees: each tree is divided into paths, and each path
-// is kept in a splay tree. Calls take amortized logarithmic time. Queries rearrange the paths too,
-// so they edit the forest, but they never change a later answer.
+// is kept in a splay tree. Calls take amortized logarithmic time. A query usually just reads its
+// way through the splay trees, and rearranges them when that has become slow. So queries edit the
+// forest, but they never change a later answer.
 
 pub module
 
 must only panic explicitly
 
 import ./folds { Folds }
-import ./splay { Id, Trees }
+import ./splay { Id, Trees, max_walk }
+import ./trail { Trail, climb_both }
 
 // Refers to a node for as long as its forest lasts, and to the same node in a copy of that forest.
 // Nothing ties it to one forest, so use it only with the one that it came from.
@@ -83,27 +85,28 @@ pub fn Forest.set_value(edit self, node: Node<T>, take value: T) {
   claim identical(@value(node), old value) and @size() == (old self).size()
   claim every other: Node<T> { other == node or @keeps(old self, other) }
 
-  @folds.set_value(edit @trees, @id_of(node), value)
+  id = @id_of(node)
+  @folds.set_value(id, value)
+  @trees.forget_folds(id)
 }
 
 // Makes `child` a child of `parent`. If it isn't the root of its tree, that tree is re-rooted at it
 // first. The joined tree has the root that `parent` had.
 pub fn Forest.link(edit self, child: Node<T>, parent: Node<T>) fails WouldCycle {
-  if @is_connected(child, parent) { fail WouldCycle {} }
+  (child_id, parent_id) = (@id_of(child), @id_of(parent))
 
-  // That exposed both nodes, so the child ends the path from its root. The parent is splayed so
-  // that no other node gains the child's weight, which the time bound depends on.
-  @trees.splay(child.id)
-  @trees.splay(parent.id)
-  @trees.reverse(child.id)
-  @trees.hang(child.id, parent.id)
+  // The time bound depends on few nodes gaining much weight. A new node has little, and otherwise
+  // the test for a cycle leaves the parent near its apex.
+  is_new = @trees.flags[child_id].was_never_linked() and child != parent
+  if not is_new and @is_connected(child, parent) { fail WouldCycle {} }
+  @trees.hang(@make_root(child_id), parent_id)
 }
 
 // Cuts a node from its parent, so that it becomes the root of its own subtree. Returns the parent
 // that it had, or none if it was a root already.
 pub fn Forest.cut(edit self, node: Node<T>) -> Node<T>? {
   parent = try @parent(node)
-  @detach(node.id, parent.id)
+  @trees.split_before(node.id)
   parent
 }
 
@@ -111,9 +114,9 @@ pub fn Forest.cut(edit self, node: Node<T>) -> Node<T>? {
 // that.
 pub fn Forest.cut_between(edit self, a: Node<T>, b: Node<T>) fails NotLinked {
   if @parent(a) == b {
-    @detach(a.id, b.id)
+    @trees.split_before(a.id)
   } else if @parent(b) == a {
-    @detach(b.id, a.id)
+    @trees.split_before(b.id)
   } else {
     fail NotLinked {}
   }
@@ -121,59 +124,106 @@ pub fn Forest.cut_between(edit self, a: Node<T>, b: Node<T>) fails NotLinked {
 
 // Makes a node the root of its tree. Parents and children swap along its path to the old root.
 pub fn Forest.reroot(edit self, node: Node<T>) {
-  top = @expose(@id_of(node))
-  @trees.reverse(top)
+  id = @id_of(node)
+
+  // A splay would wait for each node's links in turn, so they're all asked for first.
+  _ = @trees.climb(id, at => @prefetch_links(at))
+  _ = @make_root(id)
 }
 
 // Returns none for a root.
 pub fn Forest.parent(edit self, node: Node<T>) -> Node<T>? {
-  id = @id_of(node)
-  @trees.splay(id)
-  if @trees.splay_previous(id) is some(previous) { return Node { id: previous } }
-  if @trees.flags[id].is_apex() { none } else { Node { id: @trees.above[id] } }
+  Node { id: try @trees.previous(@id_of(node)) }
 }
 
 // The root of the tree that a node is in.
 pub fn Forest.root(edit self, node: Node<T>) -> Node<T> {
-  top = @expose(@id_of(node))
-  Node { id: @trees.splay_first(top) }
+  id = @id_of(node)
+  var (apex, steps) = @trees.climb(id, _ => {})
+  if @trees.should_splay(steps) { apex = @expose(id) }
+  Node { id: @trees.first(apex) }
 }
 
 // Whether two nodes are in the same tree.
 pub fn Forest.is_connected(edit self, a: Node<T>, b: Node<T>) -> Bool {
-  @common_ancestor(a, b) is not none
+  (a_id, b_id) = (@id_of(a), @id_of(b))
+  (is_shared, steps) = @trees.share_apex(a_id, b_id)
+  if @trees.should_splay(steps) { @lift_both(a_id, b_id) }
+  is_shared
 }
 
 // The lowest node that has both of these in its subtree, which may be one of them. Returns none if
 // they're in different trees.
 pub fn Forest.common_ancestor(edit self, a: Node<T>, b: Node<T>) -> Node<T>? {
-  first_top = @expose(@id_of(a))
-  top = @expose(@id_of(b))
-
-  // A tree has just one apex, so if both tops are apexes, there are two trees.
-  if first_top != top and @trees.flags[first_top].is_apex() { return none }
-  Node { id: top }
+  var first = Trail.new(), second = Trail.new()
+  @find_trails(@id_of(a), @id_of(b), edit first, edit second, is_for_fold: false)
+  Node { id: try first.common_ancestor(second, @trees) }
 }
 
 // Combines the values on the path between two nodes, in order, with both ends included. Returns
 // none if they're in different trees.
 pub fn Forest.fold(edit self, from: Node<T>, to: Node<T>) -> T? {
-  turn = try @common_ancestor(from, to)
-
-  // That left `turn` at the top of a path that ends at `to`. The nodes that lead down from it to
-  // `from`, if there are any, are a path of their own.
-  if from == turn { return @folds.fold_route(edit @trees, none, turn.id) }
-  @trees.splay(from.id)
-  @folds.fold_route(edit @trees, from.id, turn.id)
+  var up = Trail.new(), down = Trail.new()
+  @find_trails(@id_of(from), @id_of(to), edit up, edit down, is_for_fold: true)
+  @folds.fold(edit @trees, up, down)
 }
 
-// Rearranges the paths so that one runs from the root to this node and ends there. Returns that
-// path's top, which is the node's nearest ancestor that was on the root's path before.
+// Finds two nodes' trails, and first lifts the nodes if they're too deep.
+inline fn Forest.find_trails(
+  edit self,
+  a: Id,
+  b: Id,
+  edit first: Trail,
+  edit second: Trail,
+  is_for_fold: Bool,
+) {
+  proved require a < @size() and b < @size()
+
+  loop {
+    fits = climb_both(@trees, a, b, edit first, edit second, id => if is_for_fold {
+      @prefetch_links(id)
+      @folds.prefetch(id)
+    })
+
+    steps = if fits { max(first.last, second.last) } else { max_walk + 1 }
+    if not @trees.should_splay(steps) { return }
+    @lift_both(a, b)
+  }
+}
+
+inline fn Forest.prefetch_links(self, id: Id) {
+  @trees.children.prefetch(id)
+  @trees.flags.prefetch(id)
+}
+
+// Makes each node an apex in turn, which leaves the first at most four steps below one.
+fn Forest.lift_both(edit self, a: Id, b: Id) {
+  proved require a < @size() and b < @size()
+
+  for id in [a, b] {
+    _ = @expose(id)
+    @trees.splay(id)
+  }
+}
+
+// Re-roots a node's tree at it, and returns that tree's apex.
+inline fn Forest.make_root(edit self, id: Id) -> Id {
+  proved require id < @size()
+
+  flags = @trees.flags[id]
+  if flags.is_apex() and @trees.child(id, flags.mirror()) is none { return id }
+  apex = @expose(id)
+  @trees.reverse(apex)
+  apex
+}
+
+// Rearranges the paths so that one runs from the root to this node and ends there. Returns the
+// apex.
 //
 // Textbooks go on to splay the node, but the time bound doesn't need that, and most callers don't.
 fn Forest.expose(edit self, id: Id) -> Id {
   proved require id < @size()
-  claim result < @size()
+  tested claim result < @size()
 
   var top = id, tail: Id? = none
   loop {
@@ -183,15 +233,6 @@ fn Forest.expose(edit self, id: Id) -> Id {
     if @trees.flags[top].is_apex() { return top }
     top = @trees.above[top]
   }
-}
-
-fn Forest.detach(edit self, child: Id, parent: Id) {
-  proved require child < @size() and parent < @size()
-
-  // Once the parent ends its path, the child starts another, which hangs from the parent.
-  _ = @expose(parent)
-  @trees.splay(child)
-  @trees.hang(child, none)
 }
 
 fn Forest.id_of(self, node: Node<T>) -> Id {

@@ -55,12 +55,25 @@ test "reaching a node takes logarithmically many steps on average" {
   expect steps <= 2 * size_bits * node_count
 }
 
-test "a link adds weight to no splay node but the parent" {
+test "a link adds a tree's weight to few nodes, however deep the parent was" {
   var forest = Forest<Int>.new(add)
-  nodes = List.filled_by(6, _ => forest.add(1))
-  for child in 1..5 { forest.link(nodes[child], nodes[child - 1]) }
-  forest.reroot(nodes[0])
-  parent = nodes[each(0..5)]
-  forest.link(nodes[5], parent)
-  expect forest.steps_to(parent) == 0 and forest.steps_to(nodes[5]) == 1
+  nodes = List.filled_by(202, _ => forest.add(1))
+  for child in 1..202 {
+    if child != 200 { forest.link(nodes[child], nodes[child - 1]) }
+  }
+
+  parent = nodes[each(0..200)]
+  forest.link(nodes[200], parent)
+  expect forest.steps_to(parent) <= max_walk
+}
+
+test "lifting two nodes leaves both near the apex, so that their trails fit" (a: u8, b: u8) {
+  var forest = Forest<Int>.new(add)
+  nodes = List.filled_by(256, _ => forest.add(1))
+  for child in 1..256 {
+    forest.link(nodes[child], nodes[parent_of(:caterpillar, child)])
+  }
+
+  forest.lift_both(a, b)
+  expect forest.steps_to(nodes[a]) <= 4 and forest.steps_to(nodes[b]) == 0
 }

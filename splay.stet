@@ -12,6 +12,14 @@ pub type Side = u8 where it <= 1
 
 pub fn opposite(side: Side) -> Side { side ^ 1 }
 
+// Walking through a tree costs far less than splaying it, and keeps its cached folds, so a query
+// only splays after a long walk, or after many of more than `free_steps`. A walk is long if it has
+// twice as many steps as the number of nodes has bits, or more than `max_walk`. The splay pays for
+// it, and shorter walks are within the time bound anyway.
+pub const max_walk = 63
+const free_steps = 4
+const max_debt = 1500
+
 // All that's known about a node, apart from its links, in one byte.
 pub type Flags { bits: u8 }
 
@@ -21,6 +29,7 @@ const top_bit: u8 = 4
 const apex_bit: u8 = 8
 const first_fold_bit: u8 = 16
 const fold_bits: u8 = 16 | 32
+const unlinked_bit: u8 = 64
 const place_bits = side_bit | top_bit | apex_bit
 
 // Which child of the node above this is. It means nothing for a top.
@@ -30,8 +39,17 @@ pub fn Flags.side(self) -> Side { @bits & side_bit }
 // side 0. It's never pushed down to the children, so a rotation doesn't touch their siblings.
 pub fn Flags.mirror(self) -> Side { (@bits >> 1) & 1 }
 
+// The side that a node's subtree is read from, given that side for the node above it. A top doesn't
+// depend on that, and is read from the head of its path.
+pub fn Flags.head_side(self, upper_side: Side) -> Side {
+  (upper_side & u8(not @is_top())) ^ @mirror()
+}
+
+pub fn Flags.is_child(self, side: Side) -> Bool { @bits & (top_bit | side_bit) == side }
 pub fn Flags.is_top(self) -> Bool { @bits & top_bit != 0 }
 pub fn Flags.is_apex(self) -> Bool { @bits & apex_bit != 0 }
+
+pub fn Flags.was_never_linked(self) -> Bool { @bits & unlinked_bit != 0 }
 
 // Whether the subtree's fold from a side is cached. It's kept here, and not with the folds, so that
 // a rotation doesn't have to touch them.
@@ -42,13 +60,18 @@ fn Flags.moved(self, place: u8, mirror: Side) -> Flags {
   Flags { bits: ((@bits & ~place_bits) | place) ^ (mirror << 1) }
 }
 
+type Debt = Int where 0 <= it <= max_debt
+
 // The lists are apart because a climb only waits for `above`, and so more of it stays in the cache.
 // Every 32-bit number can be an id, so a link that's missing leads to the node itself.
 pub type Trees {
-  // For a top, this is the node that its path hangs from.
+  // For a top, this is the node that its path hangs from, and for an apex it's the apex.
   pub readonly above: List<Id> = [],
   pub readonly children: List<[Id; 2]> = [],
   pub readonly flags: List<Flags> = [],
+
+  // How far the walks since the last splay have gone beyond `free_steps` each.
+  debt: Debt = 0,
 }
   claim @children.size == @above.size and @flags.size == @above.size
 
@@ -72,7 +95,7 @@ pub fn Trees.add(edit self) -> Id {
   id = Id.of(@size()) else panic("a forest has room for 2^32 nodes")
   @above.push(id)
   @children.push([id, id])
-  @flags.push(Flags { bits: top_bit | apex_bit })
+  @flags.push(Flags { bits: top_bit | apex_bit | unlinked_bit })
   id
 }
 
@@ -100,6 +123,9 @@ pub fn Trees.splay(edit self, id: Id) {
 
     @rotate(id)
   }
+
+  // The old apex was above itself.
+  if @flags[id].is_apex() { @above[id] = id }
 }
 
 // Puts a node in the place of the one above it, which becomes its child. The node above those two
@@ -151,45 +177,132 @@ pub inline fn Trees.replace_tail(edit self, top: Id, tail: Id?) {
   }
 
   @attach(top, tail_side, tail, mirror)
-  @forget_folds(top)
+  @flags[top].bits &= ~fold_bits
 }
 
-// Hangs a top's path from a node of another path, or from nothing.
-pub fn Trees.hang(edit self, top: Id, above: Id?) {
-  proved require top < @size() and is_within(above, @size())
+// Hangs an apex's path from a node of another tree.
+pub fn Trees.hang(edit self, apex: Id, above: Id) {
+  proved require apex < @size() and above < @size()
 
-  @above[top] = above else top
-  @flags[top] = @flags[top].moved(if above is none { top_bit | apex_bit } else { top_bit }, 0)
+  @above[apex] = above
+  @flags[apex].bits &= ~(apex_bit | unlinked_bit)
+  @flags[above].bits &= ~unlinked_bit
 }
 
-// Returns the first node of a top's path, and makes it the top.
-pub fn Trees.splay_first(edit self, top: Id) -> Id {
+// Makes a node the first of its path and an apex. The nodes before it take its place.
+pub fn Trees.split_before(edit self, id: Id) {
+  proved require id < @size()
+
+  @splay(id)
+  flags = @flags[id]
+  if @child(id, flags.mirror()) is some(head) {
+    @above[head] = if flags.is_apex() { head } else { @above[id] }
+    @flags[head] = @flags[head].moved(flags.bits & place_bits, flags.mirror())
+    @children[id][flags.mirror()] = id
+    @flags[id].bits &= ~fold_bits
+  }
+
+  @flags[id].bits |= apex_bit
+  @above[id] = id
+}
+
+// Counts a walk, and says whether it's time to splay the node at its deep end.
+pub inline fn Trees.should_splay(edit self, steps: Int) -> Bool {
+  is_long = steps > min(2 * @size().bit_width(), max_walk)
+  if not is_long and Debt.of(max(@debt + steps - free_steps, 0)) is some(debt) {
+    @debt = debt
+    return false
+  }
+
+  @debt = 0
+  true
+}
+
+// Returns a node's apex, and the number of steps up to it. It calls `visit` for each node below
+// that.
+pub inline fn Trees.climb(self, id: Id, visit: fn(Id)) -> (Id, Int) {
+  proved require id < @size()
+
+  var at = id, steps = 0
+  while @above[at] != at {
+    visit(at)
+    at = @above[at]
+    steps += 1
+  }
+
+  (at, steps)
+}
+
+// Returns whether two nodes have the same apex, and the number of steps up from the deeper one. It
+// climbs from both side by side, so that their waits for memory overlap.
+pub inline fn Trees.share_apex(self, a: Id, b: Id) -> (Bool, Int) {
+  proved require a < @size() and b < @size()
+
+  var x = a, y = b, steps = 0
+  while (@above[x] ^ x) | (@above[y] ^ y) != 0 {
+    (x, y) = (@above[x], @above[y])
+    steps += 1
+  }
+
+  (x == y, steps)
+}
+
+// The side of a node that its path's earlier nodes are on, and how far the node is below its top.
+pub inline fn Trees.head_side(self, id: Id) -> (Side, Int) {
+  proved require id < @size()
+
+  var at = id, side = @flags[id].mirror(), depth = 0
+  while not @flags[at].is_top() {
+    at = @above[at]
+    side ^= @flags[at].mirror()
+    depth += 1
+  }
+
+  (side, depth)
+}
+
+// The first node of a top's path.
+pub fn Trees.first(edit self, top: Id) -> Id {
   proved require top < @size()
 
-  @splay_end(top, @flags[top].mirror())
+  @end_of(top, @flags[top].mirror(), 0)
 }
 
-// Returns the node just before a top in its path, if there is one, and makes it the top.
-pub fn Trees.splay_previous(edit self, top: Id) -> Id? {
-  proved require top < @size()
+// The node before this one in its path, or else the one that the path hangs from, if any.
+pub fn Trees.previous(edit self, id: Id) -> Id? {
+  proved require id < @size()
 
-  head_side = @flags[top].mirror()
-  head = try @child(top, head_side)
-  @splay_end(head, opposite(head_side) ^ @flags[head].mirror())
+  @children.prefetch(id)
+  var (side, depth) = @head_side(id)
+  if @child(id, side) is some(head) {
+    return @end_of(head, opposite(side) ^ @flags[head].mirror(), depth)
+  }
+
+  // It's above the first node on the way up that isn't a child on the side of the path's head.
+  var at = id
+  while @flags[at].is_child(side ^ @flags[at].mirror()) {
+    side ^= @flags[at].mirror()
+    at = @above[at]
+  }
+
+  found = if @flags[at].is_apex() { none } else { some(@above[at]) }
+  if @should_splay(depth) { @splay(id) }
+  found
 }
 
-// Finds the node at one end of a subtree. Splaying it is what pays for the walk down.
-fn Trees.splay_end(edit self, subtree: Id, end: Side) -> Id {
+// The node at one end of a subtree, which took `steps` to reach.
+inline fn Trees.end_of(edit self, subtree: Id, end: Side, steps: Int) -> Id {
   proved require subtree < @size()
   tested claim result < @size()
 
-  var id = subtree, side = end
+  var id = subtree, side = end, depth = steps
   while @child(id, side) is some(child) {
     id = child
     side ^= @flags[child].mirror()
+    depth += 1
   }
 
-  @splay(id)
+  if @should_splay(depth) { @splay(id) }
   id
 }
 
@@ -199,8 +312,18 @@ pub fn Trees.note_fold(edit self, id: Id, start: Side) {
   @flags[id].bits |= first_fold_bit << start
 }
 
+// Marks every fold that has a node's value in it as out of date.
 pub fn Trees.forget_folds(edit self, id: Id) {
   proved require id < @size()
 
-  @flags[id].bits &= ~fold_bits
+  // A fold is only cached if those below it are, so this can stop at a node that has none.
+  var at = id, steps = 0
+  while @flags[at].bits & fold_bits != 0 {
+    @flags[at].bits &= ~fold_bits
+    if @flags[at].is_top() { break }
+    at = @above[at]
+    steps += 1
+  }
+
+  if @should_splay(steps) { @splay(id) }
 }

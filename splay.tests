@@ -20,11 +20,16 @@ fn Trees.height(self, top: Id?) -> Int {
   1 + max(@height(@child(id, 0)), @height(@child(id, 1)))
 }
 
+fn Trees.append(edit self, top: Id, apex: Id) {
+  @hang(apex, top)
+  @replace_tail(top, apex)
+}
+
 // One path of the nodes in order, with 0 at the top and every other node below the one before it.
 fn chain(size: Size) -> Trees {
   var trees = Trees.new()
   for _ in 0..size { _ = trees.add() }
-  for index in reverse 1..size { trees.replace_tail(Id(index - 1), Id(index)) }
+  for index in reverse 1..size { trees.append(Id(index - 1), Id(index)) }
   trees
 }
 
@@ -50,7 +55,7 @@ test "a tail that's replaced keeps its order, and hangs from where it was cut" {
   var trees = chain(5)
   trees.reverse(0)
   trees.splay(2)
-  trees.replace_tail(2, trees.add())
+  trees.append(2, trees.add())
   trees.splay(0)
   expect trees.in_order(2) == [4, 3, 2, 5]
   expect trees.in_order(0) == [1, 0] and trees.above[0] == 2
@@ -66,15 +71,32 @@ test "a chain is halved even if its links only look like a zigzag" {
   var trees = Trees.new()
   for _ in 0..100 { _ = trees.add() }
   for index in 0..100 by 2 { trees.reverse(Id(index)) }
-  for index in reverse 1..100 { trees.replace_tail(Id(index - 1), Id(index)) }
+  for index in reverse 1..100 { trees.append(Id(index - 1), Id(index)) }
   trees.splay(99)
   expect trees.height(99) <= 52
 }
 
-test "a node that a search finds becomes the top, so that the walk isn't repeated" {
-  var trees = chain(9)
-  trees.splay(8)
-  expect trees.splay_first(8) == 0 and trees.flags[0].is_top()
-  trees.splay(5)
-  expect trees.splay_previous(5) == 4 and trees.flags[4].is_top()
+test "a node that a long search finds becomes the top, so that the walk isn't repeated" {
+  var trees = chain(200)
+  trees.reverse(0)
+  expect trees.first(0) == 199 and trees.flags[199].is_top()
+  trees = chain(200)
+  expect trees.previous(150) == 149 and trees.flags[150].is_top()
+  trees = chain(200)
+  trees.reverse(0)
+  expect trees.previous(150) == 151 and trees.flags[151].is_top()
+}
+
+test "a short search splays nothing, until it has often been repeated" {
+  var trees = chain(8)
+  expect trees.previous(7) == 6 and trees.flags[0].is_top()
+  for _ in 0..max_debt { _ = trees.previous(7) }
+  expect not trees.flags[0].is_top()
+}
+
+test "a long walk to forget folds is followed by a splay" {
+  var trees = chain(200)
+  for id in 0..200 { trees.note_fold(Id(id), 0) }
+  trees.forget_folds(150)
+  expect trees.flags[150].is_top() and not trees.flags[0].has_fold(0)
 }

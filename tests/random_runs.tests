@@ -38,6 +38,12 @@ test "deep and bushy trees agree with parent pointers" (seed: u64) {
   }
 }
 
+// These trees are too deep for a walk, so queries have to splay them.
+test "very deep trees agree with parent pointers" (seed: u64) {
+  var rng = random.new(seed), pair = grown_tree(300, rng.between(1, 2), edit rng)
+  for _ in 0..40 { check_random_call(edit pair, edit rng) }
+}
+
 // This doesn't consult the model, so it would catch a mistake that the two share.
 test "re-rooting changes no fold, and so nothing that's connected" (seed: u64) {
   var rng = random.new(seed), pair = grown_tree(10, 3, edit rng)

@@ -1,0 +1,110 @@
+// The way from a node up to its tree's apex, found without changing anything.
+//
+// Two trails show where their nodes' ancestors meet, and which subtrees make up the path between
+// them. A trail has a fixed size, so a node that's deeper than that has to be splayed first.
+
+import ./splay { Id, Side, Trees, max_walk, opposite }
+
+pub type Step = Int where 0 <= it <= max_walk
+
+// The trail's own node is at step 0, and the node above each one is at the next step.
+pub type Trail {
+  pub readonly ids: [Id; max_walk + 1] = [0; max_walk + 1],
+  pub readonly last: Step = 0,
+}
+
+pub inline fn Trail.new() -> Trail { Trail {} }
+
+// Climbs from two nodes side by side, so that their waits for memory overlap. It calls `visit` for
+// each node on the way, and returns false if either is too deep. An apex is above itself, so the
+// one that arrives first waits there, and the loop needs just one branch.
+pub inline fn climb_both(
+  trees: Trees,
+  a: Id,
+  b: Id,
+  edit first: Trail,
+  edit second: Trail,
+  visit: fn(Id),
+) -> Bool {
+  var x = a, y = b, x_steps = 0, y_steps = 0
+  for step in 0..=max_walk {
+    (first.ids[step], second.ids[step]) = (x, y)
+    (next_x, next_y) = (trees.above[x], trees.above[y])
+    visit(x)
+    visit(y)
+    if (next_x ^ x) | (next_y ^ y) == 0 {
+      (first.last, second.last) = (x_steps, y_steps)
+      return true
+    }
+
+    x_steps += Int(next_x != x)
+    y_steps += Int(next_y != y)
+    (x, y) = (next_x, next_y)
+  }
+
+  false
+}
+
+// The step of each trail at which the two first meet, if they're in the same tree.
+pub inline fn Trail.meet(self, other: Trail) -> (Step, Step)? {
+  if @ids[@last] != other.ids[other.last] { return none }
+  var mine = @last, theirs = other.last
+  while mine > 0 and theirs > 0 and @ids[mine - 1] == other.ids[theirs - 1] {
+    mine -= 1
+    theirs -= 1
+  }
+
+  (mine, theirs)
+}
+
+// Both trails enter the splay tree that they meet in, and the entry that's earlier in its path is
+// the lowest common ancestor of their nodes.
+pub inline fn Trail.common_ancestor(self, other: Trail, trees: Trees) -> Id? {
+  (mine, theirs) = try @meet(other)
+  (head_side, _) = trees.head_side(@ids[mine])
+  if @comes_from(trees, mine, head_side) { return @entry(trees, mine) }
+  if other.comes_from(trees, theirs, head_side) { return other.entry(trees, theirs) }
+  @ids[mine]
+}
+
+// Whether the trail comes to a step from that node's child on a side.
+fn Trail.comes_from(self, trees: Trees, step: Step, side: Side) -> Bool {
+  step > 0 and trees.flags[@ids[step - 1]].is_child(side)
+}
+
+// The trail's first node in the splay tree that it's in at a step.
+fn Trail.entry(self, trees: Trees, step: Step) -> Id {
+  var first = step
+  while first > 0 and not trees.flags[@ids[first - 1]].is_top() { first -= 1 }
+  @ids[first]
+}
+
+// A path in the forest, as a few stops. Each stands for the subtree on one side of a node, read
+// toward that node, and then the node itself.
+pub type Route {
+  pub readonly ids: [Id; max_walk + 1] = [0; max_walk + 1],
+  pub readonly sides: [Side; max_walk + 1] = [0; max_walk + 1],
+  pub readonly size: Step = 0,
+}
+
+pub inline fn Route.new() -> Route { Route {} }
+
+// Becomes the path from just after the node at one of a trail's steps to the trail's own node.
+pub inline fn Route.follow(edit self, trees: Trees, trail: Trail, from: Step) {
+  @size = 0
+  if from == 0 { return }
+
+  // `near` is the side of each node that faces where the route has come from. The node is on the
+  // route unless the trail leaves it on that side. That's a coin toss, so it's not a branch.
+  var flags = trees.flags[trail.ids[from - 1]], size = 0
+  var near = opposite(flags.side())
+  for step in reverse 1..from {
+    near = flags.head_side(near)
+    flags = trees.flags[trail.ids[step - 1]]
+    (@ids[size], @sides[size]) = (trail.ids[step], near)
+    size += Int(not flags.is_child(near))
+  }
+
+  (@ids[size], @sides[size]) = (trail.ids[0], flags.head_side(near))
+  @size = size + 1
+}
