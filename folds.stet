@@ -39,6 +39,8 @@ pub fn Folds.set_value(edit self, id: Id, take value: T) {
   @cells[id].value = value
 }
 
+pub inline fn Folds.join(self, first: T, second: T) -> T { @combine(first, second) }
+
 pub inline fn Folds.prefetch(self, id: Id) { @cells.prefetch(id) }
 
 // Folds the path between the nodes that two trails start from, if they're in the same tree.

@@ -11,6 +11,7 @@ must only panic explicitly
 
 import ./folds { Folds }
 import ./splay { Id, Trees, max_walk }
+import ./sweep { Sweep }
 import ./trail { Trail, climb_both }
 
 // Refers to a node for as long as its forest lasts, and to the same node in a copy of that forest.
@@ -22,7 +23,7 @@ Node is Equal
 // Nodes are numbered from 0 in the order that they were added, so this can index a list of yours.
 pub fn Node.index(self) -> Size { @id }
 
-pub type Forest<T: Owned + Copy> { trees: Trees, folds: Folds<T> }
+pub type Forest<T: Owned + Copy> { trees: Trees, folds: Folds<T>, sweep: Sweep<T> }
   claim @trees.size() == @folds.cells.size
 
   // Links, cuts, re-rooting and queries leave every node and its value alone.
@@ -62,7 +63,7 @@ NotLinked is Shown {
 pub fn Forest.new(take combine: fn(T, T) -> T) -> Forest<T> {
   claim result.size() == 0
 
-  Forest { trees: Trees.new(), folds: Folds.new(combine) }
+  Forest { trees: Trees.new(), folds: Folds.new(combine), sweep: Sweep.new() }
 }
 
 // The number of nodes.
@@ -88,6 +89,7 @@ pub fn Forest.set_value(edit self, node: Node<T>, take value: T) {
   id = @id_of(node)
   @folds.set_value(id, value)
   @trees.forget_folds(id)
+  @sweep.note_new_value()
 }
 
 // Makes `child` a child of `parent`. If it isn't the root of its tree, that tree is re-rooted at it
@@ -106,7 +108,7 @@ pub fn Forest.link(edit self, child: Node<T>, parent: Node<T>) fails WouldCycle 
 // that it had, or none if it was a root already.
 pub fn Forest.cut(edit self, node: Node<T>) -> Node<T>? {
   parent = try @parent(node)
-  @trees.split_before(node.id)
+  @detach(node.id, parent.id)
   parent
 }
 
@@ -114,9 +116,9 @@ pub fn Forest.cut(edit self, node: Node<T>) -> Node<T>? {
 // that.
 pub fn Forest.cut_between(edit self, a: Node<T>, b: Node<T>) fails NotLinked {
   if @parent(a) == b {
-    @trees.split_before(a.id)
+    @detach(a.id, b.id)
   } else if @parent(b) == a {
-    @trees.split_before(b.id)
+    @detach(b.id, a.id)
   } else {
     fail NotLinked {}
   }
@@ -163,8 +165,16 @@ pub fn Forest.common_ancestor(edit self, a: Node<T>, b: Node<T>) -> Node<T>? {
 // Combines the values on the path between two nodes, in order, with both ends included. Returns
 // none if they're in different trees.
 pub fn Forest.fold(edit self, from: Node<T>, to: Node<T>) -> T? {
+  (from_id, to_id) = (@id_of(from), @id_of(to))
+  if @sweep.reach(edit @trees, @folds, from_id, to_id) is some(id) { return @sweep.fold_at(id) }
+  @fold_by_trails(from_id, to_id)
+}
+
+fn Forest.fold_by_trails(edit self, from: Id, to: Id) -> T? {
+  proved require from < @size() and to < @size()
+
   var up = Trail.new(), down = Trail.new()
-  @find_trails(@id_of(from), @id_of(to), edit up, edit down, is_for_fold: true)
+  @find_trails(from, to, edit up, edit down, is_for_fold: true)
   @folds.fold(edit @trees, up, down)
 }
 
@@ -233,6 +243,13 @@ fn Forest.expose(edit self, id: Id) -> Id {
     if @trees.flags[top].is_apex() { return top }
     top = @trees.above[top]
   }
+}
+
+fn Forest.detach(edit self, child: Id, parent: Id) {
+  proved require child < @size()
+
+  @trees.split_before(child)
+  @sweep.note_cut(child, parent)
 }
 
 fn Forest.id_of(self, node: Node<T>) -> Id {

@@ -44,6 +44,28 @@ test "very deep trees agree with parent pointers" (seed: u64) {
   for _ in 0..40 { check_random_call(edit pair, edit rng) }
 }
 
+// Folds between one node and many others, in order or not, and in one direction or the other.
+fn check_sweep(edit pair: Pair, anchor: Int, edit rng: random.Rng) {
+  var others = List.filled_by(pair.nodes.size, index => index)
+  if rng.chance(0.5) { rng.shuffle(edit others) }
+  is_outward = rng.chance(0.7)
+  for other in others {
+    pair.check(if is_outward { :fold(anchor, other) } else { :fold(other, anchor) })
+    if rng.chance(0.03) { check_random_call(edit pair, edit rng) }
+    if rng.chance(0.01) { pair.add() }
+  }
+}
+
+test "runs of folds with one end in common agree with parent pointers" (seed: u64) {
+  var rng = random.new(seed), pair = grown_tree(25, rng.between(1, 10), edit rng), anchor = 0
+  for _ in 0..10 {
+    check_sweep(edit pair, anchor, edit rng)
+    for _ in 0..rng.below(6) { check_random_call(edit pair, edit rng) }
+    if rng.chance(0.3) { anchor = rng.below(pair.nodes.size) }
+    if rng.chance(0.3) { anchor = pair.model.root(anchor) }
+  }
+}
+
 // This doesn't consult the model, so it would catch a mistake that the two share.
 test "re-rooting changes no fold, and so nothing that's connected" (seed: u64) {
   var rng = random.new(seed), pair = grown_tree(10, 3, edit rng)

@@ -1,0 +1,146 @@
+// Shares work among a run of folds that have one end in common, such as from a root to every node.
+//
+// It keeps the fold between that end, the anchor, and each node that the run has reached. Those
+// nodes are always a connected part of the tree. So if a node is next to one of them, its path goes
+// through that one, and its fold takes a single `combine`.
+
+import ./folds { Folds }
+import ./splay { Id, Side, Trees, max_walk }
+
+// A sweep starts after this many folds in a row have shared an end.
+const min_run = 4
+
+// The first one needs a longer run in a large forest, since it takes memory for every node.
+const nodes_per_first_fold = 1024
+
+// After a fold that it couldn't help with, a sweep sits out some more, up to this many.
+const max_pause = 255
+
+type Pause = Int where 0 <= it <= max_pause
+
+type Mark {
+  // A node that this one has a link with, or else this node.
+  neighbor: Id,
+
+  // The last round that reached the node, or 0.
+  round: u32 = 0,
+}
+
+pub type Sweep<T: Owned + Copy> {
+  // The last fold's start and end, and how many folds before it in a row had each of those.
+  ends: [Id; 2] = [0, 0],
+  runs: [Int; 2] = [0, 0],
+
+  // While there's an anchor, `folds` has the fold of every node whose mark has this round.
+  anchor: Id? = none,
+  anchor_end: Side = 0,
+  round: u32 = 0,
+  marks: List<Mark> = [],
+  folds: List<T> = [],
+
+  pause: Pause = 0,
+  pause_left: Pause = 0,
+}
+
+pub fn Sweep.new() -> Sweep<T> { Sweep {} }
+
+// Links and re-rooting change no path, so these two are the only changes that a sweep has to hear
+// of.
+pub fn Sweep.note_new_value(edit self) { @stop() }
+
+pub fn Sweep.note_cut(edit self, a: Id, b: Id) {
+  @stop()
+  for id in [a, b] {
+    if id < @marks.size { @marks[id].neighbor = id }
+  }
+}
+
+fn Sweep.stop(edit self) {
+  @anchor = none
+  @runs = [0, 0]
+}
+
+// Returns the node whose entry in `folds` is the answer, or none if the sweep can't help.
+pub inline fn Sweep.reach(edit self, edit trees: Trees, values: Folds<T>, from: Id, to: Id) -> Id? {
+  (near, far) = if @anchor_end == 0 { (from, to) } else { (to, from) }
+  if @anchor != near or far >= @marks.size {
+    @watch(values, from, to)
+    return none
+  }
+
+  mark = @marks[far]
+  if mark.round == @round { return far }
+  if @marks[mark.neighbor].round == @round {
+    @extend(values, mark.neighbor, far)
+    return far
+  }
+
+  if @climb(edit trees, values, far) { far } else { none }
+}
+
+pub inline fn Sweep.fold_at(self, id: Id) -> read T { @folds[id] }
+
+// Starts a sweep if enough folds in a row have shared an end.
+inline fn Sweep.watch(edit self, values: Folds<T>, from: Id, to: Id) {
+  @runs = [
+    if from == @ends[0] { @runs[0] + 1 } else { 0 },
+    if to == @ends[1] { @runs[1] + 1 } else { 0 },
+  ]
+  @ends = [from, to]
+  needed = min_run + (values.cells.size - @marks.size) / nodes_per_first_fold
+  if @runs[0] >= needed { @start(values, 0) } else if @runs[1] >= needed { @start(values, 1) }
+}
+
+fn Sweep.start(edit self, values: Folds<T>, end: Side) {
+  if @round == u32.max_value() {
+    for edit mark in @marks { mark.round = 0 }
+    @round = 0
+  }
+
+  for id in @marks.size..values.cells.size {
+    @marks.push(Mark { neighbor: Id(id) })
+    @folds.push(values.value(Id(id)))
+  }
+
+  anchor = @ends[end]
+  (@anchor, @anchor_end, @runs) = (anchor, end, [0, 0])
+  @round += 1
+  @marks[anchor].round = @round
+  @folds[anchor] = values.value(anchor)
+}
+
+// Reaches a node from its neighbor.
+inline fn Sweep.extend(edit self, values: Folds<T>, neighbor: Id, id: Id) {
+  @folds[id] = if @anchor_end == 0 {
+    values.join(@folds[neighbor], values.value(id))
+  } else {
+    values.join(values.value(id), @folds[neighbor])
+  }
+
+  @marks[id].round = @round
+}
+
+// Looks for a near ancestor that has been reached, and comes back down from it.
+fn Sweep.climb(edit self, edit trees: Trees, values: Folds<T>, id: Id) -> Bool {
+  if @pause_left > 0 {
+    @pause_left -= 1
+    return false
+  }
+
+  var path = [id; max_walk + 1]
+  for step in 0..max_walk {
+    parent = trees.previous(path[step]) else break
+    if parent >= @marks.size { break }
+    @marks[path[step]].neighbor = parent
+    path[step + 1] = parent
+    if @marks[parent].round == @round {
+      for below in reverse 0..=step { @extend(values, path[below + 1], path[below]) }
+      @pause = 0
+      return true
+    }
+  }
+
+  @pause = min(2 * @pause + 1, max_pause)
+  @pause_left = @pause
+  false
+}
