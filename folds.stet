@@ -10,13 +10,14 @@ import ./trail { Route, Trail }
 // A list of stale folds that has grown longer than this is freed, since few queries need one.
 const max_idle_stale = 1024
 
-// `folds[side]` reads the node's subtree starting from that side. It only means something while the
-// node's flags say `has_fold(side)`.
-pub type Cell<T: Owned + Copy> { value: T, folds: [T; 2] }
-
 pub type Folds<T: Owned + Copy> {
   combine: fn(T, T) -> T,
-  pub readonly cells: List<Cell<T>> = [],
+  values: List<T> = [],
+
+  // `cache[id][side]` reads a node's subtree starting from that side. It only means something while
+  // the node's flags say `has_fold(side)`. The list only grows when a fold is stored, so a forest
+  // that has never folded through a splay tree has none.
+  cache: List<[T; 2]> = [],
 
   // The folds that the current query has to work out, each before those of its children.
   stale: List<Reading> = [],
@@ -24,24 +25,26 @@ pub type Folds<T: Owned + Copy> {
 
 pub fn Folds.new(take combine: fn(T, T) -> T) -> Folds<T> { Folds { combine } }
 
-pub fn Folds.add(edit self, take value: T) { @cells.push(Cell { folds: [value, value], value }) }
+pub fn Folds.size(self) -> Size { @values.size }
+
+pub fn Folds.add(edit self, take value: T) { @values.push(value) }
 
 pub fn Folds.value(self, id: Id) -> read T {
-  proved require id < @cells.size
+  proved require id < @values.size
 
-  @cells[id].value
+  @values[id]
 }
 
 // The caller has to forget the folds that the old value was in.
 pub fn Folds.set_value(edit self, id: Id, take value: T) {
-  proved require id < @cells.size
+  proved require id < @values.size
 
-  @cells[id].value = value
+  @values[id] = value
 }
 
 pub inline fn Folds.join(self, first: T, second: T) -> T { @combine(first, second) }
 
-pub inline fn Folds.prefetch(self, id: Id) { @cells.prefetch(id) }
+pub inline fn Folds.prefetch(self, id: Id) { @values.prefetch(id) }
 
 // Folds the path between the nodes that two trails start from, if they're in the same tree.
 pub fn Folds.fold(edit self, edit trees: Trees, from: Trail, to: Trail) -> T? {
@@ -103,9 +106,10 @@ inline fn Reading.child(self, trees: Trees, side: Side) -> Reading? {
 // Starts to load a subtree's fold, and lists it if it's out of date.
 inline fn Folds.request(edit self, trees: Trees, subtree: Reading?) {
   part = subtree else return
-  @prefetch(part.id)
+  @cache.prefetch(part.id)
   if not trees.flags[part.id].has_fold(part.start) {
     trees.children.prefetch(part.id)
+    @prefetch(part.id)
     @stale.push(part)
   }
 }
@@ -113,6 +117,8 @@ inline fn Folds.request(edit self, trees: Trees, subtree: Reading?) {
 // Works out the stale folds, and those that they need. A splay tree can be as deep as it's large,
 // so this doesn't recurse.
 fn Folds.refresh(edit self, edit trees: Trees) {
+  for id in @cache.size..@values.size { @cache.push([@values[id], @values[id]]) }
+
   var next = 0
   while next < @stale.size {
     whole = @stale[next]
@@ -123,7 +129,7 @@ fn Folds.refresh(edit self, edit trees: Trees) {
 
   while @stale.pop() is some(whole) {
     value = @value(whole.id)
-    @cells[whole.id].folds[whole.start] = match (whole.before(trees), whole.after(trees)) {
+    @cache[whole.id][whole.start] = match (whole.before(trees), whole.after(trees)) {
       (some(first), some(last)) => @combine(@combine(@cached(first), value), @cached(last))
       (some(first), none) => @combine(@cached(first), value)
       (none, some(last)) => @combine(value, @cached(last))
@@ -136,8 +142,4 @@ fn Folds.refresh(edit self, edit trees: Trees) {
   if next > max_idle_stale { @stale = [] }
 }
 
-fn Folds.cached(self, reading: Reading) -> read T {
-  proved require reading.id < @cells.size
-
-  @cells[reading.id].folds[reading.start]
-}
+fn Folds.cached(self, reading: Reading) -> read T { @cache[reading.id][reading.start] }

@@ -24,7 +24,7 @@ Node is Equal
 pub fn Node.index(self) -> Size { @id }
 
 pub type Forest<T: Owned + Copy> { trees: Trees, folds: Folds<T>, sweep: Sweep<T> }
-  claim @trees.size() == @folds.cells.size
+  claim @trees.size() == @folds.size()
 
   // Links, cuts, re-rooting and queries leave every node and its value alone.
   claim every pub method except [add, set_value] { @has_same_nodes(old self) }

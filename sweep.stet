@@ -87,7 +87,7 @@ inline fn Sweep.watch(edit self, values: Folds<T>, from: Id, to: Id) {
     if to == @ends[1] { @runs[1] + 1 } else { 0 },
   ]
   @ends = [from, to]
-  needed = min_run + (values.cells.size - @marks.size) / nodes_per_first_fold
+  needed = min_run + (values.size() - @marks.size) / nodes_per_first_fold
   if @runs[0] >= needed { @start(values, 0) } else if @runs[1] >= needed { @start(values, 1) }
 }
 
@@ -97,7 +97,7 @@ fn Sweep.start(edit self, values: Folds<T>, end: Side) {
     @round = 0
   }
 
-  for id in @marks.size..values.cells.size {
+  for id in @marks.size..values.size() {
     @marks.push(Mark { neighbor: Id(id) })
     @folds.push(values.value(Id(id)))
   }

@@ -86,6 +86,16 @@ test "a new value replaces the old one in folds that were already worked out" {
   expect letters.value(b) == "B" and letters.fold(d, c) == "dBac"
 }
 
+test "nodes that are added after a fold are in later ones" {
+  var (letters, [_, _, c, d, _, _]) = sample()
+  letters.reroot(d)
+  expect letters.fold(d, c) == "dbac"
+  [x, y, z] = ["x", "y", "z"].map(name => letters.add(name)) else never
+  for (child, parent) in [(x, c), (y, x), (z, y)] { letters.link(child, parent) }
+  letters.reroot(z)
+  expect letters.fold(d, z) == "dbacxyz" and letters.fold(z, d) == "zyxcabd"
+}
+
 test "a copy has the same nodes, and changes by itself" {
   var (letters, [_, b, c, d, _, _]) = sample()
   var draft = copy letters
