@@ -4,7 +4,7 @@
 // them, and just in the direction that it needs, so no other call has to run `combine`. Each one
 // that's worked out is paid for by the step that marked it.
 
-import ./splay { Id, Side, Trees, opposite }
+import ./splay { Id, Side, Trees, is_within, opposite }
 import ./trail { Route, Trail }
 
 // A list of stale folds that has grown longer than this is freed, since few queries need one.
@@ -22,6 +22,7 @@ pub type Folds<T: Owned + Copy> {
   // The folds that the current query has to work out, each before those of its children.
   stale: List<Reading> = [],
 }
+  claim every reading in @stale { reading.id < @values.size }
 
 pub fn Folds.new(take combine: fn(T, T) -> T) -> Folds<T> { Folds { combine } }
 
@@ -48,13 +49,15 @@ pub inline fn Folds.prefetch(self, id: Id) { @values.prefetch(id) }
 
 // Folds the path between the nodes that two trails start from, if they're in the same tree.
 pub fn Folds.fold(edit self, edit trees: Trees, from: Trail, to: Trail) -> T? {
+  proved require 0 < @size() == trees.size()
+  proved require from.is_within(trees.size()) and to.is_within(trees.size())
+
   (from_step, to_step) = try from.meet(to)
   var back = Route.new(), forth = Route.new()
   back.follow(trees, from, from_step)
   forth.follow(trees, to, to_step)
 
   // Everything is asked for before any of it is used, so that the waits for memory overlap.
-  @stale.clear()
   for stop in 0..back.size { @request(trees, subtree(trees, back, stop, 1)) }
   for stop in 0..forth.size { @request(trees, subtree(trees, forth, stop, 0)) }
   if not @stale.is_empty() { @refresh(edit trees) }
@@ -78,6 +81,8 @@ type Reading { id: Id, start: Side }
 
 // The subtree at one of a route's stops. It's read against the route if `mirror` is 1.
 inline fn subtree(trees: Trees, route: Route, stop: Int, mirror: Side) -> Reading? {
+  proved require 0 <= stop < route.size and route.is_within(trees.size())
+
   side = route.sides[stop]
   Reading { id: route.ids[stop], start: side ^ mirror }.child(trees, side)
 }
@@ -105,6 +110,8 @@ inline fn Reading.child(self, trees: Trees, side: Side) -> Reading? {
 
 // Starts to load a subtree's fold, and lists it if it's out of date.
 inline fn Folds.request(edit self, trees: Trees, subtree: Reading?) {
+  proved require @size() == trees.size() and is_within(subtree?.id, trees.size())
+
   part = subtree else return
   @cache.prefetch(part.id)
   if not trees.flags[part.id].has_fold(part.start) {
@@ -117,6 +124,8 @@ inline fn Folds.request(edit self, trees: Trees, subtree: Reading?) {
 // Works out the stale folds, and those that they need. A splay tree can be as deep as it's large,
 // so this doesn't recurse.
 fn Folds.refresh(edit self, edit trees: Trees) {
+  proved require @size() == trees.size()
+
   for id in @cache.size..@values.size { @cache.push([@values[id], @values[id]]) }
 
   var next = 0
@@ -142,4 +151,7 @@ fn Folds.refresh(edit self, edit trees: Trees) {
   if next > max_idle_stale { @stale = [] }
 }
 
-fn Folds.cached(self, reading: Reading) -> read T { @cache[reading.id][reading.start] }
+fn Folds.cached(self, reading: Reading) -> read T {
+  if reading.id >= @cache.size { panic("a fold is stored before it's read") }
+  @cache[reading.id][reading.start]
+}

@@ -24,7 +24,7 @@ Node is Equal
 pub fn Node.index(self) -> Size { @id }
 
 pub type Forest<T: Owned + Copy> { trees: Trees, folds: Folds<T>, sweep: Sweep<T> }
-  claim @trees.size() == @folds.size()
+  claim @trees.size() == @folds.size() and @sweep.size() <= @trees.size()
 
   // Links, cuts, re-rooting and queries leave every node and its value alone.
   claim every pub method except [add, set_value] { @has_same_nodes(old self) }
@@ -188,6 +188,8 @@ inline fn Forest.find_trails(
   is_for_fold: Bool,
 ) {
   proved require a < @size() and b < @size()
+  proved require first.is_within(@size()) and second.is_within(@size())
+  claim first.is_within(@size()) and second.is_within(@size())
 
   loop {
     fits = climb_both(@trees, a, b, edit first, edit second, id => if is_for_fold {
@@ -233,7 +235,7 @@ inline fn Forest.make_root(edit self, id: Id) -> Id {
 // Textbooks go on to splay the node, but the time bound doesn't need that, and most callers don't.
 fn Forest.expose(edit self, id: Id) -> Id {
   proved require id < @size()
-  tested claim result < @size()
+  claim result < @size()
 
   var top = id, tail: Id? = none
   loop {

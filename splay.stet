@@ -73,11 +73,11 @@ pub type Trees {
   // How far the walks since the last splay have gone beyond `free_steps` each.
   debt: Debt = 0,
 }
-  claim @children.size == @above.size and @flags.size == @above.size
+  claim @children.size == @above.size and @flags.size == @above.size and @above.size <= 1 << 32
 
   // No link leads outside the lists.
-  tested claim every id in @above { id < @above.size }
-  tested claim every pair in @children { pair[0] < @above.size and pair[1] < @above.size }
+  claim every id in @above { id < @above.size }
+  claim every pair in @children { pair[0] < @above.size and pair[1] < @above.size }
   claim every method except [add] { @above.size == old @above.size }
 
 pub spec fn is_within(link: Id?, size: Int) -> Bool {
@@ -209,7 +209,7 @@ pub fn Trees.split_before(edit self, id: Id) {
 // Counts a walk, and says whether it's time to splay the node at its deep end.
 pub inline fn Trees.should_splay(edit self, steps: Int) -> Bool {
   is_long = steps > min(2 * @size().bit_width(), max_walk)
-  if not is_long and Debt.of(max(@debt + steps - free_steps, 0)) is some(debt) {
+  if not is_long and Debt.of(max(@debt + steps, free_steps) - free_steps) is some(debt) {
     @debt = debt
     return false
   }
@@ -293,7 +293,7 @@ pub fn Trees.previous(edit self, id: Id) -> Id? {
 // The node at one end of a subtree, which took `steps` to reach.
 inline fn Trees.end_of(edit self, subtree: Id, end: Side, steps: Int) -> Id {
   proved require subtree < @size()
-  tested claim result < @size()
+  claim result < @size()
 
   var id = subtree, side = end, depth = steps
   while @child(id, side) is some(child) {

@@ -5,7 +5,7 @@
 // through that one, and its fold takes a single `combine`.
 
 import ./folds { Folds }
-import ./splay { Id, Side, Trees, max_walk }
+import ./splay { Id, Side, Trees, is_within, max_walk }
 
 // A sweep starts after this many folds in a row have shared an end.
 const min_run = 4
@@ -28,24 +28,32 @@ type Mark {
 
 pub type Sweep<T: Owned + Copy> {
   // The last fold's start and end, and how many folds before it in a row had each of those.
-  ends: [Id; 2] = [0, 0],
-  runs: [Int; 2] = [0, 0],
+  last_from: Id = 0,
+  last_to: Id = 0,
+  from_run: Int = 0,
+  to_run: Int = 0,
 
   // While there's an anchor, `folds` has the fold of every node whose mark has this round.
   anchor: Id? = none,
-  anchor_end: Side = 0,
   round: u32 = 0,
   marks: List<Mark> = [],
   folds: List<T> = [],
 
+  // This is 0 if the folds start at the anchor, and 1 if they end there.
+  anchor_end: Side = 0,
+
   pause: Pause = 0,
   pause_left: Pause = 0,
 }
+  claim @folds.size == @marks.size
+  claim every mark in @marks { mark.neighbor < @marks.size }
 
 pub fn Sweep.new() -> Sweep<T> { Sweep {} }
 
-// Links and re-rooting change no path, so these two are the only changes that a sweep has to hear
-// of.
+// The number of nodes that it has room for.
+pub fn Sweep.size(self) -> Size { @marks.size }
+
+// Links and re-rooting change no path, so only new values and cuts end a sweep.
 pub fn Sweep.note_new_value(edit self) { @stop() }
 
 pub fn Sweep.note_cut(edit self, a: Id, b: Id) {
@@ -55,13 +63,14 @@ pub fn Sweep.note_cut(edit self, a: Id, b: Id) {
   }
 }
 
-fn Sweep.stop(edit self) {
-  @anchor = none
-  @runs = [0, 0]
-}
+fn Sweep.stop(edit self) { (@anchor, @from_run, @to_run) = (none, 0, 0) }
 
 // Returns the node whose entry in `folds` is the answer, or none if the sweep can't help.
 pub inline fn Sweep.reach(edit self, edit trees: Trees, values: Folds<T>, from: Id, to: Id) -> Id? {
+  proved require @size() <= values.size() == trees.size()
+  proved require from < trees.size() and to < trees.size()
+  claim is_within(result, @size()) and @size() <= values.size()
+
   (near, far) = if @anchor_end == 0 { (from, to) } else { (to, from) }
   if @anchor != near or far >= @marks.size {
     @watch(values, from, to)
@@ -78,20 +87,32 @@ pub inline fn Sweep.reach(edit self, edit trees: Trees, values: Folds<T>, from: 
   if @climb(edit trees, values, far) { far } else { none }
 }
 
-pub inline fn Sweep.fold_at(self, id: Id) -> read T { @folds[id] }
+pub inline fn Sweep.fold_at(self, id: Id) -> read T {
+  proved require id < @size()
+
+  @folds[id]
+}
 
 // Starts a sweep if enough folds in a row have shared an end.
 inline fn Sweep.watch(edit self, values: Folds<T>, from: Id, to: Id) {
-  @runs = [
-    if from == @ends[0] { @runs[0] + 1 } else { 0 },
-    if to == @ends[1] { @runs[1] + 1 } else { 0 },
-  ]
-  @ends = [from, to]
+  proved require @size() <= values.size() <= 1 << 32 and from < values.size() and to < values.size()
+  claim @size() <= values.size()
+
+  if from == @last_from { @from_run += 1 } else { @from_run = 0 }
+  if to == @last_to { @to_run += 1 } else { @to_run = 0 }
+  (@last_from, @last_to) = (from, to)
   needed = min_run + (values.size() - @marks.size) / nodes_per_first_fold
-  if @runs[0] >= needed { @start(values, 0) } else if @runs[1] >= needed { @start(values, 1) }
+  if @from_run >= needed {
+    @start(values, from, 0)
+  } else if @to_run >= needed {
+    @start(values, to, 1)
+  }
 }
 
-fn Sweep.start(edit self, values: Folds<T>, end: Side) {
+fn Sweep.start(edit self, values: Folds<T>, anchor: Id, end: Side) {
+  proved require @size() <= values.size() <= 1 << 32 and anchor < values.size()
+  claim @size() == values.size()
+
   if @round == u32.max_value() {
     for edit mark in @marks { mark.round = 0 }
     @round = 0
@@ -102,8 +123,7 @@ fn Sweep.start(edit self, values: Folds<T>, end: Side) {
     @folds.push(values.value(Id(id)))
   }
 
-  anchor = @ends[end]
-  (@anchor, @anchor_end, @runs) = (anchor, end, [0, 0])
+  (@anchor, @anchor_end, @from_run, @to_run) = (anchor, end, 0, 0)
   @round += 1
   @marks[anchor].round = @round
   @folds[anchor] = values.value(anchor)
@@ -111,6 +131,8 @@ fn Sweep.start(edit self, values: Folds<T>, end: Side) {
 
 // Reaches a node from its neighbor.
 inline fn Sweep.extend(edit self, values: Folds<T>, neighbor: Id, id: Id) {
+  proved require @size() <= values.size() and neighbor < @size() and id < @size()
+
   @folds[id] = if @anchor_end == 0 {
     values.join(@folds[neighbor], values.value(id))
   } else {
@@ -122,6 +144,8 @@ inline fn Sweep.extend(edit self, values: Folds<T>, neighbor: Id, id: Id) {
 
 // Looks for a near ancestor that has been reached, and comes back down from it.
 fn Sweep.climb(edit self, edit trees: Trees, values: Folds<T>, id: Id) -> Bool {
+  proved require id < @size() <= values.size() == trees.size()
+
   if @pause_left > 0 {
     @pause_left -= 1
     return false

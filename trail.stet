@@ -15,6 +15,10 @@ pub type Trail {
 
 pub inline fn Trail.new() -> Trail { Trail {} }
 
+pub spec fn Trail.is_within(self, size: Int) -> Bool {
+  every id in @ids { id < size }
+}
+
 // Climbs from two nodes side by side, so that their waits for memory overlap. It calls `visit` for
 // each node on the way, and returns false if either is too deep. An apex is above itself, so the
 // one that arrives first waits there, and the loop needs just one branch.
@@ -26,6 +30,10 @@ pub inline fn climb_both(
   edit second: Trail,
   visit: fn(Id),
 ) -> Bool {
+  proved require a < trees.size() and b < trees.size()
+  proved require first.is_within(trees.size()) and second.is_within(trees.size())
+  claim first.is_within(trees.size()) and second.is_within(trees.size())
+
   var x = a, y = b, x_steps = 0, y_steps = 0
   for step in 0..=max_walk {
     (first.ids[step], second.ids[step]) = (x, y)
@@ -60,6 +68,8 @@ pub inline fn Trail.meet(self, other: Trail) -> (Step, Step)? {
 // Both trails enter the splay tree that they meet in, and the entry that's earlier in its path is
 // the lowest common ancestor of their nodes.
 pub inline fn Trail.common_ancestor(self, other: Trail, trees: Trees) -> Id? {
+  proved require @is_within(trees.size()) and other.is_within(trees.size())
+
   (mine, theirs) = try @meet(other)
   (head_side, _) = trees.head_side(@ids[mine])
   if @comes_from(trees, mine, head_side) { return @entry(trees, mine) }
@@ -69,11 +79,15 @@ pub inline fn Trail.common_ancestor(self, other: Trail, trees: Trees) -> Id? {
 
 // Whether the trail comes to a step from that node's child on a side.
 fn Trail.comes_from(self, trees: Trees, step: Step, side: Side) -> Bool {
+  proved require @is_within(trees.size())
+
   step > 0 and trees.flags[@ids[step - 1]].is_child(side)
 }
 
 // The trail's first node in the splay tree that it's in at a step.
 fn Trail.entry(self, trees: Trees, step: Step) -> Id {
+  proved require @is_within(trees.size())
+
   var first = step
   while first > 0 and not trees.flags[@ids[first - 1]].is_top() { first -= 1 }
   @ids[first]
@@ -89,8 +103,15 @@ pub type Route {
 
 pub inline fn Route.new() -> Route { Route {} }
 
+pub spec fn Route.is_within(self, size: Int) -> Bool {
+  every id in @ids { id < size }
+}
+
 // Becomes the path from just after the node at one of a trail's steps to the trail's own node.
 pub inline fn Route.follow(edit self, trees: Trees, trail: Trail, from: Step) {
+  proved require @is_within(trees.size()) and trail.is_within(trees.size())
+  claim @is_within(trees.size())
+
   @size = 0
   if from == 0 { return }
 
