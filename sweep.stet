@@ -4,8 +4,9 @@
 // nodes are always a connected part of the tree. So if a node is next to one of them, its path goes
 // through that one, and its fold takes a single `combine`.
 
+import hint
 import ./folds { Folds }
-import ./splay { Id, Side, Trees, is_within, max_walk }
+import ./splay { Id, Side, Trees, max_walk }
 
 // A sweep starts after this many folds in a row have shared an end.
 const min_run = 4
@@ -65,11 +66,11 @@ pub fn Sweep.note_cut(edit self, a: Id, b: Id) {
 
 fn Sweep.stop(edit self) { (@anchor, @from_run, @to_run) = (none, 0, 0) }
 
-// Returns the node whose entry in `folds` is the answer, or none if the sweep can't help.
-pub inline fn Sweep.reach(edit self, edit trees: Trees, values: Folds<T>, from: Id, to: Id) -> Id? {
+// Folds a path, or returns none if the sweep can't help with it.
+pub inline fn Sweep.fold(edit self, edit trees: Trees, values: Folds<T>, from: Id, to: Id) -> T? {
   proved require @size() <= values.size() == trees.size()
   proved require from < trees.size() and to < trees.size()
-  claim is_within(result, @size()) and @size() <= values.size()
+  claim @size() <= values.size()
 
   (near, far) = if @anchor_end == 0 { (from, to) } else { (to, from) }
   if @anchor != near or far >= @marks.size {
@@ -78,19 +79,15 @@ pub inline fn Sweep.reach(edit self, edit trees: Trees, values: Folds<T>, from: 
   }
 
   mark = @marks[far]
-  if mark.round == @round { return far }
+  if mark.round == @round { return @folds[far] }
   if @marks[mark.neighbor].round == @round {
-    @extend(values, mark.neighbor, far)
-    return far
+    // Reading this back from `folds` would make the caller wait for the store.
+    total = @extended(values, mark.neighbor, far)
+    @keep(far, total)
+    return total
   }
 
-  if @climb(edit trees, values, far) { far } else { none }
-}
-
-pub inline fn Sweep.fold_at(self, id: Id) -> read T {
-  proved require id < @size()
-
-  @folds[id]
+  if @climb(edit trees, values, far) { @folds[far] } else { none }
 }
 
 // Starts a sweep if enough folds in a row have shared an end.
@@ -113,6 +110,7 @@ fn Sweep.start(edit self, values: Folds<T>, anchor: Id, end: Side) {
   proved require @size() <= values.size() <= 1 << 32 and anchor < values.size()
   claim @size() == values.size()
 
+  hint.no_inline()  // Inlined, this slows the usual case.
   if @round == u32.max_value() {
     for edit mark in @marks { mark.round = 0 }
     @round = 0
@@ -125,20 +123,24 @@ fn Sweep.start(edit self, values: Folds<T>, anchor: Id, end: Side) {
 
   (@anchor, @anchor_end, @from_run, @to_run) = (anchor, end, 0, 0)
   @round += 1
-  @marks[anchor].round = @round
-  @folds[anchor] = values.value(anchor)
+  @keep(anchor, values.value(anchor))
 }
 
-// Reaches a node from its neighbor.
-inline fn Sweep.extend(edit self, values: Folds<T>, neighbor: Id, id: Id) {
-  proved require @size() <= values.size() and neighbor < @size() and id < @size()
+// The fold of a node whose neighbor has been reached.
+inline fn Sweep.extended(self, values: Folds<T>, neighbor: Id, id: Id) -> T {
+  proved require neighbor < @size() and id < values.size()
 
-  @folds[id] = if @anchor_end == 0 {
+  if @anchor_end == 0 {
     values.join(@folds[neighbor], values.value(id))
   } else {
     values.join(values.value(id), @folds[neighbor])
   }
+}
 
+inline fn Sweep.keep(edit self, id: Id, take total: T) {
+  proved require id < @size()
+
+  @folds[id] = total
   @marks[id].round = @round
 }
 
@@ -146,6 +148,7 @@ inline fn Sweep.extend(edit self, values: Folds<T>, neighbor: Id, id: Id) {
 fn Sweep.climb(edit self, edit trees: Trees, values: Folds<T>, id: Id) -> Bool {
   proved require id < @size() <= values.size() == trees.size()
 
+  hint.no_inline()  // Inlined, this slows the usual case.
   if @pause_left > 0 {
     @pause_left -= 1
     return false
@@ -158,7 +161,10 @@ fn Sweep.climb(edit self, edit trees: Trees, values: Folds<T>, id: Id) -> Bool {
     @marks[path[step]].neighbor = parent
     path[step + 1] = parent
     if @marks[parent].round == @round {
-      for below in reverse 0..=step { @extend(values, path[below + 1], path[below]) }
+      for below in reverse 0..=step {
+        @keep(path[below], @extended(values, path[below + 1], path[below]))
+      }
+
       @pause = 0
       return true
     }
