@@ -44,6 +44,19 @@ test "very deep trees agree with parent pointers" (seed: u64) {
   for _ in 0..40 { check_random_call(edit pair, edit rng) }
 }
 
+// Most calls splay nothing, so it takes many re-rootings and folds to fill the cache and then test
+// it.
+test "cached folds are forgotten when their paths are split or joined" (seed: u64) {
+  var rng = random.new(seed), pair = grown_tree(12, 2, edit rng)
+  for _ in 0..40 {
+    node = rng.below(12)
+    if rng.chance(0.5) { pair.check(:cut(node)) }
+    pair.check(:reroot(rng.below(12)))
+    pair.check(:link(node, rng.below(12)))
+    for _ in 0..15 { pair.check(:fold(rng.below(12), rng.below(12))) }
+  }
+}
+
 // Folds between one node and many others, in order or not, and in one direction or the other.
 fn check_sweep(edit pair: Pair, anchor: Int, edit rng: random.Rng) {
   var others = List.filled_by(pair.nodes.size, index => index)
