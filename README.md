@@ -56,8 +56,8 @@ These are the programs in bench/, on a shared server. To time one, run `stet bui
 | Program | Its job | Time | Memory |
 |-|-|-|-|
 | planner | Keeps the widest spanning tree of 200,000 sites, through a million offers of cables | 1.15 s | 31 MB |
-| animation | Folds 3 by 4 matrices from a floor to each of 20,000 joints, in 1,000 frames | 0.31 s | 4.7 MB |
-| mixed | Makes two million random calls on a million nodes | 1.0 s | 44 MB |
+| animation | Folds 3 by 4 matrices from a floor to each of 20,000 joints, in 1,000 frames | 0.30 s | 4.7 MB |
+| mixed | Makes two million random calls on a million nodes | 1.0 s | 43 MB |
 
 bench/unusual.stet times tiny forests, texts and repeated calls. On trees of a million nodes, test/million_nodes.stet measured 0.2 to 0.7 µs to find a common ancestor or to cut and link at random, and 0.8 to 1.4 µs for a random fold. Calls that moved along a chain in order took 0.02 to 0.3 µs.
 

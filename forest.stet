@@ -9,7 +9,6 @@ pub module
 
 must only panic explicitly
 
-import hint
 import ./folds { Folds }
 import ./splay { Id, Trees, max_walk }
 import ./sweep { Sweep }
@@ -167,14 +166,14 @@ pub fn Forest.common_ancestor(edit self, a: Node<T>, b: Node<T>) -> Node<T>? {
 // none if they're in different trees.
 pub fn Forest.fold(edit self, from: Node<T>, to: Node<T>) -> T? {
   (from_id, to_id) = (@id_of(from), @id_of(to))
-  if @sweep.fold(edit @trees, @folds, from_id, to_id) is some(total) { return total }
-  @fold_by_trails(from_id, to_id)
+  if @sweep.step(@folds, from_id, to_id) is some(total) { return total }
+  @search_and_fold(from_id, to_id)
 }
 
-fn Forest.fold_by_trails(edit self, from: Id, to: Id) -> T? {
+fn Forest.search_and_fold(edit self, from: Id, to: Id) -> T? {
   proved require from < @size() and to < @size()
 
-  hint.no_inline()  // Inlined, this slows the folds that a sweep answers.
+  if @sweep.search(edit @trees, @folds, from, to) is some(total) { return total }
   var up = Trail.new(), down = Trail.new()
   @find_trails(from, to, edit up, edit down, is_for_fold: true)
   @folds.fold(edit @trees, up, down)

@@ -4,7 +4,6 @@
 // nodes are always a connected part of the tree. So if a node is next to one of them, its path goes
 // through that one, and its fold takes a single `combine`.
 
-import hint
 import ./folds { Folds }
 import ./splay { Id, Side, Trees, max_walk }
 
@@ -66,28 +65,40 @@ pub fn Sweep.note_cut(edit self, a: Id, b: Id) {
 
 fn Sweep.stop(edit self) { (@anchor, @from_run, @to_run) = (none, 0, 0) }
 
-// Folds a path, or returns none if the sweep can't help with it.
-pub inline fn Sweep.fold(edit self, edit trees: Trees, values: Folds<T>, from: Id, to: Id) -> T? {
+// Folds a path whose far end has been reached, or is next to a node that has. That's the usual
+// case, and it's apart from `search` so that it compiles to a small function.
+pub inline fn Sweep.step(edit self, values: Folds<T>, from: Id, to: Id) -> T? {
+  proved require @size() <= values.size()
+
+  far = try @far_end(from, to)
+  mark = @marks[far]
+  if mark.round == @round { return @folds[far] }
+  if @marks[mark.neighbor].round != @round { return none }
+
+  // Reading this back from `folds` would make the caller wait for the store.
+  total = @extended(values, mark.neighbor, far)
+  @keep(far, total)
+  total
+}
+
+// Tries a path that `step` couldn't fold, and returns none if the sweep can't help with it.
+pub fn Sweep.search(edit self, edit trees: Trees, values: Folds<T>, from: Id, to: Id) -> T? {
   proved require @size() <= values.size() == trees.size()
   proved require from < trees.size() and to < trees.size()
   claim @size() <= values.size()
 
-  (near, far) = if @anchor_end == 0 { (from, to) } else { (to, from) }
-  if @anchor != near or far >= @marks.size {
+  far = @far_end(from, to) else {
     @watch(values, from, to)
     return none
   }
 
-  mark = @marks[far]
-  if mark.round == @round { return @folds[far] }
-  if @marks[mark.neighbor].round == @round {
-    // Reading this back from `folds` would make the caller wait for the store.
-    total = @extended(values, mark.neighbor, far)
-    @keep(far, total)
-    return total
-  }
-
   if @climb(edit trees, values, far) { @folds[far] } else { none }
+}
+
+// If a path has the anchor at the right end, this is its other end, provided there's room for that.
+inline fn Sweep.far_end(self, from: Id, to: Id) -> Id? {
+  (near, far) = if @anchor_end == 0 { (from, to) } else { (to, from) }
+  if @anchor == near and far < @marks.size { far } else { none }
 }
 
 // Starts a sweep if enough folds in a row have shared an end.
@@ -110,7 +121,6 @@ fn Sweep.start(edit self, values: Folds<T>, anchor: Id, end: Side) {
   proved require @size() <= values.size() <= 1 << 32 and anchor < values.size()
   claim @size() == values.size()
 
-  hint.no_inline()  // Inlined, this slows the usual case.
   if @round == u32.max_value() {
     for edit mark in @marks { mark.round = 0 }
     @round = 0
@@ -148,7 +158,6 @@ inline fn Sweep.keep(edit self, id: Id, take total: T) {
 fn Sweep.climb(edit self, edit trees: Trees, values: Folds<T>, id: Id) -> Bool {
   proved require id < @size() <= values.size() == trees.size()
 
-  hint.no_inline()  // Inlined, this slows the usual case.
   if @pause_left > 0 {
     @pause_left -= 1
     return false
