@@ -64,10 +64,10 @@ bench/unusual.stet times tiny forests, texts and repeated calls. On trees of a m
 ## What's proved, and what's tested
 These are proved, with Int as the value type:
 - `add` returns a new node with the value that it was given, and `set_value` changes that one node's value. No other call adds or loses a node or changes a value, even if it's refused.
-- No index in the package is ever out of range, and none of its arithmetic overflows.
+- No index in the package is ever out of range, and none of its arithmetic overflows, apart from the counts below.
 
 These are only tested:
 - Parents, roots, connectivity, common ancestors, folds and refusals match a model of plain parent pointers, on random runs of every call, and on runs of folds that share an end. Re-rooting changes no fold.
 - Calls end, within the time bound. The tests count steps on awkward shapes, and run a million nodes.
 
-These are checked at run time, and panic: a node whose index the forest doesn't have, a full forest, and a read from the cache of folds before it has room for that node. Nothing checks that `combine` is associative.
+These are checked at run time, and panic: a node whose index the forest doesn't have, a full forest, a count of steps or folds that reaches 2^63, and a read from the cache of folds before it has room for that node. Nothing checks that `combine` is associative.
