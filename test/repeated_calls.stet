@@ -1,0 +1,88 @@
+// Makes one call again and again on a long chain. A call that doesn't shorten a long walk has to
+// repeat it, and is then thousands of times too slow. Unlike the counts of steps in forest.tests,
+// this assumes nothing about where a call spends its time.
+
+import forest { Forest, Node }
+
+const size = 200_000
+
+// Each job takes well under a second, and one whose calls took linear time would need a minute.
+const job_limit = 10s
+
+type Call =
+  | parent
+  | root
+  | is_connected
+  | common_ancestor
+  | fold
+  | set_and_fold
+  | reroot_both
+  | refused_link
+  | refused_cut
+  | cut_and_link
+
+// Returns whether the answer suits two nodes that are connected, but aren't next to each other.
+fn make(call: Call, edit chain: Forest<Int>, a: Node<Int>, b: Node<Int>) -> Bool {
+  length = (a.index() - b.index()).abs() + 1
+  match call {
+    :parent => chain.parent(a) != b
+    :root => chain.root(a) == chain.root(b)
+    :is_connected => chain.is_connected(a, b)
+    :common_ancestor => chain.common_ancestor(a, b) is not none
+    :fold => chain.fold(a, b) == length
+    :set_and_fold => {
+      chain.set_value(a, 1)
+      chain.fold(a, b) == length
+    }
+    :reroot_both => {
+      chain.reroot(a)
+      chain.reroot(b)
+      chain.parent(b) is none
+    }
+    :refused_link => {
+      chain.link(a, b) catch _ { return true }
+      false
+    }
+    :refused_cut => {
+      chain.cut_between(a, b) catch _ { return true }
+      false
+    }
+    :cut_and_link => {
+      parent = chain.cut(a) else return true
+      chain.link(a, parent) catch _ { return false }
+      true
+    }
+  }
+}
+
+fn add(a: Int, b: Int) -> Int { a + b }
+
+// Each job gets a copy, so that none of them tidies the chain for the next.
+fn repeat_each_call(chain: Forest<Int>, a: Node<Int>, b: Node<Int>) {
+  for call in Call.all {
+    var fresh = copy chain
+    start = Clock.monotonic()
+    for count in 0..size {
+      if not make(call, edit fresh, a, b) { panic("{call} gave a wrong answer") }
+      if count % 1024 == 0 and Clock.monotonic() - start > job_limit {
+        panic("{call} is too slow from node {a.index()} to node {b.index()}")
+      }
+    }
+  }
+}
+
+fn main() {
+  var chain = Forest<Int>.new(add)
+  nodes = List.filled_by(size, _ => chain.add(1))
+  for child in 1..size { chain.link(nodes[child], nodes[child - 1]) }
+  (first, last) = (nodes[0], nodes[size - 1])
+
+  // So far, each node is a path of its own.
+  repeat_each_call(chain, first, last)
+  repeat_each_call(chain, last, first)
+
+  // This makes them one path, in a deep splay tree.
+  chain.reroot(last)
+  repeat_each_call(chain, first, last)
+  repeat_each_call(chain, last, first)
+}
