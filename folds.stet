@@ -43,6 +43,7 @@ pub fn Folds.set_value(edit self, id: Id, take value: T) {
   @values[id] = value
 }
 
+// Every call of `combine` goes through this, so that a claim can say which functions make them.
 pub inline fn Folds.join(self, first: T, second: T) -> T { @combine(first, second) }
 
 pub inline fn Folds.prefetch(self, id: Id) { @values.prefetch(id) }
@@ -64,13 +65,13 @@ pub fn Folds.fold(edit self, edit trees: Trees, from: Trail, to: Trail) -> T? {
 
   var total: T = @value(from.ids[from_step])
   for stop in 0..back.size {
-    if subtree(trees, back, stop, 1) is some(part) { total = @combine(@cached(part), total) }
-    total = @combine(@value(back.ids[stop]), total)
+    if subtree(trees, back, stop, 1) is some(part) { total = @join(@cached(part), total) }
+    total = @join(@value(back.ids[stop]), total)
   }
 
   for stop in 0..forth.size {
-    if subtree(trees, forth, stop, 0) is some(part) { total = @combine(total, @cached(part)) }
-    total = @combine(total, @value(forth.ids[stop]))
+    if subtree(trees, forth, stop, 0) is some(part) { total = @join(total, @cached(part)) }
+    total = @join(total, @value(forth.ids[stop]))
   }
 
   total
@@ -139,9 +140,9 @@ fn Folds.refresh(edit self, edit trees: Trees) {
   while @stale.pop() is some(whole) {
     value = @value(whole.id)
     @cache[whole.id][whole.start] = match (whole.before(trees), whole.after(trees)) {
-      (some(first), some(last)) => @combine(@combine(@cached(first), value), @cached(last))
-      (some(first), none) => @combine(@cached(first), value)
-      (none, some(last)) => @combine(value, @cached(last))
+      (some(first), some(last)) => @join(@join(@cached(first), value), @cached(last))
+      (some(first), none) => @join(@cached(first), value)
+      (none, some(last)) => @join(value, @cached(last))
       (none, none) => value
     }
 

@@ -14,6 +14,9 @@ import ./splay { Id, Trees, max_walk }
 import ./sweep { Sweep }
 import ./trail { Trail, climb_both }
 
+// Only `fold` calls `combine`.
+claim never uses Folds.join except [Forest.fold]
+
 // Refers to a node for as long as its forest lasts, and to the same node in a copy of that forest.
 // Nothing ties it to one forest, so use it only with the one that it came from.
 pub type Node<T> { id: Id }

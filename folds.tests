@@ -1,0 +1,62 @@
+// Counts the calls of `combine`. A stored function's calls aren't recorded, so this counts `join`.
+
+import random
+import ./forest { Forest, Node }
+
+const size_bits = 8
+const size = 1 << size_bits
+
+fn add(a: Int, b: Int) -> Int { a + b }
+
+type Ends = (Node<Int>, Node<Int>)
+
+// An `expect` can't ask about a function's calls. This claim can, and is checked at each call.
+fn fold_each(edit tree: Forest<Int>, paths: [Ends], max_combines: Int) {
+  tested claim Folds.join.calls.size <= max_combines
+
+  for (from, to) in paths { expect tree.fold(from, to) is not none }
+}
+
+// Each node is linked to one of the `reach` nodes before it, so a small reach makes a deep tree.
+fn grown_tree(reach: Int) -> (Forest<Int>, List<Node<Int>>) {
+  var tree = Forest<Int>.new(add), rng = random.new(1)
+  nodes = List.filled_by(size, _ => tree.add(1))
+  for child in 1..size {
+    tree.link(nodes[child], nodes[child - 1 - rng.below(min(child, reach))])
+  }
+
+  (tree, nodes)
+}
+
+test "folds in a row that share an end take about one combine each" {
+  var (tree, nodes) = grown_tree(each(1, 3, size))
+  is_outward = each(true, false)
+  paths = nodes.map(node => if is_outward { (nodes[0], node) } else { (node, nodes[0]) })
+  fold_each(edit tree, paths, max_combines: size + 16)
+
+  // A change ends the run, but the next one is as cheap.
+  tree.set_value(nodes[0], 2)
+  fold_each(edit tree, paths, max_combines: size + 16)
+  _ = tree.cut(nodes[size / 2])
+  tree.link(nodes[size / 2], nodes[1])
+  fold_each(edit tree, paths, max_combines: size + 16)
+}
+
+test "links, re-rooting and other queries don't end a run of folds that share an end" {
+  var (tree, nodes) = grown_tree(3)
+  paths = nodes.map(node => (nodes[0], node))
+  fold_each(edit tree, paths, max_combines: size + 16)
+  tree.link(tree.add(1), nodes[9])
+  tree.reroot(nodes[size - 1])
+  _ = (tree.parent(nodes[9]), tree.root(nodes[9]), tree.common_ancestor(nodes[9], nodes[99]))
+
+  // The first four folds came before the sweep started, so it may not have those.
+  fold_each(edit tree, paths, max_combines: 4)
+}
+
+test "folds that share no end take logarithmically many combines on average" {
+  var (tree, nodes) = grown_tree(each(1, 3, size))
+  var rng = random.new(2)
+  paths = List.filled_by(size, _ => (nodes[rng.below(size)], nodes[rng.below(size)]))
+  fold_each(edit tree, paths, max_combines: 3 * size_bits * size)
+}
