@@ -24,6 +24,13 @@ pub type Folds<T: Owned + Copy> {
 }
   claim every reading in @stale { reading.id < @values.size }
 
+// The cache has room for every fold that the trees say is in it.
+pub spec fn Folds.covers(self, trees: Trees) -> Bool {
+  every id in 0..trees.size() {
+    if trees.has_any_fold(id) { id < @cache.size }
+  }
+}
+
 pub fn Folds.new(take combine: fn(T, T) -> T) -> Folds<T> { Folds { combine } }
 
 pub fn Folds.size(self) -> Size { @values.size }
@@ -52,6 +59,8 @@ pub inline fn Folds.prefetch(self, id: Id) { @values.prefetch(id) }
 pub fn Folds.fold(edit self, edit trees: Trees, from: Trail, to: Trail) -> T? {
   proved require 0 < @size() == trees.size()
   proved require from.is_within(trees.size()) and to.is_within(trees.size())
+  proved require @covers(trees)
+  claim @covers(trees)
 
   (from_step, to_step) = try from.meet(to)
   var back = Route.new(), forth = Route.new()
@@ -59,8 +68,8 @@ pub fn Folds.fold(edit self, edit trees: Trees, from: Trail, to: Trail) -> T? {
   forth.follow(trees, to, to_step)
 
   // Everything is asked for before any of it is used, so that the waits for memory overlap.
-  for stop in 0..back.size { @request(trees, subtree(trees, back, stop, 1)) }
-  for stop in 0..forth.size { @request(trees, subtree(trees, forth, stop, 0)) }
+  @request_all(trees, back, 1)
+  @request_all(trees, forth, 0)
   if not @stale.is_empty() { @refresh(edit trees) }
 
   var total: T = @value(from.ids[from_step])
@@ -109,6 +118,21 @@ inline fn Reading.child(self, trees: Trees, side: Side) -> Reading? {
   Reading { id, start: @start ^ trees.flags[id].mirror() }
 }
 
+// The subtree is empty, or its fold is cached.
+spec fn is_ready(trees: Trees, subtree: Reading?) -> Bool {
+  if subtree is some(part) { trees.has_fold(part.id, part.start) } else { true }
+}
+
+inline fn Folds.request_all(edit self, trees: Trees, route: Route, mirror: Side) {
+  proved require @size() == trees.size() and route.is_within(trees.size())
+  claim @stale.size >= old @stale.size
+  claim every stop in 0..route.size {
+    is_ready(trees, subtree(trees, route, stop, mirror)) or not @stale.is_empty()
+  }
+
+  for stop in 0..route.size { @request(trees, subtree(trees, route, stop, mirror)) }
+}
+
 // Starts to load a subtree's fold, and lists it if it's out of date.
 inline fn Folds.request(edit self, trees: Trees, subtree: Reading?) {
   proved require @size() == trees.size() and is_within(subtree?.id, trees.size())
@@ -126,6 +150,7 @@ inline fn Folds.request(edit self, trees: Trees, subtree: Reading?) {
 // so this doesn't recurse.
 fn Folds.refresh(edit self, edit trees: Trees) {
   proved require @size() == trees.size()
+  claim @cache.size >= @size()
 
   for id in @cache.size..@values.size { @cache.push([@values[id], @values[id]]) }
 
@@ -153,6 +178,7 @@ fn Folds.refresh(edit self, edit trees: Trees) {
 }
 
 fn Folds.cached(self, reading: Reading) -> read T {
-  if reading.id >= @cache.size { panic("a fold is stored before it's read") }
+  proved require reading.id < @cache.size
+
   @cache[reading.id][reading.start]
 }

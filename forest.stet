@@ -28,6 +28,7 @@ pub fn Node.index(self) -> Size { @id }
 
 pub type Forest<T: Owned + Copy> { trees: Trees, folds: Folds<T>, sweep: Sweep<T> }
   claim @trees.size() == @folds.size() and @sweep.size() <= @trees.size()
+  claim @folds.covers(@trees)
 
   // Links, cuts, re-rooting and queries leave every node and its value alone.
   claim every pub method except [add, set_value] { @has_same_nodes(old self) }

@@ -79,6 +79,19 @@ pub type Trees {
   claim every id in @above { id < @above.size }
   claim every pair in @children { pair[0] < @above.size and pair[1] < @above.size }
   claim every method except [add] { @above.size == old @above.size }
+  claim every method except [note_fold] { @gains_no_fold(old self) }
+
+pub spec fn Trees.has_fold(self, id: Int, start: Side) -> Bool {
+  0 <= id < @flags.size and @flags[id].has_fold(start)
+}
+
+pub spec fn Trees.has_any_fold(self, id: Int) -> Bool { @has_fold(id, 0) or @has_fold(id, 1) }
+
+pub spec fn Trees.gains_no_fold(self, before: Trees) -> Bool {
+  every id in 0..@size() {
+    if @has_any_fold(id) { before.has_any_fold(id) }
+  }
+}
 
 pub spec fn is_within(link: Id?, size: Int) -> Bool {
   if link is some(id) { id < size } else { true }

@@ -86,6 +86,7 @@ pub fn Sweep.search(edit self, edit trees: Trees, values: Folds<T>, from: Id, to
   proved require @size() <= values.size() == trees.size()
   proved require from < trees.size() and to < trees.size()
   claim @size() <= values.size()
+  claim trees.gains_no_fold(old trees)
 
   far = @far_end(from, to) else {
     @watch(values, from, to)
@@ -157,6 +158,7 @@ inline fn Sweep.keep(edit self, id: Id, take total: T) {
 // Looks for a near ancestor that has been reached, and comes back down from it.
 fn Sweep.climb(edit self, edit trees: Trees, values: Folds<T>, id: Id) -> Bool {
   proved require id < @size() <= values.size() == trees.size()
+  claim trees.gains_no_fold(old trees)
 
   if @pause_left > 0 {
     @pause_left -= 1
