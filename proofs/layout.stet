@@ -1,6 +1,8 @@
 // Link-cut trees as a textbook draws them, with no bits or mirrors, and how they stand for a forest
 // of parent pointers. splay.stet proves that its lists encode one of these.
 
+part moves
+
 import ../shape { Shape }
 
 // A `head` or a `tail` is the child that comes before or after the node above it in their path. A
