@@ -4,7 +4,8 @@
 // them, and just in the direction that it needs, so no other call has to run `combine`. Each one
 // that's worked out is paid for by the step that marked it.
 
-import ./splay { Id, Side, Trees, is_within, opposite }
+import ./flags { Side, flip, opposite }
+import ./splay { Id, Trees, is_within }
 import ./trail { Route, Trail }
 
 // A list of stale folds that has grown longer than this is freed, since few queries need one.
@@ -60,6 +61,8 @@ pub fn Folds.fold(edit self, edit trees: Trees, from: Trail, to: Trail) -> T? {
   proved require 0 < @size() == trees.size()
   proved require from.is_within(trees.size()) and to.is_within(trees.size())
   proved require @covers(trees)
+  proved require trees.is_sound()
+  claim trees.is_sound() and trees.shape() == (old trees).shape()
   claim @covers(trees)
 
   (from_step, to_step) = try from.meet(to)
@@ -94,7 +97,7 @@ inline fn subtree(trees: Trees, route: Route, stop: Int, mirror: Side) -> Readin
   proved require 0 <= stop < route.size and route.is_within(trees.size())
 
   side = route.sides[stop]
-  Reading { id: route.ids[stop], start: side ^ mirror }.child(trees, side)
+  Reading { id: route.ids[stop], start: flip(side, mirror) }.child(trees, side)
 }
 
 // What's read before the subtree's own node.
@@ -115,7 +118,7 @@ inline fn Reading.child(self, trees: Trees, side: Side) -> Reading? {
   proved require @id < trees.size()
 
   id = try trees.child(@id, side)
-  Reading { id, start: @start ^ trees.flags[id].mirror() }
+  Reading { id, start: flip(@start, trees.flags[id].mirror()) }
 }
 
 // The subtree is empty, or its fold is cached.
@@ -150,6 +153,8 @@ inline fn Folds.request(edit self, trees: Trees, subtree: Reading?) {
 // so this doesn't recurse.
 fn Folds.refresh(edit self, edit trees: Trees) {
   proved require @size() == trees.size()
+  proved require trees.is_sound()
+  claim trees.is_sound() and trees.shape() == (old trees).shape()
   claim @cache.size >= @size()
 
   for id in @cache.size..@values.size { @cache.push([@values[id], @values[id]]) }
@@ -163,6 +168,8 @@ fn Folds.refresh(edit self, edit trees: Trees) {
   }
 
   while @stale.pop() is some(whole) {
+    invariant trees.is_sound() and trees.layout == old trees.layout
+
     value = @value(whole.id)
     @cache[whole.id][whole.start] = match (whole.before(trees), whole.after(trees)) {
       (some(first), some(last)) => @join(@join(@cached(first), value), @cached(last))

@@ -10,9 +10,12 @@ pub module
 must only panic explicitly
 
 import ./folds { Folds }
+import ./shape
 import ./splay { Id, Trees, max_walk }
 import ./sweep { Sweep }
 import ./trail { Trail, climb_both }
+
+pub type Shape = shape.Shape
 
 // Only `fold` calls `combine`.
 claim never uses Folds.join except [Forest.fold]
@@ -28,10 +31,18 @@ pub fn Node.index(self) -> Size { @id }
 
 pub type Forest<T: Owned + Copy> { trees: Trees, folds: Folds<T>, sweep: Sweep<T> }
   claim @trees.size() == @folds.size() and @sweep.size() <= @trees.size()
-  claim @folds.covers(@trees)
+  claim @trees.is_sound() and @folds.covers(@trees)
 
   // Links, cuts, re-rooting and queries leave every node and its value alone.
   claim every pub method except [add, set_value] { @has_same_nodes(old self) }
+
+  // Asking a question, or setting a value, changes no node's parent.
+  claim every pub method except [add, link, cut, cut_between, reroot] {
+    @shape() == (old self).shape()
+  }
+
+// The plain parent pointers that a forest stands for, by its nodes' indexes.
+pub spec fn Forest.shape(self) -> Shape { @trees.shape() }
 
 pub spec fn Forest.has_same_nodes(self, before: Forest<T>) -> Bool {
   @size() == before.size() and every node: Node<T> { @keeps(before, node) }
@@ -65,7 +76,7 @@ NotLinked is Shown {
 // Makes an empty forest, whose folds all use `combine`. That has to be associative, but it needn't
 // be commutative or have an identity. Its first argument is the one from earlier in the path.
 pub fn Forest.new(take combine: fn(T, T) -> T) -> Forest<T> {
-  claim result.size() == 0
+  claim result.size() == 0 and result.shape() == Shape.empty()
 
   Forest { trees: Trees.new(), folds: Folds.new(combine), sweep: Sweep.new() }
 }
@@ -78,6 +89,7 @@ pub fn Forest.add(edit self, take value: T) -> Node<T> {
   claim result.index() == (old self).size() and @size() == (old self).size() + 1
   claim identical(@value(result), old value)
   claim every other: Node<T> { @keeps(old self, other) }
+  claim @shape() == (old self).shape().with_new_node()
 
   id = @trees.add()
   @folds.add(value)
@@ -99,18 +111,32 @@ pub fn Forest.set_value(edit self, node: Node<T>, take value: T) {
 // Makes `child` a child of `parent`. If it isn't the root of its tree, that tree is re-rooted at it
 // first. The joined tree has the root that `parent` had.
 pub fn Forest.link(edit self, child: Node<T>, parent: Node<T>) fails WouldCycle {
+  spec before = (old self).shape()
+
+  claim fails == before.is_connected(child.index(), parent.index())
+  claim if fails { @shape() == before }
+  claim if succeeds { @shape() == before.linked(child.index(), parent.index()) }
+
   (child_id, parent_id) = (@id_of(child), @id_of(parent))
 
   // The time bound depends on few nodes gaining much weight. A new node has little, and otherwise
   // the test for a cycle leaves the parent near its apex.
   is_new = @trees.flags[child_id].was_never_linked() and child != parent
+  proof @trees.look_at(child_id)
+  proof if is_new { before.unlinked_node_is_apart(child_id, parent_id) }
   if not is_new and @is_connected(child, parent) { fail WouldCycle {} }
+  proof before.rerooting_keeps_connections(child_id, child_id, parent_id)
   @trees.hang(@make_root(child_id), parent_id)
 }
 
 // Cuts a node from its parent, so that it becomes the root of its own subtree. Returns the parent
 // that it had, or none if it was a root already.
 pub fn Forest.cut(edit self, node: Node<T>) -> Node<T>? {
+  spec before = (old self).shape()
+
+  claim result?.index() == before.parent(node.index())
+  claim @shape() == before.cut(node.index())
+
   parent = try @parent(node)
   @detach(node.id, parent.id)
   parent
@@ -119,6 +145,13 @@ pub fn Forest.cut(edit self, node: Node<T>) -> Node<T>? {
 // Cuts the link between two nodes, whichever of them is the child, since re-rooting can change
 // that.
 pub fn Forest.cut_between(edit self, a: Node<T>, b: Node<T>) fails NotLinked {
+  spec before = (old self).shape()
+
+  claim succeeds == before.is_linked(a.index(), b.index())
+  claim if fails { @shape() == before }
+  claim if before.parent(a.index()) == b.index() { @shape() == before.cut(a.index()) }
+  claim if before.parent(b.index()) == a.index() { @shape() == before.cut(b.index()) }
+
   if @parent(a) == b {
     @detach(a.id, b.id)
   } else if @parent(b) == a {
@@ -130,6 +163,8 @@ pub fn Forest.cut_between(edit self, a: Node<T>, b: Node<T>) fails NotLinked {
 
 // Makes a node the root of its tree. Parents and children swap along its path to the old root.
 pub fn Forest.reroot(edit self, node: Node<T>) {
+  claim @shape() == (old self).shape().rerooted(node.index())
+
   id = @id_of(node)
 
   // A splay would wait for each node's links in turn, so they're all asked for first.
@@ -139,19 +174,26 @@ pub fn Forest.reroot(edit self, node: Node<T>) {
 
 // Returns none for a root.
 pub fn Forest.parent(edit self, node: Node<T>) -> Node<T>? {
+  claim result?.index() == @shape().parent(node.index())
+
   Node { id: try @trees.previous(@id_of(node)) }
 }
 
 // The root of the tree that a node is in.
 pub fn Forest.root(edit self, node: Node<T>) -> Node<T> {
+  claim result.index() == @shape().root(node.index())
+
   id = @id_of(node)
   var (apex, steps) = @trees.climb(id, _ => {})
   if @trees.should_splay(steps) { apex = @expose(id) }
+  proof @trees.layout.is_in_one_tree(apex)
   Node { id: @trees.first(apex) }
 }
 
 // Whether two nodes are in the same tree.
 pub fn Forest.is_connected(edit self, a: Node<T>, b: Node<T>) -> Bool {
+  claim result == @shape().is_connected(a.index(), b.index())
+
   (a_id, b_id) = (@id_of(a), @id_of(b))
   (is_shared, steps) = @trees.share_apex(a_id, b_id)
   if @trees.should_splay(steps) { @lift_both(a_id, b_id) }
@@ -176,6 +218,7 @@ pub fn Forest.fold(edit self, from: Node<T>, to: Node<T>) -> T? {
 
 fn Forest.search_and_fold(edit self, from: Id, to: Id) -> T? {
   proved require from < @size() and to < @size()
+  claim @shape() == (old self).shape()
 
   if @sweep.search(edit @trees, @folds, from, to) is some(total) { return total }
   var up = Trail.new(), down = Trail.new()
@@ -195,8 +238,11 @@ inline fn Forest.find_trails(
   proved require a < @size() and b < @size()
   proved require first.is_within(@size()) and second.is_within(@size())
   claim first.is_within(@size()) and second.is_within(@size())
+  claim @shape() == (old self).shape()
 
   loop {
+    invariant @shape() == (old self).shape()
+
     fits = climb_both(@trees, a, b, edit first, edit second, id => if is_for_fold {
       @prefetch_links(id)
       @folds.prefetch(id)
@@ -216,6 +262,7 @@ inline fn Forest.prefetch_links(self, id: Id) {
 // Makes each node an apex in turn, which leaves the first at most four steps below one.
 fn Forest.lift_both(edit self, a: Id, b: Id) {
   proved require a < @size() and b < @size()
+  claim @shape() == (old self).shape()
 
   for id in [a, b] {
     _ = @expose(id)
@@ -226,11 +273,15 @@ fn Forest.lift_both(edit self, a: Id, b: Id) {
 // Re-roots a node's tree at it, and returns that tree's apex.
 inline fn Forest.make_root(edit self, id: Id) -> Id {
   proved require id < @size()
+  claim @shape() == (old self).shape().rerooted(id)
+  claim result < @size() and @trees.layout.at(result).role is :apex and @shape().root(result) == id
 
+  proof @trees.look_at(id)
   flags = @trees.flags[id]
   if flags.is_apex() and @trees.child(id, flags.mirror()) is none { return id }
   apex = @expose(id)
   @trees.reverse(apex)
+  proof { (old self).shape().root_after_rerooting(id, apex) }
   apex
 }
 
@@ -240,13 +291,27 @@ inline fn Forest.make_root(edit self, id: Id) -> Id {
 // Textbooks go on to splay the node, but the time bound doesn't need that, and most callers don't.
 fn Forest.expose(edit self, id: Id) -> Id {
   proved require id < @size()
-  claim result < @size()
+  claim @shape() == (old self).shape()
+  claim result < @size() and @shape().is_connected(result, id)
+  claim @trees.layout.at(result).role is :apex and @trees.layout.at(result).last == id
 
   var top = id, tail: Id? = none
   loop {
+    invariant top < @size() and @shape() == (old self).shape()
+    invariant if tail is some(below) {
+      @trees.layout.hangs_from(below, top) and @trees.layout.at(below).last == id
+    } else {
+      top == id
+    }
+
     @trees.splay(top)
     @trees.replace_tail(top, tail)
     tail = top
+    proof {
+      @trees.look_at(top)
+      @trees.layout.is_in_one_tree(top)
+    }
+
     if @trees.flags[top].is_apex() { return top }
     top = @trees.above[top]
   }
@@ -254,6 +319,7 @@ fn Forest.expose(edit self, id: Id) -> Id {
 
 fn Forest.detach(edit self, child: Id, parent: Id) {
   proved require child < @size()
+  claim @shape() == (old self).shape().cut(child)
 
   @trees.split_before(child)
   @sweep.note_cut(child, parent)

@@ -5,10 +5,10 @@ import random
 const size_bits = 10
 const node_count = 1 << size_bits
 
-type Shape = chain | star | binary | caterpillar
+type Form = chain | star | binary | caterpillar
 type Order = upward | downward | both_ends | shuffled | deepest_only
 
-table parent_of(shape: Shape, child: Int) -> Int {
+table parent_of(form: Form, child: Int) -> Int {
   :chain       | _ => child - 1
   :star        | _ => 0
   :binary      | _ => (child - 1) / 2
@@ -42,15 +42,15 @@ fn Forest.steps_to(self, node: Node<T>) -> Int {
 }
 
 // A tree of ones. Node 0 is its root.
-fn grown(shape: Shape, size: Size) -> (Forest<Int>, List<Node<Int>>) {
+fn grown(form: Form, size: Size) -> (Forest<Int>, List<Node<Int>>) {
   var forest = Forest<Int>.new(add)
   nodes = List.filled_by(size, _ => forest.add(1))
-  for child in 1..size { forest.link(nodes[child], nodes[parent_of(shape, child)]) }
+  for child in 1..size { forest.link(nodes[child], nodes[parent_of(form, child)]) }
   (forest, nodes)
 }
 
 test "reaching a node takes logarithmically many steps on average" {
-  var (forest, nodes) = grown(each(Shape.all), node_count)
+  var (forest, nodes) = grown(each(Form.all), node_count)
   order = each(Order.all)
   is_rerooting = each(false, true)
   var steps = 0
@@ -79,7 +79,7 @@ fn Forest.ask(edit self, call: PairCall, a: Node<T>, b: Node<T>) {
 }
 
 test "a call on two nodes takes logarithmically many steps on average, whichever is the deep one" {
-  var (forest, nodes) = grown(each(Shape.chain, :caterpillar), node_count)
+  var (forest, nodes) = grown(each(Form.chain, :caterpillar), node_count)
   (call, order, is_deep_first) = (each(PairCall.all), each(Order.all), each(false, true))
   var steps = 0
   for index in visits(order) {

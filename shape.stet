@@ -67,8 +67,17 @@ pub spec fn Shape.cut(self, node: Int) -> Shape {
   Shape { parents: @parents.with_item_at(node, none), ranks: @ranks }
 }
 
+// Joins two trees. The child's is re-rooted at it first.
+pub spec fn Shape.linked(self, child: Int, parent: Int) -> Shape {
+  require @has(child) and @has(parent) and not @is_connected(child, parent)
+
+  proof @rerooting_keeps_connections(child, child, parent)
+
+  @rerooted(child).hung(child, parent)
+}
+
 // Gives a root a parent in another tree.
-pub spec fn Shape.linked(self, root: Int, parent: Int) -> Shape {
+pub spec fn Shape.hung(self, root: Int, parent: Int) -> Shape {
   opaque
 
   require @has(root) and @has(parent) and @parent(root) is none and @root(parent) != root
@@ -77,11 +86,11 @@ pub spec fn Shape.linked(self, root: Int, parent: Int) -> Shape {
     result.parent(node) == if node == root { some(parent) } else { @parent(node) }
   }
 
-  claim every node in 0..@size() { result.rank(node) == @linked_rank(root, parent, node) }
+  claim every node in 0..@size() { result.rank(node) == @hung_rank(root, parent, node) }
 
   Shape {
     parents: @parents.with_item_at(root, parent),
-    ranks: range_list(0, @size()).map(node => @linked_rank(root, parent, node)),
+    ranks: range_list(0, @size()).map(node => @hung_rank(root, parent, node)),
   }
 }
 
@@ -91,6 +100,7 @@ pub spec fn Shape.rerooted(self, root: Int) -> Shape {
 
   require @has(root)
   claim result.size() == @size()
+  claim if @parent(root) is none { result == self }
   claim every node in 0..@size() { result.parent(node) == @rerooted_parent(root, node) }
   claim every node in 0..@size() { result.rank(node) == @rerooted_rank(root, node) }
 
@@ -130,7 +140,7 @@ pub spec fn Shape.child_toward(self, upper: Int, node: Int) -> Int {
   if @parent(node) is some(up) and up != upper { @child_toward(upper, up) } else { node }
 }
 
-pub spec fn Shape.linked_rank(self, root: Int, parent: Int, node: Int) -> Int {
+pub spec fn Shape.hung_rank(self, root: Int, parent: Int, node: Int) -> Int {
   @rank(node) + if @root(node) == root { @rank(parent) + 1 } else { 0 }
 }
 

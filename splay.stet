@@ -4,13 +4,14 @@
 // A splay tree's own root is called its top here, to keep "root" for the forest. Of the splay trees
 // that make up one tree of the forest, just one hangs from nothing, and its top is the apex.
 
+part proofs/splay
+
+import ./flags { Flags, Side, flip, flipped, opposite }
+import ./proofs/layout { Layout }
+import ./shape { Shape }
+
 // Ids have 32 bits to keep the links small, since a large forest spends its time on cache misses.
 pub type Id = u32
-
-// Selects one of a node's two children.
-pub type Side = u8 where it <= 1
-
-pub fn opposite(side: Side) -> Side { side ^ 1 }
 
 // Walking through a tree costs far less than splaying it, and keeps its cached folds, so a query
 // only splays after a long walk, or after many of more than `free_steps`. A walk is long if it has
@@ -19,46 +20,6 @@ pub fn opposite(side: Side) -> Side { side ^ 1 }
 pub const max_walk = 63
 const free_steps = 4
 const max_debt = 1500
-
-// All that's known about a node, apart from its links, in one byte.
-pub type Flags { bits: u8 }
-
-const side_bit: u8 = 1
-const mirror_bit: u8 = 2
-const top_bit: u8 = 4
-const apex_bit: u8 = 8
-const first_fold_bit: u8 = 16
-const fold_bits: u8 = 16 | 32
-const unlinked_bit: u8 = 64
-const place_bits = side_bit | top_bit | apex_bit
-
-// Which child of the node above this is. It means nothing for a top.
-pub fn Flags.side(self) -> Side { @bits & side_bit }
-
-// This is 1 if the subtree reads the opposite way from the node above, or for a top, from side 1 to
-// side 0. It's never pushed down to the children, so a rotation doesn't touch their siblings.
-pub fn Flags.mirror(self) -> Side { (@bits >> 1) & 1 }
-
-// The side that a node's subtree is read from, given that side for the node above it. A top doesn't
-// depend on that, and is read from the head of its path.
-pub fn Flags.head_side(self, upper_side: Side) -> Side {
-  (upper_side & u8(not @is_top())) ^ @mirror()
-}
-
-pub fn Flags.is_child(self, side: Side) -> Bool { @bits & (top_bit | side_bit) == side }
-pub fn Flags.is_top(self) -> Bool { @bits & top_bit != 0 }
-pub fn Flags.is_apex(self) -> Bool { @bits & apex_bit != 0 }
-
-pub fn Flags.was_never_linked(self) -> Bool { @bits & unlinked_bit != 0 }
-
-// Whether the subtree's fold from a side is cached. It's kept here, and not with the folds, so that
-// a rotation doesn't have to touch them.
-pub fn Flags.has_fold(self, start: Side) -> Bool { @bits & (first_fold_bit << start) != 0 }
-
-// Gives a node another place, and mirrors it if `mirror` is 1.
-fn Flags.moved(self, place: u8, mirror: Side) -> Flags {
-  Flags { bits: ((@bits & ~place_bits) | place) ^ (mirror << 1) }
-}
 
 type Debt = Int where 0 <= it <= max_debt
 
@@ -72,8 +33,13 @@ pub type Trees {
 
   // How far the walks since the last splay have gone beyond `free_steps` each.
   debt: Debt = 0,
+
+  // What the lists stand for, and the side of each node that its path's earlier nodes are on.
+  pub readonly layout: ProofOnly<Layout> = proof_only(Layout.empty()),
+  head_sides: ProofOnly<List<Side>> = proof_only([]),
 }
   claim @children.size == @above.size and @flags.size == @above.size and @above.size <= 1 << 32
+  claim @layout.shape.size() == @above.size and @head_sides.size == @above.size
 
   // No link leads outside the lists.
   claim every id in @above { id < @above.size }
@@ -81,8 +47,10 @@ pub type Trees {
   claim every method except [add] { @above.size == old @above.size }
   claim every method except [note_fold] { @gains_no_fold(old self) }
 
+pub spec fn Trees.shape(self) -> Shape { @layout.shape }
+
 pub spec fn Trees.has_fold(self, id: Int, start: Side) -> Bool {
-  0 <= id < @flags.size and @flags[id].has_fold(start)
+  0 <= id < @flags.size and @flags[id].meaning().has_fold(start)
 }
 
 pub spec fn Trees.has_any_fold(self, id: Int) -> Bool { @has_fold(id, 0) or @has_fold(id, 1) }
@@ -97,18 +65,30 @@ pub spec fn is_within(link: Id?, size: Int) -> Bool {
   if link is some(id) { id < size } else { true }
 }
 
-pub fn Trees.new() -> Trees { Trees {} }
+pub fn Trees.new() -> Trees {
+  claim result.is_sound() and result.shape() == Shape.empty()
+
+  Trees {}
+}
 
 pub fn Trees.size(self) -> Size { @above.size }
 
 // Adds a path of one node.
 pub fn Trees.add(edit self) -> Id {
+  proved require @is_sound()
+  claim @is_sound() and @shape() == (old self).shape().with_new_node()
   claim result == (old self).size() and @size() == (old self).size() + 1
 
   id = Id.of(@size()) else panic("a forest has room for 2^32 nodes")
   @above.push(id)
   @children.push([id, id])
-  @flags.push(Flags { bits: top_bit | apex_bit | unlinked_bit })
+  @flags.push(Flags.of_new_node())
+  @layout = proof_only(@layout.with_new_node())
+  @head_sides = proof_only(@head_sides + [0])
+  prove every node in 0..@size() { @encodes(node, -1, -1) } by {
+    if node != id { (old self).look_at(node) }
+  }
+
   id
 }
 
@@ -121,43 +101,88 @@ pub inline fn Trees.child(self, id: Id, side: Side) -> Id? {
 
 // Makes a node the top of its tree. The path keeps its order, and hangs from the same node.
 pub fn Trees.splay(edit self, id: Id) {
-  proved require id < @size()
+  proved require id < @size() and @is_sound()
+  claim @is_sound() and @shape() == (old self).shape()
+  claim @layout.at(id).is_top() and @layout.keeps_paths_from(old @layout, id)
 
+  proof @loosen(-1, -1, id, id)
   while not @flags[id].is_top() {
-    parent = @above[id]
-    upper = @flags[parent]
-    if not upper.is_top() {
-      if (@flags[id].side() ^ upper.mirror()) == upper.side() {
-        @rotate(parent)
-      } else {
-        @rotate(id)
-      }
-    }
+    invariant @is_sound_except(id, id) and @shape() == (old self).shape()
+    invariant @layout.keeps_paths_from(old @layout, id)
 
-    @rotate(id)
+    @splay_step(id)
   }
 
   // The old apex was above itself.
+  spec splayed = self
+  proof @look_during_splay(id, id, id)
   if @flags[id].is_apex() { @above[id] = id }
+  prove every node in 0..@size() { @encodes(node, -1, -1) } by {
+    splayed.look_during_splay(node, id, id)
+  }
+}
+
+// Moves a node two steps up its tree, or one if that makes it the top.
+inline fn Trees.splay_step(edit self, id: Id) {
+  proved require id < @size() and @is_sound_except(id, id) and not @flags[id].meaning().is_top
+  claim @is_sound_except(id, id) and @shape() == (old self).shape()
+  claim @layout.keeps_paths_from(old @layout, id)
+
+  parent = @above[id]
+  upper = @flags[parent]
+  proof {
+    @look_during_splay(id, id, id)
+    @look_during_splay(parent, id, id)
+  }
+
+  spec var loose = id
+  if not upper.is_top() {
+    if flip(@flags[id].side(), upper.mirror()) == upper.side() {
+      proof {
+        @layout.rotation_keeps_paths(parent, id)
+        @loosen(id, id, parent, id)
+      }
+
+      @rotate(parent, proof_only(id))
+      proof @loosen(parent, id, id, parent)
+      spec loose = parent
+    } else {
+      proof @layout.rotation_keeps_paths(id, id)
+      @rotate(id, proof_only(id))
+    }
+  }
+
+  proof @layout.rotation_keeps_paths(id, id)
+  @rotate(id, proof_only(loose))
 }
 
 // Puts a node in the place of the one above it, which becomes its child. The node above those two
 // isn't told of its new child, since the rest of the splay always replaces that link.
-inline fn Trees.rotate(edit self, id: Id) {
-  proved require id < @size()
+inline fn Trees.rotate(edit self, id: Id, loose: ProofOnly<Id>) {
+  spec still_loose = if loose == (old @layout).at(id).above { id } else { loose }
+
+  proved require id < @size() and @is_sound_except(id, loose)
+  proved require not @layout.at(id).is_top() and @layout.inner_child(id) != Int(loose)
+  claim @layout == (old @layout).rotated(id) and @is_sound_except(id, still_loose)
 
   parent = @above[id]
   (lower, upper) = (@flags[id], @flags[parent])
-  inner_side = opposite(lower.side() ^ lower.mirror())
+  inner_side = opposite(flip(lower.side(), lower.mirror()))
   @attach(parent, lower.side(), @child(id, inner_side), lower.mirror())
   @children[id][inner_side] = parent
   @above[id] = @above[parent]
   @above[parent] = id
 
   // Neither has a cached fold now.
-  mirror = lower.bits & mirror_bit
-  @flags[id] = Flags { bits: (upper.bits & ~fold_bits) ^ mirror }
-  @flags[parent] = Flags { bits: inner_side | mirror }
+  @flags[id] = upper.without_folds().mirrored(lower.mirror())
+  @flags[parent] = Flags.of_child(inner_side, lower.mirror())
+  @layout = proof_only(@layout.rotated(id))
+  prove every node in 0..@size() { @encodes(node, id, still_loose) } by {
+    (old self).look_during_splay(id, id, loose)
+    (old self).look_during_splay(parent, id, loose)
+    (old self).look_during_splay(node, id, loose)
+    cases node == id, node == parent, (old @layout).inner_child(id) == node
+  }
 }
 
 // Sets one of a node's children, and mirrors that child if `mirror` is 1.
@@ -167,60 +192,105 @@ inline fn Trees.attach(edit self, id: Id, side: Side, child: Id?, mirror: Side) 
   @children[id][side] = child else id
   if child is some(below) {
     @above[below] = id
-    @flags[below] = @flags[below].moved(side, mirror)
+    @flags[below] = @flags[below].as_child(side).mirrored(mirror)
   }
 }
 
 // Turns a top's whole path around.
 pub fn Trees.reverse(edit self, top: Id) {
-  proved require top < @size()
+  proved require top < @size() and @is_sound() and @layout.at(top).role is :apex
+  proved require @layout.has(@layout.at(top).last)
+  claim @is_sound() and @layout == (old @layout).reversed(top)
 
-  @flags[top].bits ^= mirror_bit
+  @flags[top] = @flags[top].mirrored(1)
+  @head_sides = proof_only(@reversed_head_sides(top))
+  @layout = proof_only(@layout.reversed(top))
+  prove every node in 0..@size() { @encodes(node, -1, -1) } by {
+    (old self).look_at(node)
+    cases (old @layout).top(node) == top
+  }
 }
 
 // Makes the tree under `tail` the part of a top's path that follows the top. The part that used to
 // follow it becomes a path of its own, which hangs from it.
 pub inline fn Trees.replace_tail(edit self, top: Id, tail: Id?) {
   proved require top < @size() and is_within(tail, @size())
+  proved require @is_sound() and @layout.at(top).is_top()
+  proved require if tail is some(child) { @layout.hangs_from(child, top) }
+  claim @is_sound() and @layout == (old @layout).with_tail(top, tail)
 
   mirror = @flags[top].mirror()
   tail_side = opposite(mirror)
   if @child(top, tail_side) is some(old_tail) {
-    @flags[old_tail] = @flags[old_tail].moved(top_bit, mirror)
+    @flags[old_tail] = @flags[old_tail].as_top().mirrored(mirror)
   }
 
   @attach(top, tail_side, tail, mirror)
-  @flags[top].bits &= ~fold_bits
+  @flags[top] = @flags[top].without_folds()
+  @layout = proof_only(@layout.with_tail(top, tail))
+  prove every node in 0..@size() { @encodes(node, -1, -1) } by {
+    (old self).look_at(node)
+    (old self).look_at(top)
+    if tail is some(child) { (old self).look_at(child) }
+    cases node == top, tail == node, (old @layout).at(top).tail == node
+  }
 }
 
 // Hangs an apex's path from a node of another tree.
 pub fn Trees.hang(edit self, apex: Id, above: Id) {
   proved require apex < @size() and above < @size()
+  proved require @is_sound() and @layout.can_hang(apex, above)
+  claim @is_sound() and @layout == (old @layout).hung(apex, above)
 
   @above[apex] = above
-  @flags[apex].bits &= ~(apex_bit | unlinked_bit)
-  @flags[above].bits &= ~unlinked_bit
+  @flags[apex] = @flags[apex].hung()
+  @flags[above] = @flags[above].linked()
+  @layout = proof_only(@layout.hung(apex, above))
+  prove every node in 0..@size() { @encodes(node, -1, -1) } by {
+    (old self).look_at(node)
+    (old @layout).is_in_one_tree(apex)
+    if (old self).shape().has_no_links(node) and node != apex {
+      (old self).shape().unlinked_node_is_apart(node, apex)
+    }
+  }
 }
 
 // Makes a node the first of its path and an apex. The nodes before it take its place.
 pub fn Trees.split_before(edit self, id: Id) {
-  proved require id < @size()
+  proved require id < @size() and @is_sound()
+  claim @is_sound() and @shape() == (old self).shape().cut(id)
 
   @splay(id)
+  @split_top(id)
+}
+
+inline fn Trees.split_top(edit self, id: Id) {
+  proved require id < @size() and @is_sound() and @layout.at(id).is_top()
+  claim @is_sound() and @layout == (old @layout).split(id)
+
   flags = @flags[id]
   if @child(id, flags.mirror()) is some(head) {
     @above[head] = if flags.is_apex() { head } else { @above[id] }
-    @flags[head] = @flags[head].moved(flags.bits & place_bits, flags.mirror())
+    @flags[head] = @flags[head].in_place_of(flags).mirrored(flags.mirror())
     @children[id][flags.mirror()] = id
-    @flags[id].bits &= ~fold_bits
+    @flags[id] = @flags[id].without_folds()
   }
 
-  @flags[id].bits |= apex_bit
+  @flags[id] = @flags[id].as_apex()
   @above[id] = id
+  @layout = proof_only(@layout.split(id))
+  prove every node in 0..@size() { @encodes(node, -1, -1) } by {
+    (old self).look_at(node)
+    (old self).look_at(id)
+    cases node == id, (old @layout).at(id).head == node
+  }
 }
 
 // Counts a walk, and says whether it's time to splay the node at its deep end.
 pub inline fn Trees.should_splay(edit self, steps: Int) -> Bool {
+  proved require @is_sound()
+  claim @is_sound() and @layout == old @layout
+
   is_long = steps > min(2 * @size().bit_width(), max_walk)
   if not is_long and Debt.of(max(@debt + steps, free_steps) - free_steps) is some(debt) {
     @debt = debt
@@ -234,27 +304,49 @@ pub inline fn Trees.should_splay(edit self, steps: Int) -> Bool {
 // Returns a node's apex, and the number of steps up to it. It calls `visit` for each node below
 // that.
 pub inline fn Trees.climb(self, id: Id, visit: fn(Id)) -> (Id, Int) {
-  proved require id < @size()
+  proved require id < @size() and @is_sound()
+  claim result.0 < @size() and @layout.at(result.0).role is :apex
+  claim @shape().is_connected(result.0, id)
 
   var at = id, steps = 0
   while @above[at] != at {
+    invariant at < @size() and @shape().is_connected(at, id)
+
+    proof @look_up_from(at)
     visit(at)
     at = @above[at]
     steps += 1
   }
 
+  proof @look_up_from(at)
   (at, steps)
 }
 
 // Returns whether two nodes have the same apex, and the number of steps up from the deeper one. It
 // climbs from both side by side, so that their waits for memory overlap.
 pub inline fn Trees.share_apex(self, a: Id, b: Id) -> (Bool, Int) {
-  proved require a < @size() and b < @size()
+  proved require a < @size() and b < @size() and @is_sound()
+  claim result.0 == @shape().is_connected(a, b)
 
   var x = a, y = b, steps = 0
   while (@above[x] ^ x) | (@above[y] ^ y) != 0 {
+    invariant x < @size() and @shape().is_connected(x, a)
+    invariant y < @size() and @shape().is_connected(y, b)
+
+    proof {
+      @look_up_from(x)
+      @look_up_from(y)
+    }
+
     (x, y) = (@above[x], @above[y])
     steps += 1
+  }
+
+  prove @above[x] == x and @above[y] == y
+  proof {
+    @look_up_from(x)
+    @look_up_from(y)
+    @layout.tree_has_one_apex(x, y)
   }
 
   (x == y, steps)
@@ -262,77 +354,119 @@ pub inline fn Trees.share_apex(self, a: Id, b: Id) -> (Bool, Int) {
 
 // The side of a node that its path's earlier nodes are on, and how far the node is below its top.
 pub inline fn Trees.head_side(self, id: Id) -> (Side, Int) {
-  proved require id < @size()
+  proved require id < @size() and @is_sound()
+  claim result.0 == @head_side_of(id)
 
   var at = id, side = @flags[id].mirror(), depth = 0
   while not @flags[at].is_top() {
+    invariant at < @size()
+    invariant (side == @flags[at].meaning().mirror) == (@head_side_of(at) == @head_side_of(id))
+
+    proof @look_at(at)
     at = @above[at]
-    side ^= @flags[at].mirror()
+    side = flip(side, @flags[at].mirror())
     depth += 1
   }
 
+  proof @look_at(at)
   (side, depth)
 }
 
 // The first node of a top's path.
 pub fn Trees.first(edit self, top: Id) -> Id {
-  proved require top < @size()
+  proved require top < @size() and @is_sound() and @layout.at(top).is_top()
+  claim @is_sound() and @shape() == (old self).shape()
+  claim result == (old @layout).at(top).first
 
+  proof @look_at(top)
   @end_of(top, @flags[top].mirror(), 0)
 }
 
 // The node before this one in its path, or else the one that the path hangs from, if any.
 pub fn Trees.previous(edit self, id: Id) -> Id? {
-  proved require id < @size()
+  proved require id < @size() and @is_sound()
+  claim @is_sound() and @shape() == (old self).shape()
+  claim result == @shape().parent(id)
 
+  proof @look_at(id)
   @children.prefetch(id)
   var (side, depth) = @head_side(id)
   if @child(id, side) is some(head) {
-    return @end_of(head, opposite(side) ^ @flags[head].mirror(), depth)
+    proof @look_at(head)
+    return @end_of(head, flip(opposite(side), @flags[head].mirror()), depth)
   }
 
   // It's above the first node on the way up that isn't a child on the side of the path's head.
   var at = id
-  while @flags[at].is_child(side ^ @flags[at].mirror()) {
-    side ^= @flags[at].mirror()
+  while @flags[at].is_child(flip(side, @flags[at].mirror())) {
+    invariant at < @size() and side == @head_side_of(at) and @layout.at(at).first == id
+
+    proof {
+      @look_at(at)
+      @look_at(@above[at])
+    }
+
+    side = flip(side, @flags[at].mirror())
     at = @above[at]
   }
 
+  proof {
+    @look_at(at)
+    @look_at(@above[at])
+  }
+
   found = if @flags[at].is_apex() { none } else { some(@above[at]) }
+  prove found == @shape().parent(id)
   if @should_splay(depth) { @splay(id) }
   found
 }
 
 // The node at one end of a subtree, which took `steps` to reach.
 inline fn Trees.end_of(edit self, subtree: Id, end: Side, steps: Int) -> Id {
-  proved require subtree < @size()
-  claim result < @size()
+  proved require subtree < @size() and @is_sound()
+  claim @is_sound() and @shape() == (old self).shape()
+  claim result < @size() and result == (old self).end_on(subtree, end)
 
   var id = subtree, side = end, depth = steps
   while @child(id, side) is some(child) {
+    invariant id < @size() and @end_on(id, side) == @end_on(subtree, end)
+
+    proof {
+      @look_at(id)
+      @look_at(child)
+    }
+
     id = child
-    side ^= @flags[child].mirror()
+    side = flip(side, @flags[child].mirror())
     depth += 1
   }
 
+  proof @look_at(id)
   if @should_splay(depth) { @splay(id) }
   id
 }
 
 pub fn Trees.note_fold(edit self, id: Id, start: Side) {
-  proved require id < @size()
+  proved require id < @size() and @is_sound()
+  claim @is_sound() and @layout == old @layout
 
-  @flags[id].bits |= first_fold_bit << start
+  @flags[id] = @flags[id].with_fold(start)
+  prove every node in 0..@size() { @encodes(node, -1, -1) } by { (old self).look_at(node) }
 }
 
 // Marks every fold that has a node's value in it as out of date.
 pub fn Trees.forget_folds(edit self, id: Id) {
-  proved require id < @size()
+  proved require id < @size() and @is_sound()
+  claim @is_sound() and @shape() == (old self).shape()
 
   // A fold is only cached if those below it are, so this can stop at a node that has none.
   var at = id, steps = 0
-  while @flags[at].bits & fold_bits != 0 {
-    @flags[at].bits &= ~fold_bits
+  while @flags[at].has_any_fold() {
+    invariant at < @size() and @is_sound()
+
+    spec before = self
+    @flags[at] = @flags[at].without_folds()
+    prove every node in 0..@size() { @encodes(node, -1, -1) } by { before.look_at(node) }
     if @flags[at].is_top() { break }
     at = @above[at]
     steps += 1

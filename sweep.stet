@@ -5,7 +5,8 @@
 // through that one, and its fold takes a single `combine`.
 
 import ./folds { Folds }
-import ./splay { Id, Side, Trees, max_walk }
+import ./flags { Side }
+import ./splay { Id, Trees, max_walk }
 
 // A sweep starts after this many folds in a row have shared an end.
 const min_run = 4
@@ -85,6 +86,8 @@ pub inline fn Sweep.step(edit self, values: Folds<T>, from: Id, to: Id) -> T? {
 pub fn Sweep.search(edit self, edit trees: Trees, values: Folds<T>, from: Id, to: Id) -> T? {
   proved require @size() <= values.size() == trees.size()
   proved require from < trees.size() and to < trees.size()
+  proved require trees.is_sound()
+  claim trees.is_sound() and trees.shape() == (old trees).shape()
   claim @size() <= values.size()
   claim trees.gains_no_fold(old trees)
 
@@ -158,6 +161,8 @@ inline fn Sweep.keep(edit self, id: Id, take total: T) {
 // Looks for a near ancestor that has been reached, and comes back down from it.
 fn Sweep.climb(edit self, edit trees: Trees, values: Folds<T>, id: Id) -> Bool {
   proved require id < @size() <= values.size() == trees.size()
+  proved require trees.is_sound()
+  claim trees.is_sound() and trees.shape() == (old trees).shape()
   claim trees.gains_no_fold(old trees)
 
   if @pause_left > 0 {
@@ -167,6 +172,8 @@ fn Sweep.climb(edit self, edit trees: Trees, values: Folds<T>, id: Id) -> Bool {
 
   var path = [id; max_walk + 1]
   for step in 0..max_walk {
+    invariant trees.is_sound() and trees.shape() == (old trees).shape()
+
     parent = trees.previous(path[step]) else break
     if parent >= @marks.size { break }
     @marks[path[step]].neighbor = parent

@@ -3,7 +3,8 @@
 // Two trails show where their nodes' ancestors meet, and which subtrees make up the path between
 // them. A trail has a fixed size, so a node that's deeper than that has to be splayed first.
 
-import ./splay { Id, Side, Trees, max_walk, opposite }
+import ./flags { Side, opposite }
+import ./splay { Id, Trees, max_walk }
 
 pub type Step = Int where 0 <= it <= max_walk
 
@@ -68,7 +69,7 @@ pub inline fn Trail.meet(self, other: Trail) -> (Step, Step)? {
 // Both trails enter the splay tree that they meet in, and the entry that's earlier in its path is
 // the lowest common ancestor of their nodes.
 pub inline fn Trail.common_ancestor(self, other: Trail, trees: Trees) -> Id? {
-  proved require @is_within(trees.size()) and other.is_within(trees.size())
+  proved require @is_within(trees.size()) and other.is_within(trees.size()) and trees.is_sound()
 
   (mine, theirs) = try @meet(other)
   (head_side, _) = trees.head_side(@ids[mine])

@@ -71,16 +71,19 @@ pub spec fn Layout.at(self, node: Int) -> Spot { spot_in(@spots, node) }
 
 pub spec fn Layout.has(self, node: Int) -> Bool { @shape.has(node) }
 
+pub spec fn Layout.fits_at(self, node: Int) -> Bool { fits(@shape, @spots, node) }
+
+// `all_fit` is opaque so that a proof doesn't follow links forever. These say which nodes matter.
 pub proof fn Layout.look_at(self, node: Int) {
   require @has(node)
-  claim fits(@shape, @spots, node)
+  claim @fits_at(node)
 
   unfold all_fit(@shape, @spots)
 }
 
 pub proof fn Layout.look_above(self, node: Int) {
   require @has(node)
-  claim fits(@shape, @spots, node) and fits(@shape, @spots, @at(node).above)
+  claim @fits_at(node) and @fits_at(@at(node).above)
 
   @look_at(node)
   @look_at(@at(node).above)
@@ -88,9 +91,9 @@ pub proof fn Layout.look_above(self, node: Int) {
 
 pub proof fn Layout.look_around(self, node: Int) {
   require @has(node)
-  claim fits(@shape, @spots, node) and fits(@shape, @spots, @at(node).above)
-  claim if @at(node).head is some(head) { fits(@shape, @spots, head) }
-  claim if @at(node).tail is some(tail) { fits(@shape, @spots, tail) }
+  claim @fits_at(node) and @fits_at(@at(node).above)
+  claim if @at(node).head is some(head) { @fits_at(head) }
+  claim if @at(node).tail is some(tail) { @fits_at(tail) }
 
   @look_above(node)
   if @at(node).head is some(head) { @look_at(head) }

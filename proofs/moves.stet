@@ -96,6 +96,22 @@ pub spec fn Layout.hangs_from(self, top: Int, above: Int) -> Bool {
   @at(top).role is :top and @at(top).above == above
 }
 
+// The paths that hung from a node still do, with the same tops.
+pub spec fn Layout.keeps_paths_from(self, before: Layout, node: Int) -> Bool {
+  every top in 0..before.shape.size() {
+    if before.hangs_from(top, node) { @at(top) == before.at(top) }
+  }
+}
+
+pub proof fn Layout.rotation_keeps_paths(self, id: Int, node: Int) {
+  require not @at(id).is_top() and not @at(node).is_top() and (node == id or @at(node).above == id)
+  claim @rotated(id).keeps_paths_from(self, node)
+
+  @look_at(node)
+  @look_around(id)
+  @look_above(@at(id).above)
+}
+
 // Swaps the rest of a top's path for one that hangs from it, or for nothing.
 pub spec fn Layout.with_tail(self, top: Int, tail: Int?) -> Layout {
   opaque
@@ -210,13 +226,13 @@ pub spec fn Layout.hung(self, apex: Int, above: Int) -> Layout {
   opaque
 
   require @can_hang(apex, above)
-  claim result.shape == @shape.linked(@shape.root(apex), above)
+  claim result.shape == @shape.hung(@shape.root(apex), above)
   claim every node in 0..@shape.size() {
     result.at(node)
       == if node == apex { Spot { ..@at(apex), role: :top, above } } else { @at(node) }
   }
 
-  shape = @shape.linked(@shape.root(apex), above)
+  shape = @shape.hung(@shape.root(apex), above)
   spots = @spots.with_item_at(apex, Spot { ..@at(apex), role: :top, above })
   prove every node in 0..@shape.size() { fits(shape, spots, node) } by {
     @look_around(node)
