@@ -203,6 +203,8 @@ pub fn Forest.is_connected(edit self, a: Node<T>, b: Node<T>) -> Bool {
 // The lowest node that has both of these in its subtree, which may be one of them. Returns none if
 // they're in different trees.
 pub fn Forest.common_ancestor(edit self, a: Node<T>, b: Node<T>) -> Node<T>? {
+  claim result?.index() == @shape().common_ancestor(a.index(), b.index())
+
   var first = Trail.new(), second = Trail.new()
   @find_trails(@id_of(a), @id_of(b), edit first, edit second, is_for_fold: false)
   Node { id: try first.common_ancestor(second, @trees) }
@@ -239,6 +241,8 @@ inline fn Forest.find_trails(
   proved require first.is_within(@size()) and second.is_within(@size())
   claim first.is_within(@size()) and second.is_within(@size())
   claim @shape() == (old self).shape()
+  claim first.ids[0] == a and first.climbs(@trees.layout)
+  claim second.ids[0] == b and second.climbs(@trees.layout)
 
   loop {
     invariant @shape() == (old self).shape()

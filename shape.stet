@@ -57,6 +57,24 @@ pub spec fn Shape.is_ancestor(self, upper: Int, node: Int) -> Bool {
   upper == node or (@parent(node) is some(up) and @is_ancestor(upper, up))
 }
 
+// The first ancestor of one node that's also an ancestor of the other.
+pub spec fn Shape.common_ancestor(self, a: Int, b: Int) -> Int? {
+  decreases @rank(a)
+  claim if result is some(found) { @is_ancestor(found, a) and @is_ancestor(found, b) }
+
+  if @is_ancestor(a, b) { return a }
+  if @parent(a) is some(up) { @common_ancestor(up, b) } else { none }
+}
+
+// Every ancestor that two nodes share is at or above their common ancestor.
+pub proof fn Shape.common_ancestor_is_lowest(self, a: Int, b: Int, upper: Int) {
+  require @is_ancestor(upper, a) and @is_ancestor(upper, b)
+  decreases @rank(a)
+  claim @common_ancestor(a, b) is some(found) and @is_ancestor(upper, found)
+
+  if not @is_ancestor(a, b) and @parent(a) is some(up) { @common_ancestor_is_lowest(up, b, upper) }
+}
+
 pub spec fn Shape.with_new_node(self) -> Shape {
   Shape { parents: @parents + [none], ranks: @ranks + [0] }
 }

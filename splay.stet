@@ -290,6 +290,7 @@ inline fn Trees.split_top(edit self, id: Id) {
 pub inline fn Trees.should_splay(edit self, steps: Int) -> Bool {
   proved require @is_sound()
   claim @is_sound() and @layout == old @layout
+  claim if steps > max_walk { result }
 
   is_long = steps > min(2 * @size().bit_width(), max_walk)
   if not is_long and Debt.of(max(@debt + steps, free_steps) - free_steps) is some(debt) {

@@ -3,7 +3,10 @@
 // Two trails show where their nodes' ancestors meet, and which subtrees make up the path between
 // them. A trail has a fixed size, so a node that's deeper than that has to be splayed first.
 
+part proofs/trail
+
 import ./flags { Side, opposite }
+import ./proofs/layout { Arrival, Layout }
 import ./splay { Id, Trees, max_walk }
 
 pub type Step = Int where 0 <= it <= max_walk
@@ -31,17 +34,28 @@ pub inline fn climb_both(
   edit second: Trail,
   visit: fn(Id),
 ) -> Bool {
-  proved require a < trees.size() and b < trees.size()
+  proved require a < trees.size() and b < trees.size() and trees.is_sound()
   proved require first.is_within(trees.size()) and second.is_within(trees.size())
   claim first.is_within(trees.size()) and second.is_within(trees.size())
+  claim first.ids[0] == a and second.ids[0] == b
+  claim if result { first.climbs(trees.layout) and second.climbs(trees.layout) }
 
   var x = a, y = b, x_steps = 0, y_steps = 0
   for step in 0..=max_walk {
+    invariant first.is_climbing(trees.layout, a, step, x, x_steps)
+    invariant second.is_climbing(trees.layout, b, step, y, y_steps)
+
+    proof {
+      trees.look_up_from(x)
+      trees.look_up_from(y)
+    }
+
     (first.ids[step], second.ids[step]) = (x, y)
     (next_x, next_y) = (trees.above[x], trees.above[y])
     visit(x)
     visit(y)
     if (next_x ^ x) | (next_y ^ y) == 0 {
+      prove next_x == x and next_y == y
       (first.last, second.last) = (x_steps, y_steps)
       return true
     }
@@ -56,9 +70,14 @@ pub inline fn climb_both(
 
 // The step of each trail at which the two first meet, if they're in the same tree.
 pub inline fn Trail.meet(self, other: Trail) -> (Step, Step)? {
+  claim (result is none) == (@ids[@last] != other.ids[other.last])
+  claim if result is some(steps) { @first_meets(steps.0, other, steps.1) }
+
   if @ids[@last] != other.ids[other.last] { return none }
   var mine = @last, theirs = other.last
   while mine > 0 and theirs > 0 and @ids[mine - 1] == other.ids[theirs - 1] {
+    invariant @ids[mine] == other.ids[theirs]
+
     mine -= 1
     theirs -= 1
   }
@@ -70,8 +89,13 @@ pub inline fn Trail.meet(self, other: Trail) -> (Step, Step)? {
 // the lowest common ancestor of their nodes.
 pub inline fn Trail.common_ancestor(self, other: Trail, trees: Trees) -> Id? {
   proved require @is_within(trees.size()) and other.is_within(trees.size()) and trees.is_sound()
+  proved require @climbs(trees.layout) and other.climbs(trees.layout)
+  claim result == trees.shape().common_ancestor(@ids[0], other.ids[0])
 
+  proof @apexes_show_connection(other, trees.layout)
+  proof trees.shape().common_ancestor_connects(@ids[0], other.ids[0])
   (mine, theirs) = try @meet(other)
+  proof @meeting_shows_common_ancestor(mine, other, theirs, trees)
   (head_side, _) = trees.head_side(@ids[mine])
   if @comes_from(trees, mine, head_side) { return @entry(trees, mine) }
   if other.comes_from(trees, theirs, head_side) { return other.entry(trees, theirs) }
@@ -87,10 +111,22 @@ fn Trail.comes_from(self, trees: Trees, step: Step, side: Side) -> Bool {
 
 // The trail's first node in the splay tree that it's in at a step.
 fn Trail.entry(self, trees: Trees, step: Step) -> Id {
-  proved require @is_within(trees.size())
+  proved require @is_within(trees.size()) and trees.is_sound()
+  claim result == @entry_at(trees.layout, step)
+
+  prove every id in @ids {
+    trees.flags[id].meaning().is_top == trees.layout.at(id).is_top()
+  } by {
+    trees.look_at(id)
+  }
 
   var first = step
-  while first > 0 and not trees.flags[@ids[first - 1]].is_top() { first -= 1 }
+  while first > 0 and not trees.flags[@ids[first - 1]].is_top() {
+    invariant 0 <= first <= step and @entry_at(trees.layout, first) == @entry_at(trees.layout, step)
+
+    first -= 1
+  }
+
   @ids[first]
 }
 

@@ -1,7 +1,7 @@
 // Link-cut trees as a textbook draws them, with no bits or mirrors, and how they stand for a forest
 // of parent pointers. splay.stet proves that its lists encode one of these.
 
-part moves
+part climbs, moves
 
 import ../shape { Shape }
 
@@ -175,6 +175,7 @@ pub proof fn Layout.path_goes_on_to_its_end(self, node: Int) {
   decreases (@room_before(node), @room_after(node))
 
   claim @shape.is_ancestor(@at(node).last, end) and @shape.is_ancestor(node, end)
+  claim @room_before(@top(node)) <= @room_before(node)
 
   @look_above(node)
   @ends_are_in_path(node)

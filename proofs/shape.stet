@@ -66,3 +66,35 @@ pub proof fn Shape.unlinked_node_is_apart(self, node: Int, other: Int) {
 
   if @parent(other) is some(up) { @unlinked_node_is_apart(node, up) }
 }
+
+pub proof fn Shape.child_is_toward(self, parent: Int, child: Int, node: Int) {
+  require @parent(child) == parent and @is_ancestor(child, node)
+  claim parent != node and @is_ancestor(parent, node) and @child_toward(parent, node) == child
+
+  @ancestors_chain(parent, child, node)
+  @ancestors_line_up(child, @child_toward(parent, node), node)
+}
+
+pub proof fn Shape.fork_is_common_ancestor(self, fork: Int, a: Int, b: Int) {
+  require @is_ancestor(fork, a) and @is_ancestor(fork, b)
+  require fork == a or fork == b or @child_toward(fork, a) != @child_toward(fork, b)
+  claim @common_ancestor(a, b) == fork
+
+  @common_ancestor_is_lowest(a, b, fork)
+  if @common_ancestor(a, b) is some(found) and found != fork {
+    child = @child_toward(fork, found)
+    @ancestors_chain(child, found, a)
+    @ancestors_chain(child, found, b)
+    @child_is_toward(fork, child, a)
+    @child_is_toward(fork, child, b)
+  }
+}
+
+pub proof fn Shape.common_ancestor_connects(self, a: Int, b: Int) {
+  claim @common_ancestor(a, b) is none or @is_connected(a, b)
+
+  if @common_ancestor(a, b) is some(found) {
+    @ancestor_is_connected(found, a)
+    @ancestor_is_connected(found, b)
+  }
+}
