@@ -1,7 +1,7 @@
 // A forest of plain parent pointers, which the claims compare the real one with. It's only for
 // proofs, so none of it is ever built or run.
 
-part proofs/shape
+part proofs/paths, proofs/shape
 
 // A node's rank is greater than its parent's, which is why no node is its own ancestor. Ranks show
 // that each walk ends, and no answer depends on them.
@@ -75,6 +75,16 @@ pub proof fn Shape.common_ancestor_is_lowest(self, a: Int, b: Int, upper: Int) {
   if not @is_ancestor(a, b) and @parent(a) is some(up) { @common_ancestor_is_lowest(up, b, upper) }
 }
 
+// The nodes on the way up from one node to an ancestor of the other, and then down to that other.
+// It only means something if they're connected.
+pub spec fn Shape.path(self, from: Int, to: Int) -> [Int] {
+  decreases @rank(from) + @rank(to)
+
+  if from == to { return [to] }
+  if @is_ancestor(from, to) and @parent(to) is some(up) { return @path(from, up) + [to] }
+  if @parent(from) is some(up) { [from] + @path(up, to) } else { [] }
+}
+
 pub spec fn Shape.with_new_node(self) -> Shape {
   Shape { parents: @parents + [none], ranks: @ranks + [0] }
 }
@@ -141,6 +151,35 @@ pub proof fn Shape.rerooting_keeps_connections(self, root: Int, a: Int, b: Int) 
 
   @root_after_rerooting(root, a)
   @root_after_rerooting(root, b)
+}
+
+// Re-rooting never changes a path.
+pub proof fn Shape.rerooting_keeps_paths(self, root: Int) {
+  require @has(root)
+  claim @rerooted(root).has_paths_of(self)
+
+  prove every node in 0..@size() {
+    if @parent(node) is some(up) { @rerooted(root).is_linked(node, up) }
+  } by {
+    if @parent(node) is some(up) and @is_ancestor(node, root) {
+      @rerooting_turns_link(root, node, up)
+    }
+  }
+
+  @rerooted(root).same_links_give_same_paths(self)
+}
+
+// Any two nodes that are connected in the other shape are connected by the same path in this one.
+pub spec fn Shape.has_paths_of(self, other: Shape) -> Bool {
+  opaque
+
+  every a in 0..other.size() {
+    every b in 0..other.size() { @has_path_of(other, a, b) }
+  }
+}
+
+pub spec fn Shape.has_path_of(self, other: Shape, a: Int, b: Int) -> Bool {
+  not other.is_connected(a, b) or (@is_connected(a, b) and @path(a, b) == other.path(a, b))
 }
 
 pub spec fn Shape.rerooted_parent(self, root: Int, node: Int) -> Int? {

@@ -55,8 +55,7 @@ pub proof fn Shape.rerooting_turns_link(self, root: Int, child: Int, parent: Int
   require @has(root) and @parent(child) == parent and @is_ancestor(child, root)
   claim @is_ancestor(parent, root) and @rerooted(root).parent(parent) == child
 
-  @ancestors_chain(parent, child, root)
-  @ancestors_line_up(child, @child_toward(parent, root), root)
+  @child_is_toward(parent, child, root)
 }
 
 pub proof fn Shape.unlinked_node_is_apart(self, node: Int, other: Int) {
