@@ -4,6 +4,9 @@
 // them, and just in the direction that it needs, so no other call has to run `combine`. Each one
 // that's worked out is paid for by the step that marked it.
 
+part proofs/folds
+
+import ./combiner { Combiner }
 import ./flags { Side, flip, opposite }
 import ./splay { Id, Trees, is_within }
 import ./trail { Route, Trail }
@@ -12,8 +15,8 @@ import ./trail { Route, Trail }
 const max_idle_stale = 1024
 
 pub type Folds<T: Owned + Copy> {
-  combine: fn(T, T) -> T,
-  values: List<T> = [],
+  pub readonly combiner: Combiner<T>,
+  pub readonly values: List<T> = [],
 
   // `cache[id][side]` reads a node's subtree starting from that side. It only means something while
   // the node's flags say `has_fold(side)`. The list only grows when a fold is stored, so a forest
@@ -25,14 +28,9 @@ pub type Folds<T: Owned + Copy> {
 }
   claim every reading in @stale { reading.id < @values.size }
 
-// The cache has room for every fold that the trees say is in it.
-pub spec fn Folds.covers(self, trees: Trees) -> Bool {
-  every id in 0..trees.size() {
-    if trees.has_any_fold(id) { id < @cache.size }
-  }
+pub fn Folds.new(take combine: fn(T, T) -> T) -> Folds<T> {
+  Folds { combiner: Combiner.new(combine) }
 }
-
-pub fn Folds.new(take combine: fn(T, T) -> T) -> Folds<T> { Folds { combine } }
 
 pub fn Folds.size(self) -> Size { @values.size }
 
@@ -51,19 +49,16 @@ pub fn Folds.set_value(edit self, id: Id, take value: T) {
   @values[id] = value
 }
 
-// Every call of `combine` goes through this, so that a claim can say which functions make them.
-pub inline fn Folds.join(self, first: T, second: T) -> T { @combine(first, second) }
-
 pub inline fn Folds.prefetch(self, id: Id) { @values.prefetch(id) }
 
 // Folds the path between the nodes that two trails start from, if they're in the same tree.
 pub fn Folds.fold(edit self, edit trees: Trees, from: Trail, to: Trail) -> T? {
   proved require 0 < @size() == trees.size()
   proved require from.is_within(trees.size()) and to.is_within(trees.size())
-  proved require @covers(trees)
+  proved require @matches(trees)
   proved require trees.is_sound()
   claim trees.is_sound() and trees.shape() == (old trees).shape()
-  claim @covers(trees)
+  claim @matches(trees)
 
   (from_step, to_step) = try from.meet(to)
   var back = Route.new(), forth = Route.new()
@@ -77,13 +72,13 @@ pub fn Folds.fold(edit self, edit trees: Trees, from: Trail, to: Trail) -> T? {
 
   var total: T = @value(from.ids[from_step])
   for stop in 0..back.size {
-    if subtree(trees, back, stop, 1) is some(part) { total = @join(@cached(part), total) }
-    total = @join(@value(back.ids[stop]), total)
+    if subtree(trees, back, stop, 1) is some(part) { total = @combiner.join(@cached(part), total) }
+    total = @combiner.join(@value(back.ids[stop]), total)
   }
 
   for stop in 0..forth.size {
-    if subtree(trees, forth, stop, 0) is some(part) { total = @join(total, @cached(part)) }
-    total = @join(total, @value(forth.ids[stop]))
+    if subtree(trees, forth, stop, 0) is some(part) { total = @combiner.join(total, @cached(part)) }
+    total = @combiner.join(total, @value(forth.ids[stop]))
   }
 
   total
@@ -121,24 +116,27 @@ inline fn Reading.child(self, trees: Trees, side: Side) -> Reading? {
   Reading { id, start: flip(@start, trees.flags[id].mirror()) }
 }
 
-// The subtree is empty, or its fold is cached.
-spec fn is_ready(trees: Trees, subtree: Reading?) -> Bool {
-  if subtree is some(part) { trees.has_fold(part.id, part.start) } else { true }
-}
-
 inline fn Folds.request_all(edit self, trees: Trees, route: Route, mirror: Side) {
   proved require @size() == trees.size() and route.is_within(trees.size())
-  claim @stale.size >= old @stale.size
+  claim (old @stale).is_prefix_of(@stale)
   claim every stop in 0..route.size {
-    is_ready(trees, subtree(trees, route, stop, mirror)) or not @stale.is_empty()
+    is_planned(trees, subtree(trees, route, stop, mirror), @stale, 0)
   }
 
-  for stop in 0..route.size { @request(trees, subtree(trees, route, stop, mirror)) }
+  for stop in 0..route.size {
+    invariant (old @stale).is_prefix_of(@stale)
+    invariant every done in 0..stop {
+      is_planned(trees, subtree(trees, route, done, mirror), @stale, 0)
+    }
+
+    @request(trees, subtree(trees, route, stop, mirror))
+  }
 }
 
 // Starts to load a subtree's fold, and lists it if it's out of date.
 inline fn Folds.request(edit self, trees: Trees, subtree: Reading?) {
   proved require @size() == trees.size() and is_within(subtree?.id, trees.size())
+  claim (old @stale).is_prefix_of(@stale) and is_planned(trees, subtree, @stale, old @stale.size)
 
   part = subtree else return
   @cache.prefetch(part.id)
@@ -152,36 +150,95 @@ inline fn Folds.request(edit self, trees: Trees, subtree: Reading?) {
 // Works out the stale folds, and those that they need. A splay tree can be as deep as it's large,
 // so this doesn't recurse.
 fn Folds.refresh(edit self, edit trees: Trees) {
-  proved require @size() == trees.size()
-  proved require trees.is_sound()
-  claim trees.is_sound() and trees.shape() == (old trees).shape()
-  claim @cache.size >= @size()
+  proved require @size() == trees.size() and trees.is_sound() and @matches(trees)
+  claim trees.is_sound() and trees.only_gains_folds(old trees) and @matches(trees)
+  claim every part in old @stale { is_ready(trees, part) }
+
+  @grow_cache()
+  @request_parts(trees)
+  listed = @stale.size
+  spec plan = @stale
+  while @stale.pop() is some(whole) {
+    invariant @cache.size >= @size() and @stale.is_prefix_of(plan)
+    invariant trees.is_sound() and trees.only_gains_folds(old trees) and @matches(trees)
+    invariant every at in @stale.size..plan.size { is_ready(trees, plan[at]) }
+
+    proof parts_are_ready(old trees, trees, plan, @stale.size)
+    @work_out(edit trees, whole)
+  }
+
+  if listed > max_idle_stale { @stale = [] }
+}
+
+inline fn Folds.grow_cache(edit self) {
+  claim @cache.size >= @size() and @cache.size >= old @cache.size
+  claim every id in 0..old @cache.size { identical(@cache[id], (old @cache)[id]) }
 
   for id in @cache.size..@values.size { @cache.push([@values[id], @values[id]]) }
+}
+
+// Lists the stale parts of each stale fold, after it.
+inline fn Folds.request_parts(edit self, trees: Trees) {
+  proved require @size() == trees.size()
+  claim (old @stale).is_prefix_of(@stale)
+  claim every at in 0..@stale.size { has_parts_planned(trees, @stale, at) }
 
   var next = 0
   while next < @stale.size {
+    invariant 0 <= next <= @stale.size and (old @stale).is_prefix_of(@stale)
+    invariant every at in 0..next { has_parts_planned(trees, @stale, at) }
+
+    spec before = @stale
     whole = @stale[next]
     @request(trees, whole.before(trees))
     @request(trees, whole.after(trees))
-    next += 1
-  }
-
-  while @stale.pop() is some(whole) {
-    invariant trees.is_sound() and trees.layout == old trees.layout
-
-    value = @value(whole.id)
-    @cache[whole.id][whole.start] = match (whole.before(trees), whole.after(trees)) {
-      (some(first), some(last)) => @join(@join(@cached(first), value), @cached(last))
-      (some(first), none) => @join(@cached(first), value)
-      (none, some(last)) => @join(value, @cached(last))
-      (none, none) => value
+    prove every at in 0..next { has_parts_planned(trees, @stale, at) } by {
+      parts_stay_planned(trees, before, @stale, at)
     }
 
-    trees.note_fold(whole.id, whole.start)
+    prove has_parts_planned(trees, @stale, next)
+    next += 1
+  }
+}
+
+inline fn Folds.work_out(edit self, edit trees: Trees, whole: Reading) {
+  proved require whole.id < trees.size() == @size() and @size() <= @cache.size
+  proved require trees.is_sound() and @matches(trees)
+  proved require is_ready(trees, whole.before(trees)) and is_ready(trees, whole.after(trees))
+  claim trees.is_sound() and trees.only_gains_folds(old trees)
+  claim @matches(trees) and is_ready(trees, whole)
+
+  @cache[whole.id][whole.start] = @fold_of_parts(trees, whole)
+  trees.note_fold(whole.id, whole.start)
+  prove every id in 0..trees.size() {
+    every start: Side { @is_right(trees, id, start) }
+  } by {
+    prove (old self).is_right(old trees, id, start)
+    unfold trees.cached_span(id, start)
+    unfold (old trees).cached_span(id, start)
+  }
+}
+
+inline fn Folds.fold_of_parts(self, trees: Trees, whole: Reading) -> T {
+  proved require whole.id < trees.size() == @size() and trees.is_sound() and @matches(trees)
+  proved require is_ready(trees, whole.before(trees)) and is_ready(trees, whole.after(trees))
+  claim @is_fold(span_of(trees, whole), result)
+
+  proof {
+    whole.span_splits(trees)
+    @combiner.value_is_fold(@values, whole.id)
+    @ready_fold_is_right(trees, whole.before(trees))
+    @ready_fold_is_right(trees, whole.after(trees))
   }
 
-  if next > max_idle_stale { @stale = [] }
+  value = @value(whole.id)
+  match (whole.before(trees), whole.after(trees)) {
+    (some(first), some(last)) =>
+      @combiner.join(@combiner.join(@cached(first), value), @cached(last))
+    (some(first), none) => @combiner.join(@cached(first), value)
+    (none, some(last)) => @combiner.join(value, @cached(last))
+    (none, none) => value
+  }
 }
 
 fn Folds.cached(self, reading: Reading) -> read T {

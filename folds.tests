@@ -12,7 +12,7 @@ type Ends = (Node<Int>, Node<Int>)
 
 // An `expect` can't ask about a function's calls. This claim can, and is checked at each call.
 fn fold_each(edit tree: Forest<Int>, paths: [Ends], max_combines: Int) {
-  tested claim Folds.join.calls.size <= max_combines
+  tested claim Combiner.join.calls.size <= max_combines
 
   for (from, to) in paths { expect tree.fold(from, to) is not none }
 }

@@ -9,6 +9,7 @@ pub module
 
 must only panic explicitly
 
+import ./combiner { Combiner }
 import ./folds { Folds }
 import ./shape
 import ./splay { Id, Trees, max_walk }
@@ -18,7 +19,7 @@ import ./trail { Trail, climb_both }
 pub type Shape = shape.Shape
 
 // Only `fold` calls `combine`.
-claim never uses Folds.join except [Forest.fold]
+claim never uses Combiner.join except [Forest.fold]
 
 // Refers to a node for as long as its forest lasts, and to the same node in a copy of that forest.
 // Nothing ties it to one forest, so use it only with the one that it came from.
@@ -31,7 +32,7 @@ pub fn Node.index(self) -> Size { @id }
 
 pub type Forest<T: Owned + Copy> { trees: Trees, folds: Folds<T>, sweep: Sweep<T> }
   claim @trees.size() == @folds.size() and @sweep.size() <= @trees.size()
-  claim @trees.is_sound() and @folds.covers(@trees)
+  claim @trees.is_sound() and @folds.matches(@trees)
 
   // Links, cuts, re-rooting and queries leave every node and its value alone.
   claim every pub method except [add, set_value] { @has_same_nodes(old self) }
@@ -93,6 +94,7 @@ pub fn Forest.add(edit self, take value: T) -> Node<T> {
 
   id = @trees.add()
   @folds.add(value)
+  proof @folds.still_matches(old @folds, @trees, id)
   Node { id }
 }
 
@@ -105,6 +107,7 @@ pub fn Forest.set_value(edit self, node: Node<T>, take value: T) {
   id = @id_of(node)
   @folds.set_value(id, value)
   @trees.forget_folds(id)
+  proof @folds.still_matches(old @folds, @trees, id)
   @sweep.note_new_value()
 }
 

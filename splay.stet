@@ -4,7 +4,7 @@
 // A splay tree's own root is called its top here, to keep "root" for the forest. Of the splay trees
 // that make up one tree of the forest, just one hangs from nothing, and its top is the apex.
 
-part proofs/splay
+part proofs/splay, proofs/subtrees
 
 import ./flags { Flags, Side, flip, flipped, opposite }
 import ./proofs/layout { Layout }
@@ -45,21 +45,9 @@ pub type Trees {
   claim every id in @above { id < @above.size }
   claim every pair in @children { pair[0] < @above.size and pair[1] < @above.size }
   claim every method except [add] { @above.size == old @above.size }
-  claim every method except [note_fold] { @gains_no_fold(old self) }
+  claim every method except [attach, note_fold] { @keeps_folds_true(old self) }
 
 pub spec fn Trees.shape(self) -> Shape { @layout.shape }
-
-pub spec fn Trees.has_fold(self, id: Int, start: Side) -> Bool {
-  0 <= id < @flags.size and @flags[id].meaning().has_fold(start)
-}
-
-pub spec fn Trees.has_any_fold(self, id: Int) -> Bool { @has_fold(id, 0) or @has_fold(id, 1) }
-
-pub spec fn Trees.gains_no_fold(self, before: Trees) -> Bool {
-  every id in 0..@size() {
-    if @has_any_fold(id) { before.has_any_fold(id) }
-  }
-}
 
 pub spec fn is_within(link: Id?, size: Int) -> Bool {
   if link is some(id) { id < size } else { true }
@@ -77,6 +65,8 @@ pub fn Trees.size(self) -> Size { @above.size }
 pub fn Trees.add(edit self) -> Id {
   proved require @is_sound()
   claim @is_sound() and @shape() == (old self).shape().with_new_node()
+  claim @shape().has_paths_of((old self).shape())
+  claim not @has_any_fold(result)
   claim result == (old self).size() and @size() == (old self).size() + 1
 
   id = Id.of(@size()) else panic("a forest has room for 2^32 nodes")
@@ -89,6 +79,8 @@ pub fn Trees.add(edit self) -> Id {
     if node != id { (old self).look_at(node) }
   }
 
+  proof @shape().same_links_give_same_paths((old self).shape())
+  proof @same_ends_keep_folds(old self)
   id
 }
 
@@ -108,7 +100,7 @@ pub fn Trees.splay(edit self, id: Id) {
   proof @loosen(-1, -1, id, id)
   while not @flags[id].is_top() {
     invariant @is_sound_except(id, id) and @shape() == (old self).shape()
-    invariant @layout.keeps_paths_from(old @layout, id)
+    invariant @layout.keeps_paths_from(old @layout, id) and @keeps_folds_true(old self)
 
     @splay_step(id)
   }
@@ -120,6 +112,8 @@ pub fn Trees.splay(edit self, id: Id) {
   prove every node in 0..@size() { @encodes(node, -1, -1) } by {
     splayed.look_during_splay(node, id, id)
   }
+
+  proof @same_ends_keep_folds(splayed)
 }
 
 // Moves a node two steps up its tree, or one if that makes it the top.
@@ -183,6 +177,12 @@ inline fn Trees.rotate(edit self, id: Id, loose: ProofOnly<Id>) {
     (old self).look_during_splay(node, id, loose)
     cases node == id, node == parent, (old @layout).inner_child(id) == node
   }
+
+  prove every node in 0..@size() { @keeps_ends(old self, node) } by {
+    (old self).look_during_splay(id, id, loose)
+  }
+
+  proof @same_ends_keep_folds(old self)
 }
 
 // Sets one of a node's children, and mirrors that child if `mirror` is 1.
@@ -201,6 +201,7 @@ pub fn Trees.reverse(edit self, top: Id) {
   proved require top < @size() and @is_sound() and @layout.at(top).role is :apex
   proved require @layout.has(@layout.at(top).last)
   claim @is_sound() and @layout == (old @layout).reversed(top)
+  claim @shape().has_paths_of((old self).shape())
 
   @flags[top] = @flags[top].mirrored(1)
   @head_sides = proof_only(@reversed_head_sides(top))
@@ -209,6 +210,12 @@ pub fn Trees.reverse(edit self, top: Id) {
     (old self).look_at(node)
     cases (old @layout).top(node) == top
   }
+
+  proof {
+    (old self).shape().rerooting_keeps_paths((old @layout).at(top).last)
+  }
+
+  proof @same_ends_keep_folds(old self)
 }
 
 // Makes the tree under `tail` the part of a top's path that follows the top. The part that used to
@@ -234,6 +241,8 @@ pub inline fn Trees.replace_tail(edit self, top: Id, tail: Id?) {
     if tail is some(child) { (old self).look_at(child) }
     cases node == top, tail == node, (old @layout).at(top).tail == node
   }
+
+  proof @same_ends_keep_folds(old self)
 }
 
 // Hangs an apex's path from a node of another tree.
@@ -241,6 +250,7 @@ pub fn Trees.hang(edit self, apex: Id, above: Id) {
   proved require apex < @size() and above < @size()
   proved require @is_sound() and @layout.can_hang(apex, above)
   claim @is_sound() and @layout == (old @layout).hung(apex, above)
+  claim @shape().has_paths_of((old self).shape())
 
   @above[apex] = above
   @flags[apex] = @flags[apex].hung()
@@ -253,6 +263,9 @@ pub fn Trees.hang(edit self, apex: Id, above: Id) {
       (old self).shape().unlinked_node_is_apart(node, apex)
     }
   }
+
+  proof @shape().same_links_give_same_paths((old self).shape())
+  proof @same_ends_keep_folds(old self)
 }
 
 // Makes a node the first of its path and an apex. The nodes before it take its place.
@@ -284,6 +297,10 @@ inline fn Trees.split_top(edit self, id: Id) {
     (old self).look_at(id)
     cases node == id, (old @layout).at(id).head == node
   }
+
+  prove every node in 0..@size() { @keeps_ends(old self, node) } by { (old self).look_at(id) }
+  proof { (old self).shape().same_links_give_same_paths(@shape()) }
+  proof @same_ends_keep_folds(old self)
 }
 
 // Counts a walk, and says whether it's time to splay the node at its deep end.
@@ -295,10 +312,12 @@ pub inline fn Trees.should_splay(edit self, steps: Int) -> Bool {
   is_long = steps > min(2 * @size().bit_width(), max_walk)
   if not is_long and Debt.of(max(@debt + steps, free_steps) - free_steps) is some(debt) {
     @debt = debt
+    proof @same_ends_keep_folds(old self)
     return false
   }
 
   @debt = 0
+  proof @same_ends_keep_folds(old self)
   true
 }
 
@@ -449,29 +468,70 @@ inline fn Trees.end_of(edit self, subtree: Id, end: Side, steps: Int) -> Id {
 
 pub fn Trees.note_fold(edit self, id: Id, start: Side) {
   proved require id < @size() and @is_sound()
-  claim @is_sound() and @layout == old @layout
+  proved require every side: Side {
+    if @child(id, side) is some(child) { @has_any_fold(child) }
+  }
+
+  claim @is_sound() and @only_gains_folds(old self)
+  claim every node in 0..@size() {
+    every side: Side {
+      @has_fold(node, side) == ((old self).has_fold(node, side) or (node == id and side == start))
+    }
+  }
 
   @flags[id] = @flags[id].with_fold(start)
-  prove every node in 0..@size() { @encodes(node, -1, -1) } by { (old self).look_at(node) }
+  prove every node in 0..@size() { @encodes(node, -1, -1) } by {
+    (old self).look_at(node)
+    (old self).look_at(id)
+    prove if (old self).child(id, @flags[node].meaning().side) is some(child) {
+      @has_any_fold(child)
+    }
+  }
 }
 
 // Marks every fold that has a node's value in it as out of date.
 pub fn Trees.forget_folds(edit self, id: Id) {
   proved require id < @size() and @is_sound()
-  claim @is_sound() and @shape() == (old self).shape()
+  claim @is_sound() and @shape() == (old self).shape() and not @has_any_fold(id)
 
   // A fold is only cached if those below it are, so this can stop at a node that has none.
   var at = id, steps = 0
+  spec var below = -1
   while @flags[at].has_any_fold() {
-    invariant at < @size() and @is_sound()
+    invariant at < @size() and @is_sound_except(below, below)
+    invariant if below == -1 {
+      at == id
+    } else {
+      @layout.at(below).above == at and not @has_any_fold(id)
+    }
+
+    invariant every node in 0..@size() { @keeps_ends(old self, node) }
 
     spec before = self
     @flags[at] = @flags[at].without_folds()
-    prove every node in 0..@size() { @encodes(node, -1, -1) } by { before.look_at(node) }
+    prove every node in 0..@size() { @encodes(node, at, at) } by {
+      before.look_during_splay(node, below, below)
+      (old self).look_at(node)
+    }
+
+    proof {
+      @look_during_splay(at, at, at)
+      (old self).look_at(at)
+    }
+
+    spec below = at
     if @flags[at].is_top() { break }
     at = @above[at]
     steps += 1
   }
 
+  prove every node in 0..@size() { @encodes(node, -1, -1) } by {
+    @look_during_splay(node, below, below)
+    (old self).look_at(node)
+  }
+
+  proof @same_ends_keep_folds(old self)
+  prove @cached_span(id, 0) is none and @cached_span(id, 1) is none
   if @should_splay(steps) { @splay(id) }
+  prove @cached_span(id, 0) is none and @cached_span(id, 1) is none
 }

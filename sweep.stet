@@ -89,7 +89,7 @@ pub fn Sweep.search(edit self, edit trees: Trees, values: Folds<T>, from: Id, to
   proved require trees.is_sound()
   claim trees.is_sound() and trees.shape() == (old trees).shape()
   claim @size() <= values.size()
-  claim trees.gains_no_fold(old trees)
+  claim trees.keeps_folds_true(old trees)
 
   far = @far_end(from, to) else {
     @watch(values, from, to)
@@ -145,9 +145,9 @@ inline fn Sweep.extended(self, values: Folds<T>, neighbor: Id, id: Id) -> T {
   proved require neighbor < @size() and id < values.size()
 
   if @anchor_end == 0 {
-    values.join(@folds[neighbor], values.value(id))
+    values.combiner.join(@folds[neighbor], values.value(id))
   } else {
-    values.join(values.value(id), @folds[neighbor])
+    values.combiner.join(values.value(id), @folds[neighbor])
   }
 }
 
@@ -163,7 +163,7 @@ fn Sweep.climb(edit self, edit trees: Trees, values: Folds<T>, id: Id) -> Bool {
   proved require id < @size() <= values.size() == trees.size()
   proved require trees.is_sound()
   claim trees.is_sound() and trees.shape() == (old trees).shape()
-  claim trees.gains_no_fold(old trees)
+  claim trees.keeps_folds_true(old trees)
 
   if @pause_left > 0 {
     @pause_left -= 1
@@ -173,6 +173,7 @@ fn Sweep.climb(edit self, edit trees: Trees, values: Folds<T>, id: Id) -> Bool {
   var path = [id; max_walk + 1]
   for step in 0..max_walk {
     invariant trees.is_sound() and trees.shape() == (old trees).shape()
+    invariant trees.keeps_folds_true(old trees)
 
     parent = trees.previous(path[step]) else break
     if parent >= @marks.size { break }

@@ -1,7 +1,7 @@
 // Link-cut trees as a textbook draws them, with no bits or mirrors, and how they stand for a forest
 // of parent pointers. splay.stet proves that its lists encode one of these.
 
-part climbs, moves
+part climbs, moves, spans
 
 import ../shape { Shape }
 

@@ -5,7 +5,7 @@ part of splay
 pub spec fn Trees.is_sound(self) -> Bool { @is_sound_except(-1, -1) }
 
 // During a splay, the links down to two nodes may be out of date. So may the link up from either,
-// if it has become an apex.
+// if it has become an apex, and the folds above them may not have been forgotten yet.
 spec fn Trees.is_sound_except(self, a: Int, b: Int) -> Bool {
   opaque
 
@@ -30,7 +30,11 @@ spec fn Trees.encodes(self, node: Int, a: Int, b: Int) -> Bool {
 
   // A node that's flagged as never linked has no links.
   is_flag_true = not flags.was_never_linked or @shape().has_no_links(node)
-  has_role and has_above and has_head and has_tail and has_sides and is_flag_true
+
+  // A fold is only cached if those below it are.
+  is_nested =
+    spot.is_top() or node == a or node == b or @has_any_fold(node) or not @has_any_fold(spot.above)
+  has_role and has_above and has_head and has_tail and has_sides and is_flag_true and is_nested
 }
 
 spec fn is_either(child: Int?, a: Int, b: Int) -> Bool { child == a or child == b }

@@ -1,0 +1,135 @@
+// What the cache holds.
+
+part of folds
+
+pub spec fn Folds.is_fold(self, path: [Int], total: T) -> Bool {
+  @combiner.is_fold(@values, path, total)
+}
+
+// Every fold that the trees flag as cached is in the cache, and is right.
+pub spec fn Folds.matches(self, trees: Trees) -> Bool {
+  every id in 0..trees.size() { @is_right(trees, id, 0) and @is_right(trees, id, 1) }
+}
+
+pub spec fn Folds.is_right(self, trees: Trees, id: Int, start: Side) -> Bool {
+  span = trees.cached_span(id, start) else return true
+  0 <= id < @cache.size and @is_fold(span, @cache[id][start])
+}
+
+// Every node that was there before has the same value, except perhaps this one.
+pub spec fn Folds.differs_only_at(self, before: Folds<T>, id: Int) -> Bool {
+  identical(@combiner, before.combiner)
+    and before.size() <= @size()
+    and every other in 0..before.size() {
+      other == id or identical(@values[other], before.values[other])
+    }
+}
+
+pub proof fn Folds.keeps_fold(self, before: Folds<T>, id: Int, path: [Int], total: T) {
+  require @differs_only_at(before, id) and before.is_fold(path, total)
+  require id >= before.size() or not path.has(id)
+  claim @is_fold(path, total)
+
+  @combiner.fold_ignores_other_values(before.values, @values, path, total)
+}
+
+pub proof fn Folds.still_matches(self, before: Folds<T>, trees: Trees, id: Int) {
+  require before.matches(trees) and trees.is_sound() and not trees.has_any_fold(id)
+  require @differs_only_at(before, id) and identical(@cache, before.cache)
+  claim @matches(trees)
+
+  prove every node in 0..trees.size() {
+    @is_right(trees, node, 0) and @is_right(trees, node, 1)
+  } by {
+    @is_still_right(before, trees, id, node, 0)
+    @is_still_right(before, trees, id, node, 1)
+  }
+}
+
+proof fn Folds.is_still_right(
+  self,
+  before: Folds<T>,
+  trees: Trees,
+  id: Int,
+  node: Int,
+  start: Side,
+) {
+  require before.is_right(trees, node, start) and trees.is_sound() and not trees.has_any_fold(id)
+  require @differs_only_at(before, id) and identical(@cache, before.cache)
+  claim @is_right(trees, node, start)
+
+  unfold trees.cached_span(node, start)
+  if trees.has_fold(node, start) {
+    trees.node_is_in_no_fold(id, node)
+    @keeps_fold(before, id, trees.span(node, start), @cache[node][start])
+  }
+}
+
+spec fn span_of(trees: Trees, subtree: Reading?) -> [Int] {
+  if subtree is some(part) { trees.span(part.id, part.start) } else { [] }
+}
+
+proof fn Reading.child_has_its_span(self, trees: Trees, side: Side) {
+  require @id < trees.size() and trees.is_sound()
+  claim span_of(trees, @child(trees, side)) == trees.child_span(@id, side, @start)
+
+  trees.look_at(@id)
+  trees.look_at(trees.children[@id][side])
+  cases side == trees.head_side_of(@id), @start == trees.head_side_of(@id)
+}
+
+proof fn Reading.span_splits(self, trees: Trees) {
+  require @id < trees.size() and trees.is_sound()
+  claim span_of(trees, self)
+    == span_of(trees, @before(trees)) + [Int(@id)] + span_of(trees, @after(trees))
+
+  @child_has_its_span(trees, @start)
+  @child_has_its_span(trees, opposite(@start))
+  trees.layout.span_splits(@id)
+}
+
+// The subtree is empty, or its fold is cached.
+spec fn is_ready(trees: Trees, subtree: Reading?) -> Bool {
+  if subtree is some(part) { trees.has_fold(part.id, part.start) } else { true }
+}
+
+// It's ready, or else it's listed at or after `from`.
+spec fn is_planned(trees: Trees, subtree: Reading?, stale: [Reading], from: Int) -> Bool {
+  is_ready(trees, subtree) or any at in max(from, 0)..stale.size { subtree == stale[at] }
+}
+
+// The parts of one of the stale folds are ready, or are listed after it.
+spec fn has_parts_planned(trees: Trees, stale: [Reading], at: Int) -> Bool {
+  opaque
+
+  stale.get(at) is some(whole)
+    and whole.id < trees.size()
+    and is_planned(trees, whole.before(trees), stale, at + 1)
+    and is_planned(trees, whole.after(trees), stale, at + 1)
+}
+
+proof fn parts_stay_planned(trees: Trees, stale: [Reading], longer: [Reading], at: Int) {
+  require has_parts_planned(trees, stale, at) and stale.is_prefix_of(longer)
+  claim has_parts_planned(trees, longer, at)
+}
+
+proof fn parts_are_ready(before: Trees, trees: Trees, plan: [Reading], at: Int) {
+  require 0 <= at < plan.size and plan[at].id < trees.size()
+  require has_parts_planned(before, plan, at) and trees.only_gains_folds(before)
+  require every later in at + 1..plan.size { is_ready(trees, plan[later]) }
+  claim is_ready(trees, plan[at].before(trees)) and is_ready(trees, plan[at].after(trees))
+
+  unfold has_parts_planned(before, plan, at)
+}
+
+proof fn Folds.ready_fold_is_right(self, trees: Trees, subtree: Reading?) {
+  require @matches(trees) and is_ready(trees, subtree)
+  claim if subtree is some(part) {
+    part.id < @cache.size and @is_fold(span_of(trees, part), @cache[part.id][part.start])
+  }
+
+  if subtree is some(part) {
+    prove @is_right(trees, part.id, part.start)
+    unfold trees.cached_span(part.id, part.start)
+  }
+}
