@@ -9,7 +9,7 @@ part proofs/folds
 import ./combiner { Combiner }
 import ./flags { Side, flip, opposite }
 import ./splay { Id, Trees, is_within }
-import ./trail { Route, Trail }
+import ./trail { Route, Step, Trail, is_stop }
 
 // A list of stale folds that has grown longer than this is freed, since few queries need one.
 const max_idle_stale = 1024
@@ -56,27 +56,43 @@ pub fn Folds.fold(edit self, edit trees: Trees, from: Trail, to: Trail) -> T? {
   proved require 0 < @size() == trees.size()
   proved require from.is_within(trees.size()) and to.is_within(trees.size())
   proved require @matches(trees)
-  proved require trees.is_sound()
+  proved require trees.is_sound() and from.climbs(trees.layout) and to.climbs(trees.layout)
   claim trees.is_sound() and trees.shape() == (old trees).shape()
   claim @matches(trees)
+  claim (result is not none) == trees.shape().is_connected(from.ids[0], to.ids[0])
+  claim if result is some(total) { @is_fold(trees.shape().path(from.ids[0], to.ids[0]), total) }
 
+  proof from.apexes_show_connection(to, trees.layout)
   (from_step, to_step) = try from.meet(to)
+  fork = from.ids[from_step]
   var back = Route.new(), forth = Route.new()
-  back.follow(trees, from, from_step)
-  forth.follow(trees, to, to_step)
+  proof from.path_goes_by_meeting(from_step, to, to_step, trees.layout)
+  back.follow(trees, from, from_step, proof_only(fork))
+  forth.follow(trees, to, to_step, proof_only(from.ids[0]))
 
   // Everything is asked for before any of it is used, so that the waits for memory overlap.
   @request_all(trees, back, 1)
   @request_all(trees, forth, 0)
   if not @stale.is_empty() { @refresh(edit trees) }
+  prove trees.only_gains_folds(old trees)
+  prove every stop in 0..back.size { is_ready(trees, subtree(old trees, back, stop, 1)) }
+  prove every stop in 0..forth.size { is_ready(trees, subtree(old trees, forth, stop, 0)) }
 
-  var total: T = @value(from.ids[from_step])
+  spec (shape, start) = (trees.shape(), from.ids[0])
+  proof @combiner.value_is_fold(@values, fork)
+  var total: T = @value(fork)
   for stop in 0..back.size {
+    invariant @is_fold(shape.path(back.reached(fork, stop), fork), total)
+
+    proof @stop_extends_path(old trees, trees, back, fork, fork, stop, 1)
     if subtree(trees, back, stop, 1) is some(part) { total = @combiner.join(@cached(part), total) }
     total = @combiner.join(@value(back.ids[stop]), total)
   }
 
   for stop in 0..forth.size {
+    invariant @is_fold(shape.path(start, forth.reached(fork, stop)), total)
+
+    proof @stop_extends_path(old trees, trees, forth, start, fork, stop, 0)
     if subtree(trees, forth, stop, 0) is some(part) { total = @combiner.join(total, @cached(part)) }
     total = @combiner.join(total, @value(forth.ids[stop]))
   }

@@ -5,7 +5,7 @@
 
 part proofs/trail
 
-import ./flags { Side, opposite }
+import ./flags { Side, flipped, opposite }
 import ./proofs/layout { Arrival, Layout }
 import ./splay { Id, Trees, max_walk }
 
@@ -145,9 +145,18 @@ pub spec fn Route.is_within(self, size: Int) -> Bool {
 }
 
 // Becomes the path from just after the node at one of a trail's steps to the trail's own node.
-pub inline fn Route.follow(edit self, trees: Trees, trail: Trail, from: Step) {
+// That's the rest of the path from `start`.
+pub inline fn Route.follow(
+  edit self,
+  trees: Trees,
+  trail: Trail,
+  from: Step,
+  start: ProofOnly<Id>,
+) {
   proved require @is_within(trees.size()) and trail.is_within(trees.size())
-  claim @is_within(trees.size())
+  proved require trees.is_sound() and trail.climbs(trees.layout)
+  proved require trail.is_joined_at(trees.layout, start, from)
+  claim @leads(trees, start, trail.ids[from], trail.ids[0])
 
   @size = 0
   if from == 0 { return }
@@ -156,13 +165,23 @@ pub inline fn Route.follow(edit self, trees: Trees, trail: Trail, from: Step) {
   // route unless the trail leaves it on that side. That's a coin toss, so it's not a branch.
   var flags = trees.flags[trail.ids[from - 1]], size = 0
   var near = opposite(flags.side())
+  spec fork = trail.ids[from]
+  proof trail.route_starts(trees, start, from)
   for step in reverse 1..from {
+    invariant 0 <= size <= from - step
+      and flags.meaning() == trees.flags[trail.ids[step - 1]].meaning()
+    invariant @is_within(trees.size()) and @carries_on(trees, start, fork, size)
+    invariant enters(trees, start, @reached(fork, size), trail.ids[step - 1], flags.head_side(near))
+
     near = flags.head_side(near)
+    proof route_can_stop(trees, start, @reached(fork, size), trail.ids[step], near)
+    proof trail.route_goes_on(trees, start, @reached(fork, size), step, near)
     flags = trees.flags[trail.ids[step - 1]]
     (@ids[size], @sides[size]) = (trail.ids[step], near)
     size += Int(not flags.is_child(near))
   }
 
+  proof route_can_stop(trees, start, @reached(fork, size), trail.ids[0], flags.head_side(near))
   (@ids[size], @sides[size]) = (trail.ids[0], flags.head_side(near))
   @size = size + 1
 }

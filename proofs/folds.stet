@@ -133,3 +133,42 @@ proof fn Folds.ready_fold_is_right(self, trees: Trees, subtree: Reading?) {
     unfold trees.cached_span(part.id, part.start)
   }
 }
+
+// What one stop adds to a fold. The route was found `before` the stale folds were worked out.
+proof fn Folds.stop_extends_path(
+  self,
+  before: Trees,
+  trees: Trees,
+  route: Route,
+  start: Id,
+  fork: Id,
+  stop: Step,
+  mirror: Side,
+) {
+  spec (shape, node, reached) = (trees.shape(), Int(route.ids[stop]), route.reached(fork, stop))
+  spec part = subtree(trees, route, stop, mirror)
+
+  require trees.only_gains_folds(before) and trees.is_sound() and @matches(trees)
+  require @size() == trees.size() and route.is_within(trees.size()) and stop < route.size
+  require route.carries_on(before, start, fork, route.size)
+  require is_ready(trees, subtree(before, route, stop, mirror))
+
+  claim @is_fold([node], @values[node])
+  claim if part is some(ready) {
+    ready.id < @cache.size and @is_fold(span_of(trees, ready), @cache[ready.id][ready.start])
+  }
+
+  claim if mirror == 0 {
+    shape.path(start, node) == shape.path(start, reached) + span_of(trees, part) + [node]
+  } else {
+    shape.path(node, start) == [node] + (span_of(trees, part) + shape.path(reached, start))
+  }
+
+  side = route.sides[stop]
+  prove part == subtree(before, route, stop, mirror)
+  unfold is_stop(before, start, reached, node, side)
+  @combiner.value_is_fold(@values, node)
+  @ready_fold_is_right(trees, part)
+  whole = Reading { id: route.ids[stop], start: flip(side, mirror) }
+  whole.child_has_its_span(trees, side)
+}

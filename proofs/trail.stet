@@ -111,3 +111,110 @@ proof fn Trail.meeting_shows_common_ancestor(
   prove @comes_from(trees, mine, head_side) == trees.layout.is_head(a.below)
   prove other.comes_from(trees, theirs, head_side) == trees.layout.is_head(b.below)
 }
+
+// The path between `start` and a stop is the one to `reached`, the stop's subtree and its node.
+pub spec fn is_stop(trees: Trees, start: Int, reached: Int, node: Int, side: Side) -> Bool {
+  opaque
+
+  shape = trees.shape()
+  (forth, back) =
+    (trees.child_span(node, side, side), trees.child_span(node, side, flipped(side, 1)))
+  shape.path(start, node) == shape.path(start, reached) + forth + [node]
+    and shape.path(node, start) == [node] + back + shape.path(reached, start)
+}
+
+// Where a route that sets out from `fork` has got to, after some stops.
+pub spec fn Route.reached(self, fork: Id, stops: Int) -> Id { @ids.get(stops - 1) else fork }
+
+// Each of the first stops carries on the path from `start`.
+pub spec fn Route.carries_on(self, trees: Trees, start: Int, fork: Id, stops: Step) -> Bool {
+  every stop in 0..stops {
+    is_stop(trees, start, @reached(fork, stop), @ids[stop], @sides[stop])
+  }
+}
+
+// The route is what's left of the path from `start` to `end`, after `fork`.
+pub spec fn Route.leads(self, trees: Trees, start: Int, fork: Id, end: Id) -> Bool {
+  @is_within(trees.size())
+    and @carries_on(trees, start, fork, @size)
+    and @reached(fork, @size) == end
+}
+
+// `near` is the side of the subtree that the path enters by.
+spec fn enters(trees: Trees, start: Int, reached: Int, node: Int, near: Side) -> Bool {
+  trees.layout.enters(start, reached, node, near == trees.head_side_of(node))
+}
+
+// The path from `start` to the trail's own node joins the trail at this step.
+pub spec fn Trail.is_joined_at(self, layout: Layout, start: Int, step: Step) -> Bool {
+  step <= @last
+    and (step == 0
+      or layout.enters(start, @ids[step], @ids[step - 1], not layout.is_head(Int(@ids[step - 1]))))
+}
+
+pub proof fn Trail.path_goes_by_meeting(
+  self,
+  mine: Step,
+  other: Trail,
+  theirs: Step,
+  layout: Layout,
+) {
+  require @climbs(layout) and other.climbs(layout) and @first_meets(mine, other, theirs)
+  claim @is_joined_at(layout, @ids[mine], mine) and other.is_joined_at(layout, @ids[0], theirs)
+
+  fork = @ids[mine]
+  (a, b) = (@arrival(layout, mine), other.arrival(layout, theirs))
+  @arrives_at(layout, mine)
+  other.arrives_at(layout, theirs)
+  if mine > 0 {
+    layout.path_leaves_meeting(
+      Arrival { start: fork, entry: fork, below: none },
+      a,
+      fork,
+      @ids[mine - 1],
+    )
+  }
+
+  if theirs > 0 {
+    layout.path_leaves_meeting(a, b, fork, other.ids[theirs - 1])
+  }
+}
+
+proof fn Trail.route_starts(self, trees: Trees, start: Int, step: Step) {
+  spec flags = trees.flags[@ids[step - 1]]
+
+  require trees.is_sound() and @is_within(trees.size()) and @climbs(trees.layout)
+  require step > 0 and @is_joined_at(trees.layout, start, step)
+
+  claim enters(trees, start, @ids[step], @ids[step - 1], flags.head_side(opposite(flags.side())))
+
+  prove trees.layout.is_below(@ids[step - 1], @ids[step])
+  trees.look_at(@ids[step - 1])
+}
+
+proof fn Trail.route_goes_on(self, trees: Trees, start: Int, reached: Id, step: Step, near: Side) {
+  spec (node, below) = (@ids[step], @ids[step - 1])
+  spec flags = trees.flags[below]
+
+  require trees.is_sound() and @is_within(trees.size()) and @climbs(trees.layout)
+  require 0 < step <= @last and enters(trees, start, reached, @ids[step], near)
+
+  claim enters(
+    trees,
+    start,
+    if flags.is_child(near) { reached } else { node },
+    below,
+    flags.head_side(near),
+  )
+
+  prove trees.layout.is_below(below, node)
+  trees.look_at(below)
+  trees.layout.path_goes_below(start, reached, node, near == trees.head_side_of(node), below)
+}
+
+proof fn route_can_stop(trees: Trees, start: Int, reached: Int, node: Int, near: Side) {
+  require enters(trees, start, reached, node, near)
+  claim is_stop(trees, start, reached, node, near)
+
+  trees.layout.path_comes_to_node(start, reached, node, near == trees.head_side_of(node))
+}
