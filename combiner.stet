@@ -5,6 +5,7 @@ pub type Combiner<T: Owned + Copy> { combine: fn(T, T) -> T }
 
 pub fn Combiner.new(take combine: fn(T, T) -> T) -> Combiner<T> { Combiner { combine } }
 
+// A claim can ask whether this returns, which it can't of a stored function.
 inline fn Combiner.call(self, first: T, second: T) -> T { @combine(first, second) }
 
 pub inline fn Combiner.join(self, first: T, second: T) -> T {
@@ -16,7 +17,7 @@ pub inline fn Combiner.join(self, first: T, second: T) -> T {
 pub spec fn Combiner.joins(self, first: T, second: T, total: T) -> Bool {
   opaque
 
-  @call(first, second) returns _ and identical(@call(first, second), total)
+  @call(first, second) returns _ and identical(@combine(first, second), total)
 }
 
 // `total` combines the values of just these nodes, in this order, with some placing of brackets. If

@@ -8,6 +8,7 @@ part proofs/folds
 
 import ./combiner { Combiner }
 import ./flags { Side, flip, opposite }
+import ./shape { Shape }
 import ./splay { Id, Trees, is_within }
 import ./trail { Route, Step, Trail, is_stop }
 
@@ -82,18 +83,24 @@ pub fn Folds.fold(edit self, edit trees: Trees, from: Trail, to: Trail) -> T? {
   proof @combiner.value_is_fold(@values, fork)
   var total: T = @value(fork)
   for stop in 0..back.size {
-    invariant @is_fold(shape.path(back.reached(fork, stop), fork), total)
+    spec done = shape.path(back.reached(fork, stop), fork)
+
+    invariant @is_fold(done, total)
 
     proof @stop_extends_path(old trees, trees, back, fork, fork, stop, 1)
     if subtree(trees, back, stop, 1) is some(part) { total = @combiner.join(@cached(part), total) }
+    prove @is_fold(prepended(trees, subtree(trees, back, stop, 1), done), total)
     total = @combiner.join(@value(back.ids[stop]), total)
   }
 
   for stop in 0..forth.size {
-    invariant @is_fold(shape.path(start, forth.reached(fork, stop)), total)
+    spec done = shape.path(start, forth.reached(fork, stop))
+
+    invariant @is_fold(done, total)
 
     proof @stop_extends_path(old trees, trees, forth, start, fork, stop, 0)
     if subtree(trees, forth, stop, 0) is some(part) { total = @combiner.join(total, @cached(part)) }
+    prove @is_fold(appended(trees, done, subtree(trees, forth, stop, 0)), total)
     total = @combiner.join(total, @value(forth.ids[stop]))
   }
 
@@ -227,9 +234,9 @@ inline fn Folds.work_out(edit self, edit trees: Trees, whole: Reading) {
   @cache[whole.id][whole.start] = @fold_of_parts(trees, whole)
   trees.note_fold(whole.id, whole.start)
   prove every id in 0..trees.size() {
-    every start: Side { @is_right(trees, id, start) }
+    every start: Side { @is_right(trees, @values, id, start) }
   } by {
-    prove (old self).is_right(old trees, id, start)
+    prove (old self).is_right(old trees, @values, id, start)
     unfold trees.cached_span(id, start)
     unfold (old trees).cached_span(id, start)
   }

@@ -16,6 +16,7 @@ import ./splay { Id, Trees, max_walk }
 import ./sweep { Sweep }
 import ./trail { Trail, climb_both }
 
+// Plain parent pointers, for claims.
 pub type Shape = shape.Shape
 
 // Only `fold` calls `combine`.
@@ -33,6 +34,7 @@ pub fn Node.index(self) -> Size { @id }
 pub type Forest<T: Owned + Copy> { trees: Trees, folds: Folds<T>, sweep: Sweep<T> }
   claim @trees.size() == @folds.size() and @sweep.size() <= @trees.size()
   claim @trees.is_sound() and @folds.matches(@trees)
+  claim @sweep.matches(@folds, @trees.shape())
 
   // Links, cuts, re-rooting and queries leave every node and its value alone.
   claim every pub method except [add, set_value] { @has_same_nodes(old self) }
@@ -44,6 +46,14 @@ pub type Forest<T: Owned + Copy> { trees: Trees, folds: Folds<T>, sweep: Sweep<T
 
 // The plain parent pointers that a forest stands for, by its nodes' indexes.
 pub spec fn Forest.shape(self) -> Shape { @trees.shape() }
+
+// Two nodes have a fold just if they're connected. It combines the current values of the nodes on
+// their path, in order.
+pub spec fn Forest.is_fold(self, from: Int, to: Int, answer: T?) -> Bool {
+  total = answer else return not @shape().is_connected(from, to)
+  @shape().is_connected(from, to)
+    and @folds.combiner.is_fold(@folds.values, @shape().path(from, to), total)
+}
 
 pub spec fn Forest.has_same_nodes(self, before: Forest<T>) -> Bool {
   @size() == before.size() and every node: Node<T> { @keeps(before, node) }
@@ -94,7 +104,8 @@ pub fn Forest.add(edit self, take value: T) -> Node<T> {
 
   id = @trees.add()
   @folds.add(value)
-  proof @folds.still_matches(old @folds, @trees, id)
+  proof @folds.still_matches(old @folds.values, @trees, id)
+  proof @sweep.outlasts(old @folds.values, (old self).shape(), @folds, @trees.shape())
   Node { id }
 }
 
@@ -107,7 +118,7 @@ pub fn Forest.set_value(edit self, node: Node<T>, take value: T) {
   id = @id_of(node)
   @folds.set_value(id, value)
   @trees.forget_folds(id)
-  proof @folds.still_matches(old @folds, @trees, id)
+  proof @folds.still_matches(old @folds.values, @trees, id)
   @sweep.note_new_value()
 }
 
@@ -130,6 +141,7 @@ pub fn Forest.link(edit self, child: Node<T>, parent: Node<T>) fails WouldCycle 
   if not is_new and @is_connected(child, parent) { fail WouldCycle {} }
   proof before.rerooting_keeps_connections(child_id, child_id, parent_id)
   @trees.hang(@make_root(child_id), parent_id)
+  proof @sweep.outlasts(@folds.values, before.rerooted(child_id), @folds, @trees.shape())
 }
 
 // Cuts a node from its parent, so that it becomes the root of its own subtree. Returns the parent
@@ -216,14 +228,16 @@ pub fn Forest.common_ancestor(edit self, a: Node<T>, b: Node<T>) -> Node<T>? {
 // Combines the values on the path between two nodes, in order, with both ends included. Returns
 // none if they're in different trees.
 pub fn Forest.fold(edit self, from: Node<T>, to: Node<T>) -> T? {
+  claim @is_fold(from.index(), to.index(), result)
+
   (from_id, to_id) = (@id_of(from), @id_of(to))
-  if @sweep.step(@folds, from_id, to_id) is some(total) { return total }
+  if @sweep.step(@folds, from_id, to_id, proof_only(@trees.shape())) is some(total) { return total }
   @search_and_fold(from_id, to_id)
 }
 
 fn Forest.search_and_fold(edit self, from: Id, to: Id) -> T? {
-  proved require from < @size() and to < @size()
-  claim @shape() == (old self).shape()
+  proved require from < @size() and to < @size() and not @sweep.knows(from, to)
+  claim @shape() == (old self).shape() and @is_fold(from, to, result)
 
   if @sweep.search(edit @trees, @folds, from, to) is some(total) { return total }
   var up = Trail.new(), down = Trail.new()
@@ -279,8 +293,10 @@ fn Forest.lift_both(edit self, a: Id, b: Id) {
 
 // Re-roots a node's tree at it, and returns that tree's apex.
 inline fn Forest.make_root(edit self, id: Id) -> Id {
+  spec before = (old self).shape()
+
   proved require id < @size()
-  claim @shape() == (old self).shape().rerooted(id)
+  claim @shape() == before.rerooted(id)
   claim result < @size() and @trees.layout.at(result).role is :apex and @shape().root(result) == id
 
   proof @trees.look_at(id)
@@ -288,7 +304,12 @@ inline fn Forest.make_root(edit self, id: Id) -> Id {
   if flags.is_apex() and @trees.child(id, flags.mirror()) is none { return id }
   apex = @expose(id)
   @trees.reverse(apex)
-  proof { (old self).shape().root_after_rerooting(id, apex) }
+  proof {
+    before.root_after_rerooting(id, apex)
+    before.rerooting_keeps_paths(id)
+    @sweep.outlasts(@folds.values, before, @folds, @trees.shape())
+  }
+
   apex
 }
 
@@ -325,7 +346,7 @@ fn Forest.expose(edit self, id: Id) -> Id {
 }
 
 fn Forest.detach(edit self, child: Id, parent: Id) {
-  proved require child < @size()
+  proved require child < @size() and @shape().parent(child) == Int(parent)
   claim @shape() == (old self).shape().cut(child)
 
   @trees.split_before(child)

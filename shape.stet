@@ -156,7 +156,7 @@ pub proof fn Shape.rerooting_keeps_connections(self, root: Int, a: Int, b: Int) 
 // Re-rooting never changes a path.
 pub proof fn Shape.rerooting_keeps_paths(self, root: Int) {
   require @has(root)
-  claim @rerooted(root).has_paths_of(self)
+  claim @rerooted(root).has_links_of(self) and @rerooted(root).has_paths_of(self)
 
   prove every node in 0..@size() {
     if @parent(node) is some(up) { @rerooted(root).is_linked(node, up) }

@@ -65,7 +65,6 @@ pub fn Trees.size(self) -> Size { @above.size }
 pub fn Trees.add(edit self) -> Id {
   proved require @is_sound()
   claim @is_sound() and @shape() == (old self).shape().with_new_node()
-  claim @shape().has_paths_of((old self).shape())
   claim not @has_any_fold(result)
   claim result == (old self).size() and @size() == (old self).size() + 1
 
@@ -151,7 +150,8 @@ inline fn Trees.splay_step(edit self, id: Id) {
 }
 
 // Puts a node in the place of the one above it, which becomes its child. The node above those two
-// isn't told of its new child, since the rest of the splay always replaces that link.
+// isn't told of its new child, since the rest of the splay always replaces that link. `loose` is
+// another node that such a link may have left behind, or else this one.
 inline fn Trees.rotate(edit self, id: Id, loose: ProofOnly<Id>) {
   spec still_loose = if loose == (old @layout).at(id).above { id } else { loose }
 
@@ -196,12 +196,11 @@ inline fn Trees.attach(edit self, id: Id, side: Side, child: Id?, mirror: Side) 
   }
 }
 
-// Turns a top's whole path around.
+// Turns an apex's whole path around.
 pub fn Trees.reverse(edit self, top: Id) {
   proved require top < @size() and @is_sound() and @layout.at(top).role is :apex
   proved require @layout.has(@layout.at(top).last)
   claim @is_sound() and @layout == (old @layout).reversed(top)
-  claim @shape().has_paths_of((old self).shape())
 
   @flags[top] = @flags[top].mirrored(1)
   @head_sides = proof_only(@reversed_head_sides(top))
@@ -250,7 +249,6 @@ pub fn Trees.hang(edit self, apex: Id, above: Id) {
   proved require apex < @size() and above < @size()
   proved require @is_sound() and @layout.can_hang(apex, above)
   claim @is_sound() and @layout == (old @layout).hung(apex, above)
-  claim @shape().has_paths_of((old self).shape())
 
   @above[apex] = above
   @flags[apex] = @flags[apex].hung()

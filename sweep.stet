@@ -5,7 +5,12 @@
 // through that one, and its fold takes a single `combine`.
 
 import ./folds { Folds }
+
+part proofs/sweep
+
+import ./combiner { Combiner }
 import ./flags { Side }
+import ./shape { Shape }
 import ./splay { Id, Trees, max_walk }
 
 // A sweep starts after this many folds in a row have shared an end.
@@ -47,7 +52,7 @@ pub type Sweep<T: Owned + Copy> {
   pause_left: Pause = 0,
 }
   claim @folds.size == @marks.size
-  claim every mark in @marks { mark.neighbor < @marks.size }
+  claim every mark in @marks { mark.neighbor < @marks.size and mark.round <= @round }
 
 pub fn Sweep.new() -> Sweep<T> { Sweep {} }
 
@@ -58,6 +63,11 @@ pub fn Sweep.size(self) -> Size { @marks.size }
 pub fn Sweep.note_new_value(edit self) { @stop() }
 
 pub fn Sweep.note_cut(edit self, a: Id, b: Id) {
+  claim @anchor is none and @size() == (old self).size()
+  claim every id in 0..@size() {
+    @neighbor_of(id) == if id == a or id == b { id } else { (old self).neighbor_of(id) }
+  }
+
   @stop()
   for id in [a, b] {
     if id < @marks.size { @marks[id].neighbor = id }
@@ -68,17 +78,31 @@ fn Sweep.stop(edit self) { (@anchor, @from_run, @to_run) = (none, 0, 0) }
 
 // Folds a path whose far end has been reached, or is next to a node that has. That's the usual
 // case, and it's apart from `search` so that it compiles to a small function.
-pub inline fn Sweep.step(edit self, values: Folds<T>, from: Id, to: Id) -> T? {
-  proved require @size() <= values.size()
+pub inline fn Sweep.step(
+  edit self,
+  values: Folds<T>,
+  from: Id,
+  to: Id,
+  shape: ProofOnly<Shape>,
+) -> T? {
+  proved require @size() <= values.size() and @matches(values, shape)
+  claim @matches(values, shape)
+  claim if result is some(total) {
+    values.is_answer(shape, from, to, total)
+  } else {
+    not @knows(from, to)
+  }
 
   far = try @far_end(from, to)
   mark = @marks[far]
+  prove @is_right(values, shape, far)
   if mark.round == @round { return @folds[far] }
   if @marks[mark.neighbor].round != @round { return none }
 
   // Reading this back from `folds` would make the caller wait for the store.
-  total = @extended(values, mark.neighbor, far)
+  total = @extended(values, mark.neighbor, far, shape)
   @keep(far, total)
+  proof @has_grown(old self, values, shape, mark.neighbor, far)
   total
 }
 
@@ -87,16 +111,21 @@ pub fn Sweep.search(edit self, edit trees: Trees, values: Folds<T>, from: Id, to
   proved require @size() <= values.size() == trees.size()
   proved require from < trees.size() and to < trees.size()
   proved require trees.is_sound()
+  proved require @matches(values, trees.shape()) and not @knows(from, to)
+  claim @matches(values, trees.shape())
+  claim if result is some(total) { values.is_answer(trees.shape(), from, to, total) }
   claim trees.is_sound() and trees.shape() == (old trees).shape()
   claim @size() <= values.size()
   claim trees.keeps_folds_true(old trees)
 
   far = @far_end(from, to) else {
-    @watch(values, from, to)
+    @watch(values, from, to, proof_only(trees.shape()))
     return none
   }
 
-  if @climb(edit trees, values, far) { @folds[far] } else { none }
+  if not @climb(edit trees, values, far) { return none }
+  prove @is_right(values, trees.shape(), far)
+  @folds[far]
 }
 
 // If a path has the anchor at the right end, this is its other end, provided there's room for that.
@@ -106,8 +135,10 @@ inline fn Sweep.far_end(self, from: Id, to: Id) -> Id? {
 }
 
 // Starts a sweep if enough folds in a row have shared an end.
-inline fn Sweep.watch(edit self, values: Folds<T>, from: Id, to: Id) {
+inline fn Sweep.watch(edit self, values: Folds<T>, from: Id, to: Id, shape: ProofOnly<Shape>) {
   proved require @size() <= values.size() <= 1 << 32 and from < values.size() and to < values.size()
+  proved require @matches(values, shape)
+  claim @matches(values, shape)
   claim @size() <= values.size()
 
   if from == @last_from { @from_run += 1 } else { @from_run = 0 }
@@ -115,15 +146,31 @@ inline fn Sweep.watch(edit self, values: Folds<T>, from: Id, to: Id) {
   (@last_from, @last_to) = (from, to)
   needed = min_run + (values.size() - @marks.size) / nodes_per_first_fold
   if @from_run >= needed {
-    @start(values, from, 0)
+    @start(values, from, 0, shape)
   } else if @to_run >= needed {
-    @start(values, to, 1)
+    @start(values, to, 1, shape)
   }
 }
 
-fn Sweep.start(edit self, values: Folds<T>, anchor: Id, end: Side) {
+fn Sweep.start(edit self, values: Folds<T>, anchor: Id, end: Side, shape: ProofOnly<Shape>) {
   proved require @size() <= values.size() <= 1 << 32 and anchor < values.size()
+  proved require @matches(values, shape)
+  claim @matches(values, shape)
   claim @size() == values.size()
+
+  @make_room(values)
+  (@anchor, @anchor_end, @from_run, @to_run) = (anchor, end, 0, 0)
+  @round += 1
+  @keep(anchor, values.value(anchor))
+  proof values.combiner.value_is_fold(values.values, anchor)
+  prove every id in 0..@size() { @has_reached(id) == (id == anchor) }
+}
+
+// Makes room for every node, and for another round.
+inline fn Sweep.make_room(edit self, values: Folds<T>) {
+  proved require @size() <= values.size() <= 1 << 32
+  claim @size() == values.size() and @round < u32.max_value()
+  claim every id in 0..@size() { @neighbor_of(id) == (old self).neighbor_of(id) }
 
   if @round == u32.max_value() {
     for edit mark in @marks { mark.round = 0 }
@@ -134,21 +181,28 @@ fn Sweep.start(edit self, values: Folds<T>, anchor: Id, end: Side) {
     @marks.push(Mark { neighbor: Id(id) })
     @folds.push(values.value(Id(id)))
   }
-
-  (@anchor, @anchor_end, @from_run, @to_run) = (anchor, end, 0, 0)
-  @round += 1
-  @keep(anchor, values.value(anchor))
 }
 
 // The fold of a node whose neighbor has been reached.
-inline fn Sweep.extended(self, values: Folds<T>, neighbor: Id, id: Id) -> T {
+inline fn Sweep.extended(
+  self,
+  values: Folds<T>,
+  neighbor: Id,
+  id: Id,
+  shape: ProofOnly<Shape>,
+) -> T {
   proved require neighbor < @size() and id < values.size()
+  proved require @matches(values, shape) and @can_reach(shape, neighbor, id)
+  claim values.is_fold(@path_of(shape, id), result)
 
-  if @anchor_end == 0 {
+  total = if @anchor_end == 0 {
     values.combiner.join(@folds[neighbor], values.value(id))
   } else {
     values.combiner.join(values.value(id), @folds[neighbor])
   }
+
+  proof @one_combine_is_enough(values, shape, neighbor, id, total)
+  total
 }
 
 inline fn Sweep.keep(edit self, id: Id, take total: T) {
@@ -162,6 +216,8 @@ inline fn Sweep.keep(edit self, id: Id, take total: T) {
 fn Sweep.climb(edit self, edit trees: Trees, values: Folds<T>, id: Id) -> Bool {
   proved require id < @size() <= values.size() == trees.size()
   proved require trees.is_sound()
+  proved require @matches(values, trees.shape()) and @anchor is not none and not @has_reached(id)
+  claim @matches(values, trees.shape()) and (not result or @has_reached(id))
   claim trees.is_sound() and trees.shape() == (old trees).shape()
   claim trees.keeps_folds_true(old trees)
 
@@ -174,16 +230,15 @@ fn Sweep.climb(edit self, edit trees: Trees, values: Folds<T>, id: Id) -> Bool {
   for step in 0..max_walk {
     invariant trees.is_sound() and trees.shape() == (old trees).shape()
     invariant trees.keeps_folds_true(old trees)
+    invariant @matches(values, trees.shape()) and path[0] == id
+    invariant @is_new_climb(trees.shape(), path, step)
 
     parent = trees.previous(path[step]) else break
     if parent >= @marks.size { break }
-    @marks[path[step]].neighbor = parent
+    @note_link(path[step], parent, values, proof_only(trees.shape()))
     path[step + 1] = parent
     if @marks[parent].round == @round {
-      for below in reverse 0..=step {
-        @keep(path[below], @extended(values, path[below + 1], path[below]))
-      }
-
+      @descend(values, path, step, proof_only(trees.shape()))
       @pause = 0
       return true
     }
@@ -192,4 +247,45 @@ fn Sweep.climb(edit self, edit trees: Trees, values: Folds<T>, id: Id) -> Bool {
   @pause = min(2 * @pause + 1, max_pause)
   @pause_left = @pause
   false
+}
+
+inline fn Sweep.note_link(
+  edit self,
+  id: Id,
+  neighbor: Id,
+  values: Folds<T>,
+  shape: ProofOnly<Shape>,
+) {
+  proved require id < @size() and neighbor < @size() and shape.is_linked(id, neighbor)
+  proved require @matches(values, shape)
+  claim @matches(values, shape)
+  claim every node in 0..@size() { @has_reached(node) == (old self).has_reached(node) }
+
+  @marks[id].neighbor = neighbor
+  prove every node in 0..@size() { @is_right(values, shape, node) } by {
+    prove (old self).is_right(values, shape, node)
+  }
+}
+
+// Reaches each node of a climb, whose last one has a parent that's been reached.
+inline fn Sweep.descend(
+  edit self,
+  values: Folds<T>,
+  path: [Id; max_walk + 1],
+  last: Int,
+  shape: ProofOnly<Shape>,
+) {
+  proved require @size() <= values.size() and 0 <= last < max_walk
+  proved require @matches(values, shape) and @is_new_climb(shape, path, last)
+  proved require shape.parent(path[last]) == Int(path[last + 1]) and @has_reached(path[last + 1])
+  claim @matches(values, shape) and @has_reached(path[0])
+
+  for step in reverse 0..last + 1 {
+    invariant @matches(values, shape) and @has_reached(path[step])
+    invariant every below in 0..step { not @has_reached(path[below]) }
+
+    spec before = self
+    @keep(path[step], @extended(values, path[step + 1], path[step], shape))
+    proof @has_grown(before, values, shape, path[step + 1], path[step])
+  }
 }

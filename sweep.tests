@@ -15,7 +15,8 @@ fn Chain.new(size: Size) -> Chain {
 }
 
 fn Chain.fold(edit self, from: Int, to: Int) -> Int? {
-  @sweep.step(@values, Id(from), Id(to)) else @sweep.search(edit @trees, @values, Id(from), Id(to))
+  @sweep.step(@values, Id(from), Id(to), proof_only(@trees.shape()))
+    else @sweep.search(edit @trees, @values, Id(from), Id(to))
 }
 
 // Folds between the root and each node in order, and returns how many the sweep answered.

@@ -6,57 +6,55 @@ pub spec fn Folds.is_fold(self, path: [Int], total: T) -> Bool {
   @combiner.is_fold(@values, path, total)
 }
 
+pub spec fn Folds.is_answer(self, shape: Shape, from: Id, to: Id, total: T) -> Bool {
+  shape.is_connected(from, to) and @is_fold(shape.path(from, to), total)
+}
+
 // Every fold that the trees flag as cached is in the cache, and is right.
-pub spec fn Folds.matches(self, trees: Trees) -> Bool {
-  every id in 0..trees.size() { @is_right(trees, id, 0) and @is_right(trees, id, 1) }
+pub spec fn Folds.matches(self, trees: Trees) -> Bool { @matches_values(trees, @values) }
+
+pub spec fn Folds.matches_values(self, trees: Trees, values: [T]) -> Bool {
+  every id in 0..trees.size() {
+    @is_right(trees, values, id, 0) and @is_right(trees, values, id, 1)
+  }
 }
 
-pub spec fn Folds.is_right(self, trees: Trees, id: Int, start: Side) -> Bool {
+pub spec fn Folds.is_right(self, trees: Trees, values: [T], id: Int, start: Side) -> Bool {
   span = trees.cached_span(id, start) else return true
-  0 <= id < @cache.size and @is_fold(span, @cache[id][start])
+  0 <= id < @cache.size and @combiner.is_fold(values, span, @cache[id][start])
 }
 
-// Every node that was there before has the same value, except perhaps this one.
-pub spec fn Folds.differs_only_at(self, before: Folds<T>, id: Int) -> Bool {
-  identical(@combiner, before.combiner)
-    and before.size() <= @size()
-    and every other in 0..before.size() {
-      other == id or identical(@values[other], before.values[other])
-    }
+// Every node that had a value before has the same one, except perhaps this node.
+pub spec fn Folds.differs_only_at(self, before: [T], id: Int) -> Bool {
+  before.size <= @size()
+    and every other in 0..before.size { other == id or identical(@values[other], before[other]) }
 }
 
-pub proof fn Folds.keeps_fold(self, before: Folds<T>, id: Int, path: [Int], total: T) {
-  require @differs_only_at(before, id) and before.is_fold(path, total)
-  require id >= before.size() or not path.has(id)
+pub proof fn Folds.keeps_fold(self, before: [T], id: Int, path: [Int], total: T) {
+  require @differs_only_at(before, id) and @combiner.is_fold(before, path, total)
+  require id >= before.size or not path.has(id)
   claim @is_fold(path, total)
 
-  @combiner.fold_ignores_other_values(before.values, @values, path, total)
+  @combiner.fold_ignores_other_values(before, @values, path, total)
 }
 
-pub proof fn Folds.still_matches(self, before: Folds<T>, trees: Trees, id: Int) {
-  require before.matches(trees) and trees.is_sound() and not trees.has_any_fold(id)
-  require @differs_only_at(before, id) and identical(@cache, before.cache)
+pub proof fn Folds.still_matches(self, before: [T], trees: Trees, id: Int) {
+  require @matches_values(trees, before) and @differs_only_at(before, id)
+  require trees.is_sound() and not trees.has_any_fold(id)
   claim @matches(trees)
 
   prove every node in 0..trees.size() {
-    @is_right(trees, node, 0) and @is_right(trees, node, 1)
+    @is_right(trees, @values, node, 0) and @is_right(trees, @values, node, 1)
   } by {
     @is_still_right(before, trees, id, node, 0)
     @is_still_right(before, trees, id, node, 1)
   }
 }
 
-proof fn Folds.is_still_right(
-  self,
-  before: Folds<T>,
-  trees: Trees,
-  id: Int,
-  node: Int,
-  start: Side,
-) {
-  require before.is_right(trees, node, start) and trees.is_sound() and not trees.has_any_fold(id)
-  require @differs_only_at(before, id) and identical(@cache, before.cache)
-  claim @is_right(trees, node, start)
+proof fn Folds.is_still_right(self, before: [T], trees: Trees, id: Int, node: Int, start: Side) {
+  require @is_right(trees, before, node, start) and @differs_only_at(before, id)
+  require trees.is_sound() and not trees.has_any_fold(id)
+  claim @is_right(trees, @values, node, start)
 
   unfold trees.cached_span(node, start)
   if trees.has_fold(node, start) {
@@ -67,6 +65,15 @@ proof fn Folds.is_still_right(
 
 spec fn span_of(trees: Trees, subtree: Reading?) -> [Int] {
   if subtree is some(part) { trees.span(part.id, part.start) } else { [] }
+}
+
+// These join nodes just as the code joins their folds, which leaves an empty subtree out.
+spec fn prepended(trees: Trees, subtree: Reading?, nodes: [Int]) -> [Int] {
+  if subtree is some(part) { trees.span(part.id, part.start) + nodes } else { nodes }
+}
+
+spec fn appended(trees: Trees, nodes: [Int], subtree: Reading?) -> [Int] {
+  if subtree is some(part) { nodes + trees.span(part.id, part.start) } else { nodes }
 }
 
 proof fn Reading.child_has_its_span(self, trees: Trees, side: Side) {
@@ -81,7 +88,7 @@ proof fn Reading.child_has_its_span(self, trees: Trees, side: Side) {
 proof fn Reading.span_splits(self, trees: Trees) {
   require @id < trees.size() and trees.is_sound()
   claim span_of(trees, self)
-    == span_of(trees, @before(trees)) + [Int(@id)] + span_of(trees, @after(trees))
+    == appended(trees, prepended(trees, @before(trees), [@id]), @after(trees))
 
   @child_has_its_span(trees, @start)
   @child_has_its_span(trees, opposite(@start))
@@ -129,7 +136,7 @@ proof fn Folds.ready_fold_is_right(self, trees: Trees, subtree: Reading?) {
   }
 
   if subtree is some(part) {
-    prove @is_right(trees, part.id, part.start)
+    prove @is_right(trees, @values, part.id, part.start)
     unfold trees.cached_span(part.id, part.start)
   }
 }
@@ -159,9 +166,9 @@ proof fn Folds.stop_extends_path(
   }
 
   claim if mirror == 0 {
-    shape.path(start, node) == shape.path(start, reached) + span_of(trees, part) + [node]
+    shape.path(start, node) == appended(trees, shape.path(start, reached), part) + [node]
   } else {
-    shape.path(node, start) == [node] + (span_of(trees, part) + shape.path(reached, start))
+    shape.path(node, start) == [node] + prepended(trees, part, shape.path(reached, start))
   }
 
   side = route.sides[stop]

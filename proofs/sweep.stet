@@ -1,0 +1,169 @@
+// What a sweep's marks and folds stand for.
+
+part of sweep
+
+pub spec fn Sweep.matches(self, values: Folds<T>, shape: Shape) -> Bool {
+  @matches_values(values.combiner, values.values, shape)
+}
+
+pub spec fn Sweep.matches_values(self, combiner: Combiner<T>, values: [T], shape: Shape) -> Bool {
+  @has_true_neighbors(shape)
+    and every id in 0..@size() { @is_right_for(combiner, values, shape, id) }
+}
+
+spec fn Sweep.is_right(self, values: Folds<T>, shape: Shape, id: Int) -> Bool {
+  @is_right_for(values.combiner, values.values, shape, id)
+}
+
+// A mark's neighbor is really linked to its node.
+pub spec fn Sweep.has_true_neighbors(self, shape: Shape) -> Bool {
+  every id in 0..@size() {
+    @neighbor_of(id) == id or shape.is_linked(id, @neighbor_of(id))
+  }
+}
+
+pub spec fn Sweep.neighbor_of(self, id: Int) -> Int {
+  if 0 <= id < @size() { @marks[id].neighbor } else { id }
+}
+
+pub spec fn Sweep.has_reached(self, id: Int) -> Bool {
+  @anchor is not none and 0 <= id < @size() and @marks[id].round == @round
+}
+
+// A node that's been reached has the fold of its path, and all of that path has been reached.
+pub spec fn Sweep.is_right_for(
+  self,
+  combiner: Combiner<T>,
+  values: [T],
+  shape: Shape,
+  id: Int,
+) -> Bool {
+  anchor = @anchor else return true
+  if not @has_reached(id) { return true }
+  shape.is_connected(anchor, id)
+    and combiner.is_fold(values, @path_of(shape, id), @folds[id])
+    and are_marked(@marks, @round, shape.path(anchor, id))
+}
+
+pub spec fn Sweep.path_of(self, shape: Shape, id: Int) -> [Int] {
+  anchor = @anchor else return []
+  if @anchor_end == 0 { shape.path(anchor, id) } else { shape.path(id, anchor) }
+}
+
+spec fn are_marked(marks: [Mark], round: u32, nodes: [Int]) -> Bool {
+  opaque
+
+  every node in nodes { 0 <= node < marks.size and marks[node].round == round }
+}
+
+pub spec fn Sweep.knows(self, from: Id, to: Id) -> Bool {
+  @far_end(from, to) is some(far) and @has_reached(far)
+}
+
+// The nodes that have been reached are connected, so the path to one that's next to them goes
+// through its neighbor.
+proof fn Sweep.path_goes_through_neighbor(
+  self,
+  values: Folds<T>,
+  shape: Shape,
+  neighbor: Id,
+  id: Id,
+) {
+  require @matches(values, shape) and @can_reach(shape, neighbor, id)
+  claim @is_right(values, shape, neighbor)
+  claim @anchor is some(anchor)
+    and shape.is_just_past(anchor, neighbor, id)
+    and shape.is_connected(anchor, id)
+
+  prove @is_right(values, shape, neighbor)
+
+  if @anchor is some(anchor) {
+    shape.one_end_of_link_is_nearer(anchor, neighbor, id)
+    shape.path_has_its_end(anchor, id)
+    unfold are_marked(@marks, @round, shape.path(anchor, neighbor))
+    prove not shape.path(anchor, neighbor).has(id)
+  }
+}
+
+proof fn Sweep.one_combine_is_enough(
+  self,
+  values: Folds<T>,
+  shape: Shape,
+  neighbor: Id,
+  id: Id,
+  total: T,
+) {
+  spec (combiner, known, value) = (values.combiner, @folds[neighbor], values.values[id])
+
+  require @matches(values, shape) and @can_reach(shape, neighbor, id) and id < values.size()
+  require if @anchor_end == 0 {
+    combiner.joins(known, value, total)
+  } else {
+    combiner.joins(value, known, total)
+  }
+
+  claim values.is_fold(@path_of(shape, id), total)
+
+  @path_goes_through_neighbor(values, shape, neighbor, id)
+  combiner.value_is_fold(values.values, id)
+  near = @path_of(shape, neighbor)
+  if @anchor_end == 0 {
+    prove @path_of(shape, id) == near + [Int(id)]
+    combiner.folds_join(values.values, near, known, [id], value, total)
+  } else {
+    prove @path_of(shape, id) == [Int(id)] + near
+    combiner.folds_join(values.values, [id], value, near, known, total)
+  }
+}
+
+spec fn Sweep.can_reach(self, shape: Shape, neighbor: Id, id: Id) -> Bool {
+  @has_reached(neighbor) and id < @size() and not @has_reached(id) and shape.is_linked(neighbor, id)
+}
+
+// Up to `last`, each node is the parent of the one before, and none has been reached.
+spec fn Sweep.is_new_climb(self, shape: Shape, path: [Id], last: Int) -> Bool {
+  last < path.size
+    and (every step in 0..=last { path[step] < @size() and not @has_reached(path[step]) })
+    and (every step in 0..last { shape.parent(path[step]) == Int(path[step + 1]) })
+    and every upper in 0..=last {
+      every lower in 0..upper { shape.rank(path[upper]) < shape.rank(path[lower]) }
+    }
+}
+
+proof fn Sweep.has_grown(
+  self,
+  before: Sweep<T>,
+  values: Folds<T>,
+  shape: Shape,
+  neighbor: Id,
+  id: Id,
+) {
+  require before.matches(values, shape) and before.can_reach(shape, neighbor, id)
+  require @anchor == before.anchor and @anchor_end == before.anchor_end and @round == before.round
+  require @marks == before.marks.with_item_at(id, Mark { ..before.marks[id], round: @round })
+  require identical(@folds, before.folds.with_item_at(id, @folds[id]))
+  require values.is_fold(@path_of(shape, id), @folds[id])
+  claim @matches(values, shape)
+
+  before.path_goes_through_neighbor(values, shape, neighbor, id)
+  prove every node in 0..@size() { @is_right(values, shape, node) } by {
+    prove before.is_right(values, shape, node)
+    cases node == id
+  }
+}
+
+// New nodes, new links and re-rooting leave a sweep right.
+pub proof fn Sweep.outlasts(self, old_values: [T], before: Shape, values: Folds<T>, shape: Shape) {
+  require @matches_values(values.combiner, old_values, before) and @size() <= before.size()
+  require shape.has_links_of(before) and values.differs_only_at(old_values, old_values.size)
+  claim @matches(values, shape)
+
+  shape.same_links_give_same_paths(before)
+  prove every id in 0..@size() { @is_right(values, shape, id) } by {
+    prove @is_right_for(values.combiner, old_values, before, id)
+    if @anchor is some(anchor) and @has_reached(id) {
+      shape.keeps_path(before, anchor, id)
+      values.keeps_fold(old_values, old_values.size, @path_of(before, id), @folds[id])
+    }
+  }
+}
