@@ -47,12 +47,14 @@ pub type Forest<T: Owned + Copy> { trees: Trees, folds: Folds<T>, sweep: Sweep<T
 // The plain parent pointers that a forest stands for, by its nodes' indexes.
 pub spec fn Forest.shape(self) -> Shape { @trees.shape() }
 
+pub spec fn Forest.values(self) -> [T] { @folds.values }
+
 // Two nodes have a fold just if they're connected. It combines the current values of the nodes on
 // their path, in order.
 pub spec fn Forest.is_fold(self, from: Int, to: Int, answer: T?) -> Bool {
   total = answer else return not @shape().is_connected(from, to)
   @shape().is_connected(from, to)
-    and @folds.combiner.is_fold(@folds.values, @shape().path(from, to), total)
+    and @folds.combiner.is_fold(@values(), @shape().path(from, to), total)
 }
 
 pub spec fn Forest.has_same_nodes(self, before: Forest<T>) -> Bool {
@@ -109,7 +111,12 @@ pub fn Forest.add(edit self, take value: T) -> Node<T> {
   Node { id }
 }
 
-pub fn Forest.value(self, node: Node<T>) -> read T { @folds.value(@id_of(node)) }
+pub fn Forest.value(self, node: Node<T>) -> read T {
+  // This is the same value that folds use.
+  claim node.index() < @size() and identical(result, @values()[node.index()])
+
+  @folds.value(@id_of(node))
+}
 
 pub fn Forest.set_value(edit self, node: Node<T>, take value: T) {
   claim identical(@value(node), old value) and @size() == (old self).size()
