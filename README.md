@@ -47,7 +47,7 @@ fn main() {
 ## Speed
 One call may take linear time, but a run of calls averages logarithmic time. That counts a `combine` or a copy of a value as one step, so it suits values of a fixed size better than ever longer texts like those above. Only `fold` calls `combine`.
 
-**Many folds in a row that share an end are cheaper,** as when you fold from a root to every node below it, or from every node up to it. Each then takes about one `combine`. Setting a value or cutting ends such a run, so make your changes first and then ask.
+**Many folds in a row that share an end are cheaper,** as when you fold from a root to every node below it, or from every node up to it. Each then takes about one `combine`, if you ask about parents before their children. Setting a value or cutting ends such a run, so make your changes first and then ask.
 
 A forest holds up to 2^32 nodes. Each takes 13 bytes and its value. The first fold that needs a cache adds room for two more values to each node, and the first long run of folds that share an end adds one more value and 8 bytes.
 
@@ -62,12 +62,32 @@ These are the programs in bench/, on a shared server. To time one, run `stet bui
 bench/unusual.stet times tiny forests, texts and repeated calls. On trees of a million nodes, test/million_nodes.stet measured 0.2 to 0.7 µs to find a common ancestor or to cut and link at random, and 0.8 to 1.4 µs for a random fold. Calls that moved along a chain in order took 0.02 to 0.3 µs.
 
 ## What's proved, and what's tested
-These are proved, with Int as the value type:
+A forest stands for plain parent pointers, which [shape.stet](shape.stet) defines. The claims in [forest.stet](forest.stet) prove that:
+- `parent`, `root`, `is_connected` and `common_ancestor` give the answer that walking those pointers would.
+- `add`, `link`, `cut`, `cut_between` and `reroot` change the pointers just as the table above says. No other call changes them, so a question never changes a later answer.
+- A link is refused exactly when its nodes are connected, and `cut_between` exactly when they aren't linked. A refusal changes no pointer.
+- `fold` returns none exactly when its nodes aren't connected. Otherwise it combines the current values of just the nodes on their path, in order, whether or not it uses the cache or a run of folds that share an end. It may put the brackets anywhere, so its answer is only fixed if `combine` is associative.
+- Re-rooting never changes what's connected, or the path between two nodes.
 - `add` returns a new node with the value that it was given, and `set_value` changes that one node's value. No other call adds or loses a node or changes a value, even if it's refused.
-- No index in the package is ever out of range, and none of its arithmetic overflows, apart from the counts below.
+- No index in the package is ever out of range, even in the cache of folds, and none of its arithmetic overflows, apart from the counts below.
+
+The compiler also checks that only `fold` calls `combine`.
+
+**Where the proofs stop.** They cover calls that return or are refused, and don't show that a call ends, or that it avoids the panics below. They're made for the value types and functions of the programs in bench/, examples/ and test/, which include Ints, texts and matrices of floats. They take shape.stet, and `is_fold` in [combiner.stet](combiner.stet), as the meaning of the rules.
 
 These are only tested:
-- Parents, roots, connectivity, common ancestors, folds and refusals match a model of plain parent pointers, on random runs of every call, and on runs of folds that share an end. Re-rooting changes no fold.
-- Calls end, within the time bound. The tests count steps on awkward shapes, and run a million nodes.
+- Calls end, and don't panic on a forest's own nodes. Random runs of every call are compared with a second model of parent pointers, which shares nothing with shape.stet.
+- The time bound. The tests count steps and calls of `combine` on awkward shapes. Scripts repeat each call from both ends of a long chain, and run a million nodes.
+- Folds in a row that share an end take about one `combine` each.
 
-These are checked at run time, and panic: a node whose index the forest doesn't have, a full forest, a count of steps or folds that reaches 2^63, and a read from the cache of folds before it has room for that node. Nothing checks that `combine` is associative.
+These are checked at run time, and panic: a node whose index the forest doesn't have, a full forest, and a count of steps or folds that reaches 2^63. Nothing checks that `combine` is associative.
+
+### Changing the code
+The proofs have three layers, and none of them runs. A `Shape` is the parent pointers, a `Layout` is textbook link-cut trees that stand for one, and `Trees` encodes a Layout in its lists. These say what the tuned code relies on, and every call is proved to keep them true:
+
+| Definition | In proofs/ | What it says |
+|-|-|-|
+| `fits` | layout.stet | The splay trees hold the paths of the parent pointers, in order. |
+| `Trees.encodes` | splay.stet | The links and flags match the layout. A node that's flagged as never linked has no links, and a fold is only cached if those below it are. |
+| `Folds.matches` | folds.stet | Each cached fold is the fold of its subtree's current values. |
+| `Sweep.matches` | sweep.stet | A mark's neighbor is linked to its node. The reached nodes are connected, and each has the fold of its path. |
