@@ -78,9 +78,6 @@ pub proof fn Combiner.fold_ignores_other_values(
   } by {
     @fold_ignores_other_values(values, changed, path[cut..], part)
   }
-
-  unfold @is_fold(values, path, total)
-  unfold @is_fold(changed, path, total)
 }
 
 pub proof fn Combiner.folds_join(
@@ -99,7 +96,5 @@ pub proof fn Combiner.folds_join(
   about @is_fold(values, head, first), @is_fold(values, tail, second), @joins(first, second, total)
   claim @is_fold(values, head + tail, total)
 
-  prove head.size > 0 and tail.size > 0
   prove (head + tail)[..head.size] == head and (head + tail)[head.size..] == tail
-  unfold @is_fold(values, head + tail, total)
 }

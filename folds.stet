@@ -75,9 +75,6 @@ pub fn Folds.fold(edit self, edit trees: Trees, from: Trail, to: Trail) -> T? {
   @request_all(trees, back, 1)
   @request_all(trees, forth, 0)
   if not @stale.is_empty() { @refresh(edit trees) }
-  prove trees.only_gains_folds(old trees)
-  prove every stop in 0..back.size { is_ready(trees, subtree(old trees, back, stop, 1)) }
-  prove every stop in 0..forth.size { is_ready(trees, subtree(old trees, forth, stop, 0)) }
 
   spec (shape, start) = (trees.shape(), from.ids[0])
   proof @combiner.value_is_fold(@values, fork)
@@ -89,7 +86,6 @@ pub fn Folds.fold(edit self, edit trees: Trees, from: Trail, to: Trail) -> T? {
 
     proof @stop_extends_path(old trees, trees, back, fork, fork, stop, 1)
     if subtree(trees, back, stop, 1) is some(part) { total = @combiner.join(@cached(part), total) }
-    prove @is_fold(prepended(trees, subtree(trees, back, stop, 1), done), total)
     total = @combiner.join(@value(back.ids[stop]), total)
   }
 
@@ -100,7 +96,6 @@ pub fn Folds.fold(edit self, edit trees: Trees, from: Trail, to: Trail) -> T? {
 
     proof @stop_extends_path(old trees, trees, forth, start, fork, stop, 0)
     if subtree(trees, forth, stop, 0) is some(part) { total = @combiner.join(total, @cached(part)) }
-    prove @is_fold(appended(trees, done, subtree(trees, forth, stop, 0)), total)
     total = @combiner.join(total, @value(forth.ids[stop]))
   }
 
@@ -146,14 +141,7 @@ inline fn Folds.request_all(edit self, trees: Trees, route: Route, mirror: Side)
     is_planned(trees, subtree(trees, route, stop, mirror), @stale, 0)
   }
 
-  for stop in 0..route.size {
-    invariant (old @stale).is_prefix_of(@stale)
-    invariant every done in 0..stop {
-      is_planned(trees, subtree(trees, route, done, mirror), @stale, 0)
-    }
-
-    @request(trees, subtree(trees, route, stop, mirror))
-  }
+  for stop in 0..route.size { @request(trees, subtree(trees, route, stop, mirror)) }
 }
 
 // Starts to load a subtree's fold, and lists it if it's out of date.
@@ -208,18 +196,12 @@ inline fn Folds.request_parts(edit self, trees: Trees) {
 
   var next = 0
   while next < @stale.size {
-    invariant 0 <= next <= @stale.size and (old @stale).is_prefix_of(@stale)
     invariant every at in 0..next { has_parts_planned(trees, @stale, at) }
 
-    spec before = @stale
     whole = @stale[next]
     @request(trees, whole.before(trees))
     @request(trees, whole.after(trees))
-    prove every at in 0..next { has_parts_planned(trees, @stale, at) } by {
-      parts_stay_planned(trees, before, @stale, at)
-    }
 
-    prove has_parts_planned(trees, @stale, next)
     next += 1
   }
 }

@@ -143,7 +143,6 @@ pub fn Forest.link(edit self, child: Node<T>, parent: Node<T>) fails WouldCycle 
   // The time bound depends on few nodes gaining much weight. A new node has little, and otherwise
   // the test for a cycle leaves the parent near its apex.
   is_new = @trees.flags[child_id].was_never_linked() and child != parent
-  proof @trees.look_at(child_id)
   proof if is_new { before.unlinked_node_is_apart(child_id, parent_id) }
   if not is_new and @is_connected(child, parent) { fail WouldCycle {} }
   proof before.rerooting_keeps_connections(child_id, child_id, parent_id)
@@ -269,8 +268,6 @@ inline fn Forest.find_trails(
   claim second.ids[0] == b and second.climbs(@trees.layout)
 
   loop {
-    invariant @shape() == (old self).shape()
-
     fits = climb_both(@trees, a, b, edit first, edit second, id => if is_for_fold {
       @prefetch_links(id)
       @folds.prefetch(id)

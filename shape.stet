@@ -149,6 +149,7 @@ pub proof fn Shape.rerooting_keeps_connections(self, root: Int, a: Int, b: Int) 
   require @has(root) and @has(a) and @has(b)
   claim @rerooted(root).is_connected(a, b) == @is_connected(a, b)
 
+  // The nodes of one tree all get the same new root, and the others keep theirs.
   @root_after_rerooting(root, a)
   @root_after_rerooting(root, b)
 }

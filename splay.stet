@@ -96,10 +96,8 @@ pub fn Trees.splay(edit self, id: Id) {
   claim @is_sound() and @shape() == (old self).shape()
   claim @layout.at(id).is_top() and @layout.keeps_paths_from(old @layout, id)
 
-  proof @loosen(-1, -1, id, id)
   while not @flags[id].is_top() {
     invariant @is_sound_except(id, id) and @shape() == (old self).shape()
-    invariant @layout.keeps_paths_from(old @layout, id) and @keeps_folds_true(old self)
 
     @splay_step(id)
   }
@@ -111,8 +109,6 @@ pub fn Trees.splay(edit self, id: Id) {
   prove every node in 0..@size() { @encodes(node, -1, -1) } by {
     splayed.look_during_splay(node, id, id)
   }
-
-  proof @same_ends_keep_folds(splayed)
 }
 
 // Moves a node two steps up its tree, or one if that makes it the top.
@@ -293,7 +289,6 @@ inline fn Trees.split_top(edit self, id: Id) {
   prove every node in 0..@size() { @encodes(node, -1, -1) } by {
     (old self).look_at(node)
     (old self).look_at(id)
-    cases node == id, (old @layout).at(id).head == node
   }
 
   prove every node in 0..@size() { @keeps_ends(old self, node) } by { (old self).look_at(id) }
@@ -310,12 +305,10 @@ pub inline fn Trees.should_splay(edit self, steps: Int) -> Bool {
   is_long = steps > min(2 * @size().bit_width(), max_walk)
   if not is_long and Debt.of(max(@debt + steps, free_steps) - free_steps) is some(debt) {
     @debt = debt
-    proof @same_ends_keep_folds(old self)
     return false
   }
 
   @debt = 0
-  proof @same_ends_keep_folds(old self)
   true
 }
 
@@ -328,8 +321,6 @@ pub inline fn Trees.climb(self, id: Id, visit: fn(Id)) -> (Id, Int) {
 
   var at = id, steps = 0
   while @above[at] != at {
-    invariant at < @size() and @shape().is_connected(at, id)
-
     proof @look_up_from(at)
     visit(at)
     at = @above[at]
@@ -377,16 +368,13 @@ pub inline fn Trees.head_side(self, id: Id) -> (Side, Int) {
 
   var at = id, side = @flags[id].mirror(), depth = 0
   while not @flags[at].is_top() {
-    invariant at < @size()
     invariant (side == @flags[at].meaning().mirror) == (@head_side_of(at) == @head_side_of(id))
 
-    proof @look_at(at)
     at = @above[at]
     side = flip(side, @flags[at].mirror())
     depth += 1
   }
 
-  proof @look_at(at)
   (side, depth)
 }
 
@@ -396,7 +384,6 @@ pub fn Trees.first(edit self, top: Id) -> Id {
   claim @is_sound() and @shape() == (old self).shape()
   claim result == (old @layout).at(top).first
 
-  proof @look_at(top)
   @end_of(top, @flags[top].mirror(), 0)
 }
 
@@ -419,10 +406,7 @@ pub fn Trees.previous(edit self, id: Id) -> Id? {
   while @flags[at].is_child(flip(side, @flags[at].mirror())) {
     invariant at < @size() and side == @head_side_of(at) and @layout.at(at).first == id
 
-    proof {
-      @look_at(at)
-      @look_at(@above[at])
-    }
+    proof { @look_at(at) }
 
     side = flip(side, @flags[at].mirror())
     at = @above[at]
@@ -478,13 +462,6 @@ pub fn Trees.note_fold(edit self, id: Id, start: Side) {
   }
 
   @flags[id] = @flags[id].with_fold(start)
-  prove every node in 0..@size() { @encodes(node, -1, -1) } by {
-    (old self).look_at(node)
-    (old self).look_at(id)
-    prove if (old self).child(id, @flags[node].meaning().side) is some(child) {
-      @has_any_fold(child)
-    }
-  }
 }
 
 // Marks every fold that has a node's value in it as out of date.
@@ -503,18 +480,11 @@ pub fn Trees.forget_folds(edit self, id: Id) {
       @layout.at(below).above == at and not @has_any_fold(id)
     }
 
-    invariant every node in 0..@size() { @keeps_ends(old self, node) }
-
     spec before = self
     @flags[at] = @flags[at].without_folds()
     prove every node in 0..@size() { @encodes(node, at, at) } by {
       before.look_during_splay(node, below, below)
       (old self).look_at(node)
-    }
-
-    proof {
-      @look_during_splay(at, at, at)
-      (old self).look_at(at)
     }
 
     spec below = at
@@ -525,7 +495,6 @@ pub fn Trees.forget_folds(edit self, id: Id) {
 
   prove every node in 0..@size() { @encodes(node, -1, -1) } by {
     @look_during_splay(node, below, below)
-    (old self).look_at(node)
   }
 
   proof @same_ends_keep_folds(old self)

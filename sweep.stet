@@ -95,7 +95,6 @@ pub inline fn Sweep.step(
 
   far = try @far_end(from, to)
   mark = @marks[far]
-  prove @is_right(values, shape, far)
   if mark.round == @round { return @folds[far] }
   if @marks[mark.neighbor].round != @round { return none }
 
@@ -124,7 +123,6 @@ pub fn Sweep.search(edit self, edit trees: Trees, values: Folds<T>, from: Id, to
   }
 
   if not @climb(edit trees, values, far) { return none }
-  prove @is_right(values, trees.shape(), far)
   @folds[far]
 }
 
@@ -162,8 +160,6 @@ fn Sweep.start(edit self, values: Folds<T>, anchor: Id, end: Side, shape: ProofO
   (@anchor, @anchor_end, @from_run, @to_run) = (anchor, end, 0, 0)
   @round += 1
   @keep(anchor, values.value(anchor))
-  proof values.combiner.value_is_fold(values.values, anchor)
-  prove every id in 0..@size() { @has_reached(id) == (id == anchor) }
 }
 
 // Makes room for every node, and for another round.
@@ -228,9 +224,9 @@ fn Sweep.climb(edit self, edit trees: Trees, values: Folds<T>, id: Id) -> Bool {
 
   var path = [id; max_walk + 1]
   for step in 0..max_walk {
-    invariant trees.is_sound() and trees.shape() == (old trees).shape()
-    invariant trees.keeps_folds_true(old trees)
     invariant @matches(values, trees.shape()) and path[0] == id
+
+    // The nodes so far lead up from `id`, and the sweep has reached none of them.
     invariant @is_new_climb(trees.shape(), path, step)
 
     parent = trees.previous(path[step]) else break
@@ -262,9 +258,6 @@ inline fn Sweep.note_link(
   claim every node in 0..@size() { @has_reached(node) == (old self).has_reached(node) }
 
   @marks[id].neighbor = neighbor
-  prove every node in 0..@size() { @is_right(values, shape, node) } by {
-    prove (old self).is_right(values, shape, node)
-  }
 }
 
 // Reaches each node of a climb, whose last one has a parent that's been reached.

@@ -76,8 +76,6 @@ pub inline fn Trail.meet(self, other: Trail) -> (Step, Step)? {
   if @ids[@last] != other.ids[other.last] { return none }
   var mine = @last, theirs = other.last
   while mine > 0 and theirs > 0 and @ids[mine - 1] == other.ids[theirs - 1] {
-    invariant @ids[mine] == other.ids[theirs]
-
     mine -= 1
     theirs -= 1
   }
@@ -116,16 +114,10 @@ fn Trail.entry(self, trees: Trees, step: Step) -> Id {
 
   prove every id in @ids {
     trees.flags[id].meaning().is_top == trees.layout.at(id).is_top()
-  } by {
-    trees.look_at(id)
   }
 
   var first = step
-  while first > 0 and not trees.flags[@ids[first - 1]].is_top() {
-    invariant 0 <= first <= step and @entry_at(trees.layout, first) == @entry_at(trees.layout, step)
-
-    first -= 1
-  }
+  while first > 0 and not trees.flags[@ids[first - 1]].is_top() { first -= 1 }
 
   @ids[first]
 }
@@ -166,10 +158,7 @@ pub inline fn Route.follow(
   var flags = trees.flags[trail.ids[from - 1]], size = 0
   var near = opposite(flags.side())
   spec fork = trail.ids[from]
-  proof trail.route_starts(trees, start, from)
   for step in reverse 1..from {
-    invariant 0 <= size <= from - step
-      and flags.meaning() == trees.flags[trail.ids[step - 1]].meaning()
     invariant @is_within(trees.size()) and @carries_on(trees, start, fork, size)
     invariant enters(trees, start, @reached(fork, size), trail.ids[step - 1], flags.head_side(near))
 
@@ -181,7 +170,6 @@ pub inline fn Route.follow(
     size += Int(not flags.is_child(near))
   }
 
-  proof route_can_stop(trees, start, @reached(fork, size), trail.ids[0], flags.head_side(near))
   (@ids[size], @sides[size]) = (trail.ids[0], flags.head_side(near))
   @size = size + 1
 }

@@ -54,14 +54,11 @@ proof fn Layout.descent_follows_path(self, upper: Int, lower: Int, end: Int) {
 
   last = @at(@top(upper)).last
   next = @shape.child_toward(upper, lower)
-  @look_at(upper)
   @path_goes_on_to_its_end(upper)
   @path_goes_on_to_its_end(lower)
   @shape.ancestors_line_up(upper, lower, last)
   @shape.ancestors_chain(next, lower, last)
   @middle_is_in_path(@top(upper), next)
-  @shape.ancestors_chain(next, lower, end)
-  @shape.child_is_toward(upper, next, end)
 }
 
 // How a climb comes to a node: from the one `below` it, whose path it entered at `entry`, or else
@@ -99,7 +96,6 @@ proof fn Layout.arrival_shows_ancestor(self, arrival: Arrival, node: Int) {
   }
 
   if below is some(child) {
-    unfold @has_climbed(start, entry, child)
     @look_above(child)
     if not @is_head(below) { @shape.child_is_toward(node, @at(child).first, start) }
     if @is_head(below) and @shape.is_ancestor(node, start) {
@@ -117,18 +113,15 @@ proof fn Layout.branches_start_apart(self, a: Int, b: Int, fork: Int) {
   @ends_are_in_path(a)
   @ends_are_in_path(b)
   @path_goes_on_to_its_end(fork)
-  cases @at(a).role, @at(b).role
 }
 
 proof fn Layout.earlier_entry_is_common_ancestor(self, a: Int, entry: Int, head: Int, b: Int) {
   require @has_climbed(a, entry, head) and @is_head(head) and @shape.is_ancestor(@at(head).above, b)
   claim @shape.common_ancestor(a, b) == entry and @shape.common_ancestor(b, a) == entry
 
-  unfold @has_climbed(a, entry, head)
   @look_above(head)
   @descent_follows_path(entry, @at(head).above, b)
   @shape.fork_is_common_ancestor(entry, a, b)
-  @shape.fork_is_common_ancestor(entry, b, a)
 }
 
 pub proof fn Layout.meeting_shows_common_ancestor(self, a: Arrival, b: Arrival, node: Int) {
@@ -141,6 +134,7 @@ pub proof fn Layout.meeting_shows_common_ancestor(self, a: Arrival, b: Arrival, 
   if a.below is some(head) and @is_head(head) {
     @earlier_entry_is_common_ancestor(a.start, a.entry, head, b.start)
   } else if b.below is some(head) and @is_head(head) {
+    // This is the same case, with the two climbs swapped.
     @earlier_entry_is_common_ancestor(b.start, b.entry, head, a.start)
   } else {
     if a.below is some(x) and b.below is some(y) { @branches_start_apart(x, y, node) }

@@ -56,7 +56,6 @@ proof fn Folds.is_still_right(self, before: [T], trees: Trees, id: Int, node: In
   require trees.is_sound() and not trees.has_any_fold(id)
   claim @is_right(trees, @values, node, start)
 
-  unfold trees.cached_span(node, start)
   if trees.has_fold(node, start) {
     trees.node_is_in_no_fold(id, node)
     @keeps_fold(before, id, trees.span(node, start), @cache[node][start])
@@ -115,29 +114,17 @@ spec fn has_parts_planned(trees: Trees, stale: [Reading], at: Int) -> Bool {
     and is_planned(trees, whole.after(trees), stale, at + 1)
 }
 
-proof fn parts_stay_planned(trees: Trees, stale: [Reading], longer: [Reading], at: Int) {
-  require has_parts_planned(trees, stale, at) and stale.is_prefix_of(longer)
-  claim has_parts_planned(trees, longer, at)
-}
-
 proof fn parts_are_ready(before: Trees, trees: Trees, plan: [Reading], at: Int) {
   require 0 <= at < plan.size and plan[at].id < trees.size()
   require has_parts_planned(before, plan, at) and trees.only_gains_folds(before)
   require every later in at + 1..plan.size { is_ready(trees, plan[later]) }
   claim is_ready(trees, plan[at].before(trees)) and is_ready(trees, plan[at].after(trees))
-
-  unfold has_parts_planned(before, plan, at)
 }
 
 proof fn Folds.ready_fold_is_right(self, trees: Trees, subtree: Reading?) {
   require @matches(trees) and is_ready(trees, subtree)
   claim if subtree is some(part) {
     part.id < @cache.size and @is_fold(span_of(trees, part), @cache[part.id][part.start])
-  }
-
-  if subtree is some(part) {
-    prove @is_right(trees, @values, part.id, part.start)
-    unfold trees.cached_span(part.id, part.start)
   }
 }
 
@@ -172,9 +159,6 @@ proof fn Folds.stop_extends_path(
   }
 
   side = route.sides[stop]
-  prove part == subtree(before, route, stop, mirror)
-  unfold is_stop(before, start, reached, node, side)
-  @combiner.value_is_fold(@values, node)
   @ready_fold_is_right(trees, part)
   whole = Reading { id: route.ids[stop], start: flip(side, mirror) }
   whole.child_has_its_span(trees, side)

@@ -77,16 +77,11 @@ pub spec fn Layout.fits_at(self, node: Int) -> Bool { fits(@shape, @spots, node)
 pub proof fn Layout.look_at(self, node: Int) {
   require @has(node)
   claim @fits_at(node)
-
-  unfold all_fit(@shape, @spots)
 }
 
 pub proof fn Layout.look_above(self, node: Int) {
   require @has(node)
   claim @fits_at(node) and @fits_at(@at(node).above)
-
-  @look_at(node)
-  @look_at(@at(node).above)
 }
 
 pub proof fn Layout.look_around(self, node: Int) {
@@ -94,10 +89,6 @@ pub proof fn Layout.look_around(self, node: Int) {
   claim @fits_at(node) and @fits_at(@at(node).above)
   claim if @at(node).head is some(head) { @fits_at(head) }
   claim if @at(node).tail is some(tail) { @fits_at(tail) }
-
-  @look_above(node)
-  if @at(node).head is some(head) { @look_at(head) }
-  if @at(node).tail is some(tail) { @look_at(tail) }
 }
 
 // Each step up from a node lowers the first of these, or else keeps it and lowers the second.
@@ -132,15 +123,11 @@ pub proof fn Layout.ends_are_in_path(self, node: Int) {
   claim @top(spot.first) == @top(node) and @top(spot.last) == @top(node)
 
   @look_around(node)
-  if spot.head is some(head) {
-    @ends_are_in_path(head)
-    @shape.ancestors_chain(spot.first, head, @at(head).last)
-  }
+  if spot.head is some(head) { @ends_are_in_path(head) }
 
   if spot.tail is some(tail) {
     @ends_are_in_path(tail)
     @shape.ancestors_chain(node, @at(tail).first, tail)
-    @shape.ancestors_chain(node, tail, spot.last)
   }
 }
 
@@ -181,7 +168,6 @@ pub proof fn Layout.path_goes_on_to_its_end(self, node: Int) {
   @ends_are_in_path(node)
   if not @at(node).is_top() { @path_goes_on_to_its_end(@at(node).above) }
   if @at(node).role is :head { @shape.ancestors_chain(@at(node).last, @at(node).above, end) }
-  @shape.ancestors_chain(node, @at(node).last, end)
 }
 
 pub proof fn Layout.apex_holds_path_from_root(self, apex: Int, node: Int) {
@@ -210,7 +196,6 @@ pub proof fn Layout.is_in_one_tree(self, node: Int) {
   @look_above(node)
   @ends_are_in_path(node)
   @shape.ancestor_is_connected(spot.first, node)
-  @shape.ancestor_is_connected(node, spot.last)
 }
 
 pub proof fn Layout.tree_has_one_apex(self, a: Int, b: Int) {

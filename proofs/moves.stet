@@ -286,6 +286,5 @@ proof fn Layout.top_starts_no_other_subtree(self, top: Int, node: Int) {
   decreases @width(node)
   claim node == top or @at(node).first != top
 
-  @look_around(node)
   if @at(node).head is some(head) { @top_starts_no_other_subtree(top, head) }
 }

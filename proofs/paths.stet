@@ -61,11 +61,7 @@ pub proof fn Shape.link_extends_path(self, start: Int, parent: Int, child: Int) 
     @is_just_past(start, parent, child)
   }
 
-  if @is_ancestor(child, start) {
-    @path_crosses_link(parent, parent, child, start)
-  } else {
-    @path_crosses_link(start, parent, child, child)
-  }
+  if @is_ancestor(child, start) { @path_crosses_link(parent, parent, child, start) }
 }
 
 // The node just before the end of a path.
@@ -121,19 +117,14 @@ proof fn Shape.same_links_give_same_path(self, other: Shape, a: Int, b: Int) {
   }
 
   @path_has_its_end(a, b)
-  prove not @is_just_past(a, b, near)
 }
 
 pub proof fn Shape.path_has_its_end(self, start: Int, end: Int) {
   require @is_connected(start, end)
   claim @path(start, end).last() == end
-
-  if start != end { prove @is_just_past(start, @before_end(start, end), end) }
 }
 
 pub proof fn Shape.keeps_path(self, other: Shape, a: Int, b: Int) {
   require @has_paths_of(other) and other.has(a) and other.has(b)
   claim @has_path_of(other, a, b) and @has_path_of(other, b, a)
-
-  unfold @has_paths_of(other)
 }

@@ -41,21 +41,12 @@ pub proof fn Shape.root_after_rerooting(self, root: Int, node: Int) {
   decreases @rerooted(root).rank(node)
   claim @rerooted(root).root(node) == if @is_connected(node, root) { root } else { @root(node) }
 
-  @root_is_ancestor(root)
-  if @rerooted(root).parent(node) is some(up) {
-    @root_after_rerooting(root, up)
-    if @is_ancestor(node, root) {
-      @ancestor_is_connected(node, root)
-      @ancestor_is_connected(up, root)
-    }
-  }
+  if @rerooted(root).parent(node) is some(up) { @root_after_rerooting(root, up) }
 }
 
 pub proof fn Shape.rerooting_turns_link(self, root: Int, child: Int, parent: Int) {
   require @has(root) and @parent(child) == parent and @is_ancestor(child, root)
   claim @is_ancestor(parent, root) and @rerooted(root).parent(parent) == child
-
-  @child_is_toward(parent, child, root)
 }
 
 pub proof fn Shape.unlinked_node_is_apart(self, node: Int, other: Int) {
@@ -69,9 +60,6 @@ pub proof fn Shape.unlinked_node_is_apart(self, node: Int, other: Int) {
 pub proof fn Shape.child_is_toward(self, parent: Int, child: Int, node: Int) {
   require @parent(child) == parent and @is_ancestor(child, node)
   claim parent != node and @is_ancestor(parent, node) and @child_toward(parent, node) == child
-
-  @ancestors_chain(parent, child, node)
-  @ancestors_line_up(child, @child_toward(parent, node), node)
 }
 
 pub proof fn Shape.fork_is_common_ancestor(self, fork: Int, a: Int, b: Int) {
@@ -82,9 +70,7 @@ pub proof fn Shape.fork_is_common_ancestor(self, fork: Int, a: Int, b: Int) {
   @common_ancestor_is_lowest(a, b, fork)
   if @common_ancestor(a, b) is some(found) and found != fork {
     child = @child_toward(fork, found)
-    @ancestors_chain(child, found, a)
     @ancestors_chain(child, found, b)
-    @child_is_toward(fork, child, a)
     @child_is_toward(fork, child, b)
   }
 }
@@ -92,8 +78,5 @@ pub proof fn Shape.fork_is_common_ancestor(self, fork: Int, a: Int, b: Int) {
 pub proof fn Shape.common_ancestor_connects(self, a: Int, b: Int) {
   claim @common_ancestor(a, b) is none or @is_connected(a, b)
 
-  if @common_ancestor(a, b) is some(found) {
-    @ancestor_is_connected(found, a)
-    @ancestor_is_connected(found, b)
-  }
+  if @common_ancestor(a, b) is some(found) { @ancestor_is_connected(found, a) }
 }

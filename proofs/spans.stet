@@ -88,7 +88,6 @@ pub proof fn Layout.path_comes_to_node(self, start: Int, reached: Int, node: Int
   claim @shape.path(start, node) == @shape.path(start, reached) + @span(near, is_down) + [node]
   claim @shape.path(node, start) == [node] + @span(near, not is_down) + @shape.path(reached, start)
 
-  unfold @enters(start, reached, node, is_down)
   @ends_are_in_path(node)
   @is_in_one_tree(node)
   @children_lead_to_ends(node)
@@ -126,6 +125,4 @@ pub proof fn Layout.path_goes_below(
     @ends_are_in_path(below)
     @path_goes_on_to_its_end(node)
   }
-
-  cases is_down, @at(below).role
 }

@@ -65,24 +65,17 @@ spec fn Trees.reversed_head_side(self, apex: Int, node: Int) -> Side {
 pub proof fn Trees.look_at(self, node: Int) {
   require @is_sound() and 0 <= node < @size()
   claim @encodes(node, -1, -1) and @layout.fits_at(node)
-
-  @look_during_splay(node, -1, -1)
 }
 
 proof fn Trees.look_during_splay(self, node: Int, a: Int, b: Int) {
   require @is_sound_except(a, b) and 0 <= node < @size()
   claim @encodes(node, a, b) and @layout.fits_at(node)
-
-  unfold @is_sound_except(a, b)
-  @layout.look_at(node)
 }
 
 proof fn Trees.loosen(self, a: Int, b: Int, c: Int, d: Int) {
   require @is_sound_except(a, b)
   require (a == -1 or a == c or a == d) and (b == -1 or b == c or b == d)
   claim @is_sound_except(c, d)
-
-  prove every node in 0..@size() { @encodes(node, c, d) } by { @look_during_splay(node, a, b) }
 }
 
 // A climb stays in one tree, and stops just at its apex.
@@ -91,6 +84,5 @@ pub proof fn Trees.look_up_from(self, node: Int) {
   claim @above[node] == @layout.at(node).above and @shape().is_connected(node, @above[node])
   claim (@above[node] == node) == (@layout.at(node).role is :apex)
 
-  @look_at(node)
   @layout.is_in_one_tree(node)
 }

@@ -71,18 +71,12 @@ proof fn Trees.same_ends_keep_folds(self, before: Trees) {
   prove every node in 0..@size() {
     @keeps_fold_true(before, node, 0) and @keeps_fold_true(before, node, 1)
   } by {
-    unfold @cached_span(node, 0)
-    unfold @cached_span(node, 1)
     if @has_any_fold(node) {
-      prove @keeps_ends(before, node)
-      unfold before.cached_span(node, 0)
-      unfold before.cached_span(node, 1)
       (a, b) = (@end_on(node, 0), @end_on(node, 1))
       @layout.is_in_one_tree(node)
       before.layout.is_in_one_tree(node)
       if new.has_paths_of(was) { new.keeps_path(was, a, b) }
       if was.has_paths_of(new) { was.keeps_path(new, a, b) }
-      prove new.path(a, b) == was.path(a, b) and new.path(b, a) == was.path(b, a)
     }
   }
 }

@@ -75,12 +75,11 @@ proof fn Sweep.path_goes_through_neighbor(
     and shape.is_just_past(anchor, neighbor, id)
     and shape.is_connected(anchor, id)
 
-  prove @is_right(values, shape, neighbor)
-
   if @anchor is some(anchor) {
     shape.one_end_of_link_is_nearer(anchor, neighbor, id)
     shape.path_has_its_end(anchor, id)
-    unfold are_marked(@marks, @round, shape.path(anchor, neighbor))
+
+    // All of the neighbor's path has been reached, and this node hasn't.
     prove not shape.path(anchor, neighbor).has(id)
   }
 }
@@ -109,10 +108,8 @@ proof fn Sweep.one_combine_is_enough(
   near = @path_of(shape, neighbor)
   if @anchor_end == 0 {
     prove @path_of(shape, id) == near + [Int(id)]
-    combiner.folds_join(values.values, near, known, [id], value, total)
   } else {
     prove @path_of(shape, id) == [Int(id)] + near
-    combiner.folds_join(values.values, [id], value, near, known, total)
   }
 }
 
@@ -148,7 +145,6 @@ proof fn Sweep.has_grown(
   before.path_goes_through_neighbor(values, shape, neighbor, id)
   prove every node in 0..@size() { @is_right(values, shape, node) } by {
     prove before.is_right(values, shape, node)
-    cases node == id
   }
 }
 
@@ -160,9 +156,7 @@ pub proof fn Sweep.outlasts(self, old_values: [T], before: Shape, values: Folds<
 
   shape.same_links_give_same_paths(before)
   prove every id in 0..@size() { @is_right(values, shape, id) } by {
-    prove @is_right_for(values.combiner, old_values, before, id)
     if @anchor is some(anchor) and @has_reached(id) {
-      shape.keeps_path(before, anchor, id)
       values.keeps_fold(old_values, old_values.size, @path_of(before, id), @folds[id])
     }
   }

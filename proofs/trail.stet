@@ -62,7 +62,6 @@ proof fn Trail.arrives_at(self, layout: Layout, step: Step) {
   claim layout.arrives(@arrival(layout, step), @ids[step])
   claim layout.has(@ids[step]) and layout.shape.is_connected(@ids[0], @ids[step])
 
-  unfold @climbs(layout)
   if step == 0 {
     layout.climb_starts(@ids[0])
   } else {
@@ -108,8 +107,6 @@ proof fn Trail.meeting_shows_common_ancestor(
   trees.layout.meeting_shows_common_ancestor(a, b, @ids[mine])
   if mine > 0 { trees.look_at(@ids[mine - 1]) }
   if theirs > 0 { trees.look_at(other.ids[theirs - 1]) }
-  prove @comes_from(trees, mine, head_side) == trees.layout.is_head(a.below)
-  prove other.comes_from(trees, theirs, head_side) == trees.layout.is_head(b.below)
 }
 
 // The path between `start` and a stop is the one to `reached`, the stop's subtree and its node.
@@ -180,18 +177,6 @@ pub proof fn Trail.path_goes_by_meeting(
   }
 }
 
-proof fn Trail.route_starts(self, trees: Trees, start: Int, step: Step) {
-  spec flags = trees.flags[@ids[step - 1]]
-
-  require trees.is_sound() and @is_within(trees.size()) and @climbs(trees.layout)
-  require step > 0 and @is_joined_at(trees.layout, start, step)
-
-  claim enters(trees, start, @ids[step], @ids[step - 1], flags.head_side(opposite(flags.side())))
-
-  prove trees.layout.is_below(@ids[step - 1], @ids[step])
-  trees.look_at(@ids[step - 1])
-}
-
 proof fn Trail.route_goes_on(self, trees: Trees, start: Int, reached: Id, step: Step, near: Side) {
   spec (node, below) = (@ids[step], @ids[step - 1])
   spec flags = trees.flags[below]
@@ -207,7 +192,6 @@ proof fn Trail.route_goes_on(self, trees: Trees, start: Int, reached: Id, step: 
     flags.head_side(near),
   )
 
-  prove trees.layout.is_below(below, node)
   trees.look_at(below)
   trees.layout.path_goes_below(start, reached, node, near == trees.head_side_of(node), below)
 }
