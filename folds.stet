@@ -29,31 +29,31 @@ pub type Folds<T: Owned + Copy> {
 }
   claim every reading in @stale { reading.id < @values.size }
 
-pub fn Folds.new(take combine: fn(T, T) -> T) -> Folds<T> {
+internal fn Folds.new(take combine: fn(T, T) -> T) -> Folds<T> {
   Folds { combiner: Combiner.new(combine) }
 }
 
-pub fn Folds.size(self) -> Size { @values.size }
+internal fn Folds.size(self) -> Size { @values.size }
 
-pub fn Folds.add(edit self, take value: T) { @values.push(value) }
+internal fn Folds.add(edit self, take value: T) { @values.push(value) }
 
-pub fn Folds.value(self, id: Id) -> read T {
+internal fn Folds.value(self, id: Id) -> read T {
   proved require id < @values.size
 
   @values[id]
 }
 
 // The caller has to forget the folds that the old value was in.
-pub fn Folds.set_value(edit self, id: Id, take value: T) {
+internal fn Folds.set_value(edit self, id: Id, take value: T) {
   proved require id < @values.size
 
   @values[id] = value
 }
 
-pub inline fn Folds.prefetch(self, id: Id) { @values.prefetch(id) }
+internal inline fn Folds.prefetch(self, id: Id) { @values.prefetch(id) }
 
 // Folds the path between the nodes that two trails start from, if they're in the same tree.
-pub fn Folds.fold(edit self, edit trees: Trees, from: Trail, to: Trail) -> T? {
+internal fn Folds.fold(edit self, edit trees: Trees, from: Trail, to: Trail) -> T? {
   proved require 0 < @size() == trees.size()
   proved require from.is_within(trees.size()) and to.is_within(trees.size())
   proved require @matches(trees)

@@ -53,16 +53,16 @@ pub spec fn is_within(link: Id?, size: Int) -> Bool {
   if link is some(id) { id < size } else { true }
 }
 
-pub fn Trees.new() -> Trees {
+internal fn Trees.new() -> Trees {
   claim result.is_sound() and result.shape() == Shape.empty()
 
   Trees {}
 }
 
-pub fn Trees.size(self) -> Size { @above.size }
+internal fn Trees.size(self) -> Size { @above.size }
 
 // Adds a path of one node.
-pub fn Trees.add(edit self) -> Id {
+internal fn Trees.add(edit self) -> Id {
   proved require @is_sound()
   claim @is_sound() and @shape() == (old self).shape().with_new_node()
   claim not @has_any_fold(result)
@@ -83,7 +83,7 @@ pub fn Trees.add(edit self) -> Id {
   id
 }
 
-pub inline fn Trees.child(self, id: Id, side: Side) -> Id? {
+internal inline fn Trees.child(self, id: Id, side: Side) -> Id? {
   proved require id < @size()
 
   child = @children[id][side]
@@ -91,7 +91,7 @@ pub inline fn Trees.child(self, id: Id, side: Side) -> Id? {
 }
 
 // Makes a node the top of its tree. The path keeps its order, and hangs from the same node.
-pub fn Trees.splay(edit self, id: Id) {
+internal fn Trees.splay(edit self, id: Id) {
   proved require id < @size() and @is_sound()
   claim @is_sound() and @shape() == (old self).shape()
   claim @layout.at(id).is_top() and @layout.keeps_paths_from(old @layout, id)
@@ -193,7 +193,7 @@ inline fn Trees.attach(edit self, id: Id, side: Side, child: Id?, mirror: Side) 
 }
 
 // Turns an apex's whole path around.
-pub fn Trees.reverse(edit self, top: Id) {
+internal fn Trees.reverse(edit self, top: Id) {
   proved require top < @size() and @is_sound() and @layout.at(top).role is :apex
   proved require @layout.has(@layout.at(top).last)
   claim @is_sound() and @layout == (old @layout).reversed(top)
@@ -215,7 +215,7 @@ pub fn Trees.reverse(edit self, top: Id) {
 
 // Makes the tree under `tail` the part of a top's path that follows the top. The part that used to
 // follow it becomes a path of its own, which hangs from it.
-pub inline fn Trees.replace_tail(edit self, top: Id, tail: Id?) {
+internal inline fn Trees.replace_tail(edit self, top: Id, tail: Id?) {
   proved require top < @size() and is_within(tail, @size())
   proved require @is_sound() and @layout.at(top).is_top()
   proved require if tail is some(child) { @layout.hangs_from(child, top) }
@@ -241,7 +241,7 @@ pub inline fn Trees.replace_tail(edit self, top: Id, tail: Id?) {
 }
 
 // Hangs an apex's path from a node of another tree.
-pub fn Trees.hang(edit self, apex: Id, above: Id) {
+internal fn Trees.hang(edit self, apex: Id, above: Id) {
   proved require apex < @size() and above < @size()
   proved require @is_sound() and @layout.can_hang(apex, above)
   claim @is_sound() and @layout == (old @layout).hung(apex, above)
@@ -263,7 +263,7 @@ pub fn Trees.hang(edit self, apex: Id, above: Id) {
 }
 
 // Makes a node the first of its path and an apex. The nodes before it take its place.
-pub fn Trees.split_before(edit self, id: Id) {
+internal fn Trees.split_before(edit self, id: Id) {
   proved require id < @size() and @is_sound()
   claim @is_sound() and @shape() == (old self).shape().cut(id)
 
@@ -297,7 +297,7 @@ inline fn Trees.split_top(edit self, id: Id) {
 }
 
 // Counts a walk, and says whether it's time to splay the node at its deep end.
-pub inline fn Trees.should_splay(edit self, steps: Int) -> Bool {
+internal inline fn Trees.should_splay(edit self, steps: Int) -> Bool {
   proved require @is_sound()
   claim @is_sound() and @layout == old @layout
   claim if steps > max_walk { result }
@@ -314,7 +314,7 @@ pub inline fn Trees.should_splay(edit self, steps: Int) -> Bool {
 
 // Returns a node's apex, and the number of steps up to it. It calls `visit` for each node below
 // that.
-pub inline fn Trees.climb(self, id: Id, visit: fn(Id)) -> (Id, Int) {
+internal inline fn Trees.climb(self, id: Id, visit: fn(Id)) -> (Id, Int) {
   proved require id < @size() and @is_sound()
   claim result.0 < @size() and @layout.at(result.0).role is :apex
   claim @shape().is_connected(result.0, id)
@@ -333,7 +333,7 @@ pub inline fn Trees.climb(self, id: Id, visit: fn(Id)) -> (Id, Int) {
 
 // Returns whether two nodes have the same apex, and the number of steps up from the deeper one. It
 // climbs from both side by side, so that their waits for memory overlap.
-pub inline fn Trees.share_apex(self, a: Id, b: Id) -> (Bool, Int) {
+internal inline fn Trees.share_apex(self, a: Id, b: Id) -> (Bool, Int) {
   proved require a < @size() and b < @size() and @is_sound()
   claim result.0 == @shape().is_connected(a, b)
 
@@ -362,7 +362,7 @@ pub inline fn Trees.share_apex(self, a: Id, b: Id) -> (Bool, Int) {
 }
 
 // The side of a node that its path's earlier nodes are on, and how far the node is below its top.
-pub inline fn Trees.head_side(self, id: Id) -> (Side, Int) {
+internal inline fn Trees.head_side(self, id: Id) -> (Side, Int) {
   proved require id < @size() and @is_sound()
   claim result.0 == @head_side_of(id)
 
@@ -379,7 +379,7 @@ pub inline fn Trees.head_side(self, id: Id) -> (Side, Int) {
 }
 
 // The first node of a top's path.
-pub fn Trees.first(edit self, top: Id) -> Id {
+internal fn Trees.first(edit self, top: Id) -> Id {
   proved require top < @size() and @is_sound() and @layout.at(top).is_top()
   claim @is_sound() and @shape() == (old self).shape()
   claim result == (old @layout).at(top).first
@@ -388,7 +388,7 @@ pub fn Trees.first(edit self, top: Id) -> Id {
 }
 
 // The node before this one in its path, or else the one that the path hangs from, if any.
-pub fn Trees.previous(edit self, id: Id) -> Id? {
+internal fn Trees.previous(edit self, id: Id) -> Id? {
   proved require id < @size() and @is_sound()
   claim @is_sound() and @shape() == (old self).shape()
   claim result == @shape().parent(id)
@@ -448,7 +448,7 @@ inline fn Trees.end_of(edit self, subtree: Id, end: Side, steps: Int) -> Id {
   id
 }
 
-pub fn Trees.note_fold(edit self, id: Id, start: Side) {
+internal fn Trees.note_fold(edit self, id: Id, start: Side) {
   proved require id < @size() and @is_sound()
   proved require every side: Side {
     if @child(id, side) is some(child) { @has_any_fold(child) }
@@ -465,7 +465,7 @@ pub fn Trees.note_fold(edit self, id: Id, start: Side) {
 }
 
 // Marks every fold that has a node's value in it as out of date.
-pub fn Trees.forget_folds(edit self, id: Id) {
+internal fn Trees.forget_folds(edit self, id: Id) {
   proved require id < @size() and @is_sound()
   claim @is_sound() and @shape() == (old self).shape() and not @has_any_fold(id)
 

@@ -54,15 +54,15 @@ pub type Sweep<T: Owned + Copy> {
   claim @folds.size == @marks.size
   claim every mark in @marks { mark.neighbor < @marks.size and mark.round <= @round }
 
-pub fn Sweep.new() -> Sweep<T> { Sweep {} }
+internal fn Sweep.new() -> Sweep<T> { Sweep {} }
 
 // The number of nodes that it has room for.
-pub fn Sweep.size(self) -> Size { @marks.size }
+internal fn Sweep.size(self) -> Size { @marks.size }
 
 // Links and re-rooting change no path, so only new values and cuts end a sweep.
-pub fn Sweep.note_new_value(edit self) { @stop() }
+internal fn Sweep.note_new_value(edit self) { @stop() }
 
-pub fn Sweep.note_cut(edit self, a: Id, b: Id) {
+internal fn Sweep.note_cut(edit self, a: Id, b: Id) {
   claim @anchor is none and @size() == (old self).size()
   claim every id in 0..@size() {
     @neighbor_of(id) == if id == a or id == b { id } else { (old self).neighbor_of(id) }
@@ -78,7 +78,7 @@ fn Sweep.stop(edit self) { (@anchor, @from_run, @to_run) = (none, 0, 0) }
 
 // Folds a path whose far end has been reached, or is next to a node that has. That's the usual
 // case, and it's apart from `search` so that it compiles to a small function.
-pub inline fn Sweep.step(
+internal inline fn Sweep.step(
   edit self,
   values: Folds<T>,
   from: Id,
@@ -106,7 +106,7 @@ pub inline fn Sweep.step(
 }
 
 // Tries a path that `step` couldn't fold, and returns none if the sweep can't help with it.
-pub fn Sweep.search(edit self, edit trees: Trees, values: Folds<T>, from: Id, to: Id) -> T? {
+internal fn Sweep.search(edit self, edit trees: Trees, values: Folds<T>, from: Id, to: Id) -> T? {
   proved require @size() <= values.size() == trees.size()
   proved require from < trees.size() and to < trees.size()
   proved require trees.is_sound()

@@ -17,7 +17,7 @@ pub type Trail {
   pub readonly last: Step = 0,
 }
 
-pub inline fn Trail.new() -> Trail { Trail {} }
+internal inline fn Trail.new() -> Trail { Trail {} }
 
 pub spec fn Trail.is_within(self, size: Int) -> Bool {
   every id in @ids { id < size }
@@ -26,7 +26,7 @@ pub spec fn Trail.is_within(self, size: Int) -> Bool {
 // Climbs from two nodes side by side, so that their waits for memory overlap. It calls `visit` for
 // each node on the way, and returns false if either is too deep. An apex is above itself, so the
 // one that arrives first waits there, and the loop needs just one branch.
-pub inline fn climb_both(
+internal inline fn climb_both(
   trees: Trees,
   a: Id,
   b: Id,
@@ -69,7 +69,7 @@ pub inline fn climb_both(
 }
 
 // The step of each trail at which the two first meet, if they're in the same tree.
-pub inline fn Trail.meet(self, other: Trail) -> (Step, Step)? {
+internal inline fn Trail.meet(self, other: Trail) -> (Step, Step)? {
   claim (result is none) == (@ids[@last] != other.ids[other.last])
   claim if result is some(steps) { @first_meets(steps.0, other, steps.1) }
 
@@ -85,7 +85,7 @@ pub inline fn Trail.meet(self, other: Trail) -> (Step, Step)? {
 
 // Both trails enter the splay tree that they meet in, and the entry that's earlier in its path is
 // the lowest common ancestor of their nodes.
-pub inline fn Trail.common_ancestor(self, other: Trail, trees: Trees) -> Id? {
+internal inline fn Trail.common_ancestor(self, other: Trail, trees: Trees) -> Id? {
   proved require @is_within(trees.size()) and other.is_within(trees.size()) and trees.is_sound()
   proved require @climbs(trees.layout) and other.climbs(trees.layout)
   claim result == trees.shape().common_ancestor(@ids[0], other.ids[0])
@@ -130,7 +130,7 @@ pub type Route {
   pub readonly size: Step = 0,
 }
 
-pub inline fn Route.new() -> Route { Route {} }
+internal inline fn Route.new() -> Route { Route {} }
 
 pub spec fn Route.is_within(self, size: Int) -> Bool {
   every id in @ids { id < size }
@@ -138,7 +138,7 @@ pub spec fn Route.is_within(self, size: Int) -> Bool {
 
 // Becomes the path from just after the node at one of a trail's steps to the trail's own node.
 // That's the rest of the path from `start`.
-pub inline fn Route.follow(
+internal inline fn Route.follow(
   edit self,
   trees: Trees,
   trail: Trail,
