@@ -20,31 +20,54 @@ pub spec fn Combiner.joins(self, first: T, second: T, total: T) -> Bool {
   @call(first, second) returns _ and identical(@combine(first, second), total)
 }
 
+// One placing of brackets among some nodes, with what each pair of them came to.
+pub spec type Grouping<T> = single(Int, T) | pair(Grouping<T>, Grouping<T>, T)
+
+pub spec fn Grouping.nodes(self) -> [Int] {
+  match self {
+    :single(node, _) => [node]
+    :pair(head, tail, _) => head.nodes() + tail.nodes()
+  }
+}
+
+pub spec fn Grouping.total(self) -> T {
+  match self {
+    :single(_, total) | :pair(_, _, total) => total
+  }
+}
+
+pub spec fn Combiner.is_right(self, values: [T], grouping: Grouping<T>) -> Bool {
+  match grouping {
+    :single(node, value) => 0 <= node < values.size and identical(values[node], value)
+    :pair(head, tail, total) => @is_right(values, head)
+      and @is_right(values, tail)
+      and @joins(head.total(), tail.total(), total)
+  }
+}
+
 // `total` combines the values of just these nodes, in this order, with some placing of brackets. If
 // `combine` is associative, only one total does.
 pub spec fn Combiner.is_fold(self, values: [T], path: [Int], total: T) -> Bool {
   opaque
 
-  decreases path.size
+  any grouping: Grouping<T> { @shows_fold(grouping, values, path, total) }
+}
 
-  if path.size == 1 {
-    return 0 <= path[0] < values.size and identical(values[path[0]], total)
-  }
-
-  any cut in 1..path.size {
-    any first: T {
-      any second: T {
-        @is_fold(values, path[..cut], first)
-          and @is_fold(values, path[cut..], second)
-          and @joins(first, second, total)
-      }
-    }
-  }
+pub spec fn Combiner.shows_fold(
+  self,
+  grouping: Grouping<T>,
+  values: [T],
+  path: [Int],
+  total: T,
+) -> Bool {
+  @is_right(values, grouping) and grouping.nodes() == path and identical(grouping.total(), total)
 }
 
 pub proof fn Combiner.value_is_fold(self, values: [T], node: Int) {
   require 0 <= node < values.size
   claim @is_fold(values, [node], values[node])
+
+  prove @shows_fold(:single(node, values[node]), values, [node], values[node])
 }
 
 // A fold depends on no value that's off its path.
@@ -55,28 +78,34 @@ pub proof fn Combiner.fold_ignores_other_values(
   path: [Int],
   total: T,
 ) {
-  require @is_fold(values, path, total) and values.size <= changed.size
-  require every node in path {
-    if 0 <= node < values.size { identical(changed[node], values[node]) }
-  }
-
-  decreases path.size
+  require @is_fold(values, path, total) and agree_on(values, changed, path)
   claim @is_fold(changed, path, total)
 
-  prove every cut in 1..path.size {
-    every part: T {
-      if @is_fold(values, path[..cut], part) { @is_fold(changed, path[..cut], part) }
-    }
+  prove every grouping: Grouping<T> {
+    if @shows_fold(grouping, values, path, total) { @is_right(changed, grouping) }
   } by {
-    @fold_ignores_other_values(values, changed, path[..cut], part)
+    @grouping_ignores_other_values(values, changed, grouping)
   }
+}
 
-  prove every cut in 1..path.size {
-    every part: T {
-      if @is_fold(values, path[cut..], part) { @is_fold(changed, path[cut..], part) }
-    }
-  } by {
-    @fold_ignores_other_values(values, changed, path[cut..], part)
+pub spec fn agree_on<T: Owned + Copy>(values: [T], changed: [T], nodes: [Int]) -> Bool {
+  values.size <= changed.size and every node in nodes {
+    if 0 <= node < values.size { identical(changed[node], values[node]) }
+  }
+}
+
+proof fn Combiner.grouping_ignores_other_values(
+  self,
+  values: [T],
+  changed: [T],
+  grouping: Grouping<T>,
+) {
+  require @is_right(values, grouping) and agree_on(values, changed, grouping.nodes())
+  claim @is_right(changed, grouping)
+
+  if grouping is :pair(head, tail, _) {
+    @grouping_ignores_other_values(values, changed, head)
+    @grouping_ignores_other_values(values, changed, tail)
   }
 }
 
@@ -89,12 +118,17 @@ pub proof fn Combiner.folds_join(
   second: T,
   total: T,
 ) {
-  require @is_fold(values, head, first)
-    and @is_fold(values, tail, second)
-    and @joins(first, second, total)
-
-  about @is_fold(values, head, first), @is_fold(values, tail, second), @joins(first, second, total)
+  require @is_fold(values, head, first) and @is_fold(values, tail, second)
+  require @joins(first, second, total)
   claim @is_fold(values, head + tail, total)
 
-  prove (head + tail)[..head.size] == head and (head + tail)[head.size..] == tail
+  prove every a: Grouping<T> {
+    every b: Grouping<T> {
+      if @shows_fold(a, values, head, first) and @shows_fold(b, values, tail, second) {
+        @is_fold(values, head + tail, total)
+      }
+    }
+  } by {
+    prove @shows_fold(:pair(a, b, total), values, head + tail, total)
+  }
 }

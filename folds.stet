@@ -10,7 +10,7 @@ import ./combiner { Combiner }
 import ./flags { Side, flip, opposite }
 import ./shape { Shape }
 import ./splay { Id, Trees, is_within }
-import ./trail { Route, Step, Trail, is_stop }
+import ./trail { Route, Step, Trail }
 
 // A list of stale folds that has grown longer than this is freed, since few queries need one.
 const max_idle_stale = 1024
@@ -75,31 +75,88 @@ internal fn Folds.fold(edit self, edit trees: Trees, from: Trail, to: Trail) -> 
   @request_all(trees, back, 1)
   @request_all(trees, forth, 0)
   if not @stale.is_empty() { @refresh(edit trees) }
+  proof route_is_ready(old trees, trees, back, fork, fork, 1)
+  proof route_is_ready(old trees, trees, forth, from.ids[0], fork, 0)
 
-  spec (shape, start) = (trees.shape(), from.ids[0])
   proof @combiner.value_is_fold(@values, fork)
   var total: T = @value(fork)
   for stop in 0..back.size {
-    spec done = shape.path(back.reached(fork, stop), fork)
+    spec done = Run { nodes: trees.shape().path(back.reached(fork, stop), fork) }
 
-    invariant @is_fold(done, total)
+    invariant @is_fold(done.nodes, total)
 
-    proof @stop_extends_path(old trees, trees, back, fork, fork, stop, 1)
-    if subtree(trees, back, stop, 1) is some(part) { total = @combiner.join(@cached(part), total) }
-    total = @combiner.join(@value(back.ids[stop]), total)
+    proof stop_extends_path(trees, back, fork, fork, stop, 1)
+    @prepend_stop(
+      trees,
+      back.ids[stop],
+      subtree(trees, back, stop, 1),
+      edit total,
+      proof_only(done),
+    )
   }
 
   for stop in 0..forth.size {
-    spec done = shape.path(start, forth.reached(fork, stop))
+    spec done = Run { nodes: trees.shape().path(from.ids[0], forth.reached(fork, stop)) }
 
-    invariant @is_fold(done, total)
+    invariant @is_fold(done.nodes, total)
 
-    proof @stop_extends_path(old trees, trees, forth, start, fork, stop, 0)
-    if subtree(trees, forth, stop, 0) is some(part) { total = @combiner.join(total, @cached(part)) }
-    total = @combiner.join(total, @value(forth.ids[stop]))
+    proof stop_extends_path(trees, forth, from.ids[0], fork, stop, 0)
+    @append_stop(
+      trees,
+      edit total,
+      subtree(trees, forth, stop, 0),
+      forth.ids[stop],
+      proof_only(done),
+    )
   }
 
   total
+}
+
+// Puts a node and a subtree before `total`, which is the fold of `run`.
+inline fn Folds.prepend_stop(
+  self,
+  trees: Trees,
+  id: Id,
+  subtree: Reading?,
+  edit total: T,
+  run: ProofOnly<Run>,
+) {
+  spec nodes = prepended(trees, subtree, run.nodes)
+
+  proved require id < @size() and @matches(trees) and is_ready(trees, subtree)
+  proved require @is_fold(run.nodes, total)
+  claim @is_fold([Int(id)] + nodes, total)
+
+  proof @ready_fold_is_right(trees, subtree)
+  if subtree is some(part) { total = @prepend(trees, part, total, run) }
+  spec rest = total
+  total = @combiner.join(@value(id), total)
+  proof @combiner.value_is_fold(@values, id)
+  proof @combiner.folds_join(@values, [id], @values[id], nodes, rest, total)
+}
+
+// Puts a subtree and a node after `total`, which is the fold of `run`.
+inline fn Folds.append_stop(
+  self,
+  trees: Trees,
+  edit total: T,
+  subtree: Reading?,
+  id: Id,
+  run: ProofOnly<Run>,
+) {
+  spec nodes = appended(trees, run.nodes, subtree)
+
+  proved require id < @size() and @matches(trees) and is_ready(trees, subtree)
+  proved require @is_fold(run.nodes, total)
+  claim @is_fold(nodes + [Int(id)], total)
+
+  proof @ready_fold_is_right(trees, subtree)
+  if subtree is some(part) { total = @append(trees, total, part, run) }
+  spec rest = total
+  total = @combiner.join(total, @value(id))
+  proof @combiner.value_is_fold(@values, id)
+  proof @combiner.folds_join(@values, nodes, rest, [id], @values[id], total)
 }
 
 // A subtree, and the side that it's read from.
@@ -229,21 +286,39 @@ inline fn Folds.fold_of_parts(self, trees: Trees, whole: Reading) -> T {
   proved require is_ready(trees, whole.before(trees)) and is_ready(trees, whole.after(trees))
   claim @is_fold(span_of(trees, whole), result)
 
-  proof {
-    whole.span_splits(trees)
-    @combiner.value_is_fold(@values, whole.id)
-    @ready_fold_is_right(trees, whole.before(trees))
-    @ready_fold_is_right(trees, whole.after(trees))
-  }
-
+  proof whole.span_splits(trees)
+  proof @combiner.value_is_fold(@values, whole.id)
+  spec middle = Run { nodes: [whole.id] }
   value = @value(whole.id)
   match (whole.before(trees), whole.after(trees)) {
-    (some(first), some(last)) =>
-      @combiner.join(@combiner.join(@cached(first), value), @cached(last))
-    (some(first), none) => @combiner.join(@cached(first), value)
-    (none, some(last)) => @combiner.join(value, @cached(last))
+    (some(first), some(last)) => {
+      half = @prepend(trees, first, value, proof_only(middle))
+      @append(trees, half, last, proof_only(Run { nodes: prepended(trees, first, middle.nodes) }))
+    }
+    (some(first), none) => @prepend(trees, first, value, proof_only(middle))
+    (none, some(last)) => @append(trees, value, last, proof_only(middle))
     (none, none) => value
   }
+}
+
+// Puts a cached fold before `total`, which is the fold of `run`.
+inline fn Folds.prepend(self, trees: Trees, part: Reading, total: T, run: ProofOnly<Run>) -> T {
+  proved require @holds(trees, part) and @is_fold(run.nodes, total)
+  claim @is_fold(prepended(trees, part, run.nodes), result)
+
+  joined = @combiner.join(@cached(part), total)
+  proof @combiner.folds_join(@values, span_of(trees, part), @cached(part), run.nodes, total, joined)
+  joined
+}
+
+// Puts a cached fold after `total`, which is the fold of `run`.
+inline fn Folds.append(self, trees: Trees, total: T, part: Reading, run: ProofOnly<Run>) -> T {
+  proved require @holds(trees, part) and @is_fold(run.nodes, total)
+  claim @is_fold(appended(trees, run.nodes, part), result)
+
+  joined = @combiner.join(total, @cached(part))
+  proof @combiner.folds_join(@values, run.nodes, total, span_of(trees, part), @cached(part), joined)
+  joined
 }
 
 fn Folds.cached(self, reading: Reading) -> read T {

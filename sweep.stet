@@ -160,6 +160,7 @@ fn Sweep.start(edit self, values: Folds<T>, anchor: Id, end: Side, shape: ProofO
   (@anchor, @anchor_end, @from_run, @to_run) = (anchor, end, 0, 0)
   @round += 1
   @keep(anchor, values.value(anchor))
+  proof values.combiner.value_is_fold(values.values, anchor)
 }
 
 // Makes room for every node, and for another round.

@@ -121,17 +121,40 @@ proof fn parts_are_ready(before: Trees, trees: Trees, plan: [Reading], at: Int) 
   claim is_ready(trees, plan[at].before(trees)) and is_ready(trees, plan[at].after(trees))
 }
 
+// Some nodes in a row. A ProofOnly list's own Ints would have to be proved to fit in 64 bits.
+spec data Run { nodes: List<Int> }
+
+spec fn Folds.holds(self, trees: Trees, part: Reading) -> Bool {
+  part.id < @cache.size and @is_fold(span_of(trees, part), @cache[part.id][part.start])
+}
+
 proof fn Folds.ready_fold_is_right(self, trees: Trees, subtree: Reading?) {
   require @matches(trees) and is_ready(trees, subtree)
-  claim if subtree is some(part) {
-    part.id < @cache.size and @is_fold(span_of(trees, part), @cache[part.id][part.start])
+  claim if subtree is some(part) { @holds(trees, part) }
+
+  if subtree is some(part) {
+    prove @is_right(trees, @values, part.id, part.start)
+    unfold trees.cached_span(part.id, part.start)
   }
 }
 
-// What one stop adds to a fold. The route was found `before` the stale folds were worked out.
-proof fn Folds.stop_extends_path(
-  self,
+// A route that was found `before` the stale folds were worked out is still the same one.
+proof fn route_is_ready(
   before: Trees,
+  trees: Trees,
+  route: Route,
+  start: Id,
+  fork: Id,
+  mirror: Side,
+) {
+  require trees.only_gains_folds(before) and route.is_within(trees.size())
+  require route.carries_on(before, start, fork, route.size)
+  require every stop in 0..route.size { is_ready(trees, subtree(before, route, stop, mirror)) }
+  claim route.carries_on(trees, start, fork, route.size)
+  claim every stop in 0..route.size { is_ready(trees, subtree(trees, route, stop, mirror)) }
+}
+
+proof fn stop_extends_path(
   trees: Trees,
   route: Route,
   start: Id,
@@ -142,15 +165,8 @@ proof fn Folds.stop_extends_path(
   spec (shape, node, reached) = (trees.shape(), Int(route.ids[stop]), route.reached(fork, stop))
   spec part = subtree(trees, route, stop, mirror)
 
-  require trees.only_gains_folds(before) and trees.is_sound() and @matches(trees)
-  require @size() == trees.size() and route.is_within(trees.size()) and stop < route.size
-  require route.carries_on(before, start, fork, route.size)
-  require is_ready(trees, subtree(before, route, stop, mirror))
-
-  claim @is_fold([node], @values[node])
-  claim if part is some(ready) {
-    ready.id < @cache.size and @is_fold(span_of(trees, ready), @cache[ready.id][ready.start])
-  }
+  require trees.is_sound() and route.is_within(trees.size()) and stop < route.size
+  require route.carries_on(trees, start, fork, route.size)
 
   claim if mirror == 0 {
     shape.path(start, node) == appended(trees, shape.path(start, reached), part) + [node]
@@ -159,7 +175,6 @@ proof fn Folds.stop_extends_path(
   }
 
   side = route.sides[stop]
-  @ready_fold_is_right(trees, part)
   whole = Reading { id: route.ids[stop], start: flip(side, mirror) }
   whole.child_has_its_span(trees, side)
 }

@@ -108,8 +108,10 @@ proof fn Sweep.one_combine_is_enough(
   near = @path_of(shape, neighbor)
   if @anchor_end == 0 {
     prove @path_of(shape, id) == near + [Int(id)]
+    combiner.folds_join(values.values, near, known, [id], value, total)
   } else {
     prove @path_of(shape, id) == [Int(id)] + near
+    combiner.folds_join(values.values, [id], value, near, known, total)
   }
 }
 
@@ -145,6 +147,7 @@ proof fn Sweep.has_grown(
   before.path_goes_through_neighbor(values, shape, neighbor, id)
   prove every node in 0..@size() { @is_right(values, shape, node) } by {
     prove before.is_right(values, shape, node)
+    cases node == id
   }
 }
 
