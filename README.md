@@ -73,7 +73,7 @@ A forest stands for plain parent pointers, which [shape.stet](shape.stet) define
 
 The compiler also checks that only `fold` calls `combine`.
 
-**Where the proofs stop.** They cover calls that return or are refused, and don't show that a call ends, or that it avoids the panics below. They're made for the value types and functions of the programs in bench/, examples/ and test/, which include Ints, texts and matrices of floats. They take shape.stet, and `is_fold` in [combiner.stet](combiner.stet), as the meaning of the rules.
+**Where the proofs stop.** They cover calls that return or are refused, and don't show that a call ends, or that it avoids the panics below. They're made for the value types and functions of the programs in bench/, examples/ and test/, which include Ints, texts and matrices of floats, and for the Bools in proved.stet. They take shape.stet, and `is_fold` in [combiner.stet](combiner.stet), as the meaning of the rules.
 
 These are only tested:
 - Calls end, and don't panic on a forest's own nodes. Random runs of every call are compared with a second model of parent pointers, which shares nothing with shape.stet.
