@@ -1,0 +1,19 @@
+#!/bin/sh
+# The package's own proof has to reject an index that may be out of range, since a user's release
+# doesn't. This plants one that breaks no claim, in a copy of the project.
+set -eu
+
+copy=$(mktemp -d)
+trap 'rm -rf "$copy"' EXIT
+cp -R ./*.stet proofs "$copy"
+cd "$copy"
+cat >> forest.stet <<'END'
+
+pub fn Forest.planted(self, index: Size) -> read T { @folds.values[index] }
+END
+
+if stet prove Forest.planted > log 2>&1 || ! grep -q 'unproved: .*`@folds.values\[index\]`' log; then
+  echo "the planted index wasn't rejected"
+  cat log
+  exit 1
+fi
