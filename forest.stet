@@ -7,8 +7,6 @@
 
 pub module
 
-must only panic explicitly
-
 import ./combiner { Combiner }
 import ./folds { Folds }
 import ./shape

@@ -2,6 +2,7 @@
 
 import forest { Forest, Node }
 import random
+import /proved  // This has the package's guards proved for this program's values.
 
 const rig_count = 200
 const limbs_per_rig = 5

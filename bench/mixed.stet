@@ -2,6 +2,7 @@
 
 import forest { Forest }
 import random
+import /proved  // This has the package's guards proved for this program's values.
 
 const tree_size = 250_000
 const call_count = 2_000_000

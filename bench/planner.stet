@@ -2,6 +2,7 @@
 
 import forest { Forest, Node }
 import random
+import /proved  // This has the package's guards proved for this program's values.
 
 // A cable's width, and the index of its node.
 data Cable { width: Int, index: Int }

@@ -2,6 +2,7 @@
 
 import forest { Forest, Node }
 import random
+import /proved  // This has the package's guards proved for this program's values.
 
 fn add(a: Int, b: Int) -> Int { a + b }
 fn join(a: Text, b: Text) -> Text { (a + b).last_bytes(40) }

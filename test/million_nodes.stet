@@ -3,6 +3,7 @@
 
 import forest { Forest, Node }
 import random
+import /proved  // This has the package's guards proved for this program's values.
 
 const size = 1_000_000
 const random_steps = 200_000

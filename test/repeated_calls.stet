@@ -3,6 +3,7 @@
 // this assumes nothing about where a call spends its time.
 
 import forest { Forest, Node }
+import /proved  // This has the package's guards proved for this program's values.
 
 const size = 200_000
 
