@@ -1,7 +1,7 @@
 # forest
 A Stet package for a forest whose shape keeps changing. It links, cuts and re-roots nodes, says whether two are connected, finds their lowest common ancestor, and folds the values on the path between them. It's built on link-cut trees, so each call takes amortized logarithmic time.
 
-Add it to a project with `stet add PATH/TO/forest scope/forest`, using any scope that you like.
+Add it to a project with `stet add PATH/TO/forest scope/forest`, using any scope that you like. You can then `stet release` your program with any value type, and needn't write a proof.
 
 ```stet
 import scope/forest { Forest }
@@ -79,10 +79,21 @@ These are only tested:
 - Calls end, and don't panic on a forest's own nodes. Random runs of every call are compared with a second model of parent pointers, which shares nothing with shape.stet.
 - The time bound. The tests count steps and calls of `combine` on awkward shapes. Scripts repeat each call from both ends of a long chain, and run a million nodes.
 - Folds in a row that share an end take about one `combine` each.
+- A program that adds the package can be released, and answers as its plain build does. Scripts release the examples, and a program that makes every call with each of 11 kinds of value.
 
 These are checked at run time, and panic: a node whose index the forest doesn't have, a full forest, and a count of steps or folds that reaches 2^63. Nothing checks that `combine` is associative.
 
+### What your own release checks
+- **Checked again, for your value type:** that only `fold` calls `combine`, and each index and sum that the compiler can prove safe by itself. Every other one keeps a guard, which would panic and never read out of range or wrap. Those are the "unproved guards" that `stet add` counts.
+- **Not checked again:** that those guards never fail, and the claims above about answers. They're proved in this project, for the types above, and aren't proved for yours. Your own `must only panic explicitly` doesn't change that, since it covers just your code.
+- **If your program has proofs of its own,** its release also proves those of the package's claims that yours may depend on, for your value type. That takes some seconds, and uses the proofs that come with the package.
+- **`stet prove deps`** proves all the claims and guards again on your machine, for Ints and Bools.
+
+A program that says `must not panic` can't count on the package, because of the panics above.
+
 ### Changing the code
+[proved.stet](proved.stet) has the `must only panic explicitly` that makes `stet prove` reject an index that may be out of range. Keep that line out of the modules that users load, or their releases will fail. Import proved.stet from a new benchmark or script, and add a new example to examples/guards.stet, so that the line covers its value type.
+
 The proofs have three layers, and none of them runs. A `Shape` is the parent pointers, a `Layout` is textbook link-cut trees that stand for one, and `Trees` encodes a Layout in its lists. These say what the tuned code relies on, and every call is proved to keep them true:
 
 | Definition | In proofs/ | What it says |
