@@ -1,9 +1,7 @@
 # Notes
 
 ## Open questions about the spec
-- **What if the child of a link already has a parent?** The spec only refuses a link that would make a cycle. So the child's tree is re-rooted at the child first, and the joined tree keeps the parent's root.
-- **Are values on nodes or on edges?** On nodes, and a fold includes both ends of its path. An edge that needs a value gets a node of its own.
-- **Can a node be removed?** The spec doesn't ask for it, so no. One that's been cut loose can be given a new value and used again.
+None.
 
 ## What must always hold
 1. Every answer is the one that I'd get by walking plain parent pointers.
@@ -13,3 +11,10 @@
 5. Asking a question never changes a later answer.
 6. A node keeps its value until I set another.
 7. Any run of calls takes logarithmic time per call on average, however deep my trees are.
+8. No index in the package is ever out of range, and the package's own checks reject a change that breaks that.
+9. If my program is correct and adds the package as README.md says, I can release it with a value type of my own, without editing the package or writing proofs about it. It then answers as its plain build does.
+
+## Decided by the owner
+- **What if the child of a link already has a parent?** The spec only refuses a link that would make a cycle. So the child's tree is re-rooted at the child first, and the joined tree keeps the parent's root.
+- **Are values on nodes or on edges?** On nodes, and a fold includes both ends of its path. An edge that needs a value gets a node of its own.
+- **Can a node be removed?** The spec doesn't ask for it, so no. One that's been cut loose can be given a new value and used again.
