@@ -60,3 +60,32 @@ test "folds that share no end take logarithmically many combines on average" {
   paths = List.filled_by(size, _ => (nodes[rng.below(size)], nodes[rng.below(size)]))
   fold_each(edit tree, paths, max_combines: 3 * size_bits * size)
 }
+
+// Returns the paths from the root of a new chain to each of its nodes, in order.
+fn add_chain(edit tree: Forest<Int>, length: Size) -> List<Ends> {
+  nodes = List.filled_by(length, _ => tree.add(1))
+  for child in 1..length { tree.link(nodes[child], nodes[child - 1]) }
+  nodes.map(node => (nodes[0], node))
+}
+
+fn warm_up(edit tree: Forest<Int>, paths: [Ends]) {
+  for (from, to) in paths { _ = tree.fold(from, to) }
+}
+
+test "a run that's slow to start in a large forest gets down to one combine each" {
+  var tree = Forest<Int>.new(add)
+  for _ in 0..70_000 { _ = tree.add(1) }
+  paths = add_chain(edit tree, 400)
+  warm_up(edit tree, paths[..300])
+  fold_each(edit tree, paths[300..], max_combines: 100)
+}
+
+test "folds that had no path don't keep a later run from taking one combine each" {
+  var tree = Forest<Int>.new(add)
+  paths = add_chain(edit tree, 400)
+  (root, loose) = (paths[0].0, tree.add(1))
+  for _ in 0..300 { expect tree.fold(root, loose) is none }
+  tree.set_value(root, 2)
+  warm_up(edit tree, paths[..300])
+  fold_each(edit tree, paths[300..], max_combines: 100)
+}
