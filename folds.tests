@@ -89,3 +89,39 @@ test "folds that had no path don't keep a later run from taking one combine each
   warm_up(edit tree, paths[..300])
   fold_each(edit tree, paths[300..], max_combines: 100)
 }
+
+// Makes a call of any kind, or a run of folds from anywhere, and leaves the tree's shape as it was.
+fn meddle(edit tree: Forest<Int>, nodes: [Node<Int>], edit rng: random.Rng) {
+  node = nodes[rng.below(nodes.size)]
+  match rng.below(6) {
+    0 => tree.set_value(node, 2)
+    1 => if tree.cut(node) is some(parent) { tree.link(node, parent) }
+    2 => for root in [node, nodes[0]] { tree.reroot(root) }
+    3 => for _ in 0..rng.below(30_000) { _ = tree.add(1) }
+    else => {
+      anchor = if rng.chance(0.7) { nodes[0] } else { node }
+      (loose, is_outward) = (tree.add(1), rng.chance(0.5))
+      for _ in 0..rng.below(100) {
+        other = if rng.chance(0.5) { loose } else { nodes[rng.below(nodes.size)] }
+        _ = if is_outward { tree.fold(anchor, other) } else { tree.fold(other, anchor) }
+      }
+    }
+  }
+}
+
+test "whatever came before, a run from a root gets down to one combine each" (seed: u64) {
+  var tree = Forest<Int>.new(add), rng = random.new(seed)
+  nodes = List.filled_by(2000, _ => tree.add(1))
+
+  // A node's parent is a little before it, so the tree is deep, and may have two long limbs.
+  (limbs, reach) = (rng.between(1, 2), rng.between(1, 3))
+  for child in 1..nodes.size {
+    tree.link(nodes[child], nodes[max(child - limbs * rng.between(1, reach), 0)])
+  }
+
+  for _ in 0..rng.below(12) { meddle(edit tree, nodes, edit rng) }
+  is_outward = rng.chance(0.5)
+  paths = nodes.map(node => if is_outward { (nodes[0], node) } else { (node, nodes[0]) })
+  warm_up(edit tree, paths[..1800])
+  fold_each(edit tree, paths[1800..], max_combines: 200)
+}
