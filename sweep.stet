@@ -48,6 +48,8 @@ pub type Sweep<T: Owned + Copy> {
   // This is 0 if the folds start at the anchor, and 1 if they end there.
   anchor_end: Side = 0,
 
+  // How many of this sweep's folds have needed a climb since one last succeeded.
+  misses: Int = 0,
   pause: Pause = 0,
   pause_left: Pause = 0,
 }
@@ -157,7 +159,7 @@ fn Sweep.start(edit self, values: Folds<T>, anchor: Id, end: Side, shape: ProofO
   claim @size() == values.size()
 
   @make_room(values)
-  (@anchor, @anchor_end, @from_run, @to_run) = (anchor, end, 0, 0)
+  (@anchor, @anchor_end, @from_run, @to_run, @misses) = (anchor, end, 0, 0, 0)
   @round += 1
   @keep(anchor, values.value(anchor))
   proof values.combiner.value_is_fold(values.values, anchor)
@@ -209,7 +211,7 @@ inline fn Sweep.keep(edit self, id: Id, take total: T) {
   @marks[id].round = @round
 }
 
-// Looks for a near ancestor that has been reached, and comes back down from it.
+// Looks for an ancestor that has been reached, and comes back down from it.
 fn Sweep.climb(edit self, edit trees: Trees, values: Folds<T>, id: Id) -> Bool {
   proved require id < @size() <= values.size() == trees.size()
   proved require trees.is_sound()
@@ -218,25 +220,22 @@ fn Sweep.climb(edit self, edit trees: Trees, values: Folds<T>, id: Id) -> Bool {
   claim trees.is_sound() and trees.shape() == (old trees).shape()
   claim trees.keeps_folds_true(old trees)
 
-  if @pause_left > 0 {
-    @pause_left -= 1
-    return false
-  }
+  limit = @plan_climb() else return false
+  var path = List<Id>(), at = id
+  for _ in 0..limit {
+    invariant @matches(values, trees.shape()) and at < @size() and not @has_reached(at)
 
-  var path = [id; max_walk + 1]
-  for step in 0..max_walk {
-    invariant @matches(values, trees.shape()) and path[0] == id
+    // The nodes so far lead up from `id` to `at`, and the sweep has reached none of them.
+    invariant @is_new_climb(trees.shape(), path, at) and (path.first() else at) == id
 
-    // The nodes so far lead up from `id`, and the sweep has reached none of them.
-    invariant @is_new_climb(trees.shape(), path, step)
-
-    parent = trees.previous(path[step]) else break
+    parent = trees.previous(at) else break
     if parent >= @marks.size { break }
-    @note_link(path[step], parent, values, proof_only(trees.shape()))
-    path[step + 1] = parent
-    if @marks[parent].round == @round {
-      @descend(values, path, step, proof_only(trees.shape()))
-      @pause = 0
+    @note_link(at, parent, values, proof_only(trees.shape()))
+    path.push(at)
+    at = parent
+    if @marks[at].round == @round {
+      @descend(values, path, at, proof_only(trees.shape()))
+      (@misses, @pause, @pause_left) = (0, 0, 0)
       return true
     }
   }
@@ -244,6 +243,18 @@ fn Sweep.climb(edit self, edit trees: Trees, values: Folds<T>, id: Id) -> Bool {
   @pause = min(2 * @pause + 1, max_pause)
   @pause_left = @pause
   false
+}
+
+// Counts a fold that needs a climb. Returns the most steps that it may take, or none to sit it out.
+inline fn Sweep.plan_climb(edit self) -> Int? {
+  @misses += 1
+
+  // A run that asks about parents first gets at most a step further ahead with each miss, so these
+  // longer climbs catch up with it. They're rare enough to average four steps for each miss.
+  if @misses > max_walk and @misses.is_power_of_two() { return 2 * min(@misses, @size()) }
+  if @pause_left == 0 { return max_walk }
+  @pause_left -= 1
+  none
 }
 
 inline fn Sweep.note_link(
@@ -261,25 +272,21 @@ inline fn Sweep.note_link(
   @marks[id].neighbor = neighbor
 }
 
-// Reaches each node of a climb, whose last one has a parent that's been reached.
-inline fn Sweep.descend(
-  edit self,
-  values: Folds<T>,
-  path: [Id; max_walk + 1],
-  last: Int,
-  shape: ProofOnly<Shape>,
-) {
-  proved require @size() <= values.size() and 0 <= last < max_walk
-  proved require @matches(values, shape) and @is_new_climb(shape, path, last)
-  proved require shape.parent(path[last]) == Int(path[last + 1]) and @has_reached(path[last + 1])
+// Reaches each node of a climb, which ended at a node that's been reached.
+inline fn Sweep.descend(edit self, values: Folds<T>, path: [Id], end: Id, shape: ProofOnly<Shape>) {
+  proved require @size() <= values.size() and path.size > 0
+  proved require @matches(values, shape) and @is_new_climb(shape, path, end) and @has_reached(end)
   claim @matches(values, shape) and @has_reached(path[0])
 
-  for step in reverse 0..last + 1 {
-    invariant @matches(values, shape) and @has_reached(path[step])
+  var parent = end
+  for step, id in reverse path {
+    invariant parent == (path.get(step) else end)
+    invariant @matches(values, shape) and @has_reached(parent)
     invariant every below in 0..step { not @has_reached(path[below]) }
 
     spec before = self
-    @keep(path[step], @extended(values, path[step + 1], path[step], shape))
-    proof @has_grown(before, values, shape, path[step + 1], path[step])
+    @keep(id, @extended(values, parent, id, shape))
+    proof @has_grown(before, values, shape, parent, id)
+    parent = id
   }
 }

@@ -119,12 +119,15 @@ spec fn Sweep.can_reach(self, shape: Shape, neighbor: Id, id: Id) -> Bool {
   @has_reached(neighbor) and id < @size() and not @has_reached(id) and shape.is_linked(neighbor, id)
 }
 
-// Up to `last`, each node is the parent of the one before, and none has been reached.
-spec fn Sweep.is_new_climb(self, shape: Shape, path: [Id], last: Int) -> Bool {
-  last < path.size
-    and (every step in 0..=last { path[step] < @size() and not @has_reached(path[step]) })
-    and (every step in 0..last { shape.parent(path[step]) == Int(path[step + 1]) })
-    and every upper in 0..=last {
+// Each node's parent is the next one, or else `end`, and none of them has been reached.
+spec fn Sweep.is_new_climb(self, shape: Shape, path: [Id], end: Id) -> Bool {
+  (every id in path {
+    id < @size() and not @has_reached(id) and shape.rank(end) < shape.rank(id)
+  })
+    and (every step in 0..path.size {
+      shape.parent(path[step]) == Int(path.get(step + 1) else end)
+    })
+    and every upper in 0..path.size {
       every lower in 0..upper { shape.rank(path[upper]) < shape.rank(path[lower]) }
     }
 }
