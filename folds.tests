@@ -125,3 +125,16 @@ test "whatever came before, a run from a root gets down to one combine each" (se
   warm_up(edit tree, paths[..1800])
   fold_each(edit tree, paths[1800..], max_combines: 200)
 }
+
+test "adding nodes doesn't end a run of folds that share an end" {
+  var (tree, nodes) = grown_tree(1)
+  root = nodes[0]
+  warm_up(edit tree, nodes.map(node => (root, node)))
+  var tip = nodes[size - 1]
+  for _ in 0..20 {
+    joint = tree.add(1)
+    tree.link(joint, tip)
+    fold_each(edit tree, [(root, joint)], max_combines: 1)
+    tip = joint
+  }
+}
