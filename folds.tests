@@ -1,7 +1,7 @@
 // Counts the calls of `combine`. A stored function's calls aren't recorded, so this counts `join`.
 
 import random
-import ./forest { Forest, Node }
+import ./forest { Forest, Node, NotLinked, WouldCycle }
 
 const size_bits = 8
 const size = 1 << size_bits
@@ -136,5 +136,33 @@ test "adding nodes doesn't end a run of folds that share an end" {
     tree.link(joint, tip)
     fold_each(edit tree, [(root, joint)], max_combines: 1)
     tip = joint
+  }
+}
+
+test "only a new value or a cut ends a run of folds that share an end" (seed: u64) {
+  var rng = random.new(seed), (tree, nodes) = grown_tree(rng.between(1, 10))
+  (anchor, is_outward) = (nodes[0], rng.chance(0.5))
+  var paths = nodes.map(node => if is_outward { (anchor, node) } else { (node, anchor) })
+
+  // The second time is for the folds that came before the sweep started.
+  for _ in 0..2 { warm_up(edit tree, paths) }
+  for _ in 0..60 {
+    (a, b) = (nodes[rng.below(nodes.size)], nodes[rng.below(nodes.size)])
+    match rng.below(6) {
+      0 => tree.reroot(a)
+      1 => _ = (tree.parent(a), tree.root(a), tree.is_connected(a, b), tree.common_ancestor(a, b))
+      2 => expect tree.link(a, b) fails WouldCycle {}
+      3 => expect tree.cut(tree.root(a)) is none and tree.cut_between(a, a) fails NotLinked {}
+      4 => for _ in 0..rng.below(3000) { _ = tree.add(1) }
+      else => {
+        leaf = tree.add(1)
+        tree.link(leaf, a)
+        nodes.push(leaf)
+        paths.push(if is_outward { (anchor, leaf) } else { (leaf, anchor) })
+        fold_each(edit tree, paths.last_items(1), max_combines: 1)
+      }
+    }
+
+    fold_each(edit tree, [paths[rng.below(paths.size)]], max_combines: 0)
   }
 }
