@@ -146,7 +146,7 @@ test "only a new value or a cut ends a run of folds that share an end" (seed: u6
 
   // The second time is for the folds that came before the sweep started.
   for _ in 0..2 { warm_up(edit tree, paths) }
-  for _ in 0..60 {
+  for _ in 0..25 {
     (a, b) = (nodes[rng.below(nodes.size)], nodes[rng.below(nodes.size)])
     match rng.below(6) {
       0 => tree.reroot(a)

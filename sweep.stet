@@ -53,7 +53,7 @@ pub type Sweep<T: Owned + Copy> {
   pause: Pause = 0,
   pause_left: Pause = 0,
 }
-  claim @folds.size == @marks.size
+  claim @folds.size == @marks.size and (@anchor is none or @round > 0)
   claim every mark in @marks { mark.neighbor < @marks.size and mark.round <= @round }
 
 internal fn Sweep.new() -> Sweep<T> { Sweep {} }
@@ -61,7 +61,7 @@ internal fn Sweep.new() -> Sweep<T> { Sweep {} }
 // The number of nodes that it has room for.
 internal fn Sweep.size(self) -> Size { @marks.size }
 
-// Links and re-rooting change no path, so only new values and cuts end a sweep.
+// New nodes, links and re-rooting change no path, so only new values and cuts end a sweep.
 internal fn Sweep.note_new_value(edit self) { @stop() }
 
 internal fn Sweep.note_cut(edit self, a: Id, b: Id) {
@@ -96,7 +96,7 @@ internal inline fn Sweep.step(
   }
 
   far = try @far_end(from, to)
-  mark = @marks[far]
+  mark = try @marks.get(far)
   if mark.round == @round { return @folds[far] }
   if @marks[mark.neighbor].round != @round { return none }
 
@@ -124,14 +124,15 @@ internal fn Sweep.search(edit self, edit trees: Trees, values: Folds<T>, from: I
     return none
   }
 
+  @make_room(values, proof_only(trees.shape()))
   if not @climb(edit trees, values, far) { return none }
   @folds[far]
 }
 
-// If a path has the anchor at the right end, this is its other end, provided there's room for that.
+// If a path has the anchor at the right end, this is its other end.
 inline fn Sweep.far_end(self, from: Id, to: Id) -> Id? {
   (near, far) = if @anchor_end == 0 { (from, to) } else { (to, from) }
-  if @anchor == near and far < @marks.size { far } else { none }
+  if @anchor == near { far } else { none }
 }
 
 // Starts a sweep if enough folds in a row have shared an end.
@@ -158,23 +159,23 @@ fn Sweep.start(edit self, values: Folds<T>, anchor: Id, end: Side, shape: ProofO
   claim @matches(values, shape)
   claim @size() == values.size()
 
-  @make_room(values)
+  @make_room(values, shape)
+  if @round == u32.max_value() {
+    for edit mark in @marks { mark.round = 0 }
+    @round = 0
+  }
+
   (@anchor, @anchor_end, @from_run, @to_run, @misses) = (anchor, end, 0, 0, 0)
   @round += 1
   @keep(anchor, values.value(anchor))
   proof values.combiner.value_is_fold(values.values, anchor)
 }
 
-// Makes room for every node, and for another round.
-inline fn Sweep.make_room(edit self, values: Folds<T>) {
-  proved require @size() <= values.size() <= 1 << 32
-  claim @size() == values.size() and @round < u32.max_value()
-  claim every id in 0..@size() { @neighbor_of(id) == (old self).neighbor_of(id) }
-
-  if @round == u32.max_value() {
-    for edit mark in @marks { mark.round = 0 }
-    @round = 0
-  }
+// Makes room for the nodes that have been added since it last did.
+inline fn Sweep.make_room(edit self, values: Folds<T>, shape: ProofOnly<Shape>) {
+  proved require @size() <= values.size() <= 1 << 32 and @matches(values, shape)
+  claim @size() == values.size() and @matches(values, shape)
+  claim every id in 0..@size() { @has_reached(id) == (old self).has_reached(id) }
 
   for id in @marks.size..values.size() {
     @marks.push(Mark { neighbor: Id(id) })
@@ -213,7 +214,7 @@ inline fn Sweep.keep(edit self, id: Id, take total: T) {
 
 // Looks for an ancestor that has been reached, and comes back down from it.
 fn Sweep.climb(edit self, edit trees: Trees, values: Folds<T>, id: Id) -> Bool {
-  proved require id < @size() <= values.size() == trees.size()
+  proved require id < @size() and @size() == values.size() == trees.size()
   proved require trees.is_sound()
   proved require @matches(values, trees.shape()) and @anchor is not none and not @has_reached(id)
   claim @matches(values, trees.shape()) and (not result or @has_reached(id))
@@ -229,7 +230,6 @@ fn Sweep.climb(edit self, edit trees: Trees, values: Folds<T>, id: Id) -> Bool {
     invariant @is_new_climb(trees.shape(), path, at) and (path.first() else at) == id
 
     parent = trees.previous(at) else break
-    if parent >= @marks.size { break }
     @note_link(at, parent, values, proof_only(trees.shape()))
     path.push(at)
     at = parent
