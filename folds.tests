@@ -90,6 +90,16 @@ test "folds that had no path don't keep a later run from taking one combine each
   fold_each(edit tree, paths[300..], max_combines: 100)
 }
 
+test "a limb that a run has left behind catches up, even while another is doing well" {
+  var tree = Forest<Int>.new(add)
+  nodes = List.filled_by(1800, _ => tree.add(1))
+  for child in 1..nodes.size { tree.link(nodes[child], nodes[max(child - 3, 0)]) }
+  for _ in 0..300_000 { _ = tree.add(1) }
+  paths = nodes.map(node => (nodes[0], node))
+  warm_up(edit tree, paths[..1500])
+  fold_each(edit tree, paths[1500..], max_combines: 300)
+}
+
 // Makes a call of any kind, or a run of folds from anywhere, and leaves the tree's shape as it was.
 fn meddle(edit tree: Forest<Int>, nodes: [Node<Int>], edit rng: random.Rng) {
   node = nodes[rng.below(nodes.size)]
@@ -113,10 +123,15 @@ test "whatever came before, a run from a root gets down to one combine each" (se
   var tree = Forest<Int>.new(add), rng = random.new(seed)
   nodes = List.filled_by(2000, _ => tree.add(1))
 
-  // A node's parent is a little before it, so the tree is deep, and may have two long limbs.
-  (limbs, reach) = (rng.between(1, 2), rng.between(1, 3))
+  // A node's parent is a little before it, so the tree is deep, and may have several long limbs.
+  (limbs, reach) = (rng.between(1, 5), rng.between(1, 3))
   for child in 1..nodes.size {
     tree.link(nodes[child], nodes[max(child - limbs * rng.between(1, reach), 0)])
+  }
+
+  // In a large forest, the first sweep starts well behind its run.
+  if rng.chance(0.25) {
+    for _ in 0..rng.below(400_000) { _ = tree.add(1) }
   }
 
   for _ in 0..rng.below(12) { meddle(edit tree, nodes, edit rng) }
