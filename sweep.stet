@@ -22,7 +22,15 @@ const nodes_per_first_fold = 1024
 // After a fold that it couldn't help with, a sweep sits out some more, up to this many.
 const max_pause = 255
 
+// Most climbs are short, so a run can leave a sweep too far behind for one. Each fold that it
+// misses earns some steps toward a long climb, and a long climb that fails doubles the next. A run
+// that asks about parents first gains at most a step with each miss, so any rate above 2 catches up
+// with it.
+const steps_per_miss = 3
+const first_long_climb = 192
+
 type Pause = Int where 0 <= it <= max_pause
+type Steps = Int where 0 <= it <= 1 << 32
 
 type Mark {
   // A node that this one has a link with, or else this node.
@@ -48,10 +56,12 @@ pub type Sweep<T: Owned + Copy> {
   // This is 0 if the folds start at the anchor, and 1 if they end there.
   anchor_end: Side = 0,
 
-  // How many of this sweep's folds have needed a climb since one last succeeded.
-  misses: Int = 0,
   pause: Pause = 0,
   pause_left: Pause = 0,
+
+  // The steps that this sweep has earned, and how many it needs for a long climb.
+  credit: Steps = 0,
+  long_climb: Steps = first_long_climb,
 }
   claim @folds.size == @marks.size and (@anchor is none or @round > 0)
   claim every mark in @marks { mark.neighbor < @marks.size and mark.round <= @round }
@@ -165,7 +175,8 @@ fn Sweep.start(edit self, values: Folds<T>, anchor: Id, end: Side, shape: ProofO
     @round = 0
   }
 
-  (@anchor, @anchor_end, @from_run, @to_run, @misses) = (anchor, end, 0, 0, 0)
+  (@anchor, @anchor_end, @from_run, @to_run) = (anchor, end, 0, 0)
+  (@credit, @long_climb) = (0, first_long_climb)
   @round += 1
   @keep(anchor, values.value(anchor))
   proof values.combiner.value_is_fold(values.values, anchor)
@@ -221,9 +232,16 @@ fn Sweep.climb(edit self, edit trees: Trees, values: Folds<T>, id: Id) -> Bool {
   claim trees.is_sound() and trees.shape() == (old trees).shape()
   claim trees.keeps_folds_true(old trees)
 
-  limit = @plan_climb() else return false
+  is_long = @credit == @long_climb
+  if @pause_left > 0 and not is_long {
+    @pause_left -= 1
+    @earn_credit()
+    return false
+  }
+
+  limit = if is_long { @long_climb } else { max_walk }
   var path = List<Id>(), at = id
-  for _ in 0..limit {
+  while path.size < limit {
     invariant @matches(values, trees.shape()) and at < @size() and not @has_reached(at)
 
     // The nodes so far lead up from `id` to `at`, and the sweep has reached none of them.
@@ -235,27 +253,20 @@ fn Sweep.climb(edit self, edit trees: Trees, values: Folds<T>, id: Id) -> Bool {
     at = parent
     if @marks[at].round == @round {
       @descend(values, path, at, proof_only(trees.shape()))
-      (@misses, @pause, @pause_left) = (0, 0, 0)
+      (@pause, @pause_left) = (0, 0)
+      if path.size > max_walk { @credit -= path.size }
       return true
     }
   }
 
   @pause = min(2 * @pause + 1, max_pause)
   @pause_left = @pause
+  if is_long { (@credit, @long_climb) = (0, min(2 * @long_climb, 1 << 32)) }
+  @earn_credit()
   false
 }
 
-// Counts a fold that needs a climb. Returns the most steps that it may take, or none to sit it out.
-inline fn Sweep.plan_climb(edit self) -> Int? {
-  @misses += 1
-
-  // A run that asks about parents first gets at most a step further ahead with each miss, so these
-  // longer climbs catch up with it. They're rare enough to average four steps for each miss.
-  if @misses > max_walk and @misses.is_power_of_two() { return 2 * min(@misses, @size()) }
-  if @pause_left == 0 { return max_walk }
-  @pause_left -= 1
-  none
-}
+inline fn Sweep.earn_credit(edit self) { @credit = min(@credit + steps_per_miss, @long_climb) }
 
 inline fn Sweep.note_link(
   edit self,

@@ -50,6 +50,15 @@ test "a sweep leaves a node that's far below those it has reached, and recovers"
   expect chain.fold(0, 199) == 200 and chain.sweep.pause == 0
 }
 
+test "a long climb has to be earned each time, which the time bound depends on" {
+  var chain = Chain.new(400)
+  for id in [180, 360] {
+    var misses = 0
+    while misses < 100 and chain.fold(0, id) is none { misses += 1 }
+    expect 180 / steps_per_miss <= misses < 100
+  }
+}
+
 test "old folds aren't trusted when the count of rounds starts again" {
   var chain = Chain.new(20)
   _ = chain.fold_all()
