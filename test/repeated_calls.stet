@@ -17,13 +17,16 @@ type Call =
   | common_ancestor
   | fold
   | set_and_fold
+  | short_runs_of_folds
+  | long_runs_of_folds
+  | add_and_fold
   | reroot_both
   | refused_link
   | refused_cut
   | cut_and_link
 
 // Returns whether the answer suits two nodes that are connected, but aren't next to each other.
-fn make(call: Call, edit chain: Forest<Int>, a: Node<Int>, b: Node<Int>) -> Bool {
+fn make(call: Call, count: Int, edit chain: Forest<Int>, a: Node<Int>, b: Node<Int>) -> Bool {
   length = (a.index() - b.index()).abs() + 1
   match call {
     :parent => chain.parent(a) != b
@@ -34,6 +37,13 @@ fn make(call: Call, edit chain: Forest<Int>, a: Node<Int>, b: Node<Int>) -> Bool
     :set_and_fold => {
       chain.set_value(a, 1)
       chain.fold(a, b) == length
+    }
+    :short_runs_of_folds => fold_in_runs(6, count, edit chain, a, b) == length
+    :long_runs_of_folds => fold_in_runs(70, count, edit chain, a, b) == length
+    :add_and_fold => {
+      leaf = chain.add(1)
+      chain.link(leaf, b) catch _ { return false }
+      chain.fold(a, leaf) == length + 1
     }
     :reroot_both => {
       chain.reroot(a)
@@ -56,20 +66,29 @@ fn make(call: Call, edit chain: Forest<Int>, a: Node<Int>, b: Node<Int>) -> Bool
   }
 }
 
+// Setting a value ends a run of folds that share an end, so each run has to start a sweep again.
+// The first run is long enough to make room for one.
+fn fold_in_runs(run: Int, count: Int, edit chain: Forest<Int>, a: Node<Int>, b: Node<Int>) -> Int? {
+  if count >= 10_000 and count % run == 0 { chain.set_value(a, 1) }
+  chain.fold(a, b)
+}
+
 fn add(a: Int, b: Int) -> Int { a + b }
 
 // Each job gets a copy, so that none of them tidies the chain for the next.
-fn repeat_each_call(chain: Forest<Int>, a: Node<Int>, b: Node<Int>) {
-  for call in Call.all {
-    var fresh = copy chain
-    start = Clock.monotonic()
-    for count in 0..size {
-      if not make(call, edit fresh, a, b) { panic("{call} gave a wrong answer") }
-      if count % 1024 == 0 and Clock.monotonic() - start > job_limit {
-        panic("{call} is too slow from node {a.index()} to node {b.index()}")
-      }
+fn repeat_call(call: Call, chain: Forest<Int>, a: Node<Int>, b: Node<Int>) {
+  var fresh = copy chain
+  start = Clock.monotonic()
+  for count in 0..size {
+    if not make(call, count, edit fresh, a, b) { panic("{call} gave a wrong answer") }
+    if count % 1024 == 0 and Clock.monotonic() - start > job_limit {
+      panic("{call} is too slow from node {a.index()} to node {b.index()}")
     }
   }
+}
+
+fn repeat_each_call(chain: Forest<Int>, a: Node<Int>, b: Node<Int>) {
+  for call in Call.all { repeat_call(call, chain, a, b) }
 }
 
 fn main() {
@@ -86,4 +105,8 @@ fn main() {
   chain.reroot(last)
   repeat_each_call(chain, first, last)
   repeat_each_call(chain, last, first)
+
+  // Clearing a list is quick, so it takes more nodes to show that starting a sweep doesn't do that.
+  for _ in 0..20 * size { _ = chain.add(1) }
+  repeat_call(:short_runs_of_folds, chain, first, last)
 }
