@@ -5,6 +5,8 @@ pub type Combiner<T: Owned + Copy> { combine: fn(T, T) -> T }
 
 pub fn Combiner.new(take combine: fn(T, T) -> T) -> Combiner<T> { Combiner { combine } }
 
+pub spec fn Combiner.function(self) -> fn(T, T) -> T { @combine }
+
 // A claim can ask whether this returns, which it can't of a stored function.
 inline fn Combiner.call(self, first: T, second: T) -> T { @combine(first, second) }
 

@@ -34,6 +34,9 @@ pub type Forest<T: Owned + Copy> { trees: Trees, folds: Folds<T>, sweep: Sweep<T
   claim @trees.is_sound() and @folds.matches(@trees)
   claim @sweep.matches(@folds, @trees.shape())
 
+  // Folds always use the function that the forest was made with.
+  claim every pub method { identical(@combine(), (old self).combine()) }
+
   // Links, cuts, re-rooting and queries leave every node and its value alone.
   claim every pub method except [add, set_value] { @has_same_nodes(old self) }
 
@@ -46,6 +49,8 @@ pub type Forest<T: Owned + Copy> { trees: Trees, folds: Folds<T>, sweep: Sweep<T
 pub spec fn Forest.shape(self) -> Shape { @trees.shape() }
 
 pub spec fn Forest.values(self) -> [T] { @folds.values }
+
+pub spec fn Forest.combine(self) -> fn(T, T) -> T { @folds.combiner.function() }
 
 // Two nodes have a fold just if they're connected. It combines the current values of the nodes on
 // their path, in order.
@@ -88,6 +93,7 @@ NotLinked is Shown {
 // be commutative or have an identity. Its first argument is the one from earlier in the path.
 pub fn Forest.new(take combine: fn(T, T) -> T) -> Forest<T> {
   claim result.size() == 0 and result.shape() == Shape.empty()
+  claim identical(result.combine(), old combine)
 
   Forest { trees: Trees.new(), folds: Folds.new(combine), sweep: Sweep.new() }
 }
