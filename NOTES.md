@@ -1,7 +1,9 @@
 # Notes
 
 ## Open questions about the spec
-None.
+- **Do values that grow as they're combined have to work on long paths?** They give the right answers, but one fold of 100,000 one-letter texts took 2.4 GB, and twice as many would take four times that. README.md warns of it. The alternative is an option to cache no folds, which would lose the logarithmic time.
+- **Is it enough that rules 3 and 5 hold only if `combine` is exactly associative?** The spec asks the user for that, and nothing checks it. But its animation tool would use floats, whose folds can change after a re-rooting or a query. A sum of Ints can also overflow on part of a path whose total fits. The alternative is to fold from left to right, which takes time in the path's length.
+- **Should a node from another forest always be refused?** Now it silently means the node with the same index, and only panics if there's none. The alternative is for the user to give each forest an id that its nodes carry, which changes `new` and makes a node larger.
 
 ## What must always hold
 1. Every answer is the one that I'd get by walking plain parent pointers.

@@ -41,13 +41,15 @@ fn main() {
 
 - **Queries may rearrange the forest in place,** so keep it in a `var`, and pass it with `edit`. They never change a later answer.
 - **Use a node only with its own forest,** or a copy of it. In another, it means the node with the same index, or panics if there's none.
-- **Float arithmetic is only nearly associative,** so the last bits of a sum or a product of floats can differ from one fold to the next.
+- **A fold may put its brackets anywhere,** and earlier calls affect where. Float arithmetic is only nearly associative, so the same path's fold can change. That's usually in its last bits, but not when terms cancel: 1, 1e20, -1e20 and 1 can add up to 1, and after re-rooting to 2. Likewise, `combine` mustn't overflow on any stretch of the path, even if the total fits.
 - **To give an edge a value,** make it a node between its two ends, as [examples/network.stet](examples/network.stet) does to track bottlenecks. [examples/arm.stet](examples/arm.stet) composes transforms along joints.
 
 ## Speed
-One call may take linear time, but a run of calls averages logarithmic time. That counts a `combine` or a copy of a value as one step, so it suits values of a fixed size better than ever longer texts like those above. Only `fold` calls `combine`.
+One call may take linear time, but a run of calls averages logarithmic time. That counts a `combine` or a copy of a value as one step. Only `fold` calls `combine`.
 
-**Many folds in a row that share an end are cheaper,** as when you fold from a root to every node below it, or from every node up to it. Each then takes about one `combine`, if you ask about parents before their children. Setting a value or cutting ends such a run, so make your changes first and then ask.
+**Keep values to a fixed size if your paths are long.** The forest keeps folds of parts of a path, so ever longer texts like those above can take time and memory in the square of its length. One fold of 100,000 one-letter texts in a chain took 2.4 GB.
+
+**Many folds in a row from one node to those below it are cheaper,** and so are folds from them up to it. Once such a run is under way, each takes about one `combine`, if you ask about parents before their children. That usually takes four folds, but a forest's first run can take about three more for every thousand nodes, and one that follows folds to nodes elsewhere takes longer too. If the shared end isn't above the others, re-root at it first. Setting a value or cutting ends a run, so make those changes first and then ask.
 
 A forest holds up to 2^32 nodes. Each takes 13 bytes and its value. The first fold that needs a cache adds room for two more values to each node, and the first long run of folds that share an end adds one more value and 8 bytes.
 
@@ -66,7 +68,7 @@ A forest stands for plain parent pointers, which [shape.stet](shape.stet) define
 - `parent`, `root`, `is_connected` and `common_ancestor` give the answer that walking those pointers would.
 - `add`, `link`, `cut`, `cut_between` and `reroot` change the pointers just as the table above says. No other call changes them, so a question never changes a later answer.
 - A link is refused exactly when its nodes are connected, and `cut_between` exactly when they aren't linked. A refusal changes no pointer.
-- `fold` returns none exactly when its nodes aren't connected. Otherwise it combines the current values of just the nodes on their path, in order, whether or not it uses the cache or a run of folds that share an end. It may put the brackets anywhere, so its answer is only fixed if `combine` is associative.
+- `fold` returns none exactly when its nodes aren't connected. Otherwise it combines the current values of just the nodes on their path, in order and with the function that the forest was made with, whether or not it uses the cache or a run of folds that share an end. It may put the brackets anywhere, so its answer is only fixed if `combine` is associative.
 - Re-rooting never changes what's connected, or the path between two nodes.
 - `add` returns a new node with the value that it was given, and `set_value` changes that one node's value. No other call adds or loses a node or changes a value, even if it's refused.
 - No index in the package is ever out of range, even in the cache of folds, and none of its arithmetic overflows, apart from the counts below.
@@ -78,7 +80,7 @@ The compiler also checks that only `fold` calls `combine`.
 These are only tested:
 - Calls end, and don't panic on a forest's own nodes. Random runs of every call are compared with a second model of parent pointers, which shares nothing with shape.stet.
 - The time bound. The tests count steps and calls of `combine` on awkward shapes. Scripts repeat each call from both ends of a long chain, and run a million nodes.
-- Folds in a row that share an end take about one `combine` each.
+- Folds in a row from a node to those below it get down to about one `combine` each, whatever came before, and only a new value or a cut ends such a run.
 - A program that adds the package can be released, and answers as its plain build does. Scripts release the examples, and a program that makes every call with each of 11 kinds of value.
 
 These are checked at run time, and panic: a node whose index the forest doesn't have, a full forest, and a count of steps or folds that reaches 2^63. Nothing checks that `combine` is associative.
@@ -92,7 +94,7 @@ These are checked at run time, and panic: a node whose index the forest doesn't 
 A program that says `must not panic` can't count on the package, because of the panics above.
 
 ### Changing the code
-[proved.stet](proved.stet) has the `must only panic explicitly` that makes `stet prove` reject an index that may be out of range. Keep that line out of the modules that users load, or their releases will fail. Import proved.stet from a new benchmark or script, and add a new example to examples/guards.stet, so that the line covers its value type.
+[proved.stet](proved.stet) has the `must only panic explicitly` that makes `stet prove` reject an index that may be out of range. Keep that line out of the modules that users load, or their releases will fail. Import proved.stet from a new benchmark or script, and add a new example to examples/guards.stet, so that the line covers its value type. test/guards_are_covered.sh checks that you have.
 
 The proofs have three layers, and none of them runs. A `Shape` is the parent pointers, a `Layout` is textbook link-cut trees that stand for one, and `Trees` encodes a Layout in its lists. These say what the tuned code relies on, and every call is proved to keep them true:
 
