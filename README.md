@@ -49,7 +49,7 @@ One call may take linear time, but a run of calls averages logarithmic time. Tha
 
 **Keep values to a fixed size if your paths are long.** The forest keeps folds of parts of a path, so ever longer texts like those above can take time and memory in the square of its length. One fold of 100,000 one-letter texts in a chain took 2.4 GB.
 
-**Many folds in a row from one node to those below it are cheaper,** and so are folds from them up to it. Once such a run is under way, each takes about one `combine`, if you ask about parents before their children. That usually takes four folds, but a forest's first run can take about three more for every thousand nodes, and one that follows folds to nodes elsewhere takes longer too. If the shared end isn't above the others, re-root at it first. Setting a value or cutting ends a run, so make those changes first and then ask.
+**Many folds in a row from one node to those below it are cheaper,** and so are folds from them up to it. Once such a run is under way, each takes about one `combine`, if you ask about parents before their children. That usually takes four folds, but a forest's first run can take up to about four more for every thousand nodes, and one that follows folds to nodes elsewhere takes longer too. If the shared end isn't above the others, re-root at it first. Setting a value or cutting ends a run, so make those changes first and then ask.
 
 A forest holds up to 2^32 nodes. Each takes 13 bytes and its value. The first fold that needs a cache adds room for two more values to each node, and the first long run of folds that share an end adds one more value and 8 bytes.
 
