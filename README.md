@@ -73,7 +73,7 @@ A forest stands for plain parent pointers, which [shape.stet](shape.stet) define
 - `add` returns a new node with the value that it was given, and `set_value` changes that one node's value. No other call adds or loses a node or changes a value, even if it's refused.
 - No index in the package is ever out of range, even in the cache of folds, and none of its arithmetic overflows, apart from the counts below.
 
-The compiler also checks that only `fold` calls `combine`.
+It's also proved that only `fold` calls `combine`.
 
 **Where the proofs stop.** They cover calls that return or are refused, and don't show that a call ends, or that it avoids the panics below. They're made for the value types and functions of the programs in bench/, examples/ and test/, which include Ints, texts and matrices of floats, and for the Bools in proved.stet. They take shape.stet, and `is_fold` in [combiner.stet](combiner.stet), as the meaning of the rules.
 
@@ -86,7 +86,7 @@ These are only tested:
 These are checked at run time, and panic: a node whose index the forest doesn't have, a full forest, and a count of steps or folds that reaches 2^63. Nothing checks that `combine` is associative.
 
 ### What your own release checks
-- **Checked again, for your value type:** that only `fold` calls `combine`, and each index and sum that the compiler can prove safe by itself. Every other one keeps a guard, which would panic and never read out of range or wrap. Those are the "unproved guards" that `stet add` counts.
+- **Checked again, for your value type:** each index and sum that the compiler can prove safe by itself. Every other one keeps a guard, which would panic and never read out of range or wrap. Those are the "unproved guards" that `stet add` counts.
 - **Not checked again:** that those guards never fail, and the claims above about answers. They're proved in this project, for the types above, and aren't proved for yours. Your own `must only panic explicitly` doesn't change that, since it covers just your code.
 - **If your program has proofs of its own,** its release also proves those of the package's claims that yours may depend on, for your value type. That takes some seconds, and uses the proofs that come with the package.
 - **`stet prove deps`** proves all the claims and guards again on your machine, for Ints and Bools.

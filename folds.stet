@@ -1,4 +1,4 @@
-// The nodes' values, and a cache of each splay subtree's fold in both directions.
+// The values that folds combine, and a cache of each splay subtree's fold in both directions.
 //
 // A change to a splay tree only marks folds as out of date. They're worked out when a query needs
 // them, and just in the direction that it needs, so no other call has to run `combine`. Each one
@@ -6,54 +6,33 @@
 
 part proofs/folds
 
-import ./combiner { Combiner }
 import ./flags { Side, flip, opposite }
-import ./shape { Shape }
+import ./measure { Measure, Run }
 import ./splay { Id, Trees, is_within }
 import ./trail { Route, Step, Trail }
 
 // A list of stale folds that has grown longer than this is freed, since few queries need one.
 const max_idle_stale = 1024
 
-pub type Folds<T: Owned + Copy> {
-  pub readonly combiner: Combiner<T>,
-  pub readonly values: List<T> = [],
+pub type Folds<M: Measure> {
+  // Whoever changes a value has to forget the folds that the old one was in.
+  pub values: M,
 
   // `cache[id][side]` reads a node's subtree starting from that side. It only means something while
   // the node's flags say `has_fold(side)`. The list only grows when a fold is stored, so a forest
   // that has never folded through a splay tree has none.
-  cache: List<[T; 2]> = [],
+  cache: List<[M.Total; 2]> = [],
 
   // The folds that the current query has to work out, each before those of its children.
   stale: List<Reading> = [],
 }
-  claim every reading in @stale { reading.id < @values.size }
 
-internal fn Folds.new(take combine: fn(T, T) -> T) -> Folds<T> {
-  Folds { combiner: Combiner.new(combine) }
-}
+internal fn Folds.new(take values: M) -> Folds<M> { Folds { values } }
 
-internal fn Folds.size(self) -> Size { @values.size }
-
-internal fn Folds.add(edit self, take value: T) { @values.push(value) }
-
-internal fn Folds.value(self, id: Id) -> read T {
-  proved require id < @values.size
-
-  @values[id]
-}
-
-// The caller has to forget the folds that the old value was in.
-internal fn Folds.set_value(edit self, id: Id, take value: T) {
-  proved require id < @values.size
-
-  @values[id] = value
-}
-
-internal inline fn Folds.prefetch(self, id: Id) { @values.prefetch(id) }
+internal fn Folds.size(self) -> Size { @values.node_count() }
 
 // Folds the path between the nodes that two trails start from, if they're in the same tree.
-internal fn Folds.fold(edit self, edit trees: Trees, from: Trail, to: Trail) -> T? {
+internal fn Folds.fold(edit self, edit trees: Trees, from: Trail, to: Trail) -> M.Total? {
   proved require 0 < @size() == trees.size()
   proved require from.is_within(trees.size()) and to.is_within(trees.size())
   proved require @matches(trees)
@@ -78,8 +57,7 @@ internal fn Folds.fold(edit self, edit trees: Trees, from: Trail, to: Trail) -> 
   proof route_is_ready(old trees, trees, back, fork, fork, 1)
   proof route_is_ready(old trees, trees, forth, from.ids[0], fork, 0)
 
-  proof @combiner.value_is_fold(@values, fork)
-  var total: T = @value(fork)
+  var total = @values.single(fork)
   for stop in 0..back.size {
     spec done = Run { nodes: trees.shape().path(back.reached(fork, stop), fork) }
 
@@ -119,7 +97,7 @@ inline fn Folds.prepend_stop(
   trees: Trees,
   id: Id,
   subtree: Reading?,
-  edit total: T,
+  edit total: M.Total,
   run: ProofOnly<Run>,
 ) {
   spec nodes = prepended(trees, subtree, run.nodes)
@@ -130,17 +108,14 @@ inline fn Folds.prepend_stop(
 
   proof @ready_fold_is_right(trees, subtree)
   if subtree is some(part) { total = @prepend(trees, part, total, run) }
-  spec rest = total
-  total = @combiner.join(@value(id), total)
-  proof @combiner.value_is_fold(@values, id)
-  proof @combiner.folds_join(@values, [id], @values[id], nodes, rest, total)
+  total = @values.prepend(id, total, proof_only(Run { nodes }))
 }
 
 // Puts a subtree and a node after `total`, which is the fold of `run`.
 inline fn Folds.append_stop(
   self,
   trees: Trees,
-  edit total: T,
+  edit total: M.Total,
   subtree: Reading?,
   id: Id,
   run: ProofOnly<Run>,
@@ -153,10 +128,7 @@ inline fn Folds.append_stop(
 
   proof @ready_fold_is_right(trees, subtree)
   if subtree is some(part) { total = @append(trees, total, part, run) }
-  spec rest = total
-  total = @combiner.join(total, @value(id))
-  proof @combiner.value_is_fold(@values, id)
-  proof @combiner.folds_join(@values, nodes, rest, [id], @values[id], total)
+  total = @values.append(total, id, proof_only(Run { nodes }))
 }
 
 // A subtree, and the side that it's read from.
@@ -192,8 +164,8 @@ inline fn Reading.child(self, trees: Trees, side: Side) -> Reading? {
 }
 
 inline fn Folds.request_all(edit self, trees: Trees, route: Route, mirror: Side) {
-  proved require @size() == trees.size() and route.is_within(trees.size())
-  claim (old @stale).is_prefix_of(@stale)
+  proved require @is_within(trees.size()) and route.is_within(trees.size())
+  claim @is_within(trees.size()) and (old @stale).is_prefix_of(@stale)
   claim every stop in 0..route.size {
     is_planned(trees, subtree(trees, route, stop, mirror), @stale, 0)
   }
@@ -203,14 +175,15 @@ inline fn Folds.request_all(edit self, trees: Trees, route: Route, mirror: Side)
 
 // Starts to load a subtree's fold, and lists it if it's out of date.
 inline fn Folds.request(edit self, trees: Trees, subtree: Reading?) {
-  proved require @size() == trees.size() and is_within(subtree?.id, trees.size())
+  proved require @is_within(trees.size()) and is_within(subtree?.id, trees.size())
+  claim @is_within(trees.size())
   claim (old @stale).is_prefix_of(@stale) and is_planned(trees, subtree, @stale, old @stale.size)
 
   part = subtree else return
   @cache.prefetch(part.id)
   if not trees.flags[part.id].has_fold(part.start) {
     trees.children.prefetch(part.id)
-    @prefetch(part.id)
+    @values.prefetch(part.id)
     @stale.push(part)
   }
 }
@@ -239,20 +212,24 @@ fn Folds.refresh(edit self, edit trees: Trees) {
 }
 
 inline fn Folds.grow_cache(edit self) {
+  proved require @size() <= 1 << 32
   claim @cache.size >= @size() and @cache.size >= old @cache.size
   claim every id in 0..old @cache.size { identical(@cache[id], (old @cache)[id]) }
 
-  for id in @cache.size..@values.size { @cache.push([@values[id], @values[id]]) }
+  for id in @cache.size..@size() {
+    @cache.push([@values.single(Id(id)), @values.single(Id(id))])
+  }
 }
 
 // Lists the stale parts of each stale fold, after it.
 inline fn Folds.request_parts(edit self, trees: Trees) {
-  proved require @size() == trees.size()
-  claim (old @stale).is_prefix_of(@stale)
+  proved require @is_within(trees.size())
+  claim @is_within(trees.size()) and (old @stale).is_prefix_of(@stale)
   claim every at in 0..@stale.size { has_parts_planned(trees, @stale, at) }
 
   var next = 0
   while next < @stale.size {
+    invariant @is_within(trees.size())
     invariant every at in 0..next { has_parts_planned(trees, @stale, at) }
 
     whole = @stale[next]
@@ -281,47 +258,53 @@ inline fn Folds.work_out(edit self, edit trees: Trees, whole: Reading) {
   }
 }
 
-inline fn Folds.fold_of_parts(self, trees: Trees, whole: Reading) -> T {
+inline fn Folds.fold_of_parts(self, trees: Trees, whole: Reading) -> M.Total {
   proved require whole.id < trees.size() == @size() and trees.is_sound() and @matches(trees)
   proved require is_ready(trees, whole.before(trees)) and is_ready(trees, whole.after(trees))
   claim @is_fold(span_of(trees, whole), result)
 
   proof whole.span_splits(trees)
-  proof @combiner.value_is_fold(@values, whole.id)
-  spec middle = Run { nodes: [whole.id] }
-  value = @value(whole.id)
+  id = whole.id
   match (whole.before(trees), whole.after(trees)) {
     (some(first), some(last)) => {
-      half = @prepend(trees, first, value, proof_only(middle))
-      @append(trees, half, last, proof_only(Run { nodes: prepended(trees, first, middle.nodes) }))
+      half = @values.append(@cached(first), id, proof_only(first.run(trees)))
+      @append(trees, half, last, proof_only(Run { nodes: span_of(trees, first) + [Int(id)] }))
     }
-    (some(first), none) => @prepend(trees, first, value, proof_only(middle))
-    (none, some(last)) => @append(trees, value, last, proof_only(middle))
-    (none, none) => value
+    (some(first), none) => @values.append(@cached(first), id, proof_only(first.run(trees)))
+    (none, some(last)) => @values.prepend(id, @cached(last), proof_only(last.run(trees)))
+    (none, none) => @values.single(id)
   }
 }
 
 // Puts a cached fold before `total`, which is the fold of `run`.
-inline fn Folds.prepend(self, trees: Trees, part: Reading, total: T, run: ProofOnly<Run>) -> T {
+inline fn Folds.prepend(
+  self,
+  trees: Trees,
+  part: Reading,
+  total: M.Total,
+  run: ProofOnly<Run>,
+) -> M.Total {
   proved require @holds(trees, part) and @is_fold(run.nodes, total)
   claim @is_fold(prepended(trees, part, run.nodes), result)
 
-  joined = @combiner.join(@cached(part), total)
-  proof @combiner.folds_join(@values, span_of(trees, part), @cached(part), run.nodes, total, joined)
-  joined
+  @values.join(@cached(part), total, proof_only(part.run(trees)), run)
 }
 
 // Puts a cached fold after `total`, which is the fold of `run`.
-inline fn Folds.append(self, trees: Trees, total: T, part: Reading, run: ProofOnly<Run>) -> T {
+inline fn Folds.append(
+  self,
+  trees: Trees,
+  total: M.Total,
+  part: Reading,
+  run: ProofOnly<Run>,
+) -> M.Total {
   proved require @holds(trees, part) and @is_fold(run.nodes, total)
   claim @is_fold(appended(trees, run.nodes, part), result)
 
-  joined = @combiner.join(total, @cached(part))
-  proof @combiner.folds_join(@values, run.nodes, total, span_of(trees, part), @cached(part), joined)
-  joined
+  @values.join(total, @cached(part), run, proof_only(part.run(trees)))
 }
 
-fn Folds.cached(self, reading: Reading) -> read T {
+fn Folds.cached(self, reading: Reading) -> read M.Total {
   proved require reading.id < @cache.size
 
   @cache[reading.id][reading.start]

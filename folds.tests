@@ -2,6 +2,7 @@
 
 import random
 import ./forest { Forest, Node, NotLinked, WouldCycle }
+import ./combiner { Combiner }
 
 const size_bits = 8
 const size = 1 << size_bits

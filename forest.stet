@@ -9,6 +9,8 @@ pub module
 
 import ./combiner { Combiner }
 import ./folds { Folds }
+import ./measure { Measure }
+import ./node_values { NodeValues }
 import ./shape
 import ./splay { Id, Trees, max_walk }
 import ./sweep { Sweep }
@@ -16,9 +18,6 @@ import ./trail { Trail, climb_both }
 
 // Plain parent pointers, for claims.
 pub type Shape = shape.Shape
-
-// Only `fold` calls `combine`.
-claim never uses Combiner.join except [Forest.fold]
 
 // Refers to a node for as long as its forest lasts, and to the same node in a copy of that forest.
 // Nothing ties it to one forest, so use it only with the one that it came from.
@@ -29,10 +28,17 @@ Node is Equal
 // Nodes are numbered from 0 in the order that they were added, so this can index a list of yours.
 pub fn Node.index(self) -> Size { @id }
 
-pub type Forest<T: Owned + Copy> { trees: Trees, folds: Folds<T>, sweep: Sweep<T> }
+pub type Forest<T: Owned + Copy> {
+  trees: Trees,
+  folds: Folds<NodeValues<T>>,
+  sweep: Sweep<NodeValues<T>>,
+}
   claim @trees.size() == @folds.size() and @sweep.size() <= @trees.size()
   claim @trees.is_sound() and @folds.matches(@trees)
-  claim @sweep.matches(@folds, @trees.shape())
+  claim @sweep.matches(@folds.values, @trees.shape())
+
+  // Only `fold` calls `combine`.
+  claim every pub method except [fold] { Combiner.join never called }
 
   // Folds always use the function that the forest was made with.
   claim every pub method { identical(@combine(), (old self).combine()) }
@@ -48,16 +54,16 @@ pub type Forest<T: Owned + Copy> { trees: Trees, folds: Folds<T>, sweep: Sweep<T
 // The plain parent pointers that a forest stands for, by its nodes' indexes.
 pub spec fn Forest.shape(self) -> Shape { @trees.shape() }
 
-pub spec fn Forest.values(self) -> [T] { @folds.values }
+pub spec fn Forest.values(self) -> [T] { @folds.values.items }
 
-pub spec fn Forest.combine(self) -> fn(T, T) -> T { @folds.combiner.function() }
+pub spec fn Forest.combine(self) -> fn(T, T) -> T { @folds.values.combiner.function() }
 
 // Two nodes have a fold just if they're connected. It combines the current values of the nodes on
 // their path, in order.
 pub spec fn Forest.is_fold(self, from: Int, to: Int, answer: T?) -> Bool {
   total = answer else return not @shape().is_connected(from, to)
   @shape().is_connected(from, to)
-    and @folds.combiner.is_fold(@values(), @shape().path(from, to), total)
+    and @folds.values.combiner.is_fold(@values(), @shape().path(from, to), total)
 }
 
 pub spec fn Forest.has_same_nodes(self, before: Forest<T>) -> Bool {
@@ -95,7 +101,7 @@ pub fn Forest.new(take combine: fn(T, T) -> T) -> Forest<T> {
   claim result.size() == 0 and result.shape() == Shape.empty()
   claim identical(result.combine(), old combine)
 
-  Forest { trees: Trees.new(), folds: Folds.new(combine), sweep: Sweep.new() }
+  Forest { trees: Trees.new(), folds: Folds.new(NodeValues.new(combine)), sweep: Sweep.new() }
 }
 
 // The number of nodes.
@@ -109,9 +115,10 @@ pub fn Forest.add(edit self, take value: T) -> Node<T> {
   claim @shape() == (old self).shape().with_new_node()
 
   id = @trees.add()
-  @folds.add(value)
+  @folds.values.add(value)
   proof @folds.still_matches(old @folds.values, @trees, id)
-  proof @sweep.outlasts(old @folds.values, (old self).shape(), @folds, @trees.shape())
+  proof @sweep.ignores_change(old @folds.values, @folds.values, (old self).shape(), id)
+  proof @sweep.outlasts(@folds.values, (old self).shape(), @trees.shape())
   Node { id }
 }
 
@@ -119,7 +126,7 @@ pub fn Forest.value(self, node: Node<T>) -> read T {
   // This is the same value that folds use.
   claim node.index() < @size() and identical(result, @values()[node.index()])
 
-  @folds.value(@id_of(node))
+  @folds.values.items[@id_of(node)]
 }
 
 pub fn Forest.set_value(edit self, node: Node<T>, take value: T) {
@@ -127,7 +134,7 @@ pub fn Forest.set_value(edit self, node: Node<T>, take value: T) {
   claim every other: Node<T> { other == node or @keeps(old self, other) }
 
   id = @id_of(node)
-  @folds.set_value(id, value)
+  @folds.values.set(id, value)
   @trees.forget_folds(id)
   proof @folds.still_matches(old @folds.values, @trees, id)
   @sweep.note_new_value()
@@ -151,7 +158,7 @@ pub fn Forest.link(edit self, child: Node<T>, parent: Node<T>) fails WouldCycle 
   if not is_new and @is_connected(child, parent) { fail WouldCycle {} }
   proof before.rerooting_keeps_connections(child_id, child_id, parent_id)
   @trees.hang(@make_root(child_id), parent_id)
-  proof @sweep.outlasts(@folds.values, before.rerooted(child_id), @folds, @trees.shape())
+  proof @sweep.outlasts(@folds.values, before.rerooted(child_id), @trees.shape())
 }
 
 // Cuts a node from its parent, so that it becomes the root of its own subtree. Returns the parent
@@ -241,7 +248,10 @@ pub fn Forest.fold(edit self, from: Node<T>, to: Node<T>) -> T? {
   claim @is_fold(from.index(), to.index(), result)
 
   (from_id, to_id) = (@id_of(from), @id_of(to))
-  if @sweep.step(@folds, from_id, to_id, proof_only(@trees.shape())) is some(total) { return total }
+  if @sweep.step(@folds.values, from_id, to_id, proof_only(@trees.shape())) is some(total) {
+    return total
+  }
+
   @search_and_fold(from_id, to_id)
 }
 
@@ -249,7 +259,7 @@ fn Forest.search_and_fold(edit self, from: Id, to: Id) -> T? {
   proved require from < @size() and to < @size() and not @sweep.knows(from, to)
   claim @shape() == (old self).shape() and @is_fold(from, to, result)
 
-  if @sweep.search(edit @trees, @folds, from, to) is some(total) { return total }
+  if @sweep.search(edit @trees, @folds.values, from, to) is some(total) { return total }
   var up = Trail.new(), down = Trail.new()
   @find_trails(from, to, edit up, edit down, is_for_fold: true)
   @folds.fold(edit @trees, up, down)
@@ -274,7 +284,7 @@ inline fn Forest.find_trails(
   loop {
     fits = climb_both(@trees, a, b, edit first, edit second, id => if is_for_fold {
       @prefetch_links(id)
-      @folds.prefetch(id)
+      @folds.values.prefetch(id)
     })
 
     steps = if fits { max(first.last, second.last) } else { max_walk + 1 }
@@ -315,7 +325,7 @@ inline fn Forest.make_root(edit self, id: Id) -> Id {
   proof {
     before.root_after_rerooting(id, apex)
     before.rerooting_keeps_paths(id)
-    @sweep.outlasts(@folds.values, before, @folds, @trees.shape())
+    @sweep.outlasts(@folds.values, before, @trees.shape())
   }
 
   apex

@@ -4,12 +4,10 @@
 // nodes are always a connected part of the tree. So if a node is next to one of them, its path goes
 // through that one, and its fold takes a single `combine`.
 
-import ./folds { Folds }
-
 part proofs/sweep
 
-import ./combiner { Combiner }
 import ./flags { Side }
+import ./measure { Measure, Run }
 import ./shape { Shape }
 import ./splay { Id, Trees, max_walk }
 
@@ -40,7 +38,7 @@ type Mark {
   round: u32 = 0,
 }
 
-pub type Sweep<T: Owned + Copy> {
+pub type Sweep<M: Measure> {
   // The last fold's start and end, and how many folds before it in a row had each of those.
   last_from: Id = 0,
   last_to: Id = 0,
@@ -51,7 +49,7 @@ pub type Sweep<T: Owned + Copy> {
   anchor: Id? = none,
   round: u32 = 0,
   marks: List<Mark> = [],
-  folds: List<T> = [],
+  folds: List<M.Total> = [],
 
   // This is 0 if the folds start at the anchor, and 1 if they end there.
   anchor_end: Side = 0,
@@ -66,7 +64,7 @@ pub type Sweep<T: Owned + Copy> {
   claim @folds.size == @marks.size and (@anchor is none or @round > 0)
   claim every mark in @marks { mark.neighbor < @marks.size and mark.round <= @round }
 
-internal fn Sweep.new() -> Sweep<T> { Sweep {} }
+internal fn Sweep.new() -> Sweep<M> { Sweep {} }
 
 // The number of nodes that it has room for.
 internal fn Sweep.size(self) -> Size { @marks.size }
@@ -92,12 +90,12 @@ fn Sweep.stop(edit self) { (@anchor, @from_run, @to_run) = (none, 0, 0) }
 // case, and it's apart from `search` so that it compiles to a small function.
 internal inline fn Sweep.step(
   edit self,
-  values: Folds<T>,
+  values: M,
   from: Id,
   to: Id,
   shape: ProofOnly<Shape>,
-) -> T? {
-  proved require @size() <= values.size() and @matches(values, shape)
+) -> M.Total? {
+  proved require @size() <= values.node_count() and @matches(values, shape)
   claim @matches(values, shape)
   claim if result is some(total) {
     values.is_answer(shape, from, to, total)
@@ -118,15 +116,15 @@ internal inline fn Sweep.step(
 }
 
 // Tries a path that `step` couldn't fold, and returns none if the sweep can't help with it.
-internal fn Sweep.search(edit self, edit trees: Trees, values: Folds<T>, from: Id, to: Id) -> T? {
-  proved require @size() <= values.size() == trees.size()
+internal fn Sweep.search(edit self, edit trees: Trees, values: M, from: Id, to: Id) -> M.Total? {
+  proved require @size() <= values.node_count() == trees.size()
   proved require from < trees.size() and to < trees.size()
   proved require trees.is_sound()
   proved require @matches(values, trees.shape()) and not @knows(from, to)
   claim @matches(values, trees.shape())
   claim if result is some(total) { values.is_answer(trees.shape(), from, to, total) }
   claim trees.is_sound() and trees.shape() == (old trees).shape()
-  claim @size() <= values.size()
+  claim @size() <= values.node_count()
   claim trees.keeps_folds_true(old trees)
 
   far = @far_end(from, to) else {
@@ -146,16 +144,18 @@ inline fn Sweep.far_end(self, from: Id, to: Id) -> Id? {
 }
 
 // Starts a sweep if enough folds in a row have shared an end.
-inline fn Sweep.watch(edit self, values: Folds<T>, from: Id, to: Id, shape: ProofOnly<Shape>) {
-  proved require @size() <= values.size() <= 1 << 32 and from < values.size() and to < values.size()
+inline fn Sweep.watch(edit self, values: M, from: Id, to: Id, shape: ProofOnly<Shape>) {
+  proved require @size() <= values.node_count() <= 1 << 32
+    and from < values.node_count()
+    and to < values.node_count()
   proved require @matches(values, shape)
   claim @matches(values, shape)
-  claim @size() <= values.size()
+  claim @size() <= values.node_count()
 
   if from == @last_from { @from_run += 1 } else { @from_run = 0 }
   if to == @last_to { @to_run += 1 } else { @to_run = 0 }
   (@last_from, @last_to) = (from, to)
-  needed = min_run + (values.size() - @marks.size) / nodes_per_first_fold
+  needed = min_run + (values.node_count() - @marks.size) / nodes_per_first_fold
   if @from_run >= needed {
     @start(values, from, 0, shape)
   } else if @to_run >= needed {
@@ -163,11 +163,11 @@ inline fn Sweep.watch(edit self, values: Folds<T>, from: Id, to: Id, shape: Proo
   }
 }
 
-fn Sweep.start(edit self, values: Folds<T>, anchor: Id, end: Side, shape: ProofOnly<Shape>) {
-  proved require @size() <= values.size() <= 1 << 32 and anchor < values.size()
+fn Sweep.start(edit self, values: M, anchor: Id, end: Side, shape: ProofOnly<Shape>) {
+  proved require @size() <= values.node_count() <= 1 << 32 and anchor < values.node_count()
   proved require @matches(values, shape)
   claim @matches(values, shape)
-  claim @size() == values.size()
+  claim @size() == values.node_count()
 
   @make_room(values, shape)
   if @round == u32.max_value() {
@@ -178,45 +178,45 @@ fn Sweep.start(edit self, values: Folds<T>, anchor: Id, end: Side, shape: ProofO
   (@anchor, @anchor_end, @from_run, @to_run) = (anchor, end, 0, 0)
   (@credit, @long_climb) = (0, first_long_climb)
   @round += 1
-  @keep(anchor, values.value(anchor))
-  proof values.combiner.value_is_fold(values.values, anchor)
+  @keep(anchor, values.single(anchor))
 }
 
 // Makes room for the nodes that have been added since it last did.
-inline fn Sweep.make_room(edit self, values: Folds<T>, shape: ProofOnly<Shape>) {
-  proved require @size() <= values.size() <= 1 << 32 and @matches(values, shape)
-  claim @size() == values.size() and @matches(values, shape)
+inline fn Sweep.make_room(edit self, values: M, shape: ProofOnly<Shape>) {
+  proved require @size() <= values.node_count() <= 1 << 32 and @matches(values, shape)
+  claim @size() == values.node_count() and @matches(values, shape)
   claim every id in 0..@size() { @has_reached(id) == (old self).has_reached(id) }
 
-  for id in @marks.size..values.size() {
+  for id in @marks.size..values.node_count() {
     @marks.push(Mark { neighbor: Id(id) })
-    @folds.push(values.value(Id(id)))
+    @folds.push(values.single(Id(id)))
   }
 }
 
 // The fold of a node whose neighbor has been reached.
 inline fn Sweep.extended(
   self,
-  values: Folds<T>,
+  values: M,
   neighbor: Id,
   id: Id,
   shape: ProofOnly<Shape>,
-) -> T {
-  proved require neighbor < @size() and id < values.size()
+) -> M.Total {
+  proved require neighbor < @size() and id < values.node_count()
   proved require @matches(values, shape) and @can_reach(shape, neighbor, id)
   claim values.is_fold(@path_of(shape, id), result)
 
-  total = if @anchor_end == 0 {
-    values.combiner.join(@folds[neighbor], values.value(id))
+  proof @path_goes_through_neighbor(values, shape, neighbor, id)
+  spec near = Run { nodes: @path_of(shape, neighbor) }
+  if @anchor_end == 0 {
+    prove @path_of(shape, id) == near.nodes + [Int(id)]
+    values.append(@folds[neighbor], id, proof_only(near))
   } else {
-    values.combiner.join(values.value(id), @folds[neighbor])
+    prove @path_of(shape, id) == [Int(id)] + near.nodes
+    values.prepend(id, @folds[neighbor], proof_only(near))
   }
-
-  proof @one_combine_is_enough(values, shape, neighbor, id, total)
-  total
 }
 
-inline fn Sweep.keep(edit self, id: Id, take total: T) {
+inline fn Sweep.keep(edit self, id: Id, take total: M.Total) {
   proved require id < @size()
 
   @folds[id] = total
@@ -224,8 +224,8 @@ inline fn Sweep.keep(edit self, id: Id, take total: T) {
 }
 
 // Looks for an ancestor that has been reached, and comes back down from it.
-fn Sweep.climb(edit self, edit trees: Trees, values: Folds<T>, id: Id) -> Bool {
-  proved require id < @size() and @size() == values.size() == trees.size()
+fn Sweep.climb(edit self, edit trees: Trees, values: M, id: Id) -> Bool {
+  proved require id < @size() and @size() == values.node_count() == trees.size()
   proved require trees.is_sound()
   proved require @matches(values, trees.shape()) and @anchor is not none and not @has_reached(id)
   claim @matches(values, trees.shape()) and (not result or @has_reached(id))
@@ -268,13 +268,7 @@ fn Sweep.climb(edit self, edit trees: Trees, values: Folds<T>, id: Id) -> Bool {
 
 inline fn Sweep.earn_credit(edit self) { @credit = min(@credit + steps_per_miss, @long_climb) }
 
-inline fn Sweep.note_link(
-  edit self,
-  id: Id,
-  neighbor: Id,
-  values: Folds<T>,
-  shape: ProofOnly<Shape>,
-) {
+inline fn Sweep.note_link(edit self, id: Id, neighbor: Id, values: M, shape: ProofOnly<Shape>) {
   proved require id < @size() and neighbor < @size() and shape.is_linked(id, neighbor)
   proved require @matches(values, shape)
   claim @matches(values, shape)
@@ -284,8 +278,8 @@ inline fn Sweep.note_link(
 }
 
 // Reaches each node of a climb, which ended at a node that's been reached.
-inline fn Sweep.descend(edit self, values: Folds<T>, path: [Id], end: Id, shape: ProofOnly<Shape>) {
-  proved require @size() <= values.size() and path.size > 0
+inline fn Sweep.descend(edit self, values: M, path: [Id], end: Id, shape: ProofOnly<Shape>) {
+  proved require @size() <= values.node_count() and path.size > 0
   proved require @matches(values, shape) and @is_new_climb(shape, path, end) and @has_reached(end)
   claim @matches(values, shape) and @has_reached(path[0])
 

@@ -1,10 +1,12 @@
+import ./node_values { NodeValues }
+
 fn add(a: Int, b: Int) -> Int { a + b }
 
 // A sweep over a chain of ones, with node 0 as its root.
-type Chain { trees: Trees, values: Folds<Int>, sweep: Sweep<Int> }
+type Chain { trees: Trees, values: NodeValues<Int>, sweep: Sweep<NodeValues<Int>> }
 
 fn Chain.new(size: Size) -> Chain {
-  var chain = Chain { trees: Trees.new(), values: Folds.new(add), sweep: Sweep.new() }
+  var chain = Chain { trees: Trees.new(), values: NodeValues.new(add), sweep: Sweep.new() }
   for _ in 0..size {
     id = chain.trees.add()
     chain.values.add(1)
@@ -24,7 +26,7 @@ fn Chain.fold_all(edit self, is_outward: Bool = true) -> Int {
   var answered = 0
   for id in 0..@trees.size() {
     total = (if is_outward { @fold(0, id) } else { @fold(id, 0) }) else continue
-    expect total == id + @values.value(0)
+    expect total == id + @values.items[0]
     answered += 1
   }
 
@@ -64,7 +66,7 @@ test "old folds aren't trusted when the count of rounds starts again" {
   _ = chain.fold_all()
   chain.sweep.round = u32.max_value() - each(u32(0), 1)
   for value in 2..5 {
-    chain.values.set_value(0, value)
+    chain.values.set(0, value)
     chain.sweep.note_new_value()
     expect chain.fold_all() > 0
   }

@@ -2,44 +2,28 @@
 
 part of folds
 
-pub spec fn Folds.is_fold(self, path: [Int], total: T) -> Bool {
-  @combiner.is_fold(@values, path, total)
-}
+spec fn Folds.is_fold(self, path: [Int], total: M.Total) -> Bool { @values.is_fold(path, total) }
 
-pub spec fn Folds.is_answer(self, shape: Shape, from: Id, to: Id, total: T) -> Bool {
-  shape.is_connected(from, to) and @is_fold(shape.path(from, to), total)
+spec fn Folds.is_within(self, size: Int) -> Bool {
+  @size() == size and every reading in @stale { reading.id < size }
 }
 
 // Every fold that the trees flag as cached is in the cache, and is right.
 pub spec fn Folds.matches(self, trees: Trees) -> Bool { @matches_values(trees, @values) }
 
-pub spec fn Folds.matches_values(self, trees: Trees, values: [T]) -> Bool {
-  every id in 0..trees.size() {
+pub spec fn Folds.matches_values(self, trees: Trees, values: M) -> Bool {
+  (every reading in @stale { reading.id < trees.size() }) and every id in 0..trees.size() {
     @is_right(trees, values, id, 0) and @is_right(trees, values, id, 1)
   }
 }
 
-pub spec fn Folds.is_right(self, trees: Trees, values: [T], id: Int, start: Side) -> Bool {
+pub spec fn Folds.is_right(self, trees: Trees, values: M, id: Int, start: Side) -> Bool {
   span = trees.cached_span(id, start) else return true
-  0 <= id < @cache.size and @combiner.is_fold(values, span, @cache[id][start])
+  0 <= id < @cache.size and values.is_fold(span, @cache[id][start])
 }
 
-// Every node that had a value before has the same one, except perhaps this node.
-pub spec fn Folds.differs_only_at(self, before: [T], id: Int) -> Bool {
-  before.size <= @size()
-    and every other in 0..before.size { other == id or identical(@values[other], before[other]) }
-}
-
-pub proof fn Folds.keeps_fold(self, before: [T], id: Int, path: [Int], total: T) {
-  require @differs_only_at(before, id) and @combiner.is_fold(before, path, total)
-  require id >= before.size or not path.has(id)
-  claim @is_fold(path, total)
-
-  @combiner.fold_ignores_other_values(before, @values, path, total)
-}
-
-pub proof fn Folds.still_matches(self, before: [T], trees: Trees, id: Int) {
-  require @matches_values(trees, before) and @differs_only_at(before, id)
+pub proof fn Folds.still_matches(self, before: M, trees: Trees, id: Int) {
+  require @matches_values(trees, before) and @values.differs_only_at(before, id)
   require trees.is_sound() and not trees.has_any_fold(id)
   claim @matches(trees)
 
@@ -51,20 +35,22 @@ pub proof fn Folds.still_matches(self, before: [T], trees: Trees, id: Int) {
   }
 }
 
-proof fn Folds.is_still_right(self, before: [T], trees: Trees, id: Int, node: Int, start: Side) {
-  require @is_right(trees, before, node, start) and @differs_only_at(before, id)
+proof fn Folds.is_still_right(self, before: M, trees: Trees, id: Int, node: Int, start: Side) {
+  require @is_right(trees, before, node, start) and @values.differs_only_at(before, id)
   require trees.is_sound() and not trees.has_any_fold(id)
   claim @is_right(trees, @values, node, start)
 
   if trees.has_fold(node, start) {
     trees.node_is_in_no_fold(id, node)
-    @keeps_fold(before, id, trees.span(node, start), @cache[node][start])
+    @values.keeps_fold(before, id, trees.span(node, start), @cache[node][start])
   }
 }
 
 spec fn span_of(trees: Trees, subtree: Reading?) -> [Int] {
   if subtree is some(part) { trees.span(part.id, part.start) } else { [] }
 }
+
+spec fn Reading.run(self, trees: Trees) -> Run { Run { nodes: span_of(trees, self) } }
 
 // These join nodes just as the code joins their folds, which leaves an empty subtree out.
 spec fn prepended(trees: Trees, subtree: Reading?, nodes: [Int]) -> [Int] {
@@ -120,9 +106,6 @@ proof fn parts_are_ready(before: Trees, trees: Trees, plan: [Reading], at: Int) 
   require every later in at + 1..plan.size { is_ready(trees, plan[later]) }
   claim is_ready(trees, plan[at].before(trees)) and is_ready(trees, plan[at].after(trees))
 }
-
-// Some nodes in a row. A ProofOnly list's own Ints would have to be proved to fit in 64 bits.
-spec data Run { nodes: List<Int> }
 
 spec fn Folds.holds(self, trees: Trees, part: Reading) -> Bool {
   part.id < @cache.size and @is_fold(span_of(trees, part), @cache[part.id][part.start])

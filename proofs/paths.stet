@@ -124,6 +124,16 @@ pub proof fn Shape.path_has_its_end(self, start: Int, end: Int) {
   claim @path(start, end).last() == end
 }
 
+pub proof fn Shape.path_back_has_same_nodes(self, start: Int, end: Int, node: Int) {
+  require @is_connected(start, end)
+  decreases @path(start, end).size
+  claim @path(end, start).has(node) == @path(start, end).has(node)
+
+  if start != end {
+    @path_back_has_same_nodes(start, @before_end(start, end), node)
+  }
+}
+
 pub proof fn Shape.keeps_path(self, other: Shape, a: Int, b: Int) {
   require @has_paths_of(other) and other.has(a) and other.has(b)
   claim @has_path_of(other, a, b) and @has_path_of(other, b, a)

@@ -2,17 +2,8 @@
 
 part of sweep
 
-pub spec fn Sweep.matches(self, values: Folds<T>, shape: Shape) -> Bool {
-  @matches_values(values.combiner, values.values, shape)
-}
-
-pub spec fn Sweep.matches_values(self, combiner: Combiner<T>, values: [T], shape: Shape) -> Bool {
-  @has_true_neighbors(shape)
-    and every id in 0..@size() { @is_right_for(combiner, values, shape, id) }
-}
-
-spec fn Sweep.is_right(self, values: Folds<T>, shape: Shape, id: Int) -> Bool {
-  @is_right_for(values.combiner, values.values, shape, id)
+pub spec fn Sweep.matches(self, values: M, shape: Shape) -> Bool {
+  @has_true_neighbors(shape) and every id in 0..@size() { @is_right(values, shape, id) }
 }
 
 // A mark's neighbor is really linked to its node.
@@ -31,17 +22,11 @@ pub spec fn Sweep.has_reached(self, id: Int) -> Bool {
 }
 
 // A node that's been reached has the fold of its path, and all of that path has been reached.
-pub spec fn Sweep.is_right_for(
-  self,
-  combiner: Combiner<T>,
-  values: [T],
-  shape: Shape,
-  id: Int,
-) -> Bool {
+pub spec fn Sweep.is_right(self, values: M, shape: Shape, id: Int) -> Bool {
   anchor = @anchor else return true
   if not @has_reached(id) { return true }
   shape.is_connected(anchor, id)
-    and combiner.is_fold(values, @path_of(shape, id), @folds[id])
+    and values.is_fold(@path_of(shape, id), @folds[id])
     and are_marked(@marks, @round, shape.path(anchor, id))
 }
 
@@ -62,13 +47,7 @@ pub spec fn Sweep.knows(self, from: Id, to: Id) -> Bool {
 
 // The nodes that have been reached are connected, so the path to one that's next to them goes
 // through its neighbor.
-proof fn Sweep.path_goes_through_neighbor(
-  self,
-  values: Folds<T>,
-  shape: Shape,
-  neighbor: Id,
-  id: Id,
-) {
+proof fn Sweep.path_goes_through_neighbor(self, values: M, shape: Shape, neighbor: Id, id: Id) {
   require @matches(values, shape) and @can_reach(shape, neighbor, id)
   claim @is_right(values, shape, neighbor)
   claim @anchor is some(anchor)
@@ -81,37 +60,6 @@ proof fn Sweep.path_goes_through_neighbor(
 
     // All of the neighbor's path has been reached, and this node hasn't.
     prove not shape.path(anchor, neighbor).has(id)
-  }
-}
-
-proof fn Sweep.one_combine_is_enough(
-  self,
-  values: Folds<T>,
-  shape: Shape,
-  neighbor: Id,
-  id: Id,
-  total: T,
-) {
-  spec (combiner, known, value) = (values.combiner, @folds[neighbor], values.values[id])
-
-  require @matches(values, shape) and @can_reach(shape, neighbor, id) and id < values.size()
-  require if @anchor_end == 0 {
-    combiner.joins(known, value, total)
-  } else {
-    combiner.joins(value, known, total)
-  }
-
-  claim values.is_fold(@path_of(shape, id), total)
-
-  @path_goes_through_neighbor(values, shape, neighbor, id)
-  combiner.value_is_fold(values.values, id)
-  near = @path_of(shape, neighbor)
-  if @anchor_end == 0 {
-    prove @path_of(shape, id) == near + [Int(id)]
-    combiner.folds_join(values.values, near, known, [id], value, total)
-  } else {
-    prove @path_of(shape, id) == [Int(id)] + near
-    combiner.folds_join(values.values, [id], value, near, known, total)
   }
 }
 
@@ -132,14 +80,7 @@ spec fn Sweep.is_new_climb(self, shape: Shape, path: [Id], end: Id) -> Bool {
     }
 }
 
-proof fn Sweep.has_grown(
-  self,
-  before: Sweep<T>,
-  values: Folds<T>,
-  shape: Shape,
-  neighbor: Id,
-  id: Id,
-) {
+proof fn Sweep.has_grown(self, before: Sweep<M>, values: M, shape: Shape, neighbor: Id, id: Id) {
   require before.matches(values, shape) and before.can_reach(shape, neighbor, id)
   require @anchor == before.anchor and @anchor_end == before.anchor_end and @round == before.round
   require @marks == before.marks.with_item_at(id, Mark { ..before.marks[id], round: @round })
@@ -154,16 +95,30 @@ proof fn Sweep.has_grown(
   }
 }
 
-// New nodes, new links and re-rooting leave a sweep right.
-pub proof fn Sweep.outlasts(self, old_values: [T], before: Shape, values: Folds<T>, shape: Shape) {
-  require @matches_values(values.combiner, old_values, before) and @size() <= before.size()
-  require shape.has_links_of(before) and values.differs_only_at(old_values, old_values.size)
+// New links and re-rooting leave a sweep right.
+pub proof fn Sweep.outlasts(self, values: M, before: Shape, shape: Shape) {
+  require @matches(values, before) and @size() <= before.size() and shape.has_links_of(before)
   claim @matches(values, shape)
 
   shape.same_links_give_same_paths(before)
   prove every id in 0..@size() { @is_right(values, shape, id) } by {
+    prove @is_right(values, before, id)
+    if @anchor is some(anchor) and @has_reached(id) { shape.keeps_path(before, anchor, id) }
+  }
+}
+
+// So do new values at a node that it hasn't reached.
+pub proof fn Sweep.ignores_change(self, before: M, values: M, shape: Shape, changed: Int) {
+  require @matches(before, shape) and values.differs_only_at(before, changed)
+  require not @has_reached(changed)
+  claim @matches(values, shape)
+
+  prove every id in 0..@size() { @is_right(values, shape, id) } by {
+    prove @is_right(before, shape, id)
     if @anchor is some(anchor) and @has_reached(id) {
-      values.keeps_fold(old_values, old_values.size, @path_of(before, id), @folds[id])
+      prove not shape.path(anchor, id).has(changed)
+      shape.path_back_has_same_nodes(anchor, id, changed)
+      values.keeps_fold(before, changed, @path_of(shape, id), @folds[id])
     }
   }
 }

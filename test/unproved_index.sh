@@ -9,10 +9,10 @@ cp -R ./*.stet proofs "$copy"
 cd "$copy"
 cat >> forest.stet <<'END'
 
-pub fn Forest.planted(self, index: Size) -> read T { @folds.values[index] }
+pub fn Forest.planted(self, index: Size) -> read T { @folds.values.items[index] }
 END
 
-if stet prove Forest.planted > log 2>&1 || ! grep -q 'unproved: .*`@folds.values\[index\]`' log; then
+if stet prove Forest.planted > log 2>&1 || ! grep -q 'unproved: .*`@folds.values.items\[index\]`' log; then
   echo "the planted index wasn't rejected"
   cat log
   exit 1

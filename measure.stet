@@ -1,0 +1,74 @@
+// What a fold combines along a path. The cache of folds and the sweeps only know it by this trait.
+
+import ./shape { Shape }
+import ./splay { Id }
+
+// Some nodes in a row. A ProofOnly list's own Ints would have to be proved to fit in 64 bits.
+pub spec data Run { nodes: List<Int> }
+
+internal trait Measure {
+  // What a path comes to.
+  type Total: Owned + Copy
+
+  spec is_fold(self, path: [Int], total: Self.Total) -> Bool
+
+  // The number of nodes.
+  node_count(self) -> Size
+
+  // Starts to load what a node adds to a fold.
+  prefetch(self, id: Id)
+
+  // The fold of a path of one node.
+  single(self, id: Id) -> Self.Total
+    proved require id < @node_count()
+    claim @is_fold([id], result)
+
+  // Puts a node before `total`, which is the fold of `run`.
+  prepend(self, id: Id, total: Self.Total, run: ProofOnly<Run>) -> Self.Total
+    proved require id < @node_count() and @is_fold(run.nodes, total)
+    claim @is_fold([Int(id)] + run.nodes, result)
+
+  // Puts a node after `total`, which is the fold of `run`.
+  append(self, total: Self.Total, id: Id, run: ProofOnly<Run>) -> Self.Total
+    proved require id < @node_count() and @is_fold(run.nodes, total)
+    claim @is_fold(run.nodes + [Int(id)], result)
+
+  // Joins the folds of `head` and `tail`.
+  join(
+    self,
+    first: Self.Total,
+    second: Self.Total,
+    head: ProofOnly<Run>,
+    tail: ProofOnly<Run>,
+  ) -> Self.Total
+    proved require @is_fold(head.nodes, first) and @is_fold(tail.nodes, second)
+    claim @is_fold(head.nodes + tail.nodes, result)
+}
+
+internal spec fn Measure.is_answer(
+  self,
+  shape: Shape,
+  from: Id,
+  to: Id,
+  total: Self.Total,
+) -> Bool {
+  shape.is_connected(from, to) and @is_fold(shape.path(from, to), total)
+}
+
+// Any path that was folded before has the same fold now, unless it has this node.
+internal spec fn Measure.differs_only_at(self, before: Self, id: Int) -> Bool {
+  opaque
+
+  every run: Run {
+    every total: Self.Total {
+      if before.is_fold(run.nodes, total) and not run.nodes.has(id) { @is_fold(run.nodes, total) }
+    }
+  }
+}
+
+internal proof fn Measure.keeps_fold(self, before: Self, id: Int, path: [Int], total: Self.Total) {
+  require @differs_only_at(before, id) and before.is_fold(path, total) and not path.has(id)
+  claim @is_fold(path, total)
+
+  prove @is_fold(Run { nodes: path }.nodes, total)
+}

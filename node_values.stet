@@ -1,0 +1,80 @@
+// The nodes' values, which are what `Forest.fold` combines.
+
+import ./combiner { Combiner }
+import ./measure { Measure, Run }
+import ./splay { Id }
+
+pub type NodeValues<T: Owned + Copy> {
+  pub readonly combiner: Combiner<T>,
+  pub readonly items: List<T> = [],
+}
+
+internal fn NodeValues.new(take combine: fn(T, T) -> T) -> NodeValues<T> {
+  NodeValues { combiner: Combiner.new(combine) }
+}
+
+internal fn NodeValues.add(edit self, take value: T) {
+  claim identical(@items, old @items + [old value])
+  claim @differs_only_at(old self, old @items.size)
+
+  @items.push(value)
+  proof @keeps_other_folds(old self, old @items.size)
+}
+
+// The caller has to forget the folds that the old value was in.
+internal fn NodeValues.set(edit self, id: Id, take value: T) {
+  proved require id < @items.size
+  claim identical(@items, (old @items).with_item_at(id, old value))
+  claim @differs_only_at(old self, id)
+
+  @items[id] = value
+  proof @keeps_other_folds(old self, id)
+}
+
+pub NodeValues<T: Owned + Copy> is Measure {
+  Total = T
+
+  spec fn is_fold(self, path: [Int], total: T) -> Bool { @combiner.is_fold(@items, path, total) }
+
+  inline fn node_count(self) -> Size { @items.size }
+
+  inline fn prefetch(self, id: Id) { @items.prefetch(id) }
+
+  inline fn single(self, id: Id) -> T {
+    proof @combiner.value_is_fold(@items, id)
+    @items[id]
+  }
+
+  inline fn prepend(self, id: Id, total: T, run: ProofOnly<Run>) -> T {
+    proof @combiner.value_is_fold(@items, id)
+    @join(@items[id], total, proof_only(Run { nodes: [id] }), run)
+  }
+
+  inline fn append(self, total: T, id: Id, run: ProofOnly<Run>) -> T {
+    proof @combiner.value_is_fold(@items, id)
+    @join(total, @items[id], run, proof_only(Run { nodes: [id] }))
+  }
+
+  inline fn join(self, first: T, second: T, head: ProofOnly<Run>, tail: ProofOnly<Run>) -> T {
+    total = @combiner.join(first, second)
+    proof @combiner.folds_join(@items, head.nodes, first, tail.nodes, second, total)
+    total
+  }
+}
+
+proof fn NodeValues.keeps_other_folds(self, before: NodeValues<T>, id: Int) {
+  require identical(@combiner, before.combiner) and before.items.size <= @items.size
+  require every other in 0..before.items.size {
+    other == id or identical(@items[other], before.items[other])
+  }
+
+  claim @differs_only_at(before, id)
+
+  prove every run: Run {
+    every total: T {
+      if before.is_fold(run.nodes, total) and not run.nodes.has(id) { @is_fold(run.nodes, total) }
+    }
+  } by {
+    @combiner.fold_ignores_other_values(before.items, @items, run.nodes, total)
+  }
+}
