@@ -20,30 +20,48 @@ pub spec fn flipped(side: Side, mirror: Side) -> Side {
   if side == mirror { 0 } else { 1 }
 }
 
+// Which values a fold combines. Each kind has its own cache.
+pub type Kind = nodes | links
+
+pub spec fn Kind.other(self) -> Kind {
+  if self is :nodes { :links } else { :nodes }
+}
+
 // All that's known about a node, apart from its links, in one byte.
 pub type Flags { bits: u8 }
 
 const side_bit: u8 = 1
 const mirror_bit: u8 = 2
 const top_bit: u8 = 4
-const apex_bit: u8 = 8
-const first_fold_bit: u8 = 16
-const fold_bits: u8 = 16 | 32
-const unlinked_bit: u8 = 64
-const place_bits = side_bit | top_bit | apex_bit
+const unlinked_bit: u8 = 8
+const fold_bits: u8 = 16 | 32 | 64 | 128
+
+// A top isn't a child on either side, so its side bit is free to say whether it's an apex.
+const place_bits = side_bit | top_bit
+
+fn fold_bit(kind: Kind, start: Side) -> u8 {
+  (if kind is :nodes { u8(16) } else { 64 }) << start
+}
 
 pub spec data Meaning {
   side: Side = 0,
   mirror: Side = 0,
   is_top: Bool = false,
   is_apex: Bool = false,
-  has_fold_0: Bool = false,
-  has_fold_1: Bool = false,
+  folds: u8 = 0,
   was_never_linked: Bool = false,
 }
 
-pub spec fn Meaning.has_fold(self, start: Side) -> Bool {
-  if start == 0 { @has_fold_0 } else { @has_fold_1 }
+pub spec fn Meaning.has_fold(self, kind: Kind, start: Side) -> Bool {
+  includes(@folds, kind, start)
+}
+
+spec fn includes(folds: u8, kind: Kind, start: Side) -> Bool {
+  opaque
+
+  claim if result { folds != 0 }
+
+  folds & fold_bit(kind, start) != 0
 }
 
 pub spec fn Flags.meaning(self) -> Meaning {
@@ -53,17 +71,16 @@ pub spec fn Flags.meaning(self) -> Meaning {
     side: @bits & side_bit,
     mirror: if @bits & mirror_bit == 0 { 0 } else { 1 },
     is_top: @bits & top_bit != 0,
-    is_apex: @bits & apex_bit != 0,
-    has_fold_0: @bits & first_fold_bit != 0,
-    has_fold_1: @bits & (first_fold_bit << 1) != 0,
+    is_apex: @bits & place_bits == place_bits,
+    folds: @bits & fold_bits,
     was_never_linked: @bits & unlinked_bit != 0,
   }
 }
 
 pub fn Flags.of_new_node() -> Flags {
-  claim result.meaning() == Meaning { is_top: true, is_apex: true, was_never_linked: true }
+  claim result.meaning() == Meaning { side: 1, is_top: true, is_apex: true, was_never_linked: true }
 
-  Flags { bits: top_bit | apex_bit | unlinked_bit }
+  Flags { bits: place_bits | unlinked_bit }
 }
 
 // Which child of the node above this is. It means nothing for a top.
@@ -93,7 +110,7 @@ pub fn Flags.head_side(self, upper_side: Side) -> Side {
 pub fn Flags.is_child(self, side: Side) -> Bool {
   claim result == (not @meaning().is_top and @meaning().side == side)
 
-  @bits & (top_bit | side_bit) == side
+  @bits & place_bits == side
 }
 
 pub fn Flags.is_top(self) -> Bool {
@@ -105,7 +122,7 @@ pub fn Flags.is_top(self) -> Bool {
 pub fn Flags.is_apex(self) -> Bool {
   claim result == @meaning().is_apex
 
-  @bits & apex_bit != 0
+  @bits & place_bits == place_bits
 }
 
 pub fn Flags.was_never_linked(self) -> Bool {
@@ -116,31 +133,42 @@ pub fn Flags.was_never_linked(self) -> Bool {
 
 // Whether the subtree's fold from a side is cached. It's kept here, and not with the folds, so that
 // a rotation doesn't have to touch them.
-pub fn Flags.has_fold(self, start: Side) -> Bool {
-  claim result == @meaning().has_fold(start)
+pub fn Flags.has_fold(self, kind: Kind, start: Side) -> Bool {
+  claim result == @meaning().has_fold(kind, start)
 
-  @bits & (first_fold_bit << start) != 0
+  @bits & fold_bit(kind, start) != 0
 }
 
 pub fn Flags.has_any_fold(self) -> Bool {
-  claim result == (@meaning().has_fold_0 or @meaning().has_fold_1)
+  claim result == (@meaning().folds != 0)
 
   @bits & fold_bits != 0
 }
 
-pub fn Flags.with_fold(self, start: Side) -> Flags {
-  claim result.meaning()
-    == if start == 0 {
-      Meaning { ..@meaning(), has_fold_0: true }
-    } else {
-      Meaning { ..@meaning(), has_fold_1: true }
-    }
+pub proof fn Flags.has_no_other_folds(self) {
+  spec now = @meaning()
 
-  Flags { bits: @bits | (first_fold_bit << start) }
+  claim now.folds == 0
+    or now.has_fold(:nodes, 0)
+    or now.has_fold(:nodes, 1)
+    or now.has_fold(:links, 0)
+    or now.has_fold(:links, 1)
+}
+
+pub fn Flags.with_fold(self, kind: Kind, start: Side) -> Flags {
+  spec was = @meaning()
+  spec now = result.meaning()
+
+  claim now == Meaning { ..was, folds: now.folds } and now.has_fold(kind, start)
+  claim now.has_fold(kind, flipped(start, 1)) == was.has_fold(kind, flipped(start, 1))
+  claim now.has_fold(kind.other(), 0) == was.has_fold(kind.other(), 0)
+  claim now.has_fold(kind.other(), 1) == was.has_fold(kind.other(), 1)
+
+  Flags { bits: @bits | fold_bit(kind, start) }
 }
 
 pub fn Flags.without_folds(self) -> Flags {
-  claim result.meaning() == Meaning { ..@meaning(), has_fold_0: false, has_fold_1: false }
+  claim result.meaning() == Meaning { ..@meaning(), folds: 0 }
 
   Flags { bits: @bits & ~fold_bits }
 }
@@ -183,16 +211,17 @@ pub fn Flags.in_place_of(self, other: Flags) -> Flags {
 
 // For a top that no longer hangs from anything.
 pub fn Flags.as_apex(self) -> Flags {
-  claim result.meaning() == Meaning { ..@meaning(), is_apex: true }
+  claim result.meaning() == Meaning { ..@meaning(), side: 1, is_top: true, is_apex: true }
 
-  Flags { bits: @bits | apex_bit }
+  Flags { bits: @bits | place_bits }
 }
 
 // For an apex that now hangs from another tree.
 pub fn Flags.hung(self) -> Flags {
-  claim result.meaning() == Meaning { ..@meaning(), is_apex: false, was_never_linked: false }
+  claim result.meaning()
+    == Meaning { ..@meaning(), side: 0, is_apex: false, was_never_linked: false }
 
-  Flags { bits: @bits & ~(apex_bit | unlinked_bit) }
+  Flags { bits: @bits & ~(side_bit | unlinked_bit) }
 }
 
 pub fn Flags.linked(self) -> Flags {

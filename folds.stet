@@ -6,7 +6,7 @@
 
 part proofs/folds
 
-import ./flags { Side, flip, opposite }
+import ./flags { Kind, Side, flip, opposite }
 import ./measure { Measure, Run }
 import ./splay { Id, Trees, is_within }
 import ./trail { Route, Step, Trail }
@@ -38,7 +38,7 @@ internal fn Folds.fold(edit self, edit trees: Trees, from: Trail, to: Trail) -> 
   proved require @matches(trees)
   proved require trees.is_sound() and from.climbs(trees.layout) and to.climbs(trees.layout)
   claim trees.is_sound() and trees.shape() == (old trees).shape()
-  claim @matches(trees)
+  claim @matches(trees) and trees.keeps_cache_true(old trees, M.kind.other())
   claim (result is not none) == trees.shape().is_connected(from.ids[0], to.ids[0])
   claim if result is some(total) { @is_fold(trees.shape().path(from.ids[0], to.ids[0]), total) }
 
@@ -54,8 +54,9 @@ internal fn Folds.fold(edit self, edit trees: Trees, from: Trail, to: Trail) -> 
   @request_all(trees, back, 1)
   @request_all(trees, forth, 0)
   if not @stale.is_empty() { @refresh(edit trees) }
-  proof route_is_ready(old trees, trees, back, fork, fork, 1)
-  proof route_is_ready(old trees, trees, forth, from.ids[0], fork, 0)
+  proof trees.other_cache_stays_true(old trees, M.kind)
+  proof route_is_ready(old trees, trees, M.kind, back, fork, fork, 1)
+  proof route_is_ready(old trees, trees, M.kind, forth, from.ids[0], fork, 0)
 
   var total = @values.single(fork)
   for stop in 0..back.size {
@@ -102,7 +103,7 @@ inline fn Folds.prepend_stop(
 ) {
   spec nodes = prepended(trees, subtree, run.nodes)
 
-  proved require id < @size() and @matches(trees) and is_ready(trees, subtree)
+  proved require id < @size() and @matches(trees) and is_ready(trees, M.kind, subtree)
   proved require @is_fold(run.nodes, total)
   claim @is_fold([Int(id)] + nodes, total)
 
@@ -122,7 +123,7 @@ inline fn Folds.append_stop(
 ) {
   spec nodes = appended(trees, run.nodes, subtree)
 
-  proved require id < @size() and @matches(trees) and is_ready(trees, subtree)
+  proved require id < @size() and @matches(trees) and is_ready(trees, M.kind, subtree)
   proved require @is_fold(run.nodes, total)
   claim @is_fold(nodes + [Int(id)], total)
 
@@ -167,7 +168,7 @@ inline fn Folds.request_all(edit self, trees: Trees, route: Route, mirror: Side)
   proved require @is_within(trees.size()) and route.is_within(trees.size())
   claim @is_within(trees.size()) and (old @stale).is_prefix_of(@stale)
   claim every stop in 0..route.size {
-    is_planned(trees, subtree(trees, route, stop, mirror), @stale, 0)
+    is_planned(trees, M.kind, subtree(trees, route, stop, mirror), @stale, 0)
   }
 
   for stop in 0..route.size { @request(trees, subtree(trees, route, stop, mirror)) }
@@ -177,11 +178,12 @@ inline fn Folds.request_all(edit self, trees: Trees, route: Route, mirror: Side)
 inline fn Folds.request(edit self, trees: Trees, subtree: Reading?) {
   proved require @is_within(trees.size()) and is_within(subtree?.id, trees.size())
   claim @is_within(trees.size())
-  claim (old @stale).is_prefix_of(@stale) and is_planned(trees, subtree, @stale, old @stale.size)
+  claim (old @stale).is_prefix_of(@stale)
+    and is_planned(trees, M.kind, subtree, @stale, old @stale.size)
 
   part = subtree else return
   @cache.prefetch(part.id)
-  if not trees.flags[part.id].has_fold(part.start) {
+  if not trees.flags[part.id].has_fold(M.kind, part.start) {
     trees.children.prefetch(part.id)
     @values.prefetch(part.id)
     @stale.push(part)
@@ -192,8 +194,8 @@ inline fn Folds.request(edit self, trees: Trees, subtree: Reading?) {
 // so this doesn't recurse.
 fn Folds.refresh(edit self, edit trees: Trees) {
   proved require @size() == trees.size() and trees.is_sound() and @matches(trees)
-  claim trees.is_sound() and trees.only_gains_folds(old trees) and @matches(trees)
-  claim every part in old @stale { is_ready(trees, part) }
+  claim trees.is_sound() and trees.only_gains_folds(old trees, M.kind) and @matches(trees)
+  claim every part in old @stale { is_ready(trees, M.kind, part) }
 
   @grow_cache()
   @request_parts(trees)
@@ -201,10 +203,10 @@ fn Folds.refresh(edit self, edit trees: Trees) {
   spec plan = @stale
   while @stale.pop() is some(whole) {
     invariant @cache.size >= @size() and @stale.is_prefix_of(plan)
-    invariant trees.is_sound() and trees.only_gains_folds(old trees) and @matches(trees)
-    invariant every at in @stale.size..plan.size { is_ready(trees, plan[at]) }
+    invariant trees.is_sound() and trees.only_gains_folds(old trees, M.kind) and @matches(trees)
+    invariant every at in @stale.size..plan.size { is_ready(trees, M.kind, plan[at]) }
 
-    proof parts_are_ready(old trees, trees, plan, @stale.size)
+    proof parts_are_ready(old trees, trees, M.kind, plan, @stale.size)
     @work_out(edit trees, whole)
   }
 
@@ -225,12 +227,12 @@ inline fn Folds.grow_cache(edit self) {
 inline fn Folds.request_parts(edit self, trees: Trees) {
   proved require @is_within(trees.size())
   claim @is_within(trees.size()) and (old @stale).is_prefix_of(@stale)
-  claim every at in 0..@stale.size { has_parts_planned(trees, @stale, at) }
+  claim every at in 0..@stale.size { has_parts_planned(trees, M.kind, @stale, at) }
 
   var next = 0
   while next < @stale.size {
     invariant @is_within(trees.size())
-    invariant every at in 0..next { has_parts_planned(trees, @stale, at) }
+    invariant every at in 0..next { has_parts_planned(trees, M.kind, @stale, at) }
 
     whole = @stale[next]
     @request(trees, whole.before(trees))
@@ -243,24 +245,26 @@ inline fn Folds.request_parts(edit self, trees: Trees) {
 inline fn Folds.work_out(edit self, edit trees: Trees, whole: Reading) {
   proved require whole.id < trees.size() == @size() and @size() <= @cache.size
   proved require trees.is_sound() and @matches(trees)
-  proved require is_ready(trees, whole.before(trees)) and is_ready(trees, whole.after(trees))
-  claim trees.is_sound() and trees.only_gains_folds(old trees)
-  claim @matches(trees) and is_ready(trees, whole)
+  proved require is_ready(trees, M.kind, whole.before(trees))
+    and is_ready(trees, M.kind, whole.after(trees))
+  claim trees.is_sound() and trees.only_gains_folds(old trees, M.kind)
+  claim @matches(trees) and is_ready(trees, M.kind, whole)
 
   @cache[whole.id][whole.start] = @fold_of_parts(trees, whole)
-  trees.note_fold(whole.id, whole.start)
+  trees.note_fold(whole.id, M.kind, whole.start)
   prove every id in 0..trees.size() {
     every start: Side { @is_right(trees, @values, id, start) }
   } by {
     prove (old self).is_right(old trees, @values, id, start)
-    unfold trees.cached_span(id, start)
-    unfold (old trees).cached_span(id, start)
+    unfold trees.cached_span(id, M.kind, start)
+    unfold (old trees).cached_span(id, M.kind, start)
   }
 }
 
 inline fn Folds.fold_of_parts(self, trees: Trees, whole: Reading) -> M.Total {
   proved require whole.id < trees.size() == @size() and trees.is_sound() and @matches(trees)
-  proved require is_ready(trees, whole.before(trees)) and is_ready(trees, whole.after(trees))
+  proved require is_ready(trees, M.kind, whole.before(trees))
+    and is_ready(trees, M.kind, whole.after(trees))
   claim @is_fold(span_of(trees, whole), result)
 
   proof whole.span_splits(trees)

@@ -1,5 +1,6 @@
 // What a fold combines along a path. The cache of folds and the sweeps only know it by this trait.
 
+import ./flags { Kind }
 import ./shape { Shape }
 import ./splay { Id }
 
@@ -9,6 +10,9 @@ pub spec data Run { nodes: List<Int> }
 internal trait Measure {
   // What a path comes to.
   type Total: Owned + Copy
+
+  // The flags that say which of its folds are cached.
+  const kind: Kind
 
   spec is_fold(self, path: [Int], total: Self.Total) -> Bool
 

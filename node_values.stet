@@ -33,6 +33,7 @@ internal fn NodeValues.set(edit self, id: Id, take value: T) {
 
 pub NodeValues<T: Owned + Copy> is Measure {
   Total = T
+  kind = :nodes
 
   spec fn is_fold(self, path: [Int], total: T) -> Bool { @combiner.is_fold(@items, path, total) }
 

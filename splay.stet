@@ -6,7 +6,7 @@
 
 part proofs/splay, proofs/subtrees
 
-import ./flags { Flags, Side, flip, flipped, opposite }
+import ./flags { Flags, Kind, Side, flip, flipped, opposite }
 import ./proofs/layout { Layout }
 import ./shape { Shape }
 
@@ -448,23 +448,24 @@ inline fn Trees.end_of(edit self, subtree: Id, end: Side, steps: Int) -> Id {
   id
 }
 
-internal fn Trees.note_fold(edit self, id: Id, start: Side) {
+internal fn Trees.note_fold(edit self, id: Id, kind: Kind, start: Side) {
   proved require id < @size() and @is_sound()
   proved require every side: Side {
     if @child(id, side) is some(child) { @has_any_fold(child) }
   }
 
-  claim @is_sound() and @only_gains_folds(old self)
+  claim @is_sound() and @only_gains_folds(old self, kind)
   claim every node in 0..@size() {
     every side: Side {
-      @has_fold(node, side) == ((old self).has_fold(node, side) or (node == id and side == start))
+      @has_fold(node, kind, side)
+        == ((old self).has_fold(node, kind, side) or (node == id and side == start))
     }
   }
 
-  @flags[id] = @flags[id].with_fold(start)
+  @flags[id] = @flags[id].with_fold(kind, start)
 }
 
-// Marks every fold that has a node's value in it as out of date.
+// Marks every fold that has a node in it as out of date, of either kind.
 internal fn Trees.forget_folds(edit self, id: Id) {
   proved require id < @size() and @is_sound()
   claim @is_sound() and @shape() == (old self).shape() and not @has_any_fold(id)
@@ -498,7 +499,7 @@ internal fn Trees.forget_folds(edit self, id: Id) {
   }
 
   proof @same_ends_keep_folds(old self)
-  prove @cached_span(id, 0) is none and @cached_span(id, 1) is none
+  spec cleared = self
   if @should_splay(steps) { @splay(id) }
-  prove @cached_span(id, 0) is none and @cached_span(id, 1) is none
+  proof @gains_no_fold(cleared, id)
 }

@@ -96,18 +96,30 @@ test "a short search splays nothing, until it has often been repeated" {
 
 test "a long walk to forget folds is followed by a splay" {
   var trees = chain(200)
-  for id in 0..200 { trees.note_fold(Id(id), 0) }
+  kind = each(Kind.all)
+  for id in 0..200 { trees.note_fold(Id(id), kind, 0) }
   trees.forget_folds(150)
-  expect trees.flags[150].is_top() and not trees.flags[0].has_fold(0)
+  expect trees.flags[150].is_top() and not trees.flags[0].has_fold(kind, 0)
 }
 
 test "a split gives the earlier nodes the top's place, and forgets the top's folds" {
   var trees = chain(5)
   trees.splay(2)
-  for id in 0..5 { trees.note_fold(Id(id), 0) }
+  kind = each(Kind.all)
+  for id in 0..5 { trees.note_fold(Id(id), kind, 0) }
   trees.split_before(2)
   head = trees.climb(0, _ => {}).0
   expect trees.in_order(2) == [2, 3, 4] and trees.in_order(head) == [0, 1]
   expect trees.flags[head].is_apex() and trees.flags[2].is_apex()
-  expect trees.flags[head].has_fold(0) and not trees.flags[2].has_fold(0)
+  expect trees.flags[head].has_fold(kind, 0) and not trees.flags[2].has_fold(kind, 0)
+}
+
+test "each kind of fold is flagged by itself, from each side" {
+  var trees = chain(1)
+  (kind, start) = (each(Kind.all), each(Side(0), 1))
+  trees.note_fold(0, kind, start)
+  (asked_kind, asked_start) = (each(Kind.all), each(Side(0), 1))
+  expect trees.flags[0].has_fold(asked_kind, asked_start)
+    == (asked_kind == kind and asked_start == start)
+  expect trees.flags[0].is_apex() and trees.flags[0].was_never_linked()
 }

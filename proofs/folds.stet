@@ -18,7 +18,7 @@ pub spec fn Folds.matches_values(self, trees: Trees, values: M) -> Bool {
 }
 
 pub spec fn Folds.is_right(self, trees: Trees, values: M, id: Int, start: Side) -> Bool {
-  span = trees.cached_span(id, start) else return true
+  span = trees.cached_span(id, M.kind, start) else return true
   0 <= id < @cache.size and values.is_fold(span, @cache[id][start])
 }
 
@@ -40,7 +40,7 @@ proof fn Folds.is_still_right(self, before: M, trees: Trees, id: Int, node: Int,
   require trees.is_sound() and not trees.has_any_fold(id)
   claim @is_right(trees, @values, node, start)
 
-  if trees.has_fold(node, start) {
+  if trees.has_fold(node, M.kind, start) {
     trees.node_is_in_no_fold(id, node)
     @values.keeps_fold(before, id, trees.span(node, start), @cache[node][start])
   }
@@ -81,30 +81,37 @@ proof fn Reading.span_splits(self, trees: Trees) {
 }
 
 // The subtree is empty, or its fold is cached.
-spec fn is_ready(trees: Trees, subtree: Reading?) -> Bool {
-  if subtree is some(part) { trees.has_fold(part.id, part.start) } else { true }
+spec fn is_ready(trees: Trees, kind: Kind, subtree: Reading?) -> Bool {
+  if subtree is some(part) { trees.has_fold(part.id, kind, part.start) } else { true }
 }
 
 // It's ready, or else it's listed at or after `from`.
-spec fn is_planned(trees: Trees, subtree: Reading?, stale: [Reading], from: Int) -> Bool {
-  is_ready(trees, subtree) or any at in max(from, 0)..stale.size { subtree == stale[at] }
+spec fn is_planned(
+  trees: Trees,
+  kind: Kind,
+  subtree: Reading?,
+  stale: [Reading],
+  from: Int,
+) -> Bool {
+  is_ready(trees, kind, subtree) or any at in max(from, 0)..stale.size { subtree == stale[at] }
 }
 
 // The parts of one of the stale folds are ready, or are listed after it.
-spec fn has_parts_planned(trees: Trees, stale: [Reading], at: Int) -> Bool {
+spec fn has_parts_planned(trees: Trees, kind: Kind, stale: [Reading], at: Int) -> Bool {
   opaque
 
   stale.get(at) is some(whole)
     and whole.id < trees.size()
-    and is_planned(trees, whole.before(trees), stale, at + 1)
-    and is_planned(trees, whole.after(trees), stale, at + 1)
+    and is_planned(trees, kind, whole.before(trees), stale, at + 1)
+    and is_planned(trees, kind, whole.after(trees), stale, at + 1)
 }
 
-proof fn parts_are_ready(before: Trees, trees: Trees, plan: [Reading], at: Int) {
+proof fn parts_are_ready(before: Trees, trees: Trees, kind: Kind, plan: [Reading], at: Int) {
   require 0 <= at < plan.size and plan[at].id < trees.size()
-  require has_parts_planned(before, plan, at) and trees.only_gains_folds(before)
-  require every later in at + 1..plan.size { is_ready(trees, plan[later]) }
-  claim is_ready(trees, plan[at].before(trees)) and is_ready(trees, plan[at].after(trees))
+  require has_parts_planned(before, kind, plan, at) and trees.only_gains_folds(before, kind)
+  require every later in at + 1..plan.size { is_ready(trees, kind, plan[later]) }
+  claim is_ready(trees, kind, plan[at].before(trees))
+    and is_ready(trees, kind, plan[at].after(trees))
 }
 
 spec fn Folds.holds(self, trees: Trees, part: Reading) -> Bool {
@@ -112,12 +119,12 @@ spec fn Folds.holds(self, trees: Trees, part: Reading) -> Bool {
 }
 
 proof fn Folds.ready_fold_is_right(self, trees: Trees, subtree: Reading?) {
-  require @matches(trees) and is_ready(trees, subtree)
+  require @matches(trees) and is_ready(trees, M.kind, subtree)
   claim if subtree is some(part) { @holds(trees, part) }
 
   if subtree is some(part) {
     prove @is_right(trees, @values, part.id, part.start)
-    unfold trees.cached_span(part.id, part.start)
+    unfold trees.cached_span(part.id, M.kind, part.start)
   }
 }
 
@@ -125,16 +132,20 @@ proof fn Folds.ready_fold_is_right(self, trees: Trees, subtree: Reading?) {
 proof fn route_is_ready(
   before: Trees,
   trees: Trees,
+  kind: Kind,
   route: Route,
   start: Id,
   fork: Id,
   mirror: Side,
 ) {
-  require trees.only_gains_folds(before) and route.is_within(trees.size())
+  require trees.only_gains_folds(before, kind) and route.is_within(trees.size())
   require route.carries_on(before, start, fork, route.size)
-  require every stop in 0..route.size { is_ready(trees, subtree(before, route, stop, mirror)) }
+  require every stop in 0..route.size {
+    is_ready(trees, kind, subtree(before, route, stop, mirror))
+  }
+
   claim route.carries_on(trees, start, fork, route.size)
-  claim every stop in 0..route.size { is_ready(trees, subtree(trees, route, stop, mirror)) }
+  claim every stop in 0..route.size { is_ready(trees, kind, subtree(trees, route, stop, mirror)) }
 }
 
 proof fn stop_extends_path(

@@ -13,49 +13,73 @@ pub spec fn Trees.child_span(self, node: Int, side: Side, start: Side) -> [Int] 
   @layout.span(if side == head_side { spot.head } else { spot.tail }, start == head_side)
 }
 
-pub spec fn Trees.has_fold(self, node: Int, start: Side) -> Bool {
-  0 <= node < @flags.size and @flags[node].meaning().has_fold(start)
+pub spec fn Trees.folds_of(self, node: Int) -> u8 {
+  if 0 <= node < @flags.size { @flags[node].meaning().folds } else { 0 }
 }
 
-pub spec fn Trees.has_any_fold(self, node: Int) -> Bool { @has_fold(node, 0) or @has_fold(node, 1) }
+pub spec fn Trees.has_fold(self, node: Int, kind: Kind, start: Side) -> Bool {
+  0 <= node < @flags.size and @flags[node].meaning().has_fold(kind, start)
+}
 
-pub spec fn Trees.only_gains_folds(self, before: Trees) -> Bool {
+pub spec fn Trees.has_any_fold(self, node: Int) -> Bool { @folds_of(node) != 0 }
+
+// The only change is that more folds of this kind are cached.
+pub spec fn Trees.only_gains_folds(self, before: Trees, kind: Kind) -> Bool {
   has_same_links =
     @layout == before.layout and @head_sides == before.head_sides and @children == before.children
   has_same_links and every node in 0..@size() {
     (now, was) = (@flags[node].meaning(), before.flags[node].meaning())
     now.mirror == was.mirror
-      and now.has_fold_0 >= was.has_fold_0
-      and now.has_fold_1 >= was.has_fold_1
+      and now.has_fold(kind, 0) >= was.has_fold(kind, 0)
+      and now.has_fold(kind, 1) >= was.has_fold(kind, 1)
+      and now.has_fold(kind.other(), 0) == was.has_fold(kind.other(), 0)
+      and now.has_fold(kind.other(), 1) == was.has_fold(kind.other(), 1)
   }
 }
 
 // The nodes that a cached fold stands for, or none if it isn't cached.
-pub spec fn Trees.cached_span(self, node: Int, start: Side) -> [Int]? {
+pub spec fn Trees.cached_span(self, node: Int, kind: Kind, start: Side) -> [Int]? {
   opaque
 
-  claim (result is not none) == @has_fold(node, start)
+  claim (result is not none) == @has_fold(node, kind, start)
 
-  if @has_fold(node, start) { @span(node, start) } else { none }
+  if @has_fold(node, kind, start) { @span(node, start) } else { none }
 }
 
 // Each fold that's cached was cached before, and stands for the same nodes in the same order.
 pub spec fn Trees.keeps_folds_true(self, before: Trees) -> Bool {
+  @keeps_cache_true(before, :nodes) and @keeps_cache_true(before, :links)
+}
+
+pub spec fn Trees.keeps_cache_true(self, before: Trees, kind: Kind) -> Bool {
   every node in 0..@size() {
-    @keeps_fold_true(before, node, 0) and @keeps_fold_true(before, node, 1)
+    @keeps_fold_true(before, node, kind, 0) and @keeps_fold_true(before, node, kind, 1)
   }
 }
 
-pub spec fn Trees.keeps_fold_true(self, before: Trees, node: Int, start: Side) -> Bool {
-  span = @cached_span(node, start)
-  span is none or (node < before.size() and span == before.cached_span(node, start))
+pub spec fn Trees.keeps_fold_true(self, before: Trees, node: Int, kind: Kind, start: Side) -> Bool {
+  span = @cached_span(node, kind, start)
+  span is none or (node < before.size() and span == before.cached_span(node, kind, start))
+}
+
+proof fn Trees.gains_no_fold(self, before: Trees, node: Int) {
+  require @keeps_folds_true(before) and 0 <= node < @size() and not before.has_any_fold(node)
+  claim not @has_any_fold(node)
+
+  @flags[node].has_no_other_folds()
+  prove @cached_span(node, :nodes, 0) is none and @cached_span(node, :nodes, 1) is none
+  prove @cached_span(node, :links, 0) is none and @cached_span(node, :links, 1) is none
+}
+
+pub proof fn Trees.other_cache_stays_true(self, before: Trees, kind: Kind) {
+  require @only_gains_folds(before, kind)
+  claim @keeps_cache_true(before, kind.other())
 }
 
 // The node has no new fold, and if it has any, its subtree has the same ends.
 spec fn Trees.keeps_ends(self, before: Trees, node: Int) -> Bool {
   if not @has_any_fold(node) { return true }
-  (before.has_fold(node, 0) or not @has_fold(node, 0))
-    and (before.has_fold(node, 1) or not @has_fold(node, 1))
+  @folds_of(node) == before.folds_of(node)
     and @end_on(node, 0) == before.end_on(node, 0)
     and @end_on(node, 1) == before.end_on(node, 1)
 }
@@ -68,8 +92,20 @@ proof fn Trees.same_ends_keep_folds(self, before: Trees) {
 
   claim @keeps_folds_true(before)
 
+  @same_ends_keep_cache(before, :nodes)
+  @same_ends_keep_cache(before, :links)
+}
+
+proof fn Trees.same_ends_keep_cache(self, before: Trees, kind: Kind) {
+  spec (new, was) = (@shape(), before.shape())
+
+  require every node in 0..@size() { @keeps_ends(before, node) }
+  require new == was or new.has_paths_of(was) or was.has_paths_of(new)
+
+  claim @keeps_cache_true(before, kind)
+
   prove every node in 0..@size() {
-    @keeps_fold_true(before, node, 0) and @keeps_fold_true(before, node, 1)
+    @keeps_fold_true(before, node, kind, 0) and @keeps_fold_true(before, node, kind, 1)
   } by {
     if @has_any_fold(node) {
       (a, b) = (@end_on(node, 0), @end_on(node, 1))
