@@ -1,4 +1,5 @@
-// A forest of rooted trees whose shape can keep changing, with a value on each node.
+// A forest of rooted trees whose shape can keep changing, with a value on each node. A link may
+// have values too, one for each direction.
 //
 // It's built on Sleator and Tarjan's link-cut trees: each tree is divided into paths, and each path
 // is kept in a splay tree. Calls take amortized logarithmic time. A query usually just reads its
@@ -9,6 +10,7 @@ pub module
 
 import ./combiner { Combiner }
 import ./folds { Folds }
+import ./link_values { LinkValues, is_same_link }
 import ./measure { Measure }
 import ./node_values { NodeValues }
 import ./shape
@@ -32,10 +34,14 @@ pub type Forest<T: Owned + Copy> {
   trees: Trees,
   folds: Folds<NodeValues<T>>,
   sweep: Sweep<NodeValues<T>>,
+
+  // This is none until a link is given a value, so that other forests don't pay for it.
+  links: Box<LinkValues<T>>? = none,
 }
   claim @trees.size() == @folds.size() and @sweep.size() <= @trees.size()
   claim @trees.is_sound() and @folds.matches(@trees)
   claim @sweep.matches(@folds.values, @trees.shape())
+  claim if @links is some(links) { links.fits(@trees.shape()) }
 
   // Only `fold` calls `combine`.
   claim every pub method except [fold] { Combiner.join never called }
@@ -47,9 +53,25 @@ pub type Forest<T: Owned + Copy> {
   claim every pub method except [add, set_value] { @has_same_nodes(old self) }
 
   // Asking a question, or setting a value, changes no node's parent.
-  claim every pub method except [add, link, cut, cut_between, reroot] {
-    @shape() == (old self).shape()
-  }
+  claim every pub method except [
+    add,
+    link,
+    link_with_value,
+    link_with_values,
+    cut,
+    cut_between,
+    reroot,
+  ] { @shape() == (old self).shape() }
+
+  // A link keeps its values until they're replaced, or it's cut.
+  claim every pub method except [
+    link_with_value,
+    link_with_values,
+    set_link_value,
+    set_link_values,
+    cut,
+    cut_between,
+  ] { @has_same_link_values(old self) }
 
 // The plain parent pointers that a forest stands for, by its nodes' indexes.
 pub spec fn Forest.shape(self) -> Shape { @trees.shape() }
@@ -79,6 +101,36 @@ pub spec fn Forest.keeps(self, before: Forest<T>, node: Node<T>) -> Bool {
   }
 }
 
+// The value for going from one node to another, if they have a link with values.
+pub spec fn Forest.value_between(self, from: Int, to: Int) -> T? { (try @links).between(from, to) }
+
+pub spec fn Forest.has_same_link_values(self, before: Forest<T>) -> Bool {
+  @keeps_link_values_except(before, -1, -1)
+}
+
+pub spec fn Forest.keeps_link_values_except(self, before: Forest<T>, a: Int, b: Int) -> Bool {
+  every from: Id {
+    every to: Id {
+      is_same_link(from, to, a, b)
+        or identical(@value_between(from, to), before.value_between(from, to))
+    }
+  }
+}
+
+// These are now the values between two nodes, and no others have changed.
+pub spec fn Forest.has_changed_link(
+  self,
+  before: Forest<T>,
+  from: Int,
+  to: Int,
+  forth: T?,
+  back: T?,
+) -> Bool {
+  identical(@value_between(from, to), forth)
+    and identical(@value_between(to, from), back)
+    and @keeps_link_values_except(before, from, to)
+}
+
 // The two nodes of a link were already in the same tree.
 pub data WouldCycle {}
 
@@ -88,7 +140,7 @@ WouldCycle is Shown {
   }
 }
 
-// There's no link between the two nodes of a cut.
+// The two nodes aren't directly linked.
 pub data NotLinked {}
 
 NotLinked is Shown {
@@ -119,6 +171,7 @@ pub fn Forest.add(edit self, take value: T) -> Node<T> {
   proof @folds.still_matches(old @folds.values, @trees, id)
   proof @sweep.ignores_change(old @folds.values, @folds.values, (old self).shape(), id)
   proof @sweep.outlasts(@folds.values, (old self).shape(), @trees.shape())
+  proof if @links is some(links) { links.outlasts((old self).shape(), @trees.shape()) }
   Node { id }
 }
 
@@ -141,13 +194,16 @@ pub fn Forest.set_value(edit self, node: Node<T>, take value: T) {
 }
 
 // Makes `child` a child of `parent`. If it isn't the root of its tree, that tree is re-rooted at it
-// first. The joined tree has the root that `parent` had.
+// first. The joined tree has the root that `parent` had. The link is plain: it has no value.
 pub fn Forest.link(edit self, child: Node<T>, parent: Node<T>) fails WouldCycle {
   spec before = (old self).shape()
 
   claim fails == before.is_connected(child.index(), parent.index())
   claim if fails { @shape() == before }
   claim if succeeds { @shape() == before.linked(child.index(), parent.index()) }
+  claim if succeeds {
+    @has_changed_link(old self, child.index(), parent.index(), none, none)
+  }
 
   (child_id, parent_id) = (@id_of(child), @id_of(parent))
 
@@ -159,15 +215,96 @@ pub fn Forest.link(edit self, child: Node<T>, parent: Node<T>) fails WouldCycle 
   proof before.rerooting_keeps_connections(child_id, child_id, parent_id)
   @trees.hang(@make_root(child_id), parent_id)
   proof @sweep.outlasts(@folds.values, before.rerooted(child_id), @trees.shape())
+  proof if @links is some(links) { links.outlasts(before.rerooted(child_id), @trees.shape()) }
+}
+
+// Links two nodes as `link` does, with one value for both directions.
+pub fn Forest.link_with_value(edit self, child: Node<T>, parent: Node<T>, take value: T)
+    fails WouldCycle {
+  spec before = (old self).shape()
+
+  claim fails == before.is_connected(child.index(), parent.index())
+  claim if fails { @shape() == before and @has_same_link_values(old self) }
+  claim if succeeds {
+    @shape() == before.linked(child.index(), parent.index())
+      and @has_changed_link(
+        old self,
+        child.index(),
+        parent.index(),
+        some(old value),
+        some(old value),
+      )
+  }
+
+  @link_with_values(child, parent, value, value)
+}
+
+// Links two nodes as `link` does. `up` is the value for going from `child` to `parent`, and `down`
+// is for coming back. They stay with those directions, even if re-rooting swaps parent and child.
+pub fn Forest.link_with_values(edit self, child: Node<T>, parent: Node<T>, take up: T, take down: T)
+    fails WouldCycle {
+  spec before = (old self).shape()
+
+  claim fails == before.is_connected(child.index(), parent.index())
+  claim if fails { @shape() == before and @has_same_link_values(old self) }
+  claim if succeeds {
+    @shape() == before.linked(child.index(), parent.index())
+      and @has_changed_link(old self, child.index(), parent.index(), some(old up), some(old down))
+  }
+
+  @link(child, parent)
+  @store_link_values(child.id, parent.id, up, down)
+}
+
+// The value for going from one node to another that it's directly linked to, or none if their link
+// is plain. Either may be the child.
+pub fn Forest.link_value(edit self, from: Node<T>, to: Node<T>) -> T? fails NotLinked {
+  claim succeeds == @shape().is_linked(from.index(), to.index())
+  claim if succeeds { identical(result, @value_between(from.index(), to.index())) }
+
+  (from_id, to_id) = (@id_of(from), @id_of(to))
+  if @links is some(links) and links.get(from_id, to_id) is some(value) { return some(value) }
+  if not @is_linked(from, to) { fail NotLinked {} }
+  none
+}
+
+// Gives the link between two nodes one value for both directions, whether or not it had any.
+pub fn Forest.set_link_value(edit self, a: Node<T>, b: Node<T>, take value: T) fails NotLinked {
+  claim succeeds == @shape().is_linked(a.index(), b.index())
+  claim if fails { @has_same_link_values(old self) }
+  claim if succeeds {
+    @has_changed_link(old self, a.index(), b.index(), some(old value), some(old value))
+  }
+
+  @set_link_values(a, b, value, value)
+}
+
+// Gives the link between two nodes a value for going from the first to the second, and one for
+// coming back. Either may be the child.
+pub fn Forest.set_link_values(edit self, from: Node<T>, to: Node<T>, take forth: T, take back: T)
+    fails NotLinked {
+  claim succeeds == @shape().is_linked(from.index(), to.index())
+  claim if fails { @has_same_link_values(old self) }
+  claim if succeeds {
+    @has_changed_link(old self, from.index(), to.index(), some(old forth), some(old back))
+  }
+
+  if not @is_linked(from, to) { fail NotLinked {} }
+  @store_link_values(from.id, to.id, forth, back)
 }
 
 // Cuts a node from its parent, so that it becomes the root of its own subtree. Returns the parent
-// that it had, or none if it was a root already.
+// that it had, or none if it was a root already. The link's values are dropped.
 pub fn Forest.cut(edit self, node: Node<T>) -> Node<T>? {
   spec before = (old self).shape()
 
   claim result?.index() == before.parent(node.index())
   claim @shape() == before.cut(node.index())
+  claim if result is some(parent) {
+    @has_changed_link(old self, node.index(), parent.index(), none, none)
+  } else {
+    @has_same_link_values(old self)
+  }
 
   parent = try @parent(node)
   @detach(node.id, parent.id)
@@ -175,12 +312,16 @@ pub fn Forest.cut(edit self, node: Node<T>) -> Node<T>? {
 }
 
 // Cuts the link between two nodes, whichever of them is the child, since re-rooting can change
-// that.
+// that. The link's values are dropped.
 pub fn Forest.cut_between(edit self, a: Node<T>, b: Node<T>) fails NotLinked {
   spec before = (old self).shape()
 
   claim succeeds == before.is_linked(a.index(), b.index())
-  claim if fails { @shape() == before }
+  claim if fails { @shape() == before and @has_same_link_values(old self) }
+  claim if succeeds {
+    @has_changed_link(old self, a.index(), b.index(), none, none)
+  }
+
   claim if before.parent(a.index()) == b.index() { @shape() == before.cut(a.index()) }
   claim if before.parent(b.index()) == a.index() { @shape() == before.cut(b.index()) }
 
@@ -326,6 +467,7 @@ inline fn Forest.make_root(edit self, id: Id) -> Id {
     before.root_after_rerooting(id, apex)
     before.rerooting_keeps_paths(id)
     @sweep.outlasts(@folds.values, before, @trees.shape())
+    if @links is some(links) { links.outlasts(before, @trees.shape()) }
   }
 
   apex
@@ -366,9 +508,26 @@ fn Forest.expose(edit self, id: Id) -> Id {
 fn Forest.detach(edit self, child: Id, parent: Id) {
   proved require child < @size() and @shape().parent(child) == Int(parent)
   claim @shape() == (old self).shape().cut(child)
+  claim @has_changed_link(old self, child, parent, none, none)
 
   @trees.split_before(child)
   @sweep.note_cut(child, parent)
+  if edit @links is some(links) { links.remove(child, parent) }
+}
+
+fn Forest.is_linked(edit self, a: Node<T>, b: Node<T>) -> Bool {
+  claim @shape() == (old self).shape() and result == @shape().is_linked(a.index(), b.index())
+
+  @parent(a) == b or @parent(b) == a
+}
+
+fn Forest.store_link_values(edit self, from: Id, to: Id, take forth: T, take back: T) {
+  proved require @shape().is_linked(from, to)
+  claim @shape() == (old self).shape()
+  claim @has_changed_link(old self, from, to, some(old forth), some(old back))
+
+  if @links is none { @links = Box.of(LinkValues.new()) }
+  if edit @links is some(links) { links.set(from, to, forth, back) }
 }
 
 fn Forest.id_of(self, node: Node<T>) -> Id {

@@ -1,10 +1,17 @@
 // A forest of plain parent pointers, written from the spec. It uses nothing of the package.
 
-pub data Model { parents: List<Int?> = [], values: List<Text> = [] }
+pub data Model {
+  parents: List<Int?> = [],
+  values: List<Text> = [],
+
+  // For a node whose link to its parent has values, those for going up and for coming down.
+  links: List<(Text, Text)?> = [],
+}
 
 pub fn Model.add(edit self, take value: Text) {
   @parents.push(none)
   @values.push(value)
+  @links.push(none)
 }
 
 // The node, its parent, and so on up to its root.
@@ -25,7 +32,10 @@ pub fn Model.is_connected(self, a: Int, b: Int) -> Bool { @root(a) == @root(b) }
 pub fn Model.reroot(edit self, node: Int) {
   path = @ancestors(node)
   @parents[node] = none
-  for step in 1..path.size { @parents[path[step]] = path[step - 1] }
+  for step in reverse 1..path.size {
+    @parents[path[step]] = path[step - 1]
+    @links[path[step]] = @links[path[step - 1]].take().map(((up, down)) => (down, up))
+  }
 }
 
 // Returns false if the link would make a cycle.
@@ -37,18 +47,32 @@ pub fn Model.link(edit self, child: Int, parent: Int) -> Bool {
 }
 
 // Returns the parent that the node had.
-pub fn Model.cut(edit self, node: Int) -> Int? { @parents[node].take() }
+pub fn Model.cut(edit self, node: Int) -> Int? {
+  @links[node] = none
+  @parents[node].take()
+}
 
 // Returns false if neither node is the other's parent.
 pub fn Model.cut_between(edit self, a: Int, b: Int) -> Bool {
   for (child, parent) in [(a, b), (b, a)] {
     if @parents[child] == parent {
-      @parents[child] = none
+      _ = @cut(child)
       return true
     }
   }
 
   false
+}
+
+pub fn Model.is_linked(self, a: Int, b: Int) -> Bool { @parents[a] == b or @parents[b] == a }
+
+// These two are for nodes that are linked.
+pub fn Model.link_value(self, from: Int, to: Int) -> Text? {
+  if @parents[from] == to { (try @links[from]).0 } else { (try @links[to]).1 }
+}
+
+pub fn Model.set_link_values(edit self, from: Int, to: Int, forth: Text, back: Text) {
+  if @parents[from] == to { @links[from] = (forth, back) } else { @links[to] = (back, forth) }
 }
 
 pub fn Model.common_ancestor(self, a: Int, b: Int) -> Int? {

@@ -15,11 +15,21 @@ pub type Call =
   | common_ancestor(Int, Int)
   | fold(Int, Int)
   | change_value(Int)
+  | link_with(Int, Int, Values)
+  | link_value(Int, Int)
+  | set_link(Int, Int, Values)
+
+pub type Values = one | two
 
 // Joining is associative and keeps everything, so a fold shows just which values it used, in order.
 pub fn joined(first: Text, second: Text) -> Text { first + second }
 
-pub data Pair { forest: Forest<Text>, nodes: List<Node<Text>> = [], model: Model = Model {} }
+pub data Pair {
+  forest: Forest<Text>,
+  nodes: List<Node<Text>> = [],
+  model: Model = Model {},
+  values_given: Int = 0,
+}
 
 pub fn Pair.new(size: Size) -> Pair {
   var pair = Pair { forest: Forest.new(joined) }
@@ -63,18 +73,61 @@ pub fn Pair.check(edit self, call: Call) {
       @model.values[a] = "+{@model.values[a]}"
       @forest.set_value(@nodes[a], @model.values[a])
     }
+    :link_with(child, parent, count) => {
+      (up, down) = @new_values(count)
+      is_accepted = @model.link(child, parent)
+      if is_accepted { @model.set_link_values(child, parent, up, down) }
+      match count {
+        :one => @forest.link_with_value(@nodes[child], @nodes[parent], up)
+        :two => @forest.link_with_values(@nodes[child], @nodes[parent], up, down)
+      } catch WouldCycle {} {
+        expect not is_accepted
+        return
+      }
+
+      expect is_accepted
+    }
+    :link_value(a, b) => if @model.is_linked(a, b) {
+      expect @forest.link_value(@nodes[a], @nodes[b]) == @model.link_value(a, b)
+    } else {
+      expect @forest.link_value(@nodes[a], @nodes[b]) fails NotLinked {}
+    }
+    :set_link(a, b, count) => {
+      (forth, back) = @new_values(count)
+      match count {
+        :one => @forest.set_link_value(@nodes[a], @nodes[b], forth)
+        :two => @forest.set_link_values(@nodes[a], @nodes[b], forth, back)
+      } catch NotLinked {} {
+        expect not @model.is_linked(a, b)
+        return
+      }
+
+      expect @model.is_linked(a, b)
+      @model.set_link_values(a, b, forth, back)
+    }
   }
+}
+
+// Values for a link's two directions, which no link has had before.
+fn Pair.new_values(edit self, count: Values) -> (Text, Text) {
+  @values_given += 1
+  forth = "{@values_given}> "
+  (forth, if count is :one { forth } else { "{@values_given}< " })
 }
 
 fn Pair.node(self, index: Int?) -> Node<Text>? { @nodes[try index] }
 
-// Compares every node. It asks a copy, so that looking doesn't tidy the forest.
+// Compares every node and link. It asks a copy, so that looking doesn't tidy the forest.
 pub fn Pair.check_nodes(self) {
   var asked = copy @forest
   expect asked.size() == @nodes.size
   for index, node in @nodes {
     expect asked.parent(node) == @node(@model.parents[index])
     expect asked.value(node) == @model.values[index]
+    if @model.parents[index] is some(parent) {
+      expect asked.link_value(node, @nodes[parent]) == @model.link_value(index, parent)
+      expect asked.link_value(@nodes[parent], node) == @model.link_value(parent, index)
+    }
   }
 }
 
@@ -91,5 +144,16 @@ pub fn calls_on(a: Int, b: Int) -> List<Call> {
     :common_ancestor(a, b),
     :fold(a, b),
     :change_value(a),
+  ]
+}
+
+// One call of each kind that's about links' values.
+pub fn link_calls_on(a: Int, b: Int) -> List<Call> {
+  [
+    :link_with(a, b, :one),
+    :link_with(a, b, :two),
+    :link_value(a, b),
+    :set_link(a, b, :one),
+    :set_link(a, b, :two),
   ]
 }
