@@ -22,6 +22,21 @@ pub spec fn Combiner.joins(self, first: T, second: T, total: T) -> Bool {
   @call(first, second) returns _ and identical(@combine(first, second), total)
 }
 
+// Joins whichever of two values there are.
+pub inline fn Combiner.join_present(self, first: read T?, second: read T?) -> T? {
+  claim @joins_present(first, second, result)
+
+  a = first else return second
+  b = second else return first
+  some(@join(a, b))
+}
+
+pub spec fn Combiner.joins_present(self, first: T?, second: T?, total: T?) -> Bool {
+  a = first else return identical(total, second)
+  b = second else return identical(total, first)
+  total is some(joined) and @joins(a, b, joined)
+}
+
 // One placing of brackets among some nodes, with what each pair of them came to.
 pub spec type Grouping<T> = single(Int, T) | pair(Grouping<T>, Grouping<T>, T)
 

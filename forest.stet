@@ -10,7 +10,8 @@ pub module
 
 import ./combiner { Combiner }
 import ./folds { Folds }
-import ./link_values { LinkValues, is_same_link }
+import ./link_values { is_same_link }
+import ./links { Links }
 import ./measure { Measure }
 import ./node_values { NodeValues }
 import ./shape
@@ -36,15 +37,19 @@ pub type Forest<T: Owned + Copy> {
   sweep: Sweep<NodeValues<T>>,
 
   // This is none until a link is given a value, so that other forests don't pay for it.
-  links: Box<LinkValues<T>>? = none,
+  links: Box<Links<T>>? = none,
 }
   claim @trees.size() == @folds.size() and @sweep.size() <= @trees.size()
   claim @trees.is_sound() and @folds.matches(@trees)
   claim @sweep.matches(@folds.values, @trees.shape())
-  claim if @links is some(links) { links.fits(@trees.shape()) }
+  claim if @links is some(links) {
+    links.matches(@trees) and identical(links.values().combiner, @folds.values.combiner)
+  } else {
+    @trees.has_no_folds(:links)
+  }
 
-  // Only `fold` calls `combine`.
-  claim every pub method except [fold] { Combiner.join never called }
+  // Only folds call `combine`.
+  claim every pub method except [fold, fold_links] { Combiner.join never called }
 
   // Folds always use the function that the forest was made with.
   claim every pub method { identical(@combine(), (old self).combine()) }
@@ -102,7 +107,19 @@ pub spec fn Forest.keeps(self, before: Forest<T>, node: Node<T>) -> Bool {
 }
 
 // The value for going from one node to another, if they have a link with values.
-pub spec fn Forest.value_between(self, from: Int, to: Int) -> T? { (try @links).between(from, to) }
+pub spec fn Forest.value_between(self, from: Int, to: Int) -> T? {
+  (try @links).values().between(from, to)
+}
+
+// A link fold has a value just if a link on the path has one. It combines their current values, in
+// order, each for the direction that the path crosses it in.
+pub spec fn Forest.is_link_fold(self, from: Int, to: Int, answer: LinkFold<T>) -> Bool {
+  if not @shape().is_connected(from, to) { return answer is :not_connected }
+  path = @shape().path(from, to)
+  links = @links else return answer is :no_value
+  if links.values().is_plain(path) { return answer is :no_value }
+  answer is :value(total) and links.values().is_link_fold(path, some(total))
+}
 
 pub spec fn Forest.has_same_link_values(self, before: Forest<T>) -> Bool {
   @keeps_link_values_except(before, -1, -1)
@@ -130,6 +147,10 @@ pub spec fn Forest.has_changed_link(
     and identical(@value_between(to, from), back)
     and @keeps_link_values_except(before, from, to)
 }
+
+// What the links between two nodes come to. There's no value if they're all plain, or if the nodes
+// are the same one.
+pub type LinkFold<T> = not_connected | no_value | value(T)
 
 // The two nodes of a link were already in the same tree.
 pub data WouldCycle {}
@@ -171,7 +192,7 @@ pub fn Forest.add(edit self, take value: T) -> Node<T> {
   proof @folds.still_matches(old @folds.values, @trees, id)
   proof @sweep.ignores_change(old @folds.values, @folds.values, (old self).shape(), id)
   proof @sweep.outlasts(@folds.values, (old self).shape(), @trees.shape())
-  proof if @links is some(links) { links.outlasts((old self).shape(), @trees.shape()) }
+  if edit @links is some(links) { links.folds.values.add_node() }
   Node { id }
 }
 
@@ -215,7 +236,9 @@ pub fn Forest.link(edit self, child: Node<T>, parent: Node<T>) fails WouldCycle 
   proof before.rerooting_keeps_connections(child_id, child_id, parent_id)
   @trees.hang(@make_root(child_id), parent_id)
   proof @sweep.outlasts(@folds.values, before.rerooted(child_id), @trees.shape())
-  proof if @links is some(links) { links.outlasts(before.rerooted(child_id), @trees.shape()) }
+  proof if @links is some(links) {
+    links.values().outlasts(before.rerooted(child_id), @trees.shape())
+  }
 }
 
 // Links two nodes as `link` does, with one value for both directions.
@@ -263,7 +286,10 @@ pub fn Forest.link_value(edit self, from: Node<T>, to: Node<T>) -> T? fails NotL
   claim if succeeds { identical(result, @value_between(from.index(), to.index())) }
 
   (from_id, to_id) = (@id_of(from), @id_of(to))
-  if @links is some(links) and links.get(from_id, to_id) is some(value) { return some(value) }
+  if @links is some(links) and links.folds.values.get(from_id, to_id) is some(value) {
+    return some(value)
+  }
+
   if not @is_linked(from, to) { fail NotLinked {} }
   none
 }
@@ -406,6 +432,20 @@ fn Forest.search_and_fold(edit self, from: Id, to: Id) -> T? {
   @folds.fold(edit @trees, up, down)
 }
 
+// Combines the values of the links on the path between two nodes, in order. Each gives its value
+// for the direction that the path crosses it in. Plain links and the nodes' values play no part.
+pub fn Forest.fold_links(edit self, from: Node<T>, to: Node<T>) -> LinkFold<T> {
+  claim @is_link_fold(from.index(), to.index(), result)
+
+  (from_id, to_id) = (@id_of(from), @id_of(to))
+  var up = Trail.new(), down = Trail.new()
+  @find_trails(from_id, to_id, edit up, edit down, is_for_fold: true)
+  edit links = @links else return if up.meet(down) is none { :not_connected } else { :no_value }
+  whole = links.folds.fold(edit @trees, up, down) else return :not_connected
+  proof links.values().only_plain_paths_have_no_total(@shape().path(from_id, to_id), whole.total)
+  :value(whole.total else return :no_value)
+}
+
 // Finds two nodes' trails, and first lifts the nodes if they're too deep.
 inline fn Forest.find_trails(
   edit self,
@@ -467,7 +507,7 @@ inline fn Forest.make_root(edit self, id: Id) -> Id {
     before.root_after_rerooting(id, apex)
     before.rerooting_keeps_paths(id)
     @sweep.outlasts(@folds.values, before, @trees.shape())
-    if @links is some(links) { links.outlasts(before, @trees.shape()) }
+    if @links is some(links) { links.values().outlasts(before, @trees.shape()) }
   }
 
   apex
@@ -512,7 +552,9 @@ fn Forest.detach(edit self, child: Id, parent: Id) {
 
   @trees.split_before(child)
   @sweep.note_cut(child, parent)
-  if edit @links is some(links) { links.remove(child, parent) }
+  if edit @links is some(links) {
+    links.note_cut(edit @trees, child, parent, proof_only((old self).shape()))
+  }
 }
 
 fn Forest.is_linked(edit self, a: Node<T>, b: Node<T>) -> Bool {
@@ -526,8 +568,8 @@ fn Forest.store_link_values(edit self, from: Id, to: Id, take forth: T, take bac
   claim @shape() == (old self).shape()
   claim @has_changed_link(old self, from, to, some(old forth), some(old back))
 
-  if @links is none { @links = Box.of(LinkValues.new()) }
-  if edit @links is some(links) { links.set(from, to, forth, back) }
+  if @links is none { @links = Box.of(Links.new(@folds.values.combiner, @trees)) }
+  if edit @links is some(links) { links.set(edit @trees, from, to, forth, back) }
 }
 
 fn Forest.id_of(self, node: Node<T>) -> Id {

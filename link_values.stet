@@ -1,12 +1,19 @@
-// The links' values, one for each direction.
+// The links' values, one for each direction, and what it means to fold them.
 //
 // They're kept by the two nodes that a link joins, and not by which is the parent. So re-rooting
 // and splaying never have to touch them.
 
+part proofs/link_values
+
+import ./combiner { Combiner }
+import ./measure { Measure, Run }
 import ./shape { Shape }
 import ./splay { Id }
 
 pub type LinkValues<T: Owned + Copy> {
+  pub readonly combiner: Combiner<T>,
+  size: Size,
+
   // The key has the lower id first. The values are for going from that node, and for coming back.
   pairs: Map<(Id, Id), [T; 2]> = Map(),
 }
@@ -41,12 +48,66 @@ pub spec fn LinkValues.fits(self, shape: Shape) -> Bool {
   }
 }
 
-internal fn LinkValues.new() -> LinkValues<T> {
+// One way to fold the links of a path. It stays at a node, or crosses the link between two shorter
+// paths. Then it has what the first path and that link came to, and what all three did.
+pub spec type Crossing<T> = stay(Int) | cross(Crossing<T>, Crossing<T>, T?, T?)
+
+pub spec fn Crossing.nodes(self) -> [Int] {
+  claim result.size > 0
+
+  match self {
+    :stay(node) => [node]
+    :cross(head, tail, _, _) => head.nodes() + tail.nodes()
+  }
+}
+
+pub spec fn Crossing.total(self) -> T? {
+  match self {
+    :stay(_) => none
+    :cross(_, _, _, total) => total
+  }
+}
+
+pub spec fn LinkValues.is_right(self, crossing: Crossing<T>) -> Bool {
+  :cross(head, tail, half, total) = crossing else return true
+  link = @between(head.nodes()[head.nodes().size - 1], tail.nodes()[0])
+  @is_right(head)
+    and @is_right(tail)
+    and @combiner.joins_present(head.total(), link, half)
+    and @combiner.joins_present(half, tail.total(), total)
+}
+
+// `total` combines the values for going from each node of the path to the next, in order, with some
+// placing of brackets. It leaves plain links out.
+pub spec fn LinkValues.is_link_fold(self, path: [Int], total: T?) -> Bool {
+  opaque
+
+  any crossing: Crossing<T> { @shows_fold(crossing, path, total) }
+}
+
+pub spec fn LinkValues.shows_fold(self, crossing: Crossing<T>, path: [Int], total: T?) -> Bool {
+  @is_right(crossing) and crossing.nodes() == path and identical(crossing.total(), total)
+}
+
+pub spec fn LinkValues.is_plain(self, path: [Int]) -> Bool {
+  every step in 1..path.size { @between(path[step - 1], path[step]) is none }
+}
+
+internal fn LinkValues.new(take combiner: Combiner<T>, size: Size) -> LinkValues<T> {
   claim every from: Id {
     every to: Id { result.between(from, to) is none }
   }
 
-  LinkValues {}
+  LinkValues { combiner, size }
+}
+
+internal fn LinkValues.add_node(edit self) {
+  proved require @size < 1 << 32
+  claim @size == old @size + 1
+  claim @keeps_all_but(old self, -1, -1) and @differs_only_at(old self, old @size)
+
+  @size += 1
+  proof @keeps_other_folds(old self, old @size, -1)
 }
 
 internal inline fn LinkValues.get(self, from: Id, to: Id) -> read T? {
@@ -55,25 +116,73 @@ internal inline fn LinkValues.get(self, from: Id, to: Id) -> read T? {
   (try @pairs.get(key(from, to)))[Int(from > to)]
 }
 
+// After `set` or `remove`, the caller has to forget the folds that have the first node in them.
 internal fn LinkValues.set(edit self, from: Id, to: Id, take forth: T, take back: T) {
   proved require from != to
   claim identical(@between(from, to), some(old forth))
   claim identical(@between(to, from), some(old back))
-  claim @keeps_all_but(old self, from, to)
+  claim @keeps_all_but(old self, from, to) and @differs_only_at(old self, from)
 
   @pairs[key(from, to)] = if from < to { [forth, back] } else { [back, forth] }
+  proof @keeps_other_folds(old self, from, to)
 }
 
 internal fn LinkValues.remove(edit self, a: Id, b: Id) {
   claim @between(a, b) is none and @between(b, a) is none and @keeps_all_but(old self, a, b)
+  claim @differs_only_at(old self, a)
 
   @pairs.swap_remove(key(a, b))
+  proof @keeps_other_folds(old self, a, b)
 }
 
 fn key(a: Id, b: Id) -> (Id, Id) { (min(a, b), max(a, b)) }
 
-// New nodes, new links and re-rooting leave the values on links.
-pub proof fn LinkValues.outlasts(self, before: Shape, shape: Shape) {
-  require @fits(before) and shape.has_links_of(before)
-  claim @fits(shape)
+// The fold of a path's links, which is none if they're all plain. It has the path's ends too, to
+// find the link between this path and the next.
+pub data Stretch<T: Owned + Copy> { first: Id, last: Id, total: T? }
+
+pub LinkValues<T: Owned + Copy> is Measure {
+  Total = Stretch<T>
+  kind = :links
+
+  spec fn is_fold(self, path: [Int], whole: Stretch<T>) -> Bool {
+    path.first() == Int(whole.first)
+      and path.last() == Int(whole.last)
+      and @is_link_fold(path, whole.total)
+  }
+
+  inline fn node_count(self) -> Size { @size }
+
+  inline fn prefetch(self, _id: Id) {}
+
+  inline fn single(self, id: Id) -> Stretch<T> {
+    proof @one_node_has_no_total(id)
+    Stretch { first: id, last: id, total: none }
+  }
+
+  inline fn prepend(self, id: Id, rest: Stretch<T>, run: ProofOnly<Run>) -> Stretch<T> {
+    @join(@single(id), rest, proof_only(Run { nodes: [id] }), run)
+  }
+
+  inline fn append(self, rest: Stretch<T>, id: Id, run: ProofOnly<Run>) -> Stretch<T> {
+    @join(rest, @single(id), run, proof_only(Run { nodes: [id] }))
+  }
+
+  inline fn join(
+    self,
+    first: Stretch<T>,
+    second: Stretch<T>,
+    head: ProofOnly<Run>,
+    tail: ProofOnly<Run>,
+  ) -> Stretch<T> {
+    half = @combiner.join_present(first.total, @get(first.last, second.first))
+    whole = Stretch {
+      first: first.first,
+      last: second.last,
+      total: @combiner.join_present(half, second.total),
+    }
+
+    proof @folds_join(head.nodes, first, tail.nodes, second, half, whole)
+    whole
+  }
 }

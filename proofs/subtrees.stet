@@ -23,6 +23,12 @@ pub spec fn Trees.has_fold(self, node: Int, kind: Kind, start: Side) -> Bool {
 
 pub spec fn Trees.has_any_fold(self, node: Int) -> Bool { @folds_of(node) != 0 }
 
+pub spec fn Trees.has_no_folds(self, kind: Kind) -> Bool {
+  every node in 0..@size() {
+    @cached_span(node, kind, 0) is none and @cached_span(node, kind, 1) is none
+  }
+}
+
 // The only change is that more folds of this kind are cached.
 pub spec fn Trees.only_gains_folds(self, before: Trees, kind: Kind) -> Bool {
   has_same_links =

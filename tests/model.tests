@@ -80,11 +80,25 @@ pub fn Model.common_ancestor(self, a: Int, b: Int) -> Int? {
   @ancestors(a).first_where(node => above_b.has(node))
 }
 
-// Joins the values on the way up from one node to the common ancestor, and then down to the other.
-pub fn Model.fold(self, from: Int, to: Int) -> Text? {
+// The nodes on the way up from one node to the common ancestor, and then down to the other.
+pub fn Model.path(self, from: Int, to: Int) -> List<Int>? {
   turn = try @common_ancestor(from, to)
   up = @ancestors(from)
   down = @ancestors(to).reversed()
-  path = up[..try up.find(turn)] + down[try down.find(turn)..]
-  path.map(node => @values[node]).join("")
+  up[..try up.find(turn)] + down[try down.find(turn)..]
+}
+
+pub fn Model.fold(self, from: Int, to: Int) -> Text? {
+  (try @path(from, to)).map(node => @values[node]).join("")
+}
+
+// The values of the links that a path crosses, in order.
+pub fn Model.crossed_values(self, from: Int, to: Int) -> List<Text>? {
+  path = try @path(from, to)
+  var found = List<Text>()
+  for step in 1..path.size {
+    if @link_value(path[step - 1], path[step]) is some(value) { found.push(value) }
+  }
+
+  found
 }

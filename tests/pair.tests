@@ -1,6 +1,6 @@
 // Makes each call on both a forest and the model, and expects the same answer.
 
-import forest { Forest, Node, NotLinked, WouldCycle }
+import forest { Forest, LinkFold, Node, NotLinked, WouldCycle }
 import ./model { Model }
 
 // The numbers are nodes' indexes.
@@ -18,6 +18,7 @@ pub type Call =
   | link_with(Int, Int, Values)
   | link_value(Int, Int)
   | set_link(Int, Int, Values)
+  | fold_links(Int, Int)
 
 pub type Values = one | two
 
@@ -105,6 +106,14 @@ pub fn Pair.check(edit self, call: Call) {
       expect @model.is_linked(a, b)
       @model.set_link_values(a, b, forth, back)
     }
+    :fold_links(a, b) => {
+      expected: LinkFold<Text> = match @model.crossed_values(a, b) {
+        none => :not_connected
+        some(values) => if values.is_empty() { :no_value } else { :value(values.join("")) }
+      }
+
+      expect @forest.fold_links(@nodes[a], @nodes[b]) == expected
+    }
   }
 }
 
@@ -131,7 +140,7 @@ pub fn Pair.check_nodes(self) {
   }
 }
 
-// One call of each kind.
+// One call of each kind that works without values on links.
 pub fn calls_on(a: Int, b: Int) -> List<Call> {
   [
     :link(a, b),
@@ -144,10 +153,11 @@ pub fn calls_on(a: Int, b: Int) -> List<Call> {
     :common_ancestor(a, b),
     :fold(a, b),
     :change_value(a),
+    :fold_links(a, b),
   ]
 }
 
-// One call of each kind that's about links' values.
+// One call of each kind that gives or reads a link's values.
 pub fn link_calls_on(a: Int, b: Int) -> List<Call> {
   [
     :link_with(a, b, :one),

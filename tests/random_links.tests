@@ -1,5 +1,6 @@
 // Random runs on forests whose links have values. Those in random_runs.tests never give one.
 
+import forest { LinkFold }
 import random
 import ./pair { Call, Pair, calls_on, link_calls_on }
 
@@ -53,4 +54,49 @@ test "deep and bushy trees with values on links agree with parent pointers" (see
     for _ in 0..200 { check_random_call(edit pair, edit rng) }
     pair.check_nodes()
   }
+}
+
+// These trees are too deep for a walk, so queries have to splay them.
+test "very deep trees with values on links agree with parent pointers" (seed: u64) {
+  var rng = random.new(seed), pair = grown_tree(300, rng.between(1, 2), edit rng)
+  for _ in 0..20 {
+    check_random_call(edit pair, edit rng)
+    pair.check(:fold_links(rng.below(300), rng.below(300)))
+  }
+}
+
+// Both kinds of fold fill their caches here, and share the flags that say what's in them.
+test "cached link folds are forgotten when a link is set, cut or made" (seed: u64) {
+  var rng = random.new(seed), pair = grown_tree(12, 2, edit rng)
+  for _ in 0..40 {
+    node = rng.below(12)
+    if rng.chance(0.3) { pair.check(:cut(node)) }
+    if rng.chance(0.5) { pair.check(:reroot(rng.below(12))) }
+    pair.check(random_link(node, rng.below(12), edit rng))
+    for _ in 0..15 {
+      (a, b) = (rng.below(12), rng.below(12))
+      pair.check(match rng.below(8) {
+        0 => :set_link(a, b, :two)
+        1 => :change_value(a)
+        2 | 3 => :fold(a, b)
+        else => :fold_links(a, b)
+      })
+    }
+  }
+}
+
+// This doesn't consult the model, so it would catch a mistake that the two share.
+test "re-rooting changes no link fold" (seed: u64) {
+  var rng = random.new(seed), pair = grown_tree(10, 3, edit rng)
+  for _ in 0..20 { check_random_call(edit pair, edit rng) }
+  before = every_link_fold(pair)
+  for node in pair.nodes {
+    pair.forest.reroot(node)
+    expect every_link_fold(pair) == before
+  }
+}
+
+fn every_link_fold(pair: Pair) -> List<LinkFold<Text>> {
+  var asked = copy pair.forest
+  pair.nodes.flat_map(from => pair.nodes.map(to => asked.fold_links(from, to)))
 }

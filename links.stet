@@ -1,0 +1,62 @@
+// All that a forest keeps for its links' values, once it has any.
+
+import ./combiner { Combiner }
+import ./folds { Folds }
+import ./link_values { LinkValues }
+import ./measure { Measure }
+import ./shape { Shape }
+import ./splay { Id, Trees }
+
+pub type Links<T: Owned + Copy> { pub folds: Folds<LinkValues<T>> }
+
+pub spec fn Links.values(self) -> LinkValues<T> { @folds.values }
+
+pub spec fn Links.matches(self, trees: Trees) -> Bool {
+  @folds.size() == trees.size() and @folds.matches(trees) and @values().fits(trees.shape())
+}
+
+internal fn Links.new(take combiner: Combiner<T>, trees: Trees) -> Links<T> {
+  proved require trees.has_no_folds(:links)
+  claim result.matches(trees) and identical(result.values().combiner, old combiner)
+  claim every from: Id {
+    every to: Id { result.values().between(from, to) is none }
+  }
+
+  Links { folds: Folds.new(LinkValues.new(combiner, trees.size())) }
+}
+
+internal fn Links.set(edit self, edit trees: Trees, from: Id, to: Id, take forth: T, take back: T) {
+  proved require trees.is_sound() and @matches(trees) and trees.shape().is_linked(from, to)
+  claim trees.is_sound()
+    and trees.shape() == (old trees).shape()
+    and trees.keeps_folds_true(old trees)
+  claim @matches(trees) and @values().keeps_all_but((old self).values(), from, to)
+  claim identical(@values().between(from, to), some(old forth))
+  claim identical(@values().between(to, from), some(old back))
+
+  trees.forget_folds(from)
+  @folds.values.set(from, to, forth, back)
+  proof @folds.still_matches(old @folds.values, trees, from)
+}
+
+// Drops the values of a link that the trees have just lost.
+internal fn Links.note_cut(
+  edit self,
+  edit trees: Trees,
+  child: Id,
+  parent: Id,
+  before: ProofOnly<Shape>,
+) {
+  proved require before.parent(child) == Int(parent) and trees.shape() == before.cut(child)
+  proved require trees.is_sound() and @folds.size() == trees.size() and @folds.matches(trees)
+  proved require @values().fits(before)
+  claim trees.is_sound()
+    and trees.shape() == (old trees).shape()
+    and trees.keeps_folds_true(old trees)
+  claim @matches(trees) and @values().keeps_all_but((old self).values(), child, parent)
+  claim @values().between(child, parent) is none and @values().between(parent, child) is none
+
+  trees.forget_folds(child)
+  @folds.values.remove(child, parent)
+  proof @folds.still_matches(old @folds.values, trees, child)
+}

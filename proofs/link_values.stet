@@ -1,0 +1,130 @@
+// Facts about link folds.
+
+part of link_values
+
+// New nodes, new links and re-rooting leave the values on links.
+pub proof fn LinkValues.outlasts(self, before: Shape, shape: Shape) {
+  require @fits(before) and shape.has_links_of(before)
+  claim @fits(shape)
+}
+
+proof fn LinkValues.one_node_has_no_total(self, node: Int) {
+  claim @is_link_fold([node], none)
+
+  prove @shows_fold(:stay(node), [node], none)
+}
+
+proof fn LinkValues.folds_join(
+  self,
+  head: [Int],
+  first: Stretch<T>,
+  tail: [Int],
+  second: Stretch<T>,
+  half: T?,
+  whole: Stretch<T>,
+) {
+  require @is_fold(head, first) and @is_fold(tail, second)
+  require @combiner.joins_present(first.total, @between(first.last, second.first), half)
+  require @combiner.joins_present(half, second.total, whole.total)
+  require whole.first == first.first and whole.last == second.last
+  claim @is_fold(head + tail, whole)
+
+  prove every a: Crossing<T> {
+    every b: Crossing<T> {
+      if @shows_fold(a, head, first.total) and @shows_fold(b, tail, second.total) {
+        @is_link_fold(head + tail, whole.total)
+      }
+    }
+  } by {
+    prove @shows_fold(:cross(a, b, half, whole.total), head + tail, whole.total)
+  }
+}
+
+// A fold depends on no link that's off its path.
+proof fn LinkValues.keeps_other_folds(self, before: LinkValues<T>, a: Int, b: Int) {
+  require identical(@combiner, before.combiner) and @keeps_all_but(before, a, b)
+  claim @differs_only_at(before, a)
+
+  prove every run: Run {
+    every whole: Stretch<T> {
+      if before.is_fold(run.nodes, whole) and not run.nodes.has(a) { @is_fold(run.nodes, whole) }
+    }
+  } by {
+    @keeps_other_fold(before, a, b, run.nodes, whole.total)
+  }
+}
+
+proof fn LinkValues.keeps_other_fold(
+  self,
+  before: LinkValues<T>,
+  a: Int,
+  b: Int,
+  path: [Int],
+  total: T?,
+) {
+  require identical(@combiner, before.combiner) and @keeps_all_but(before, a, b)
+  require before.is_link_fold(path, total) and not path.has(a)
+  claim @is_link_fold(path, total)
+
+  prove every crossing: Crossing<T> {
+    if before.shows_fold(crossing, path, total) { @is_right(crossing) }
+  } by {
+    @keeps_other_crossing(before, a, b, crossing)
+  }
+}
+
+proof fn LinkValues.keeps_other_crossing(
+  self,
+  before: LinkValues<T>,
+  a: Int,
+  b: Int,
+  crossing: Crossing<T>,
+) {
+  require identical(@combiner, before.combiner) and @keeps_all_but(before, a, b)
+  require before.is_right(crossing) and not crossing.nodes().has(a)
+  claim @is_right(crossing)
+
+  if crossing is :cross(head, tail, _, _) {
+    @keeps_other_crossing(before, a, b, head)
+    @keeps_other_crossing(before, a, b, tail)
+  }
+}
+
+// A path has no total exactly when all of its links are plain.
+pub proof fn LinkValues.only_plain_paths_have_no_total(self, path: [Int], total: T?) {
+  require @is_link_fold(path, total)
+  claim (total is none) == @is_plain(path)
+
+  prove every crossing: Crossing<T> {
+    if @shows_fold(crossing, path, total) { (total is none) == @is_plain(path) }
+  } by {
+    @only_plain_crossings_have_no_total(crossing)
+  }
+}
+
+proof fn LinkValues.only_plain_crossings_have_no_total(self, crossing: Crossing<T>) {
+  require @is_right(crossing)
+  claim (crossing.total() is none) == @is_plain(crossing.nodes())
+
+  if crossing is :cross(head, tail, _, _) {
+    @only_plain_crossings_have_no_total(head)
+    @only_plain_crossings_have_no_total(tail)
+    @plain_paths_join(head.nodes(), tail.nodes())
+  }
+}
+
+proof fn LinkValues.plain_paths_join(self, head: [Int], tail: [Int]) {
+  require head.size > 0 and tail.size > 0
+  claim @is_plain(head + tail)
+    == (@is_plain(head) and @is_plain(tail) and @between(head[head.size - 1], tail[0]) is none)
+
+  path = head + tail
+  prove path[head.size - 1] == head[head.size - 1] and path[head.size] == tail[0]
+  prove every step in 1..head.size {
+    path[step - 1] == head[step - 1] and path[step] == head[step]
+  }
+
+  prove every step in 1..tail.size {
+    path[head.size + step - 1] == tail[step - 1] and path[head.size + step] == tail[step]
+  }
+}
