@@ -10,7 +10,7 @@ pub module
 
 import ./combiner { Combiner }
 import ./folds { Folds }
-import ./link_values { is_same_link }
+import ./link_values { Stretch, is_same_link }
 import ./links { Links }
 import ./measure { Measure }
 import ./node_values { NodeValues }
@@ -192,7 +192,7 @@ pub fn Forest.add(edit self, take value: T) -> Node<T> {
   proof @folds.still_matches(old @folds.values, @trees, id)
   proof @sweep.ignores_change(old @folds.values, @folds.values, (old self).shape(), id)
   proof @sweep.outlasts(@folds.values, (old self).shape(), @trees.shape())
-  if edit @links is some(links) { links.folds.values.add_node() }
+  if edit @links is some(links) { links.add_node(@trees, proof_only((old self).shape())) }
   Node { id }
 }
 
@@ -236,9 +236,7 @@ pub fn Forest.link(edit self, child: Node<T>, parent: Node<T>) fails WouldCycle 
   proof before.rerooting_keeps_connections(child_id, child_id, parent_id)
   @trees.hang(@make_root(child_id), parent_id)
   proof @sweep.outlasts(@folds.values, before.rerooted(child_id), @trees.shape())
-  proof if @links is some(links) {
-    links.values().outlasts(before.rerooted(child_id), @trees.shape())
-  }
+  proof if @links is some(links) { links.outlasts(before.rerooted(child_id), @trees.shape()) }
 }
 
 // Links two nodes as `link` does, with one value for both directions.
@@ -316,6 +314,7 @@ pub fn Forest.set_link_values(edit self, from: Node<T>, to: Node<T>, take forth:
   }
 
   if not @is_linked(from, to) { fail NotLinked {} }
+  if edit @links is some(links) { links.sweep.note_new_value() }
   @store_link_values(from.id, to.id, forth, back)
 }
 
@@ -438,12 +437,36 @@ pub fn Forest.fold_links(edit self, from: Node<T>, to: Node<T>) -> LinkFold<T> {
   claim @is_link_fold(from.index(), to.index(), result)
 
   (from_id, to_id) = (@id_of(from), @id_of(to))
-  var up = Trail.new(), down = Trail.new()
-  @find_trails(from_id, to_id, edit up, edit down, is_for_fold: true)
-  edit links = @links else return if up.meet(down) is none { :not_connected } else { :no_value }
-  whole = links.folds.fold(edit @trees, up, down) else return :not_connected
-  proof links.values().only_plain_paths_have_no_total(@shape().path(from_id, to_id), whole.total)
+  edit links = @links else return if @is_connected(from, to) { :no_value } else { :not_connected }
+  whole = links.sweep.step(links.folds.values, from_id, to_id, proof_only(@trees.shape()))
+    else @search_and_fold_links(from_id, to_id)
+    else return :not_connected
+  proof if @links is some(now) {
+    now.values().only_plain_paths_have_no_total(@shape().path(from_id, to_id), whole.total)
+  }
+
   :value(whole.total else return :no_value)
+}
+
+fn Forest.search_and_fold_links(edit self, from: Id, to: Id) -> Stretch<T>? {
+  proved require from < @size() and to < @size()
+  proved require @links is some(links) and not links.sweep.knows(from, to)
+  claim @shape() == (old self).shape() and @has_same_link_values(old self)
+  claim if result is some(whole) {
+    @links is some(links) and links.values().is_answer(@shape(), from, to, whole)
+  } else {
+    not @shape().is_connected(from, to)
+  }
+
+  edit searched = @links else never
+  if searched.sweep.search(edit @trees, searched.folds.values, from, to) is some(whole) {
+    return whole
+  }
+
+  var up = Trail.new(), down = Trail.new()
+  @find_trails(from, to, edit up, edit down, is_for_fold: false)
+  edit links = @links else never
+  links.folds.fold(edit @trees, up, down)
 }
 
 // Finds two nodes' trails, and first lifts the nodes if they're too deep.
@@ -507,7 +530,7 @@ inline fn Forest.make_root(edit self, id: Id) -> Id {
     before.root_after_rerooting(id, apex)
     before.rerooting_keeps_paths(id)
     @sweep.outlasts(@folds.values, before, @trees.shape())
-    if @links is some(links) { links.values().outlasts(before, @trees.shape()) }
+    if @links is some(links) { links.outlasts(before, @trees.shape()) }
   }
 
   apex
@@ -565,6 +588,10 @@ fn Forest.is_linked(edit self, a: Node<T>, b: Node<T>) -> Bool {
 
 fn Forest.store_link_values(edit self, from: Id, to: Id, take forth: T, take back: T) {
   proved require @shape().is_linked(from, to)
+  proved require if @links is some(links) {
+    not (links.sweep.has_reached(from) and links.sweep.has_reached(to))
+  }
+
   claim @shape() == (old self).shape()
   claim @has_changed_link(old self, from, to, some(old forth), some(old back))
 

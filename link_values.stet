@@ -116,15 +116,17 @@ internal inline fn LinkValues.get(self, from: Id, to: Id) -> read T? {
   (try @pairs.get(key(from, to)))[Int(from > to)]
 }
 
-// After `set` or `remove`, the caller has to forget the folds that have the first node in them.
+// After `set` or `remove`, the caller has to forget the folds that cross the link.
 internal fn LinkValues.set(edit self, from: Id, to: Id, take forth: T, take back: T) {
   proved require from != to
   claim identical(@between(from, to), some(old forth))
   claim identical(@between(to, from), some(old back))
-  claim @keeps_all_but(old self, from, to) and @differs_only_at(old self, from)
+  claim @keeps_all_but(old self, from, to)
+  claim @differs_only_at(old self, from) and @differs_only_at(old self, to)
 
   @pairs[key(from, to)] = if from < to { [forth, back] } else { [back, forth] }
   proof @keeps_other_folds(old self, from, to)
+  proof @keeps_other_folds(old self, to, from)
 }
 
 internal fn LinkValues.remove(edit self, a: Id, b: Id) {

@@ -6,13 +6,27 @@ import ./link_values { LinkValues }
 import ./measure { Measure }
 import ./shape { Shape }
 import ./splay { Id, Trees }
+import ./sweep { Sweep }
 
-pub type Links<T: Owned + Copy> { pub folds: Folds<LinkValues<T>> }
+pub type Links<T: Owned + Copy> { pub folds: Folds<LinkValues<T>>, pub sweep: Sweep<LinkValues<T>> }
 
 pub spec fn Links.values(self) -> LinkValues<T> { @folds.values }
 
 pub spec fn Links.matches(self, trees: Trees) -> Bool {
-  @folds.size() == trees.size() and @folds.matches(trees) and @values().fits(trees.shape())
+  @folds.size() == trees.size() and @folds.matches(trees) and @fits(trees.shape())
+}
+
+pub spec fn Links.fits(self, shape: Shape) -> Bool {
+  @values().fits(shape) and @sweep.size() <= shape.size() and @sweep.matches(@values(), shape)
+}
+
+// New nodes, new links and re-rooting leave the values on links, and a sweep right.
+pub proof fn Links.outlasts(self, before: Shape, shape: Shape) {
+  require @fits(before) and before.size() <= shape.size() and shape.has_links_of(before)
+  claim @fits(shape)
+
+  @values().outlasts(before, shape)
+  @sweep.outlasts(@values(), before, shape)
 }
 
 internal fn Links.new(take combiner: Combiner<T>, trees: Trees) -> Links<T> {
@@ -22,11 +36,29 @@ internal fn Links.new(take combiner: Combiner<T>, trees: Trees) -> Links<T> {
     every to: Id { result.values().between(from, to) is none }
   }
 
-  Links { folds: Folds.new(LinkValues.new(combiner, trees.size())) }
+  Links { folds: Folds.new(LinkValues.new(combiner, trees.size())), sweep: Sweep.new() }
 }
 
+// Counts a node that the trees have just gained.
+internal fn Links.add_node(edit self, trees: Trees, before: ProofOnly<Shape>) {
+  proved require trees.shape() == before.with_new_node() and @folds.size() == before.size()
+  proved require trees.is_sound() and not trees.has_any_fold(before.size())
+  proved require @folds.matches(trees) and @fits(before)
+  claim @matches(trees) and @values().keeps_all_but((old self).values(), -1, -1)
+
+  @folds.values.add_node()
+  proof {
+    @folds.still_matches(old @folds.values, trees, before.size())
+    @sweep.ignores_change(old @folds.values, @values(), before, before.size())
+    @outlasts(before, trees.shape())
+  }
+}
+
+// If the sweep may have crossed the link, the caller has to end it first. It can't have crossed a
+// new one.
 internal fn Links.set(edit self, edit trees: Trees, from: Id, to: Id, take forth: T, take back: T) {
   proved require trees.is_sound() and @matches(trees) and trees.shape().is_linked(from, to)
+  proved require not (@sweep.has_reached(from) and @sweep.has_reached(to))
   claim trees.is_sound()
     and trees.shape() == (old trees).shape()
     and trees.keeps_folds_true(old trees)
@@ -37,6 +69,8 @@ internal fn Links.set(edit self, edit trees: Trees, from: Id, to: Id, take forth
   trees.forget_folds(from)
   @folds.values.set(from, to, forth, back)
   proof @folds.still_matches(old @folds.values, trees, from)
+  spec unreached = if @sweep.has_reached(from) { to } else { from }
+  proof @sweep.ignores_change(old @folds.values, @values(), trees.shape(), unreached)
 }
 
 // Drops the values of a link that the trees have just lost.
@@ -49,7 +83,7 @@ internal fn Links.note_cut(
 ) {
   proved require before.parent(child) == Int(parent) and trees.shape() == before.cut(child)
   proved require trees.is_sound() and @folds.size() == trees.size() and @folds.matches(trees)
-  proved require @values().fits(before)
+  proved require @fits(before)
   claim trees.is_sound()
     and trees.shape() == (old trees).shape()
     and trees.keeps_folds_true(old trees)
@@ -58,5 +92,6 @@ internal fn Links.note_cut(
 
   trees.forget_folds(child)
   @folds.values.remove(child, parent)
+  @sweep.note_cut(child, parent)
   proof @folds.still_matches(old @folds.values, trees, child)
 }

@@ -85,6 +85,33 @@ test "cached link folds are forgotten when a link is set, cut or made" (seed: u6
   }
 }
 
+// Link folds between one node and many others, in order or not, and in one direction or the other.
+fn check_sweep(edit pair: Pair, anchor: Int, edit rng: random.Rng) {
+  var others = List.filled_by(pair.nodes.size, index => index)
+  if rng.chance(0.5) { rng.shuffle(edit others) }
+  (is_outward, has_folds_too) = (rng.chance(0.7), rng.chance(0.3))
+  for other in others {
+    (from, to) = if is_outward { (anchor, other) } else { (other, anchor) }
+    pair.check(:fold_links(from, to))
+    if has_folds_too { pair.check(:fold(from, to)) }
+    if rng.chance(0.05) { check_random_call(edit pair, edit rng) }
+    if rng.chance(0.02) {
+      pair.add()
+      pair.check(random_link(pair.nodes.size - 1, other, edit rng))
+    }
+  }
+}
+
+test "runs of link folds with one end in common agree with parent pointers" (seed: u64) {
+  var rng = random.new(seed), pair = grown_tree(25, rng.between(1, 10), edit rng), anchor = 0
+  for _ in 0..10 {
+    check_sweep(edit pair, anchor, edit rng)
+    for _ in 0..rng.below(6) { check_random_call(edit pair, edit rng) }
+    if rng.chance(0.3) { anchor = rng.below(pair.nodes.size) }
+    if rng.chance(0.3) { anchor = pair.model.root(anchor) }
+  }
+}
+
 // This doesn't consult the model, so it would catch a mistake that the two share.
 test "re-rooting changes no link fold" (seed: u64) {
   var rng = random.new(seed), pair = grown_tree(10, 3, edit rng)
