@@ -4,16 +4,16 @@ import forest { Forest, Node }
 import random
 import /proved  // This has the package's guards proved for this program's values.
 
-const rig_count = 200
-const limbs_per_rig = 5
-const limb_size = 20
-const frame_count = 1000
-const moves_per_frame = 36
+pub const rig_count = 200
+pub const limbs_per_rig = 5
+pub const limb_size = 20
+pub const frame_count = 1000
+pub const moves_per_frame = 36
 
 // Three rows, each with a rotation's three columns and then a translation.
-data Transform { rows: [[F64; 4]; 3] }
+pub data Transform { rows: [[F64; 4]; 3] }
 
-fn compose(outer: Transform, inner: Transform) -> Transform {
+pub fn compose(outer: Transform, inner: Transform) -> Transform {
   var rows = [[0.0; 4]; 3]
   for row in 0..3 {
     [x, y, z, shift] = outer.rows[row]
@@ -29,7 +29,7 @@ fn compose(outer: Transform, inner: Transform) -> Transform {
 }
 
 // Quarter turns and whole steps keep every product exact, so that two builds print the same.
-fn random_pose(edit rng: random.Rng) -> Transform {
+pub fn random_pose(edit rng: random.Rng) -> Transform {
   step = F64(rng.below(8))
   Transform {
     rows: match rng.below(3) {
