@@ -9,6 +9,7 @@
 pub module
 
 import ./combiner { Combiner }
+import ./flags { Kind }
 import ./folds { Folds }
 import ./link_values { Stretch, is_same_link }
 import ./links { Links }
@@ -288,7 +289,7 @@ pub fn Forest.link_value(edit self, from: Node<T>, to: Node<T>) -> T? fails NotL
     return some(value)
   }
 
-  if not @is_linked(from, to) { fail NotLinked {} }
+  if @parent(from) != to and @parent(to) != from { fail NotLinked {} }
   none
 }
 
@@ -313,9 +314,14 @@ pub fn Forest.set_link_values(edit self, from: Node<T>, to: Node<T>, take forth:
     @has_changed_link(old self, from.index(), to.index(), some(old forth), some(old back))
   }
 
-  if not @is_linked(from, to) { fail NotLinked {} }
+  is_upward = @parent(from) == to
+  if not is_upward and @parent(to) != from { fail NotLinked {} }
   if edit @links is some(links) { links.sweep.note_new_value() }
-  @store_link_values(from.id, to.id, forth, back)
+  if is_upward {
+    @store_link_values(from.id, to.id, forth, back)
+  } else {
+    @store_link_values(to.id, from.id, back, forth)
+  }
 }
 
 // Cuts a node from its parent, so that it becomes the root of its own subtree. Returns the parent
@@ -404,7 +410,7 @@ pub fn Forest.common_ancestor(edit self, a: Node<T>, b: Node<T>) -> Node<T>? {
   claim result?.index() == @shape().common_ancestor(a.index(), b.index())
 
   var first = Trail.new(), second = Trail.new()
-  @find_trails(@id_of(a), @id_of(b), edit first, edit second, is_for_fold: false)
+  @find_trails(@id_of(a), @id_of(b), edit first, edit second, kind: none)
   Node { id: try first.common_ancestor(second, @trees) }
 }
 
@@ -427,7 +433,7 @@ fn Forest.search_and_fold(edit self, from: Id, to: Id) -> T? {
 
   if @sweep.search(edit @trees, @folds.values, from, to) is some(total) { return total }
   var up = Trail.new(), down = Trail.new()
-  @find_trails(from, to, edit up, edit down, is_for_fold: true)
+  @find_trails(from, to, edit up, edit down, kind: :nodes)
   @folds.fold(edit @trees, up, down)
 }
 
@@ -464,19 +470,20 @@ fn Forest.search_and_fold_links(edit self, from: Id, to: Id) -> Stretch<T>? {
   }
 
   var up = Trail.new(), down = Trail.new()
-  @find_trails(from, to, edit up, edit down, is_for_fold: false)
+  @find_trails(from, to, edit up, edit down, kind: :links)
   edit links = @links else never
   links.folds.fold(edit @trees, up, down)
 }
 
-// Finds two nodes' trails, and first lifts the nodes if they're too deep.
+// Finds two nodes' trails, and first lifts the nodes if they're too deep. If the trails are for a
+// fold of some kind, it starts to load what that will need.
 inline fn Forest.find_trails(
   edit self,
   a: Id,
   b: Id,
   edit first: Trail,
   edit second: Trail,
-  is_for_fold: Bool,
+  kind: Kind?,
 ) {
   proved require a < @size() and b < @size()
   proved require first.is_within(@size()) and second.is_within(@size())
@@ -486,9 +493,10 @@ inline fn Forest.find_trails(
   claim second.ids[0] == b and second.climbs(@trees.layout)
 
   loop {
-    fits = climb_both(@trees, a, b, edit first, edit second, id => if is_for_fold {
-      @prefetch_links(id)
-      @folds.values.prefetch(id)
+    fits = climb_both(@trees, a, b, edit first, edit second, id => {
+      if kind is not none { @prefetch_links(id) }
+      if kind == :nodes { @folds.values.prefetch(id) }
+      if kind == :links and @links is some(links) { links.folds.values.prefetch(id) }
     })
 
     steps = if fits { max(first.last, second.last) } else { max_walk + 1 }
@@ -580,23 +588,17 @@ fn Forest.detach(edit self, child: Id, parent: Id) {
   }
 }
 
-fn Forest.is_linked(edit self, a: Node<T>, b: Node<T>) -> Bool {
-  claim @shape() == (old self).shape() and result == @shape().is_linked(a.index(), b.index())
-
-  @parent(a) == b or @parent(b) == a
-}
-
-fn Forest.store_link_values(edit self, from: Id, to: Id, take forth: T, take back: T) {
-  proved require @shape().is_linked(from, to)
+fn Forest.store_link_values(edit self, child: Id, parent: Id, take up: T, take down: T) {
+  proved require @shape().is_linked(child, parent)
   proved require if @links is some(links) {
-    not (links.sweep.has_reached(from) and links.sweep.has_reached(to))
+    not (links.sweep.has_reached(child) and links.sweep.has_reached(parent))
   }
 
   claim @shape() == (old self).shape()
-  claim @has_changed_link(old self, from, to, some(old forth), some(old back))
+  claim @has_changed_link(old self, child, parent, some(old up), some(old down))
 
   if @links is none { @links = Box.of(Links.new(@folds.values.combiner, @trees)) }
-  if edit @links is some(links) { links.set(edit @trees, from, to, forth, back) }
+  if edit @links is some(links) { links.set(edit @trees, child, parent, up, down) }
 }
 
 fn Forest.id_of(self, node: Node<T>) -> Id {

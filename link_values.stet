@@ -10,20 +10,33 @@ import ./measure { Measure, Run }
 import ./shape { Shape }
 import ./splay { Id }
 
+// A tree has fewer links than nodes, so each node has room to hold one link's values. A new link
+// goes to its child if that's free, as it is unless the tree has been re-rooted, or else to its
+// parent. Only those that fit neither go in a hash table, since a lookup there takes as long as all
+// the rest of a fold in a run.
 pub type LinkValues<T: Owned + Copy> {
   pub readonly combiner: Combiner<T>,
-  size: Size,
 
-  // The key has the lower id first. The values are for going from that node, and for coming back.
-  pairs: Map<(Id, Id), [T; 2]> = Map(),
+  // The node at the other end of the link that each node holds, or else that node itself.
+  partners: List<Id> = [],
+
+  // The values for going from each node to its partner, and for coming back.
+  held: List<[T; 2]?> = [],
+
+  // The key has the lower id first, and the values are for going from that node and coming back.
+  spilled: Map<(Id, Id), [T; 2]> = Map(),
 }
+  claim @held.size == @partners.size
 
 // The value for going from one node to another, if they have a link with values.
 pub spec fn LinkValues.between(self, from: Int, to: Int) -> T? {
   opaque
 
+  if from == to or not (0 <= from < @partners.size and 0 <= to < @partners.size) { return none }
   (a, b) = (try Id.of(from), try Id.of(to))
-  (try @pairs.get((min(a, b), max(a, b))))[Int(a > b)]
+  if @partners[a] == b { return (try @held[a])[0] }
+  if @partners[b] == a { return (try @held[b])[1] }
+  (try @spilled.get((min(a, b), max(a, b))))[Int(a > b)]
 }
 
 // Every other link has the values that it had before.
@@ -94,46 +107,72 @@ pub spec fn LinkValues.is_plain(self, path: [Int]) -> Bool {
 }
 
 internal fn LinkValues.new(take combiner: Combiner<T>, size: Size) -> LinkValues<T> {
+  proved require size <= 1 << 32
+  claim result.node_count() == size and identical(result.combiner, old combiner)
   claim every from: Id {
     every to: Id { result.between(from, to) is none }
   }
 
-  LinkValues { combiner, size }
+  LinkValues {
+    combiner,
+    partners: List.filled_by(size, id => Id(id)),
+    held: List.filled(size, none),
+  }
 }
 
 internal fn LinkValues.add_node(edit self) {
-  proved require @size < 1 << 32
-  claim @size == old @size + 1
-  claim @keeps_all_but(old self, -1, -1) and @differs_only_at(old self, old @size)
+  spec size = (old self).node_count()
 
-  @size += 1
-  proof @keeps_other_folds(old self, old @size, -1)
+  proved require @node_count() < 1 << 32
+  claim @node_count() == size + 1
+  claim @keeps_all_but(old self, -1, -1) and @differs_only_at(old self, size)
+
+  @partners.push(Id(@partners.size))
+  @held.push(none)
+  proof @keeps_other_folds(old self, size, -1)
 }
 
 internal inline fn LinkValues.get(self, from: Id, to: Id) -> read T? {
+  proved require from < @node_count() and to < @node_count()
   claim identical(result, @between(from, to))
 
-  (try @pairs.get(key(from, to)))[Int(from > to)]
+  if from == to { return none }
+  if @partners[from] == to { return (try @held[from])[0] }
+  if @partners[to] == from { return (try @held[to])[1] }
+  (try @spilled.get(key(from, to)))[Int(from > to)]
 }
 
 // After `set` or `remove`, the caller has to forget the folds that cross the link.
-internal fn LinkValues.set(edit self, from: Id, to: Id, take forth: T, take back: T) {
-  proved require from != to
-  claim identical(@between(from, to), some(old forth))
-  claim identical(@between(to, from), some(old back))
-  claim @keeps_all_but(old self, from, to)
-  claim @differs_only_at(old self, from) and @differs_only_at(old self, to)
+internal fn LinkValues.set(edit self, child: Id, parent: Id, take up: T, take down: T) {
+  proved require child != parent and child < @node_count() and parent < @node_count()
+  claim @node_count() == (old self).node_count()
+  claim identical(@between(child, parent), some(old up))
+  claim identical(@between(parent, child), some(old down))
+  claim @keeps_all_but(old self, child, parent)
+  claim @differs_only_at(old self, child) and @differs_only_at(old self, parent)
 
-  @pairs[key(from, to)] = if from < to { [forth, back] } else { [back, forth] }
-  proof @keeps_other_folds(old self, from, to)
-  proof @keeps_other_folds(old self, to, from)
+  @remove(child, parent)
+  if @partners[child] == child {
+    (@partners[child], @held[child]) = (parent, [up, down])
+  } else if @partners[parent] == parent {
+    (@partners[parent], @held[parent]) = (child, [down, up])
+  } else {
+    @spilled[key(child, parent)] = if child < parent { [up, down] } else { [down, up] }
+  }
+
+  proof @keeps_other_folds(old self, child, parent)
+  proof @keeps_other_folds(old self, parent, child)
 }
 
 internal fn LinkValues.remove(edit self, a: Id, b: Id) {
+  proved require a < @node_count() and b < @node_count()
+  claim @node_count() == (old self).node_count()
   claim @between(a, b) is none and @between(b, a) is none and @keeps_all_but(old self, a, b)
   claim @differs_only_at(old self, a)
 
-  @pairs.swap_remove(key(a, b))
+  if @partners[a] == b { (@partners[a], @held[a]) = (a, none) }
+  if @partners[b] == a { (@partners[b], @held[b]) = (b, none) }
+  @spilled.swap_remove(key(a, b))
   proof @keeps_other_folds(old self, a, b)
 }
 
@@ -153,9 +192,9 @@ pub LinkValues<T: Owned + Copy> is Measure {
       and @is_link_fold(path, whole.total)
   }
 
-  inline fn node_count(self) -> Size { @size }
+  inline fn node_count(self) -> Size { @partners.size }
 
-  inline fn prefetch(self, _id: Id) {}
+  inline fn prefetch(self, id: Id) { @partners.prefetch(id) }
 
   inline fn single(self, id: Id) -> Stretch<T> {
     proof @one_node_has_no_total(id)

@@ -56,20 +56,27 @@ internal fn Links.add_node(edit self, trees: Trees, before: ProofOnly<Shape>) {
 
 // If the sweep may have crossed the link, the caller has to end it first. It can't have crossed a
 // new one.
-internal fn Links.set(edit self, edit trees: Trees, from: Id, to: Id, take forth: T, take back: T) {
-  proved require trees.is_sound() and @matches(trees) and trees.shape().is_linked(from, to)
-  proved require not (@sweep.has_reached(from) and @sweep.has_reached(to))
+internal fn Links.set(
+  edit self,
+  edit trees: Trees,
+  child: Id,
+  parent: Id,
+  take up: T,
+  take down: T,
+) {
+  proved require trees.is_sound() and @matches(trees) and trees.shape().is_linked(child, parent)
+  proved require not (@sweep.has_reached(child) and @sweep.has_reached(parent))
   claim trees.is_sound()
     and trees.shape() == (old trees).shape()
     and trees.keeps_folds_true(old trees)
-  claim @matches(trees) and @values().keeps_all_but((old self).values(), from, to)
-  claim identical(@values().between(from, to), some(old forth))
-  claim identical(@values().between(to, from), some(old back))
+  claim @matches(trees) and @values().keeps_all_but((old self).values(), child, parent)
+  claim identical(@values().between(child, parent), some(old up))
+  claim identical(@values().between(parent, child), some(old down))
 
-  trees.forget_folds(from)
-  @folds.values.set(from, to, forth, back)
-  proof @folds.still_matches(old @folds.values, trees, from)
-  spec unreached = if @sweep.has_reached(from) { to } else { from }
+  trees.forget_folds(child)
+  @folds.values.set(child, parent, up, down)
+  proof @folds.still_matches(old @folds.values, trees, child)
+  spec unreached = if @sweep.has_reached(child) { parent } else { child }
   proof @sweep.ignores_change(old @folds.values, @values(), trees.shape(), unreached)
 }
 
