@@ -1,7 +1,8 @@
 // Finds where a cup is as a robot's arm picks it up, swings round and hands it to a trolley.
 //
-// Each joint holds its placement relative to its parent, so the fold from the floor to a joint is
-// its placement in the room. Order matters: turning and then moving isn't moving and then turning.
+// Going down a link gives a joint's placement relative to its parent, and going up gives the
+// inverse. So the link fold from one joint to another is the second's placement as the first sees
+// it. Order matters: turning and then moving isn't moving and then turning.
 
 import forest { Forest, Node }
 
@@ -14,34 +15,53 @@ fn compose(outer: Placement, inner: Placement) -> Placement {
   Placement { x: outer.x + x, y: outer.y + y, turns: (outer.turns + inner.turns) % 4 }
 }
 
-fn report(edit scene: Forest<Placement>, floor: Node<Placement>, cup: Node<Placement>, event: Str) {
-  Console.print(match scene.fold(floor, cup) {
-    some(place) => "{event}: the cup is at ({place.x}, {place.y})"
-    none => "{event}: nothing holds the cup"
+// Undoes the turn, and then the move.
+fn inverse(place: Placement) -> Placement {
+  compose(Placement { turns: (4 - place.turns) % 4 }, Placement { x: -place.x, y: -place.y })
+}
+
+type Joint = Node<Placement>
+type Scene { joints: Forest<Placement>, floor: Joint, hand: Joint, cup: Joint }
+
+fn Scene.attach(edit self, child: Joint, parent: Joint, place: Placement) {
+  @joints.link_with_values(child, parent, up: inverse(place), down: place)
+}
+
+fn Scene.move(edit self, child: Joint, parent: Joint, place: Placement) {
+  @joints.set_link_values(parent, child, place, inverse(place))
+}
+
+fn Scene.report(edit self, event: Str) {
+  Console.print(match (@joints.fold_links(@floor, @cup), @joints.fold_links(@hand, @cup)) {
+    (:value(room), :value(seen)) => {
+      "{event}: the cup is at ({room.x}, {room.y}), and the hand sees it at ({seen.x}, {seen.y})"
+    }
+    else => "{event}: nothing holds the cup"
   })
 }
 
 fn main() {
-  var scene = Forest<Placement>.new(compose)
-  floor = scene.add(Placement {})
-  shoulder = scene.add(Placement { x: 1 })
-  elbow = scene.add(Placement { x: 4, turns: 1 })
-  hand = scene.add(Placement { x: 3 })
-  trolley = scene.add(Placement { x: -4, y: 4 })
-  cup = scene.add(Placement { x: 1 })
-  for (child, parent) in [(shoulder, floor), (elbow, shoulder), (hand, elbow), (trolley, floor)] {
-    scene.link(child, parent)
-  }
+  // Link folds never look at a node's value.
+  var joints = Forest<Placement>.new(compose)
+  [floor, shoulder, elbow, hand, trolley, cup] =
+    List.filled_by(6, _ => joints.add(Placement {})) else never
+  var scene = Scene { joints, floor, hand, cup }
+  scene.attach(shoulder, floor, Placement { x: 1 })
+  scene.attach(elbow, shoulder, Placement { x: 4, turns: 1 })
+  scene.attach(hand, elbow, Placement { x: 3 })
+  scene.attach(trolley, floor, Placement { x: -4, y: 4 })
 
-  report(edit scene, floor, cup, "At first")
-  scene.link(cup, hand)
-  report(edit scene, floor, cup, "Picked up")
-  scene.set_value(shoulder, Placement { x: 1, turns: 1 })
-  report(edit scene, floor, cup, "Swung round")
+  scene.report("At first")
+  scene.attach(cup, hand, Placement { x: 1 })
+  scene.report("Picked up")
+  scene.move(shoulder, floor, Placement { x: 1, turns: 1 })
+  scene.report("Swung round")
 
   // Without the cut, the cup would still be connected to the trolley, and the link would be
   // refused.
-  _ = scene.cut(cup)
-  scene.link(cup, trolley)
-  report(edit scene, floor, cup, "Handed over")
+  _ = scene.joints.cut(cup)
+  scene.attach(cup, trolley, Placement { x: 1 })
+  scene.report("Handed over")
+  scene.move(shoulder, floor, Placement { x: 1 })
+  scene.report("Swung back")
 }

@@ -28,9 +28,10 @@ END
 ship_example arm
 expect_lines <<'END'
 At first: nothing holds the cup
-Picked up: the cup is at (5, 4)
-Swung round: the cup is at (-3, 4)
-Handed over: the cup is at (-3, 4)
+Picked up: the cup is at (5, 4), and the hand sees it at (1, 0)
+Swung round: the cup is at (-3, 4), and the hand sees it at (1, 0)
+Handed over: the cup is at (-3, 4), and the hand sees it at (1, 0)
+Swung back: the cup is at (-3, 4), and the hand sees it at (1, 8)
 END
 
 ship "a program that must only panic explicitly" <<'END'
