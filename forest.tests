@@ -158,3 +158,12 @@ test "lifting two nodes leaves both near the apex, so that their trails fit" (a:
   forest.lift_both(a, b)
   expect forest.steps_to(nodes[a]) <= 4 and forest.steps_to(nodes[b]) == 0
 }
+
+test "a forest keeps nothing for links until one is given a value" {
+  var (forest, nodes) = grown(:chain, 10)
+  (a, b) = (nodes[0], nodes[9])
+  expect forest.link_with_value(a, b, 1) fails WouldCycle {}
+  expect forest.set_link_value(a, b, 1) fails NotLinked {}
+  expect forest.link_value(a, nodes[1]) is none and forest.fold_links(a, b) == :no_value
+  expect forest.links is none
+}

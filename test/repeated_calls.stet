@@ -24,6 +24,14 @@ type Call =
   | refused_link
   | refused_cut
   | cut_and_link
+  | fold_links
+  | refused_read
+  | refused_set
+  | set_and_fold_links
+  | short_runs_of_link_folds
+  | long_runs_of_link_folds
+  | add_and_fold_links
+  | cut_and_link_with_value
 
 // Returns whether the answer suits two nodes that are connected, but aren't next to each other.
 fn make(call: Call, count: Int, edit chain: Forest<Int>, a: Node<Int>, b: Node<Int>) -> Bool {
@@ -63,6 +71,28 @@ fn make(call: Call, count: Int, edit chain: Forest<Int>, a: Node<Int>, b: Node<I
       chain.link(a, parent) catch _ { return false }
       true
     }
+    :fold_links => chain.fold_links(a, b) is :no_value | :value(0)
+    :refused_read => {
+      _ = chain.link_value(a, b) catch _ { return true }
+      false
+    }
+    :refused_set => {
+      chain.set_link_value(a, b, 0) catch _ { return true }
+      false
+    }
+    :set_and_fold_links => is_zero_in_runs(1, count, edit chain, a, b)
+    :short_runs_of_link_folds => is_zero_in_runs(6, count, edit chain, a, b)
+    :long_runs_of_link_folds => is_zero_in_runs(70, count, edit chain, a, b)
+    :add_and_fold_links => {
+      leaf = chain.add(1)
+      chain.link_with_value(leaf, b, 7) catch _ { return false }
+      chain.fold_links(a, leaf) == :value(7)
+    }
+    :cut_and_link_with_value => {
+      parent = chain.cut(a) else return true
+      chain.link_with_value(a, parent, 0) catch _ { return false }
+      chain.fold_links(a, b) == :value(0)
+    }
   }
 }
 
@@ -71,6 +101,22 @@ fn make(call: Call, count: Int, edit chain: Forest<Int>, a: Node<Int>, b: Node<I
 fn fold_in_runs(run: Int, count: Int, edit chain: Forest<Int>, a: Node<Int>, b: Node<Int>) -> Int? {
   if count >= 10_000 and count % run == 0 { chain.set_value(a, 1) }
   chain.fold(a, b)
+}
+
+// The same for link folds. It sets the link above whichever end isn't the root.
+fn is_zero_in_runs(
+  run: Int,
+  count: Int,
+  edit chain: Forest<Int>,
+  a: Node<Int>,
+  b: Node<Int>,
+) -> Bool {
+  if count == 0 or (count >= 10_000 and count % run == 0) {
+    child = if chain.parent(a) is none { b } else { a }
+    chain.set_link_value(child, chain.parent(child) else return false, 0) catch _ { return false }
+  }
+
+  chain.fold_links(a, b) == :value(0)
 }
 
 fn add(a: Int, b: Int) -> Int { a + b }
@@ -91,10 +137,14 @@ fn repeat_each_call(chain: Forest<Int>, a: Node<Int>, b: Node<Int>) {
   for call in Call.all { repeat_call(call, chain, a, b) }
 }
 
-fn main() {
+fn run(has_link_values: Bool) {
   var chain = Forest<Int>.new(add)
   nodes = List.filled_by(size, _ => chain.add(1))
-  for child in 1..size { chain.link(nodes[child], nodes[child - 1]) }
+  for child in 1..size {
+    chain.link(nodes[child], nodes[child - 1])
+    if has_link_values { chain.set_link_value(nodes[child], nodes[child - 1], 0) }
+  }
+
   (first, last) = (nodes[0], nodes[size - 1])
 
   // So far, each node is a path of its own.
@@ -109,4 +159,10 @@ fn main() {
   // Clearing a list is quick, so it takes more nodes to show that starting a sweep doesn't do that.
   for _ in 0..20 * size { _ = chain.add(1) }
   repeat_call(:short_runs_of_folds, chain, first, last)
+  repeat_call(:short_runs_of_link_folds, chain, first, last)
+}
+
+fn main() {
+  run(has_link_values: false)
+  run(has_link_values: true)
 }
