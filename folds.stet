@@ -268,6 +268,13 @@ inline fn Folds.fold_of_parts(self, trees: Trees, whole: Reading) -> M.Total {
   claim @is_fold(span_of(trees, whole), result)
 
   proof whole.span_splits(trees)
+
+  // Without these, the proof takes a long search for each value type.
+  proof {
+    @ready_fold_is_right(trees, whole.before(trees))
+    @ready_fold_is_right(trees, whole.after(trees))
+  }
+
   id = whole.id
   match (whole.before(trees), whole.after(trees)) {
     (some(first), some(last)) => {

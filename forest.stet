@@ -119,7 +119,8 @@ pub spec fn Forest.is_link_fold(self, from: Int, to: Int, answer: LinkFold<T>) -
   path = @shape().path(from, to)
   links = @links else return answer is :no_value
   if links.values().is_plain(path) { return answer is :no_value }
-  answer is :value(total) and links.values().is_link_fold(path, some(total))
+  answer is :value(total)
+    and links.values().is_link_fold(links.values().combiner, path, some(total))
 }
 
 pub spec fn Forest.has_same_link_values(self, before: Forest<T>) -> Bool {
@@ -234,6 +235,13 @@ pub fn Forest.link(edit self, child: Node<T>, parent: Node<T>) fails WouldCycle 
   is_new = @trees.flags[child_id].was_never_linked() and child != parent
   proof if is_new { before.unlinked_node_is_apart(child_id, parent_id) }
   if not is_new and @is_connected(child, parent) { fail WouldCycle {} }
+  prove @value_between(child_id, parent_id) is none
+      and @value_between(parent_id, child_id) is none by {
+    if @links is some(links) {
+      links.values().only_links_have_values(before, child_id, parent_id)
+    }
+  }
+
   proof before.rerooting_keeps_connections(child_id, child_id, parent_id)
   @trees.hang(@make_root(child_id), parent_id)
   proof @sweep.outlasts(@folds.values, before.rerooted(child_id), @trees.shape())

@@ -32,10 +32,10 @@ pub type LinkValues<T: Owned + Copy> {
 pub spec fn LinkValues.between(self, from: Int, to: Int) -> T? {
   opaque
 
-  if from == to or not (0 <= from < @partners.size and 0 <= to < @partners.size) { return none }
+  if from == to { return none }
   (a, b) = (try Id.of(from), try Id.of(to))
-  if @partners[a] == b { return (try @held[a])[0] }
-  if @partners[b] == a { return (try @held[b])[1] }
+  if @partners.get(a) == b { return (try @held[a])[0] }
+  if @partners.get(b) == a { return (try @held[b])[1] }
   (try @spilled.get((min(a, b), max(a, b))))[Int(a > b)]
 }
 
@@ -81,25 +81,31 @@ pub spec fn Crossing.total(self) -> T? {
   }
 }
 
-pub spec fn LinkValues.is_right(self, crossing: Crossing<T>) -> Bool {
+pub spec fn LinkValues.is_right(self, combiner: Combiner<T>, crossing: Crossing<T>) -> Bool {
   :cross(head, tail, half, total) = crossing else return true
   link = @between(head.nodes()[head.nodes().size - 1], tail.nodes()[0])
-  @is_right(head)
-    and @is_right(tail)
-    and @combiner.joins_present(head.total(), link, half)
-    and @combiner.joins_present(half, tail.total(), total)
+  @is_right(combiner, head)
+    and @is_right(combiner, tail)
+    and combiner.joins_present(head.total(), link, half)
+    and combiner.joins_present(half, tail.total(), total)
 }
 
 // `total` combines the values for going from each node of the path to the next, in order, with some
 // placing of brackets. It leaves plain links out.
-pub spec fn LinkValues.is_link_fold(self, path: [Int], total: T?) -> Bool {
+pub spec fn LinkValues.is_link_fold(self, combiner: Combiner<T>, path: [Int], total: T?) -> Bool {
   opaque
 
-  any crossing: Crossing<T> { @shows_fold(crossing, path, total) }
+  any crossing: Crossing<T> { @shows_fold(combiner, crossing, path, total) }
 }
 
-pub spec fn LinkValues.shows_fold(self, crossing: Crossing<T>, path: [Int], total: T?) -> Bool {
-  @is_right(crossing) and crossing.nodes() == path and identical(crossing.total(), total)
+pub spec fn LinkValues.shows_fold(
+  self,
+  combiner: Combiner<T>,
+  crossing: Crossing<T>,
+  path: [Int],
+  total: T?,
+) -> Bool {
+  @is_right(combiner, crossing) and crossing.nodes() == path and identical(crossing.total(), total)
 }
 
 pub spec fn LinkValues.is_plain(self, path: [Int]) -> Bool {
@@ -133,12 +139,11 @@ internal fn LinkValues.add_node(edit self) {
 }
 
 internal inline fn LinkValues.get(self, from: Id, to: Id) -> read T? {
-  proved require from < @node_count() and to < @node_count()
   claim identical(result, @between(from, to))
 
   if from == to { return none }
-  if @partners[from] == to { return (try @held[from])[0] }
-  if @partners[to] == from { return (try @held[to])[1] }
+  if @partners.get(from) == to { return (try @held[from])[0] }
+  if @partners.get(to) == from { return (try @held[to])[1] }
   (try @spilled.get(key(from, to)))[Int(from > to)]
 }
 
@@ -187,9 +192,11 @@ pub LinkValues<T: Owned + Copy> is Measure {
   kind = :links
 
   spec fn is_fold(self, path: [Int], whole: Stretch<T>) -> Bool {
-    path.first() == Int(whole.first)
+    whole.first < @partners.size
+      and whole.last < @partners.size
+      and path.first() == Int(whole.first)
       and path.last() == Int(whole.last)
-      and @is_link_fold(path, whole.total)
+      and @is_link_fold(@combiner, path, whole.total)
   }
 
   inline fn node_count(self) -> Size { @partners.size }
@@ -223,7 +230,10 @@ pub LinkValues<T: Owned + Copy> is Measure {
       total: @combiner.join_present(half, second.total),
     }
 
-    proof @folds_join(head.nodes, first, tail.nodes, second, half, whole)
+    proof if @is_fold(head.nodes, first) and @is_fold(tail.nodes, second) {
+      @folds_join(head.nodes, first, tail.nodes, second, half, whole)
+    }
+
     whole
   }
 }

@@ -7,6 +7,8 @@ import ./splay { Id }
 // Some nodes in a row. A ProofOnly list's own Ints would have to be proved to fit in 64 bits.
 pub spec data Run { nodes: List<Int> }
 
+// The claims have conditions in place of `proved require`, which the prover can't check on a member
+// if `combine` builds a text or a list.
 internal trait Measure {
   // What a path comes to.
   type Total: Owned + Copy
@@ -24,18 +26,18 @@ internal trait Measure {
 
   // The fold of a path of one node.
   single(self, id: Id) -> Self.Total
-    proved require id < @node_count()
+    require id < @node_count()
     claim @is_fold([id], result)
 
   // Puts a node before `total`, which is the fold of `run`.
   prepend(self, id: Id, total: Self.Total, run: ProofOnly<Run>) -> Self.Total
-    proved require id < @node_count() and @is_fold(run.nodes, total)
-    claim @is_fold([Int(id)] + run.nodes, result)
+    require id < @node_count()
+    claim if @is_fold(run.nodes, total) { @is_fold([Int(id)] + run.nodes, result) }
 
   // Puts a node after `total`, which is the fold of `run`.
   append(self, total: Self.Total, id: Id, run: ProofOnly<Run>) -> Self.Total
-    proved require id < @node_count() and @is_fold(run.nodes, total)
-    claim @is_fold(run.nodes + [Int(id)], result)
+    require id < @node_count()
+    claim if @is_fold(run.nodes, total) { @is_fold(run.nodes + [Int(id)], result) }
 
   // Joins the folds of `head` and `tail`.
   join(
@@ -45,8 +47,9 @@ internal trait Measure {
     head: ProofOnly<Run>,
     tail: ProofOnly<Run>,
   ) -> Self.Total
-    proved require @is_fold(head.nodes, first) and @is_fold(tail.nodes, second)
-    claim @is_fold(head.nodes + tail.nodes, result)
+    claim if @is_fold(head.nodes, first) and @is_fold(tail.nodes, second) {
+      @is_fold(head.nodes + tail.nodes, result)
+    }
 }
 
 internal spec fn Measure.is_answer(

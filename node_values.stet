@@ -18,7 +18,7 @@ internal fn NodeValues.add(edit self, take value: T) {
   claim @differs_only_at(old self, old @items.size)
 
   @items.push(value)
-  proof @keeps_other_folds(old self, old @items.size)
+  proof @keeps_other_folds(old @items, old @items.size)
 }
 
 // The caller has to forget the folds that the old value was in.
@@ -28,7 +28,7 @@ internal fn NodeValues.set(edit self, id: Id, take value: T) {
   claim @differs_only_at(old self, id)
 
   @items[id] = value
-  proof @keeps_other_folds(old self, id)
+  proof @keeps_other_folds(old @items, id)
 }
 
 pub NodeValues<T: Owned + Copy> is Measure {
@@ -58,24 +58,26 @@ pub NodeValues<T: Owned + Copy> is Measure {
 
   inline fn join(self, first: T, second: T, head: ProofOnly<Run>, tail: ProofOnly<Run>) -> T {
     total = @combiner.join(first, second)
-    proof @combiner.folds_join(@items, head.nodes, first, tail.nodes, second, total)
+    proof if @is_fold(head.nodes, first) and @is_fold(tail.nodes, second) {
+      @combiner.folds_join(@items, head.nodes, first, tail.nodes, second, total)
+    }
+
     total
   }
 }
 
-proof fn NodeValues.keeps_other_folds(self, before: NodeValues<T>, id: Int) {
-  require identical(@combiner, before.combiner) and before.items.size <= @items.size
-  require every other in 0..before.items.size {
-    other == id or identical(@items[other], before.items[other])
-  }
+// This takes just the old items, since `identical` doesn't let one combiner stand in for another.
+proof fn NodeValues.keeps_other_folds(self, before: [T], id: Int) {
+  require before.size <= @items.size
+  require every other in 0..before.size { other == id or identical(@items[other], before[other]) }
 
-  claim @differs_only_at(before, id)
-
-  prove every run: Run {
+  claim every run: Run {
     every total: T {
-      if before.is_fold(run.nodes, total) and not run.nodes.has(id) { @is_fold(run.nodes, total) }
+      if @combiner.is_fold(before, run.nodes, total) and not run.nodes.has(id) {
+        @is_fold(run.nodes, total)
+      }
     }
   } by {
-    @combiner.fold_ignores_other_values(before.items, @items, run.nodes, total)
+    @combiner.fold_ignores_other_values(before, @items, run.nodes, total)
   }
 }

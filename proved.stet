@@ -14,10 +14,26 @@ import ./forest { Forest }
 // This adds Bool to those types, since the prover needs the most help with it.
 fn both(a: Bool, b: Bool) -> Bool { a and b }
 
-pub fn fold_two_flags(first: Bool, second: Bool) -> Bool? {
-  var flags = Forest<Bool>.new(both)
-  (a, b) = (flags.add(first), flags.add(first))
-  flags.set_value(b, second)
-  flags.link(a, b) catch _ { return none }
-  flags.fold(a, b)
+pub fn use_flags(flag: Bool) {
+  make_every_call(Forest<Bool>.new(both), flag) catch _ {}
+}
+
+// A call that nothing makes is proved for Int anyway, but then the prover may fail to read its
+// helpers. So add each new call below.
+fn smaller(a: Int, b: Int) -> Int { min(a, b) }
+
+pub fn use_numbers(number: Int) {
+  make_every_call(Forest<Int>.new(smaller), number) catch _ {}
+}
+
+fn make_every_call<T: Owned + Copy>(take forest: Forest<T>, value: T) {
+  (a, b, c) = (forest.add(value), forest.add(value), forest.add(value))
+  forest.set_value(b, forest.value(a))
+  forest.link(a, b)
+  forest.link_with_value(b, c, value)
+  forest.set_link_value(a, b, value)
+  forest.reroot(a)
+  _ = (forest.root(a), forest.common_ancestor(a, c), forest.link_value(a, b))
+  _ = (forest.fold(a, c), forest.fold_links(a, c), forest.cut(c))
+  forest.cut_between(a, b)
 }

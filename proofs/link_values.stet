@@ -8,10 +8,15 @@ pub proof fn LinkValues.outlasts(self, before: Shape, shape: Shape) {
   claim @fits(shape)
 }
 
-proof fn LinkValues.one_node_has_no_total(self, node: Int) {
-  claim @is_link_fold([node], none)
+pub proof fn LinkValues.only_links_have_values(self, shape: Shape, a: Id, b: Id) {
+  require @fits(shape) and not shape.is_connected(a, b)
+  claim @between(a, b) is none and @between(b, a) is none
+}
 
-  prove @shows_fold(:stay(node), [node], none)
+proof fn LinkValues.one_node_has_no_total(self, node: Int) {
+  claim @is_link_fold(@combiner, [node], none)
+
+  prove @shows_fold(@combiner, :stay(node), [node], none)
 }
 
 proof fn LinkValues.folds_join(
@@ -31,23 +36,24 @@ proof fn LinkValues.folds_join(
 
   prove every a: Crossing<T> {
     every b: Crossing<T> {
-      if @shows_fold(a, head, first.total) and @shows_fold(b, tail, second.total) {
-        @is_link_fold(head + tail, whole.total)
+      if @shows_fold(@combiner, a, head, first.total)
+          and @shows_fold(@combiner, b, tail, second.total) {
+        @is_link_fold(@combiner, head + tail, whole.total)
       }
     }
   } by {
-    prove @shows_fold(:cross(a, b, half, whole.total), head + tail, whole.total)
+    prove @shows_fold(@combiner, :cross(a, b, half, whole.total), head + tail, whole.total)
   }
 }
 
 // A fold depends on no link that's off its path.
 proof fn LinkValues.keeps_other_folds(self, before: LinkValues<T>, a: Int, b: Int) {
-  require identical(@combiner, before.combiner) and @keeps_all_but(before, a, b)
-  claim @differs_only_at(before, a)
-
-  prove every run: Run {
+  require @keeps_all_but(before, a, b)
+  claim every run: Run {
     every whole: Stretch<T> {
-      if before.is_fold(run.nodes, whole) and not run.nodes.has(a) { @is_fold(run.nodes, whole) }
+      if before.is_link_fold(@combiner, run.nodes, whole.total) and not run.nodes.has(a) {
+        @is_link_fold(@combiner, run.nodes, whole.total)
+      }
     }
   } by {
     @keeps_other_fold(before, a, b, run.nodes, whole.total)
@@ -62,12 +68,12 @@ proof fn LinkValues.keeps_other_fold(
   path: [Int],
   total: T?,
 ) {
-  require identical(@combiner, before.combiner) and @keeps_all_but(before, a, b)
-  require before.is_link_fold(path, total) and not path.has(a)
-  claim @is_link_fold(path, total)
+  require @keeps_all_but(before, a, b)
+  require before.is_link_fold(@combiner, path, total) and not path.has(a)
+  claim @is_link_fold(@combiner, path, total)
 
   prove every crossing: Crossing<T> {
-    if before.shows_fold(crossing, path, total) { @is_right(crossing) }
+    if before.shows_fold(@combiner, crossing, path, total) { @is_right(@combiner, crossing) }
   } by {
     @keeps_other_crossing(before, a, b, crossing)
   }
@@ -80,9 +86,9 @@ proof fn LinkValues.keeps_other_crossing(
   b: Int,
   crossing: Crossing<T>,
 ) {
-  require identical(@combiner, before.combiner) and @keeps_all_but(before, a, b)
-  require before.is_right(crossing) and not crossing.nodes().has(a)
-  claim @is_right(crossing)
+  require @keeps_all_but(before, a, b)
+  require before.is_right(@combiner, crossing) and not crossing.nodes().has(a)
+  claim @is_right(@combiner, crossing)
 
   if crossing is :cross(head, tail, _, _) {
     @keeps_other_crossing(before, a, b, head)
@@ -92,18 +98,18 @@ proof fn LinkValues.keeps_other_crossing(
 
 // A path has no total exactly when all of its links are plain.
 pub proof fn LinkValues.only_plain_paths_have_no_total(self, path: [Int], total: T?) {
-  require @is_link_fold(path, total)
+  require @is_link_fold(@combiner, path, total)
   claim (total is none) == @is_plain(path)
 
   prove every crossing: Crossing<T> {
-    if @shows_fold(crossing, path, total) { (total is none) == @is_plain(path) }
+    if @shows_fold(@combiner, crossing, path, total) { (total is none) == @is_plain(path) }
   } by {
     @only_plain_crossings_have_no_total(crossing)
   }
 }
 
 proof fn LinkValues.only_plain_crossings_have_no_total(self, crossing: Crossing<T>) {
-  require @is_right(crossing)
+  require @is_right(@combiner, crossing)
   claim (crossing.total() is none) == @is_plain(crossing.nodes())
 
   if crossing is :cross(head, tail, _, _) {
