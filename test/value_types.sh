@@ -1,6 +1,7 @@
 #!/bin/sh
 # A program that makes every call can be released, whatever kind of value it keeps, and its folds
-# are a plain loop's. A release checks generic code anew for each type, so each gets its own program.
+# and link folds are a plain loop's. A release checks generic code anew for each type, so each gets
+# its own program.
 set -eu
 . test/helpers/user.sh
 
@@ -38,7 +39,31 @@ fn count_right_folds(samples: [Value]) -> Int {
   right
 }
 
-fn main() { Console.print("right folds: {count_right_folds($3)}") }
+fn count_right_link_folds(samples: [Value]) -> Int {
+  ${4-}
+
+  var chain = Forest<Value>.new(combine), right = 0
+  values = List.filled_by(40, index => samples[index % samples.size])
+  nodes = values.map(value => chain.add(value))
+  chain.link(nodes[1], nodes[0])
+  chain.link_with_value(nodes[2], nodes[1], values[0])
+  for child in 3..40 { chain.link_with_values(nodes[child], nodes[child - 1], values[0], values[child]) }
+  chain.reroot(nodes[39])
+  chain.set_link_value(nodes[0], nodes[1], values[1])
+  chain.set_link_values(nodes[1], nodes[2], values[2], values[0])
+  var total = chain.link_value(nodes[0], nodes[1]) else panic("the link has no value")
+  for index in 2..40 {
+    total = combine(total, values[index])
+    if chain.fold_links(nodes[0], nodes[index]) == :value(total) { right += 1 }
+  }
+
+  right
+}
+
+fn main() {
+  Console.print("right folds: {count_right_folds($3)}")
+  Console.print("right link folds: {count_right_link_folds($3)}")
+}
 END
   expect_lines <<'END'
 root: 39
@@ -47,6 +72,7 @@ ancestor: 7
 cut from: 1
 connected: false
 right folds: 39
+right link folds: 38
 END
 }
 
