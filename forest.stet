@@ -194,7 +194,7 @@ pub fn Forest.add(edit self, take value: T) -> Node<T> {
   proof @folds.still_matches(old @folds.values, @trees, id)
   proof @sweep.ignores_change(old @folds.values, @folds.values, (old self).shape(), id)
   proof @sweep.outlasts(@folds.values, (old self).shape(), @trees.shape())
-  if edit @links is some(links) { links.add_node(@trees, proof_only((old self).shape())) }
+  proof if @links is some(links) { links.outlasts((old self).shape(), @trees.shape()) }
   Node { id }
 }
 
@@ -473,6 +473,7 @@ fn Forest.search_and_fold_links(edit self, from: Id, to: Id) -> Stretch<T>? {
   }
 
   edit searched = @links else never
+  searched.make_room(@trees)
   if searched.sweep.search(edit @trees, searched.folds.values, from, to) is some(whole) {
     return whole
   }
@@ -605,7 +606,10 @@ fn Forest.store_link_values(edit self, child: Id, parent: Id, take up: T, take d
   claim @shape() == (old self).shape()
   claim @has_changed_link(old self, child, parent, some(old up), some(old down))
 
-  if @links is none { @links = Box.of(Links.new(@folds.values.combiner, @trees)) }
+  if @links is none {
+    @links = Box.of(Links.new(@folds.values.combiner, proof_only(@trees)))
+  }
+
   if edit @links is some(links) { links.set(edit @trees, child, parent, up, down) }
 }
 

@@ -17,7 +17,8 @@ import ./splay { Id }
 pub type LinkValues<T: Owned + Copy> {
   pub readonly combiner: Combiner<T>,
 
-  // The node at the other end of the link that each node holds, or else that node itself.
+  // The node at the other end of the link that each node holds, or else that node itself. This
+  // and `held` may not have room yet for the newest nodes.
   partners: List<Id> = [],
 
   // The values for going from each node to its partner, and for coming back.
@@ -112,30 +113,31 @@ pub spec fn LinkValues.is_plain(self, path: [Int]) -> Bool {
   every step in 1..path.size { @between(path[step - 1], path[step]) is none }
 }
 
-internal fn LinkValues.new(take combiner: Combiner<T>, size: Size) -> LinkValues<T> {
-  proved require size <= 1 << 32
-  claim result.node_count() == size and identical(result.combiner, old combiner)
+internal fn LinkValues.new(take combiner: Combiner<T>) -> LinkValues<T> {
+  claim result.node_count() == 0 and identical(result.combiner, old combiner)
   claim every from: Id {
     every to: Id { result.between(from, to) is none }
   }
 
-  LinkValues {
-    combiner,
-    partners: List.filled_by(size, id => Id(id)),
-    held: List.filled(size, none),
-  }
+  LinkValues { combiner }
 }
 
-internal fn LinkValues.add_node(edit self) {
-  spec size = (old self).node_count()
+// Makes room for this many nodes.
+internal fn LinkValues.grow_to(edit self, size: Size) {
+  proved require @node_count() <= size <= 1 << 32
+  claim @node_count() == size
+  claim @keeps_all_but(old self, -1, -1) and @differs_only_at(old self, -1)
 
-  proved require @node_count() < 1 << 32
-  claim @node_count() == size + 1
-  claim @keeps_all_but(old self, -1, -1) and @differs_only_at(old self, size)
+  for id in @partners.size..size {
+    invariant @partners.size == id and @held.size == id
+    invariant every node in 0..id { @partners[node] == ((old @partners).get(node) else node) }
+    invariant every node in 0..old @held.size { identical(@held[node], (old @held)[node]) }
 
-  @partners.push(Id(@partners.size))
-  @held.push(none)
-  proof @keeps_other_folds(old self, size, -1)
+    @partners.push(Id(id))
+    @held.push(none)
+  }
+
+  proof @keeps_other_folds(old self, -1, -1)
 }
 
 internal inline fn LinkValues.get(self, from: Id, to: Id) -> read T? {
@@ -170,13 +172,12 @@ internal fn LinkValues.set(edit self, child: Id, parent: Id, take up: T, take do
 }
 
 internal fn LinkValues.remove(edit self, a: Id, b: Id) {
-  proved require a < @node_count() and b < @node_count()
   claim @node_count() == (old self).node_count()
   claim @between(a, b) is none and @between(b, a) is none and @keeps_all_but(old self, a, b)
   claim @differs_only_at(old self, a)
 
-  if @partners[a] == b { (@partners[a], @held[a]) = (a, none) }
-  if @partners[b] == a { (@partners[b], @held[b]) = (b, none) }
+  if @partners.get(a) == b { (@partners[a], @held[a]) = (a, none) }
+  if @partners.get(b) == a { (@partners[b], @held[b]) = (b, none) }
   @spilled.swap_remove(key(a, b))
   proof @keeps_other_folds(old self, a, b)
 }

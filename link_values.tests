@@ -7,7 +7,8 @@ fn add(a: Int, b: Int) -> Int { a + b }
 
 // These needn't make a forest, so many of them find both of their nodes taken.
 test "each link's values are kept just once, wherever there's room" (steps: List<Step>) {
-  var values = LinkValues<Int>.new(Combiner.new(add), node_count), expected = Map<(Id, Id), Int>()
+  var values = LinkValues<Int>.new(Combiner.new(add)), expected = Map<(Id, Id), Int>()
+  values.grow_to(node_count)
   for number, step in steps {
     match step {
       :set(a, b) => if a != b {
@@ -30,7 +31,8 @@ test "each link's values are kept just once, wherever there's room" (steps: List
 }
 
 test "a link goes to its child, or else its parent, or else the hash table" {
-  var values = LinkValues<Int>.new(Combiner.new(add), 4)
+  var values = LinkValues<Int>.new(Combiner.new(add))
+  values.grow_to(4)
   values.set(1, 0, 10, 1)
   values.set(1, 2, 12, 21)
   expect values.partners == [0, 0, 1, 3] and values.spilled.is_empty()

@@ -13,11 +13,13 @@ pub type Links<T: Owned + Copy> { pub folds: Folds<LinkValues<T>>, pub sweep: Sw
 pub spec fn Links.values(self) -> LinkValues<T> { @folds.values }
 
 pub spec fn Links.matches(self, trees: Trees) -> Bool {
-  @folds.size() == trees.size() and @folds.matches(trees) and @fits(trees.shape())
+  @folds.matches(trees) and @fits(trees.shape())
 }
 
 pub spec fn Links.fits(self, shape: Shape) -> Bool {
-  @values().fits(shape) and @sweep.size() <= shape.size() and @sweep.matches(@values(), shape)
+  @values().fits(shape)
+    and @sweep.size() <= @folds.size() <= shape.size()
+    and @sweep.matches(@values(), shape)
 }
 
 // New nodes, new links and re-rooting leave the values on links, and a sweep right.
@@ -29,29 +31,25 @@ pub proof fn Links.outlasts(self, before: Shape, shape: Shape) {
   @sweep.outlasts(@values(), before, shape)
 }
 
-internal fn Links.new(take combiner: Combiner<T>, trees: Trees) -> Links<T> {
+internal fn Links.new(take combiner: Combiner<T>, trees: ProofOnly<Trees>) -> Links<T> {
   proved require trees.has_no_folds(:links)
   claim result.matches(trees) and identical(result.values().combiner, old combiner)
   claim every from: Id {
     every to: Id { result.values().between(from, to) is none }
   }
 
-  Links { folds: Folds.new(LinkValues.new(combiner, trees.size())), sweep: Sweep.new() }
+  Links { folds: Folds.new(LinkValues.new(combiner)), sweep: Sweep.new() }
 }
 
-// Counts a node that the trees have just gained.
-internal fn Links.add_node(edit self, trees: Trees, before: ProofOnly<Shape>) {
-  proved require trees.shape() == before.with_new_node() and @folds.size() == before.size()
-  proved require trees.is_sound() and not trees.has_any_fold(before.size())
-  proved require @folds.matches(trees) and @fits(before)
-  claim @matches(trees) and @values().keeps_all_but((old self).values(), -1, -1)
+// Makes room for the nodes that have been added since it last did, so that `add` doesn't have to.
+internal fn Links.make_room(edit self, trees: Trees) {
+  proved require trees.is_sound() and @matches(trees)
+  claim @matches(trees) and @folds.size() == trees.size()
+  claim @values().keeps_all_but((old self).values(), -1, -1)
 
-  @folds.values.add_node()
-  proof {
-    @folds.still_matches(old @folds.values, trees, before.size())
-    @sweep.ignores_change(old @folds.values, @values(), before, before.size())
-    @outlasts(before, trees.shape())
-  }
+  @folds.values.grow_to(trees.size())
+  proof @folds.still_matches(old @folds.values, trees, -1)
+  proof @sweep.ignores_change(old @folds.values, @values(), trees.shape(), -1)
 }
 
 // If the sweep may have crossed the link, the caller has to end it first. It can't have crossed a
@@ -73,11 +71,13 @@ internal fn Links.set(
   claim identical(@values().between(child, parent), some(old up))
   claim identical(@values().between(parent, child), some(old down))
 
+  @make_room(trees)
+  spec before = @values()
   trees.forget_folds(child)
   @folds.values.set(child, parent, up, down)
-  proof @folds.still_matches(old @folds.values, trees, child)
+  proof @folds.still_matches(before, trees, child)
   spec unreached = if @sweep.has_reached(child) { parent } else { child }
-  proof @sweep.ignores_change(old @folds.values, @values(), trees.shape(), unreached)
+  proof @sweep.ignores_change(before, @values(), trees.shape(), unreached)
 }
 
 // Drops the values of a link that the trees have just lost.
@@ -89,8 +89,7 @@ internal fn Links.note_cut(
   before: ProofOnly<Shape>,
 ) {
   proved require before.parent(child) == Int(parent) and trees.shape() == before.cut(child)
-  proved require trees.is_sound() and @folds.size() == trees.size() and @folds.matches(trees)
-  proved require @fits(before)
+  proved require trees.is_sound() and @folds.matches(trees) and @fits(before)
   claim trees.is_sound()
     and trees.shape() == (old trees).shape()
     and trees.keeps_folds_true(old trees)

@@ -27,7 +27,7 @@ const max_pause = 255
 const steps_per_miss = 3
 const first_long_climb = 192
 
-type Pause = Int where 0 <= it <= max_pause
+type Pause = u8 where it <= max_pause
 type Steps = Int where 0 <= it <= 1 << 32
 
 type Mark {
@@ -259,7 +259,7 @@ fn Sweep.climb(edit self, edit trees: Trees, values: M, id: Id) -> Bool {
     }
   }
 
-  @pause = min(2 * @pause + 1, max_pause)
+  @pause = Pause(min(2 * Int(@pause) + 1, max_pause))
   @pause_left = @pause
   if is_long { (@credit, @long_climb) = (0, min(2 * @long_climb, 1 << 32)) }
   @earn_credit()
