@@ -14,6 +14,7 @@ expect_lines <<'END'
 mill>town>farm
 the nodes are already connected, so a link would make a cycle
 no route
+level>downhill
 END
 
 ship_example network
