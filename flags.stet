@@ -145,16 +145,6 @@ pub fn Flags.has_any_fold(self) -> Bool {
   @bits & fold_bits != 0
 }
 
-pub proof fn Flags.has_no_other_folds(self) {
-  spec now = @meaning()
-
-  claim now.folds == 0
-    or now.has_fold(:nodes, 0)
-    or now.has_fold(:nodes, 1)
-    or now.has_fold(:links, 0)
-    or now.has_fold(:links, 1)
-}
-
 pub fn Flags.with_fold(self, kind: Kind, start: Side) -> Flags {
   spec was = @meaning()
   spec now = result.meaning()

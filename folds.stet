@@ -231,7 +231,6 @@ inline fn Folds.request_parts(edit self, trees: Trees) {
 
   var next = 0
   while next < @stale.size {
-    invariant @is_within(trees.size())
     invariant every at in 0..next { has_parts_planned(trees, M.kind, @stale, at) }
 
     whole = @stale[next]

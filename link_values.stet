@@ -82,6 +82,8 @@ pub spec fn Crossing.total(self) -> T? {
   }
 }
 
+// The combiner is passed in, so that a proof can use the same one for the values before and after a
+// change.
 pub spec fn LinkValues.is_right(self, combiner: Combiner<T>, crossing: Crossing<T>) -> Bool {
   :cross(head, tail, half, total) = crossing else return true
   link = @between(head.nodes()[head.nodes().size - 1], tail.nodes()[0])
@@ -129,10 +131,6 @@ internal fn LinkValues.grow_to(edit self, size: Size) {
   claim @keeps_all_but(old self, -1, -1) and @differs_only_at(old self, -1)
 
   for id in @partners.size..size {
-    invariant @partners.size == id and @held.size == id
-    invariant every node in 0..id { @partners[node] == ((old @partners).get(node) else node) }
-    invariant every node in 0..old @held.size { identical(@held[node], (old @held)[node]) }
-
     @partners.push(Id(id))
     @held.push(none)
   }

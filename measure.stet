@@ -76,6 +76,4 @@ internal spec fn Measure.differs_only_at(self, before: Self, id: Int) -> Bool {
 internal proof fn Measure.keeps_fold(self, before: Self, id: Int, path: [Int], total: Self.Total) {
   require @differs_only_at(before, id) and before.is_fold(path, total) and not path.has(id)
   claim @is_fold(path, total)
-
-  prove @is_fold(Run { nodes: path }.nodes, total)
 }

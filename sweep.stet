@@ -208,10 +208,8 @@ inline fn Sweep.extended(
   proof @path_goes_through_neighbor(values, shape, neighbor, id)
   spec near = Run { nodes: @path_of(shape, neighbor) }
   if @anchor_end == 0 {
-    prove @path_of(shape, id) == near.nodes + [Int(id)]
     values.append(@folds[neighbor], id, proof_only(near))
   } else {
-    prove @path_of(shape, id) == [Int(id)] + near.nodes
     values.prepend(id, @folds[neighbor], proof_only(near))
   }
 }

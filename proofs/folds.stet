@@ -42,6 +42,8 @@ proof fn Folds.is_still_right(self, before: M, trees: Trees, id: Int, node: Int,
 
   if trees.has_fold(node, M.kind, start) {
     trees.node_is_in_no_fold(id, node)
+
+    // The node isn't in this span, so its fold is as it was.
     @values.keeps_fold(before, id, trees.span(node, start), @cache[node][start])
   }
 }

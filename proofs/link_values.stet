@@ -115,22 +115,5 @@ proof fn LinkValues.only_plain_crossings_have_no_total(self, crossing: Crossing<
   if crossing is :cross(head, tail, _, _) {
     @only_plain_crossings_have_no_total(head)
     @only_plain_crossings_have_no_total(tail)
-    @plain_paths_join(head.nodes(), tail.nodes())
-  }
-}
-
-proof fn LinkValues.plain_paths_join(self, head: [Int], tail: [Int]) {
-  require head.size > 0 and tail.size > 0
-  claim @is_plain(head + tail)
-    == (@is_plain(head) and @is_plain(tail) and @between(head[head.size - 1], tail[0]) is none)
-
-  path = head + tail
-  prove path[head.size - 1] == head[head.size - 1] and path[head.size] == tail[0]
-  prove every step in 1..head.size {
-    path[step - 1] == head[step - 1] and path[step] == head[step]
-  }
-
-  prove every step in 1..tail.size {
-    path[head.size + step - 1] == tail[step - 1] and path[head.size + step] == tail[step]
   }
 }

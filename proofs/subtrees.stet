@@ -71,10 +71,6 @@ pub spec fn Trees.keeps_fold_true(self, before: Trees, node: Int, kind: Kind, st
 proof fn Trees.gains_no_fold(self, before: Trees, node: Int) {
   require @keeps_folds_true(before) and 0 <= node < @size() and not before.has_any_fold(node)
   claim not @has_any_fold(node)
-
-  @flags[node].has_no_other_folds()
-  prove @cached_span(node, :nodes, 0) is none and @cached_span(node, :nodes, 1) is none
-  prove @cached_span(node, :links, 0) is none and @cached_span(node, :links, 1) is none
 }
 
 pub proof fn Trees.other_cache_stays_true(self, before: Trees, kind: Kind) {
@@ -98,6 +94,7 @@ proof fn Trees.same_ends_keep_folds(self, before: Trees) {
 
   claim @keeps_folds_true(before)
 
+  // The same argument covers both caches.
   @same_ends_keep_cache(before, :nodes)
   @same_ends_keep_cache(before, :links)
 }

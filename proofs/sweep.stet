@@ -101,10 +101,6 @@ pub proof fn Sweep.outlasts(self, values: M, before: Shape, shape: Shape) {
   claim @matches(values, shape)
 
   shape.same_links_give_same_paths(before)
-  prove every id in 0..@size() { @is_right(values, shape, id) } by {
-    prove @is_right(values, before, id)
-    if @anchor is some(anchor) and @has_reached(id) { shape.keeps_path(before, anchor, id) }
-  }
 }
 
 // So do new values at a node that it hasn't reached.
@@ -114,10 +110,10 @@ pub proof fn Sweep.ignores_change(self, before: M, values: M, shape: Shape, chan
   claim @matches(values, shape)
 
   prove every id in 0..@size() { @is_right(values, shape, id) } by {
-    prove @is_right(before, shape, id)
     if @anchor is some(anchor) and @has_reached(id) {
-      prove not shape.path(anchor, id).has(changed)
       shape.path_back_has_same_nodes(anchor, id, changed)
+
+      // All of this path has been reached, so the changed node isn't on it.
       values.keeps_fold(before, changed, @path_of(shape, id), @folds[id])
     }
   }
