@@ -1,21 +1,23 @@
 # Notes
 
 ## Open questions about the spec
-There are none.
+- **Should a move under the node itself, or under one below it, be refused?** The ticket for moves doesn't say. It would make a cycle, and rule 1 couldn't hold. So it's refused with `WouldCycle`, as such a link is, and changes nothing. The alternative is to turn the links between the two around, but a move mustn't re-root anything or change another node's parent.
 
 ## What must always hold
 1. Every answer is the one that I'd get by walking plain parent pointers.
 2. A fold combines the current values of just the nodes on my path, in order from its start to its end.
 3. Re-rooting never changes what's connected, or any path's fold or link fold.
-4. A link is refused exactly when it would make a cycle, and reading or setting a link's values exactly when the nodes aren't directly linked. A refusal changes no answer.
+4. A link or a move is refused exactly when it would make a cycle, and reading or setting a link's values exactly when the nodes aren't directly linked. A refusal changes no answer.
 5. Asking a question never changes a later answer.
 6. A node keeps its value until I set another.
-7. Any run of calls takes logarithmic time per call on average, however deep my trees are.
+7. Any run of calls takes logarithmic time per call on average, however deep my trees are, and however many nodes a move takes along.
 8. No index in the package is ever out of range, and the package's own checks reject a change that breaks that.
 9. If my program is correct and adds the package as README.md says, I can release it with a value type of my own, without editing the package or writing proofs about it. It then answers as its plain build does.
 10. A link fold is what I'd get by walking plain parent pointers and combining each link's current value for the direction that I cross it.
-11. A link keeps its value for each direction until I replace it or cut that link, whatever is re-rooted, linked, refused or asked meanwhile.
-12. Memory follows the number of nodes, however often links are cut and remade. A forest that never gives a link a value pays nothing for link values, in time or memory.
+11. A link keeps its value for each direction until I replace it, cut that link or move its child, whatever else is re-rooted, linked, moved, refused or asked meanwhile.
+12. Memory follows the number of nodes, however often links are cut and remade, or nodes are moved. A forest that never gives a link a value pays nothing for link values, in time or memory.
+13. Once a node has moved, it has its new parent, and every other node has the parent that it had.
+14. A moved node's link has the values that its old one had, each for its direction. It's plain if the old one was, or if the node was a root.
 
 ## Decided by the owner
 - **What if the child of a link already has a parent?** The spec only refuses a link that would make a cycle. So the child's tree is re-rooted at the child first, and the joined tree keeps the parent's root.
