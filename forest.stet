@@ -55,7 +55,7 @@ pub type Forest<T: Owned + Copy> {
   // Folds always use the function that the forest was made with.
   claim every pub method { identical(@combine(), (old self).combine()) }
 
-  // Links, cuts, re-rooting and queries leave every node and its value alone.
+  // Links, cuts, moves, re-rooting and queries leave every node and its value alone.
   claim every pub method except [add, set_value] { @has_same_nodes(old self) }
 
   // Asking a question, or setting a value, changes no node's parent.
@@ -66,10 +66,11 @@ pub type Forest<T: Owned + Copy> {
     link_with_values,
     cut,
     cut_between,
+    move_under,
     reroot,
   ] { @shape() == (old self).shape() }
 
-  // A link keeps its values until they're replaced, or it's cut.
+  // A link keeps its values until they're replaced, or it's cut or moved.
   claim every pub method except [
     link_with_value,
     link_with_values,
@@ -77,6 +78,7 @@ pub type Forest<T: Owned + Copy> {
     set_link_values,
     cut,
     cut_between,
+    move_under,
   ] { @has_same_link_values(old self) }
 
 // The plain parent pointers that a forest stands for, by its nodes' indexes.
@@ -154,7 +156,8 @@ pub spec fn Forest.has_changed_link(
 // are the same one.
 pub type LinkFold<T> = not_connected | no_value | value(T)
 
-// The two nodes of a link were already in the same tree.
+// A link's two nodes were already in the same tree, or a moving node's new parent was in its
+// subtree.
 pub data WouldCycle {}
 
 WouldCycle is Shown {
@@ -371,6 +374,24 @@ pub fn Forest.cut_between(edit self, a: Node<T>, b: Node<T>) fails NotLinked {
   } else {
     fail NotLinked {}
   }
+}
+
+// Moves a node, with all that's below it, to a new parent in any tree. Returns the parent that it
+// had, or none if it was a root. Its link's values go with it, each for its direction, and a root
+// gets a plain link. The new parent can't be the node itself, or one below it.
+pub fn Forest.move_under(edit self, node: Node<T>, parent: Node<T>) -> Node<T>? fails WouldCycle {
+  if @common_ancestor(node, parent) == node { fail WouldCycle {} }
+  former = @parent(node) else {
+    @link(node, parent)
+    return none
+  }
+
+  if former == parent { return former }
+  values = @copy_link_values(node.id, former.id)
+  @detach(node.id, former.id)
+  @link(node, parent)
+  if take values is some((up, down)) { @store_link_values(node.id, parent.id, up, down) }
+  former
 }
 
 // Makes a node the root of its tree. Parents and children swap along its path to the old root.
@@ -595,6 +616,12 @@ fn Forest.detach(edit self, child: Id, parent: Id) {
   if edit @links is some(links) {
     links.note_cut(edit @trees, child, parent, proof_only((old self).shape()))
   }
+}
+
+// The values for going up a link and for coming down, or none if it's plain.
+fn Forest.copy_link_values(self, child: Id, parent: Id) -> (T, T)? {
+  links = try @links
+  (try links.folds.values.get(child, parent), try links.folds.values.get(parent, child))
 }
 
 fn Forest.store_link_values(edit self, child: Id, parent: Id, take up: T, take down: T) {

@@ -165,5 +165,6 @@ test "a forest keeps nothing for links until one is given a value" {
   expect forest.link_with_value(a, b, 1) fails WouldCycle {}
   expect forest.set_link_value(a, b, 1) fails NotLinked {}
   expect forest.link_value(a, nodes[1]) is none and forest.fold_links(a, b) == :no_value
+  expect forest.move_under(b, a) == nodes[8]
   expect forest.links is none
 }

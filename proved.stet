@@ -35,5 +35,6 @@ fn make_every_call<T: Owned + Copy>(take forest: Forest<T>, value: T) {
   forest.reroot(a)
   _ = (forest.root(a), forest.common_ancestor(a, c), forest.link_value(a, b))
   _ = (forest.fold(a, c), forest.fold_links(a, c), forest.cut(c))
+  _ = forest.move_under(c, a)
   forest.cut_between(a, b)
 }

@@ -7,7 +7,7 @@ fn spaced(first: Text, second: Text) -> Text { "{first} {second}" }
 //   B   D
 //   |   |
 //   C   E
-fn sample() -> (Forest<Text>, [Node<Text>; 6]) {
+pub fn sample() -> (Forest<Text>, [Node<Text>; 6]) {
   var letters = Forest<Text>.new(spaced)
   [a, b, c, d, e, f] = ["A", "B", "C", "D", "E", "F"].map(name => letters.add(name)) else never
   letters.link_with_values(b, a, "ba", "ab")
