@@ -64,6 +64,13 @@ pub fn Model.cut_between(edit self, a: Int, b: Int) -> Bool {
   false
 }
 
+// Returns false if the move would make a cycle. A node keeps its link's values, so they go along.
+pub fn Model.move_under(edit self, node: Int, parent: Int) -> Bool {
+  if @ancestors(parent).has(node) { return false }
+  @parents[node] = parent
+  true
+}
+
 pub fn Model.is_linked(self, a: Int, b: Int) -> Bool { @parents[a] == b or @parents[b] == a }
 
 // These two are for nodes that are linked.

@@ -8,6 +8,7 @@ pub type Call =
   | link(Int, Int)
   | cut(Int)
   | cut_between(Int, Int)
+  | move_under(Int, Int)
   | reroot(Int)
   | parent(Int)
   | root(Int)
@@ -56,6 +57,14 @@ pub fn Pair.check(edit self, call: Call) {
       @forest.cut_between(@nodes[a], @nodes[b])
     } else {
       expect @forest.cut_between(@nodes[a], @nodes[b]) fails NotLinked {}
+    }
+    :move_under(a, parent) => {
+      former = @node(@model.parents[a])
+      if @model.move_under(a, parent) {
+        expect @forest.move_under(@nodes[a], @nodes[parent]) == former
+      } else {
+        expect @forest.move_under(@nodes[a], @nodes[parent]) fails WouldCycle {}
+      }
     }
     :reroot(a) => {
       @forest.reroot(@nodes[a])
@@ -146,6 +155,7 @@ pub fn calls_on(a: Int, b: Int) -> List<Call> {
     :link(a, b),
     :cut(a),
     :cut_between(a, b),
+    :move_under(a, b),
     :reroot(a),
     :parent(a),
     :root(a),

@@ -85,6 +85,24 @@ test "cached link folds are forgotten when a link is set, cut or made" (seed: u6
   }
 }
 
+// Re-rooting leaves links' values at their parents or in the hash table, so moves find them there.
+test "moves among re-rootings leave no stale parent, link value or fold" (seed: u64) {
+  var rng = random.new(seed), pair = grown_tree(12, 2, edit rng)
+  for _ in 0..40 {
+    if rng.chance(0.1) { pair.check(:cut(rng.below(12))) }
+    if rng.chance(0.5) { pair.check(:reroot(rng.below(12))) }
+    pair.check(:move_under(rng.below(12), rng.below(12)))
+    pair.check_nodes()
+    var from = rng.below(12)
+    is_run = rng.chance(0.5)
+    for to in 0..12 {
+      if not is_run { from = rng.below(12) }
+      pair.check(:fold(from, to))
+      pair.check(:fold_links(from, to))
+    }
+  }
+}
+
 // Link folds between one node and many others, in order or not, and in one direction or the other.
 fn check_sweep(edit pair: Pair, anchor: Int, edit rng: random.Rng) {
   var others = List.filled_by(pair.nodes.size, index => index)
@@ -119,6 +137,19 @@ test "re-rooting changes no link fold" (seed: u64) {
   before = every_link_fold(pair)
   for node in pair.nodes {
     pair.forest.reroot(node)
+    expect every_link_fold(pair) == before
+  }
+}
+
+test "moving a node away and back changes no link fold" (seed: u64) {
+  var rng = random.new(seed), pair = grown_tree(10, 3, edit rng)
+  for _ in 0..20 { check_random_call(edit pair, edit rng) }
+  before = every_link_fold(pair)
+  for node in pair.nodes {
+    former = pair.forest.parent(node) else continue
+    away = pair.nodes[rng.below(10)]
+    _ = pair.forest.move_under(node, away) catch _ {}
+    _ = pair.forest.move_under(node, former)
     expect every_link_fold(pair) == before
   }
 }
