@@ -141,6 +141,21 @@ test "cutting a link and making it again takes logarithmically many steps on ave
   expect steps <= 2 * (2 * size_bits * node_count)
 }
 
+test "moving a node away and back takes logarithmically many steps on average" {
+  var (forest, nodes) = lopsided_chain(each(false, true))
+  var steps = 0
+  for index in visits(each(Order.all)) {
+    if index == 0 { continue }
+    (child, home, away) = (nodes[index], nodes[index - 1], nodes[index / 2])
+    for (from, to) in [(home, away), (away, home)] {
+      steps += max(forest.steps_to(child), max(forest.steps_to(from), forest.steps_to(to)))
+      expect forest.move_under(child, to) == from
+    }
+  }
+
+  expect steps <= 2 * (2 * size_bits * node_count)
+}
+
 test "a link adds a tree's weight to few nodes, however deep the parent was" {
   var forest = Forest<Int>.new(add)
   nodes = List.filled_by(202, _ => forest.add(1))

@@ -70,6 +70,20 @@ test "a run of folds and a run of link folds are both cheap when they're interle
   fold_each(edit tree, paths, max_combines: 2 * (size + 16), has_node_folds: true)
 }
 
+test "runs of either kind are as cheap after a move, and a refused move doesn't end them" {
+  var (tree, nodes) = grown_tree(each(1, 3, size))
+  paths = paths_of_run(nodes, is_outward: each(true, false))
+  for parent in [nodes[1], nodes[2]] {
+    _ = tree.move_under(nodes[size / 2], parent)
+    fold_each(edit tree, paths, max_combines: 2 * (size + 16), has_node_folds: true)
+  }
+
+  // This is for the folds that came before the sweeps started.
+  fold_each(edit tree, paths, max_combines: 2 * 4, has_node_folds: true)
+  expect tree.move_under(nodes[2], nodes[size / 2]) fails WouldCycle {}
+  fold_each(edit tree, paths, max_combines: 0, has_node_folds: true)
+}
+
 test "a run of link folds that's slow to start in a large forest gets down to one combine each" {
   var (tree, nodes) = grown_tree(1, 400)
   for _ in 0..70_000 { _ = tree.add(1) }

@@ -87,9 +87,43 @@ fn relink_each_leaf() {
   }
 }
 
+fn move_one_chain_onto_another() {
+  var chains = Forest<Int>.new(add)
+  floor = chains.add(0)
+  nodes = List.filled_by(size, _ => chains.add(0))
+  for index, node in nodes {
+    parent = if index % (size / 2) == 0 { floor } else { nodes[index - 1] }
+    chains.link_with_values(node, parent, up: 2, down: 1)
+  }
+
+  (top, bottom, other_bottom) = (nodes[0], nodes[size / 2 - 1], nodes[size - 1])
+  for _ in 0..100_000 {
+    check(chains.move_under(top, other_bottom) == floor)
+    check(chains.fold_links(floor, bottom) == :value(1_000_000))
+    check(chains.fold_links(bottom, floor) == :value(2_000_000))
+    check(chains.move_under(top, floor) == other_bottom)
+    check(chains.fold_links(floor, bottom) == :value(500_000))
+    check(chains.fold_links(bottom, floor) == :value(1_000_000))
+  }
+}
+
+// Each move takes the rest of the chain along.
+fn move_away_and_back_at_random() {
+  var (chain, nodes) = new_chain(), rng = random.new(1)
+  for _ in 0..100_000 {
+    child = rng.between(1, size - 1)
+    parent = rng.below(child)
+    check(chain.move_under(nodes[child], nodes[parent]) == nodes[child - 1])
+    check(chain.fold_links(nodes[0], nodes[size - 1]) == :value(parent + size - child))
+    check(chain.move_under(nodes[child], nodes[child - 1]) == nodes[parent])
+  }
+}
+
 fn main() {
   time("chain: re-root at each end, and fold both ways", () => reroot_at_each_end())
   time("chain: fold from the root to each node, and back", () => fold_to_each_node_and_back())
   time("chain: re-root, set and fold, at random", () => set_and_fold_at_random())
   time("star: cut and link each leaf", () => relink_each_leaf())
+  time("two chains: move one onto the other, and back", () => move_one_chain_onto_another())
+  time("chain: move a node away and back, at random", () => move_away_and_back_at_random())
 }

@@ -32,6 +32,8 @@ type Call =
   | long_runs_of_link_folds
   | add_and_fold_links
   | cut_and_link_with_value
+  | move_and_back
+  | add_and_move
 
 // Returns whether the answer suits two nodes that are connected, but aren't next to each other.
 fn make(call: Call, count: Int, edit chain: Forest<Int>, a: Node<Int>, b: Node<Int>) -> Bool {
@@ -92,6 +94,16 @@ fn make(call: Call, count: Int, edit chain: Forest<Int>, a: Node<Int>, b: Node<I
       parent = chain.cut(a) else return true
       chain.link_with_value(a, parent, 0) catch _ { return false }
       chain.fold_links(a, b) == :value(0)
+    }
+    :move_and_back => {
+      // This is refused if `a` is the root.
+      former = chain.move_under(a, b) catch _ { return true }
+      (chain.move_under(a, former else return false) catch _ { return false }) == b
+    }
+    :add_and_move => {
+      leaf = chain.add(1)
+      _ = chain.move_under(leaf, a) catch _ { return false }
+      (chain.move_under(leaf, b) catch _ { return false }) == a
     }
   }
 }
