@@ -57,10 +57,8 @@ fn main() {
   scene.move(shoulder, floor, Placement { x: 1, turns: 1 })
   scene.report("Swung round")
 
-  // Without the cut, the cup would still be connected to the trolley, and the link would be
-  // refused.
-  _ = scene.joints.cut(cup)
-  scene.attach(cup, trolley, Placement { x: 1 })
+  // The cup's placement goes with it, so it sits on the trolley as it sat in the hand.
+  _ = scene.joints.move_under(cup, trolley)
   scene.report("Handed over")
   scene.move(shoulder, floor, Placement { x: 1 })
   scene.report("Swung back")
