@@ -152,6 +152,26 @@ pub spec fn Forest.has_changed_link(
     and @keeps_link_values_except(before, from, to)
 }
 
+// A node's link to its new parent has the values that its link to the old one had, each for its
+// direction. The old link has lost them, and no other link's have changed.
+pub spec fn Forest.has_moved_link(self, before: Forest<T>, node: Int, parent: Int) -> Bool {
+  former =
+    before.shape().parent(node) else return @has_changed_link(before, node, parent, none, none)
+
+  identical(@value_between(node, parent), before.value_between(node, former))
+    and identical(@value_between(parent, node), before.value_between(former, node))
+    and every from: Id {
+      every to: Id {
+        is_same_link(from, to, node, parent)
+          or if is_same_link(from, to, node, former) {
+            @value_between(from, to) is none
+          } else {
+            identical(@value_between(from, to), before.value_between(from, to))
+          }
+      }
+    }
+}
+
 // What the links between two nodes come to. There's no value if they're all plain, or if the nodes
 // are the same one.
 pub type LinkFold<T> = not_connected | no_value | value(T)
@@ -380,7 +400,18 @@ pub fn Forest.cut_between(edit self, a: Node<T>, b: Node<T>) fails NotLinked {
 // had, or none if it was a root. Its link's values go with it, each for its direction, and a root
 // gets a plain link. The new parent can't be the node itself, or one below it.
 pub fn Forest.move_under(edit self, node: Node<T>, parent: Node<T>) -> Node<T>? fails WouldCycle {
+  spec before = (old self).shape()
+
+  claim fails == before.is_ancestor(node.index(), parent.index())
+  claim if succeeds { result?.index() == before.parent(node.index()) }
+  claim if succeeds { @shape().has_moved(before, node.index(), parent.index()) }
+  claim if succeeds { @has_moved_link(old self, node.index(), parent.index()) }
+  claim if fails or before.parent(node.index()) == parent.index() {
+    @shape() == before and @has_same_link_values(old self)
+  }
+
   if @common_ancestor(node, parent) == node { fail WouldCycle {} }
+  proof before.cut_and_link_is_move(node.id, parent.id)
   former = @parent(node) else {
     @link(node, parent)
     return none
@@ -620,6 +651,9 @@ fn Forest.detach(edit self, child: Id, parent: Id) {
 
 // The values for going up a link and for coming down, or none if it's plain.
 fn Forest.copy_link_values(self, child: Id, parent: Id) -> (T, T)? {
+  claim identical(result?.0, @value_between(child, parent))
+  claim identical(result?.1, @value_between(parent, child))
+
   links = try @links
   (try links.folds.values.get(child, parent), try links.folds.values.get(parent, child))
 }

@@ -29,6 +29,11 @@ pub type LinkValues<T: Owned + Copy> {
 }
   claim @held.size == @partners.size
 
+  // A link has a value for both directions, or for neither.
+  claim every from: Id {
+    every to: Id { (@between(from, to) is none) == (@between(to, from) is none) }
+  }
+
 // The value for going from one node to another, if they have a link with values.
 pub spec fn LinkValues.between(self, from: Int, to: Int) -> T? {
   opaque

@@ -104,6 +104,13 @@ pub spec fn Shape.linked(self, child: Int, parent: Int) -> Shape {
   @rerooted(child).hung(child, parent)
 }
 
+// A node has this parent now, and every other node has the one that it had.
+pub spec fn Shape.has_moved(self, before: Shape, node: Int, parent: Int) -> Bool {
+  @size() == before.size()
+    and @parent(node) == parent
+    and every other in 0..@size() { other == node or @parent(other) == before.parent(other) }
+}
+
 // Gives a root a parent in another tree.
 pub spec fn Shape.hung(self, root: Int, parent: Int) -> Shape {
   opaque
