@@ -57,22 +57,11 @@ pub proof fn Shape.unlinked_node_is_apart(self, node: Int, other: Int) {
   if @parent(other) is some(up) { @unlinked_node_is_apart(node, up) }
 }
 
-// After a cut, the node is the root of just those that were below it.
-proof fn Shape.cut_leaves_others_apart(self, node: Int, other: Int) {
-  require @has(node) and not @is_ancestor(node, other)
-  decreases @rank(other)
-  claim not @cut(node).is_connected(node, other)
-
-  if @parent(other) is some(up) { @cut_leaves_others_apart(node, up) }
-}
-
 // The cut makes the node a root, so the link re-roots nothing.
 pub proof fn Shape.cut_and_link_is_move(self, node: Int, parent: Int) {
   require @has(node) and @has(parent) and not @is_ancestor(node, parent)
   claim not @cut(node).is_connected(node, parent)
   claim @cut(node).linked(node, parent).has_moved(self, node, parent)
-
-  @cut_leaves_others_apart(node, parent)
 }
 
 pub proof fn Shape.child_is_toward(self, parent: Int, child: Int, node: Int) {
