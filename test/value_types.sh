@@ -51,6 +51,8 @@ fn count_right_link_folds(samples: [Value]) -> Int {
   chain.reroot(nodes[39])
   chain.set_link_value(nodes[0], nodes[1], values[1])
   chain.set_link_values(nodes[1], nodes[2], values[2], values[0])
+  _ = chain.move_under(nodes[1], nodes[39])
+  Console.print("moved from: {chain.move_under(nodes[1], nodes[2])?.index() else -1}")
   var total = chain.link_value(nodes[0], nodes[1]) else panic("the link has no value")
   for index in 2..40 {
     total = combine(total, values[index])
@@ -72,6 +74,7 @@ ancestor: 7
 cut from: 1
 connected: false
 right folds: 39
+moved from: 39
 right link folds: 38
 END
 }
