@@ -1,5 +1,5 @@
 # forest
-A Stet package for a forest whose shape keeps changing. It links, cuts and re-roots nodes, says whether two are connected, finds their lowest common ancestor, and folds the values on the path between them. Every node has a value, and a link may have one for each direction. It's built on link-cut trees, so each call takes amortized logarithmic time.
+A Stet package for a forest whose shape keeps changing. It links, cuts, moves and re-roots nodes, says whether two are connected, finds their lowest common ancestor, and folds the values on the path between them. Every node has a value, and a link may have one for each direction. It's built on link-cut trees, so each call takes amortized logarithmic time.
 
 Add it to a project with `stet add PATH/TO/forest scope/forest`, using any scope that you like. You can then `stet release` your program with any value type, and needn't write a proof.
 
@@ -40,6 +40,7 @@ fn main() {
 | `set_link_value(a, b, value)`, `set_link_values(from, to, forth, back)` | Give a link one value or two, whether or not it had any. Either node may be the child. They fail as `link_value` does. |
 | `cut(node)` | Cuts a node from its parent and returns that parent, or none for a root. |
 | `cut_between(a, b)` | Cuts the link between two nodes, whichever is the child. Fails with `NotLinked` if there's none. |
+| `move_under(node, parent)` | Moves a node, with all that's below it, to a new parent in the same tree or another. Nothing is re-rooted. Returns the parent that it had, or none for a root. Fails with `WouldCycle` if `parent` is the node itself or is below it. |
 | `reroot(node)` | Makes a node the root of its tree. |
 | `parent(node)`, `root(node)` | Return its parent, or none for a root, and its tree's root. |
 | `is_connected(a, b)` | Says whether they're in the same tree. |
@@ -52,6 +53,7 @@ fn main() {
 - **Use a node only with its own forest,** or a copy of it. In another, it means the node with the same index, or panics if there's none.
 - **A fold or a link fold may put its brackets anywhere,** and earlier calls affect where. Float arithmetic is only nearly associative, so the same path's fold can change. That's usually in its last bits, but not when terms cancel: 1, 1e20, -1e20 and 1 can add up to 1, and after re-rooting to 2. Likewise, `combine` mustn't overflow on any stretch of the path, even if the total fits.
 - **A link's values stay with their directions,** whichever node is now the parent. Either way of cutting drops them, and that's the only way to make a link plain again.
+- **A move takes its link's values along.** The one for going to the old parent becomes the one for going to the new, and likewise for coming back. A plain link stays plain, and a root gets a plain link. Moving a node to the parent that it has changes no answer.
 - **A link isn't a node.** `fold` ignores links' values, and `fold_links` ignores nodes' values, so if you only want the links', add each node with any value. [examples/network.stet](examples/network.stet) tracks bottlenecks that way, and [examples/arm.stet](examples/arm.stet) composes transforms up and down joints.
 
 ## Speed
@@ -59,11 +61,11 @@ One call may take linear time, but a run of calls averages logarithmic time. Tha
 
 **Keep values to a fixed size if your paths are long.** The forest keeps folds of parts of a path, so ever longer texts like those above can take time and memory in the square of its length. One fold of 100,000 one-letter texts in a chain took 2.4 GB.
 
-**Many folds in a row from one node to those below it are cheaper,** and so are folds from them up to it. Once such a run is under way, each takes about one `combine`, if you ask about parents before their children. That usually takes four folds, but a forest's first run can take up to about four more for every thousand nodes, and one that follows folds to nodes elsewhere takes longer too. If the shared end isn't above the others, re-root at it first. The same goes for link folds, whose runs are apart from those of `fold`. A cut ends a run of either kind, a node's new value ends one of folds, and setting a link's values ends one of link folds. So make those changes first and then ask.
+**Many folds in a row from one node to those below it are cheaper,** and so are folds from them up to it. Once such a run is under way, each takes about one `combine`, if you ask about parents before their children. That usually takes four folds, but a forest's first run can take up to about four more for every thousand nodes, and one that follows folds to nodes elsewhere takes longer too. If the shared end isn't above the others, re-root at it first. The same goes for link folds, whose runs are apart from those of `fold`. A cut ends a run of either kind, and a move may too. A node's new value ends one of folds, and setting a link's values ends one of link folds. So make those changes first and then ask.
 
 A forest holds up to 2^32 nodes. Each takes 13 bytes and its value. The first fold that needs a cache adds room for two more values to each node, and the first long run of folds that share an end adds one more value and 8 bytes.
 
-**Links' values cost nothing until you give one.** From then on, each node takes 4 more bytes and room for an optional pair of values, even where its links are plain. The first link fold that needs a cache adds two optional values and 16 bytes to each node, and the first long run of link folds adds one more and 16 bytes. With Ints, those three come to 28, 48 and 32 bytes. A link whose two nodes both hold other links' values already, as can happen after re-rooting, keeps its pair in the hash table. A cut frees its link's room for another, so memory doesn't grow as links are cut and remade.
+**Links' values cost nothing until you give one.** From then on, each node takes 4 more bytes and room for an optional pair of values, even where its links are plain. The first link fold that needs a cache adds two optional values and 16 bytes to each node, and the first long run of link folds adds one more and 16 bytes. With Ints, those three come to 28, 48 and 32 bytes. A link whose two nodes both hold other links' values already, as can happen after re-rooting, keeps its pair in the hash table. A cut frees its link's room for another, so memory doesn't grow as links are cut and remade, or as nodes move.
 
 These are the programs in bench/, on a shared server. To time one, run `stet build bench/planner.stet && tmp/planner`.
 
@@ -77,16 +79,16 @@ These are the programs in bench/, on a shared server. To time one, run `stet bui
 
 So values on links make these programs simpler, but not faster. A link fold has to look up the link between each two pieces that it joins, and the animation also works out and stores the inverses.
 
-bench/unusual.stet times tiny forests, texts and repeated calls. On trees of a million nodes, test/million_nodes.stet measured 0.2 to 0.7 µs to find a common ancestor or to cut and link at random, and 0.8 to 1.4 µs for a random fold. Calls that moved along a chain in order took 0.02 to 0.3 µs. test/million_links.stet took 0.2 s to link a chain of a million nodes, re-root it 200,000 times and fold its links both ways after each, and 0.3 s to cut and link each of a million leaves.
+bench/unusual.stet times tiny forests, texts and repeated calls. On trees of a million nodes, test/million_nodes.stet measured 0.2 to 0.7 µs to find a common ancestor or to cut and link at random, and 0.8 to 1.4 µs for a random fold. Calls that moved along a chain in order took 0.02 to 0.3 µs. test/million_links.stet took 0.2 s to link a chain of a million nodes, re-root it 200,000 times and fold its links both ways after each, and 0.3 s to cut and link each of a million leaves. It took 0.2 s to move a chain of 500,000 nodes onto another and back 100,000 times, and fold the links both ways after each move.
 
 ## What's proved, and what's tested
 A forest stands for plain parent pointers, which [shape.stet](shape.stet) defines. The claims in [forest.stet](forest.stet) prove that:
 - `parent`, `root`, `is_connected` and `common_ancestor` give the answer that walking those pointers would.
-- `add`, the three ways to link, `cut`, `cut_between` and `reroot` change the pointers just as the table above says. No other call changes them, so a question never changes a later answer.
-- A link is refused exactly when its nodes are connected, and `cut_between`, `link_value` and the two ways to set a link exactly when they aren't directly linked. A refusal changes no pointer, and no link's values.
+- `add`, the three ways to link, `cut`, `cut_between`, `move_under` and `reroot` change the pointers just as the table above says. No other call changes them, so a question never changes a later answer.
+- A link is refused exactly when its nodes are connected, a move exactly when the new parent is the node or is below it, and `cut_between`, `link_value` and the two ways to set a link exactly when their nodes aren't directly linked. A refusal changes no pointer, and no link's values.
 - `fold` returns none exactly when its nodes aren't connected. Otherwise it combines the current values of just the nodes on their path, in order and with the function that the forest was made with, whether or not it uses the cache or a run of folds that share an end. It may put the brackets anywhere, so its answer is only fixed if `combine` is associative.
 - `fold_links` says `:not_connected` exactly when its nodes aren't connected, and `:no_value` exactly when they are and every link on their path is plain. Otherwise it combines the current values of just those links, in order, each for the direction that it's crossed in. As with `fold`, that's with the forest's function and brackets anywhere, whether or not it uses the cache or a run.
-- Linking with values or setting them gives that link just those, each for its direction, and `link_value` reads them. A plain link has none, even if the pair had some before, and a cut drops them. No call changes any other link's values.
+- Linking with values or setting them gives that link just those, each for its direction, and `link_value` reads them. A plain link has none, even if the pair had some before, and a cut drops them. A move gives the node's new link the values that its old one had, each for its direction, or none if that was plain or the node was a root. No call changes any other link's values.
 - Re-rooting never changes what's connected, or the path between two nodes.
 - `add` returns a new node with the value that it was given, and `set_value` changes that one node's value. No other call adds or loses a node or changes a node's value, even if it's refused.
 - No index in the package is ever out of range, even in the cache of folds, and none of its arithmetic overflows, apart from the counts below.
@@ -98,7 +100,7 @@ It's also proved that only `fold` and `fold_links` call `combine`.
 These are only tested:
 - Calls end, and don't panic on a forest's own nodes. Random runs of every call are compared with a second model of parent pointers, which shares nothing with shape.stet.
 - The time bound. The tests count steps and calls of `combine` on awkward shapes. Scripts repeat each call from both ends of a long chain, and run a million nodes.
-- Folds in a row from a node to those below it get down to about one `combine` each, whatever came before, and only a node's new value or a cut ends such a run. Runs of link folds use the same code, and are tested to get as cheap, and to be ended only by setting a link or by a cut.
+- Folds in a row from a node to those below it get down to about one `combine` each, whatever came before, and only a node's new value, a cut or a move ends such a run. Runs of link folds use the same code, and are tested to get as cheap, and to be ended only by setting a link, a cut or a move.
 - A link's values are stored just once, and a forest keeps nothing for links until one has a value. The sizes and times above were measured by hand.
 - A copy of a forest changes by itself, and has its own link values.
 - A program that adds the package can be released, and answers as its plain build does. Scripts release the examples, and a program that makes every call with each of 11 kinds of value.
