@@ -49,7 +49,7 @@ fn main() {
 | `fold_links(from, to)` | Combines the values of the links on the path in order, each for the direction that it's crossed in, and skips plain links. Returns a `LinkFold<T>`: `:not_connected`, `:no_value` if no link between them has one, or `:value(total)`. |
 | `size()`, `node.index()` | Return the number of nodes, and a node's number, counting from 0 as they were added. |
 
-- **Queries may rearrange the forest in place,** so keep it in a `var`, and pass it with `edit`. They never change a later answer.
+- **Queries may rearrange the forest in place,** so keep it in a `var`, and pass it with `edit`. They never change a later answer, as long as `combine` is exactly associative.
 - **Use a node only with its own forest,** or a copy of it. In another, it means the node with the same index, or panics if there's none.
 - **A fold or a link fold may put its brackets anywhere,** and earlier calls affect where. Float arithmetic is only nearly associative, so the same path's fold can change. That's usually in its last bits, but not when terms cancel: 1, 1e20, -1e20 and 1 can add up to 1, and after re-rooting to 2. Likewise, `combine` mustn't overflow on any stretch of the path, even if the total fits.
 - **A link's values stay with their directions,** whichever node is now the parent. Either way of cutting drops them, and that's the only way to make a link plain again.
@@ -84,18 +84,21 @@ bench/unusual.stet times tiny forests, texts and repeated calls. On trees of a m
 ## What's proved, and what's tested
 A forest stands for plain parent pointers, which [shape.stet](shape.stet) defines. The claims in [forest.stet](forest.stet) prove that:
 - `parent`, `root`, `is_connected` and `common_ancestor` give the answer that walking those pointers would.
-- `add`, the three ways to link, `cut`, `cut_between`, `move_under` and `reroot` change the pointers just as the table above says. No other call changes them, so a question never changes a later answer.
-- A link is refused exactly when its nodes are connected, a move exactly when the new parent is the node or is below it, and `cut_between`, `link_value` and the two ways to set a link exactly when their nodes aren't directly linked. A refusal changes no pointer, and no link's values.
-- `fold` returns none exactly when its nodes aren't connected. Otherwise it combines the current values of just the nodes on their path, in order and with the function that the forest was made with, whether or not it uses the cache or a run of folds that share an end. It may put the brackets anywhere, so its answer is only fixed if `combine` is associative.
-- `fold_links` says `:not_connected` exactly when its nodes aren't connected, and `:no_value` exactly when they are and every link on their path is plain. Otherwise it combines the current values of just those links, in order, each for the direction that it's crossed in. As with `fold`, that's with the forest's function and brackets anywhere, whether or not it uses the cache or a run.
+- `add`, the three ways to link, `cut`, `cut_between`, `move_under` and `reroot` change the pointers just as the table above says. No other call changes them. `cut` and `move_under` return the parent that the node had.
+- A link is refused exactly when its nodes are connected. A move is refused exactly when the new parent is the node or is below it. `cut_between`, `link_value` and the two ways to set a link are refused exactly when their nodes aren't directly linked. A refusal changes no pointer, and no link's values.
+- `fold` returns none exactly when its nodes aren't connected. Otherwise it combines the current values of just the nodes on their path, in order.
+- `fold_links` says `:not_connected` exactly when its nodes aren't connected, and `:no_value` exactly when they are and every link on their path is plain. Otherwise it combines the current values of just those links, in order, each for the direction that it's crossed in.
+- Both kinds of fold use the function that the forest was made with, and no other call uses it. What's proved of them covers answers that come from the cache or from a run of folds.
 - Linking with values or setting them gives that link just those, each for its direction, and `link_value` reads them. A plain link has none, even if the pair had some before, and a cut drops them. A move gives the node's new link the values that its old one had, each for its direction, or none if that was plain or the node was a root. No call changes any other link's values.
 - Re-rooting never changes what's connected, or the path between two nodes.
 - `add` returns a new node with the value that it was given, and `set_value` changes that one node's value. No other call adds or loses a node or changes a node's value, even if it's refused.
 - No index in the package is ever out of range, even in the cache of folds, and none of its arithmetic overflows, apart from the counts below.
 
-It's also proved that only `fold` and `fold_links` call `combine`.
-
-**Where the proofs stop.** They cover calls that return or are refused, and don't show that a call ends, or that it avoids the panics below. They're made for the value types and functions of the programs in bench/, examples/ and test/, which include Ints, texts and matrices of floats, each for the calls that its program makes. proved.stet makes every call, with Ints and with Bools. They take shape.stet, `is_fold` in [combiner.stet](combiner.stet) and `is_link_fold` in [link_values.stet](link_values.stet) as the meaning of the rules.
+**Where the proofs stop.**
+- They let a fold or a link fold put its brackets anywhere. So a question or a re-rooting is only sure to leave later folds alone if `combine` is exactly associative. With floats, just asking for the same fold again can change it.
+- They cover calls that return or are refused. They don't show that a call ends, or that it avoids the panics below.
+- They're made for particular value types. Every call is proved with Ints and with Bools. This project's other programs add a few types, such as texts and matrices of floats, but only for the calls that each program makes.
+- They take shape.stet, `is_fold` in [combiner.stet](combiner.stet) and `is_link_fold` in [link_values.stet](link_values.stet) as the meaning of the rules.
 
 These are only tested:
 - Calls end, and don't panic on a forest's own nodes. Random runs of every call are compared with a second model of parent pointers, which shares nothing with shape.stet.
@@ -110,7 +113,7 @@ These are checked at run time, and panic: a node whose index the forest doesn't 
 ### What your own release checks
 - **Checked again, for your value type:** each index and sum that the compiler can prove safe by itself. Every other one keeps a guard, which would panic and never read out of range or wrap. Those are the "unproved guards" that `stet add` counts.
 - **Not checked again:** that those guards never fail, and the claims above about answers. They're proved in this project, for the types above, and aren't proved for yours. Your own `must only panic explicitly` doesn't change that, since it covers just your code.
-- **If your program has proofs of its own,** its release also proves those of the package's claims that yours may depend on, for your value type. That takes some seconds, and uses the proofs that come with the package.
+- **If your program has proofs of its own,** its release also proves those of the package's claims that yours may depend on, for your value type. That can take about 40 seconds. It can also fail, and stop the release, if you have a generic function that uses a forest and that your program never calls. Call that function, or write it for your own value type. [REVIEWS.md](REVIEWS.md) has an example.
 - **`stet prove deps`** proves all the claims and guards again on your machine, for Ints and Bools.
 
 A program that says `must not panic` can't count on the package, because of the panics above.
