@@ -68,3 +68,27 @@ test "a move under the node itself or one below it is refused, and changes nothi
   expect letters.fold_links(c, e) == :value("cb ba x")
   expect letters.fold_links(e, c) == :value("x ab bc")
 }
+
+fn together(first: Text, second: Text) -> Text { first + second }
+
+test "a refused move gives its own reason, and a refused link gives the one for links" {
+  var letters = Forest<Text>.new(together), reasons = List<Text>()
+  (a, b, c) = (letters.add("A"), letters.add("B"), letters.add("C"))
+  letters.link(b, a)
+  letters.link(c, b)
+  for (node, parent) in [(b, c), (b, b), (a, c)] {
+    _ = letters.move_under(node, parent) catch WouldCycle(refusal) { reasons.push("{refusal}") }
+  }
+
+  below = "the new parent is the node itself or is below it, so the move would make a cycle"
+  expect reasons == [below, below, below]
+  expect letters.fold(a, c) == "ABC"
+  expect letters.move_under(c, a) == b
+
+  reasons.clear()
+  letters.link(b, c) catch WouldCycle(refusal) { reasons.push("{refusal}") }
+  letters.link_with_value(b, c, "x") catch WouldCycle(refusal) { reasons.push("{refusal}") }
+  letters.link_with_values(b, c, "x", "y") catch WouldCycle(refusal) { reasons.push("{refusal}") }
+  connected = "the nodes are already connected, so a link would make a cycle"
+  expect reasons == [connected, connected, connected]
+}
