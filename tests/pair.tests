@@ -1,4 +1,5 @@
-// Makes each call on both a forest and the model, and expects the same answer.
+// Makes each call on both a forest and the model, and expects the same answer. A refusal has to
+// give the reason that's true of its call.
 
 import forest { Forest, LinkFold, Node, NotLinked, WouldCycle }
 import ./model { Model }
@@ -50,20 +51,20 @@ pub fn Pair.check(edit self, call: Call) {
     :link(child, parent) => if @model.link(child, parent) {
       @forest.link(@nodes[child], @nodes[parent])
     } else {
-      expect @forest.link(@nodes[child], @nodes[parent]) fails WouldCycle {}
+      expect_refusal(link_reason, () => @forest.link(@nodes[child], @nodes[parent]))
     }
     :cut(a) => expect @forest.cut(@nodes[a]) == @node(@model.cut(a))
     :cut_between(a, b) => if @model.cut_between(a, b) {
       @forest.cut_between(@nodes[a], @nodes[b])
     } else {
-      expect @forest.cut_between(@nodes[a], @nodes[b]) fails NotLinked {}
+      expect_refusal(no_link_reason, () => @forest.cut_between(@nodes[a], @nodes[b]))
     }
     :move_under(a, parent) => {
       former = @node(@model.parents[a])
       if @model.move_under(a, parent) {
         expect @forest.move_under(@nodes[a], @nodes[parent]) == former
       } else {
-        expect @forest.move_under(@nodes[a], @nodes[parent]) fails WouldCycle {}
+        expect_refusal(move_reason, () => _ = @forest.move_under(@nodes[a], @nodes[parent]))
       }
     }
     :reroot(a) => {
@@ -90,8 +91,8 @@ pub fn Pair.check(edit self, call: Call) {
       match count {
         :one => @forest.link_with_value(@nodes[child], @nodes[parent], up)
         :two => @forest.link_with_values(@nodes[child], @nodes[parent], up, down)
-      } catch WouldCycle {} {
-        expect not is_accepted
+      } catch WouldCycle(refusal) {
+        expect not is_accepted and "{refusal}" == link_reason
         return
       }
 
@@ -100,15 +101,15 @@ pub fn Pair.check(edit self, call: Call) {
     :link_value(a, b) => if @model.is_linked(a, b) {
       expect @forest.link_value(@nodes[a], @nodes[b]) == @model.link_value(a, b)
     } else {
-      expect @forest.link_value(@nodes[a], @nodes[b]) fails NotLinked {}
+      expect_refusal(no_link_reason, () => _ = @forest.link_value(@nodes[a], @nodes[b]))
     }
     :set_link(a, b, count) => {
       (forth, back) = @new_values(count)
       match count {
         :one => @forest.set_link_value(@nodes[a], @nodes[b], forth)
         :two => @forest.set_link_values(@nodes[a], @nodes[b], forth, back)
-      } catch NotLinked {} {
-        expect not @model.is_linked(a, b)
+      } catch NotLinked(refusal) {
+        expect not @model.is_linked(a, b) and "{refusal}" == no_link_reason
         return
       }
 
@@ -124,6 +125,22 @@ pub fn Pair.check(edit self, call: Call) {
       expect @forest.fold_links(@nodes[a], @nodes[b]) == expected
     }
   }
+}
+
+const link_reason = "the nodes are already connected, so a link would make a cycle"
+
+const move_reason =
+  "the new parent is the node itself or is below it, so the move would make a cycle"
+
+const no_link_reason = "there's no link between the nodes"
+
+fn expect_refusal(reason: Str, call: fn() fails WouldCycle | NotLinked) {
+  call() catch refusal {
+    expect "{refusal}" == reason
+    return
+  }
+
+  panic("the call wasn't refused")
 }
 
 // Values for a link's two directions, which no link has had before.
