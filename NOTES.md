@@ -1,13 +1,13 @@
 # Notes
 
 ## Open questions about the spec
-- **Should a move under the node itself, or under one below it, be refused?** The ticket for moves doesn't say. It would make a cycle, and rule 1 couldn't hold. So it's refused with `WouldCycle`, as such a link is, and changes nothing. The alternative is to turn the links between the two around, but a move mustn't re-root anything or change another node's parent.
+None.
 
 ## What must always hold
 1. Every answer is the one that I'd get by walking plain parent pointers.
 2. A fold combines the current values of just the nodes on my path, in order from its start to its end.
 3. Re-rooting never changes what's connected, or any path's fold or link fold.
-4. A link or a move is refused exactly when it would make a cycle, and reading or setting a link's values exactly when the nodes aren't directly linked. A refusal changes no answer.
+4. A link or a move is refused exactly when it would make a cycle, and reading or setting a link's values exactly when the nodes aren't directly linked. A refusal changes no answer, and the reason that it gives is true of the call that was refused.
 5. Asking a question never changes a later answer.
 6. A node keeps its value until I set another.
 7. Any run of calls takes logarithmic time per call on average, however deep my trees are, and however many nodes a move takes along.
@@ -21,6 +21,7 @@
 
 ## Decided by the owner
 - **What if the child of a link already has a parent?** The spec only refuses a link that would make a cycle. So the child's tree is re-rooted at the child first, and the joined tree keeps the parent's root.
+- **Should a move under the node itself, or under one below it, be refused?** Yes, and it changes nothing. It fails with `WouldCycle`, as a link does, so that one handler catches either, but it gives its own reason.
 - **Are values on nodes or on links?** On both. Every node has one, and a fold includes both ends of its path. A link is plain, or has a value for each direction, which only link folds combine. A link isn't a node.
 - **Can a node be removed?** The spec doesn't ask for it, so no. One that's been cut loose can be given a new value and used again.
 - **Do values that grow as they're combined have to be cheap on long paths?** No. They give the right answers, and README.md warns of their cost.

@@ -54,6 +54,7 @@ fn main() {
 - **A fold or a link fold may put its brackets anywhere,** and earlier calls affect where. Float arithmetic is only nearly associative, so the same path's fold can change. That's usually in its last bits, but not when terms cancel: 1, 1e20, -1e20 and 1 can add up to 1, and after re-rooting to 2. Likewise, `combine` mustn't overflow on any stretch of the path, even if the total fits.
 - **A link's values stay with their directions,** whichever node is now the parent. Either way of cutting drops them, and that's the only way to make a link plain again.
 - **A move takes its link's values along.** The one for going to the old parent becomes the one for going to the new, and likewise for coming back. A plain link stays plain, and a root gets a plain link. Moving a node to the parent that it has changes no answer.
+- **One handler catches a refused link or move,** as in `catch WouldCycle { .. }`. Each prints its own reason, and the field `is_move` says which it was.
 - **A link isn't a node.** `fold` ignores links' values, and `fold_links` ignores nodes' values, so if you only want the links', add each node with any value. [examples/network.stet](examples/network.stet) tracks bottlenecks that way, and [examples/arm.stet](examples/arm.stet) composes transforms up and down joints.
 
 ## Speed
@@ -85,7 +86,7 @@ bench/unusual.stet times tiny forests, texts and repeated calls. On trees of a m
 A forest stands for plain parent pointers, which [shape.stet](shape.stet) defines. The claims in [forest.stet](forest.stet) prove that:
 - `parent`, `root`, `is_connected` and `common_ancestor` give the answer that walking those pointers would.
 - `add`, the three ways to link, `cut`, `cut_between`, `move_under` and `reroot` change the pointers just as the table above says. No other call changes them. `cut` and `move_under` return the parent that the node had.
-- A link is refused exactly when its nodes are connected. A move is refused exactly when the new parent is the node or is below it. `cut_between`, `link_value` and the two ways to set a link are refused exactly when their nodes aren't directly linked. A refusal changes no pointer, and no link's values.
+- A link is refused exactly when its nodes are connected. A move is refused exactly when the new parent is the node or is below it. `cut_between`, `link_value` and the two ways to set a link are refused exactly when their nodes aren't directly linked. A refusal changes no pointer, and no link's values. A `WouldCycle` has `is_move` set exactly when it's from a move.
 - `fold` returns none exactly when its nodes aren't connected. Otherwise it combines the current values of just the nodes on their path, in order.
 - `fold_links` says `:not_connected` exactly when its nodes aren't connected, and `:no_value` exactly when they are and every link on their path is plain. Otherwise it combines the current values of just those links, in order, each for the direction that it's crossed in.
 - Both kinds of fold use the function that the forest was made with, and no other call uses it. What's proved of them covers answers that come from the cache or from a run of folds.
@@ -102,6 +103,7 @@ A forest stands for plain parent pointers, which [shape.stet](shape.stet) define
 
 These are only tested:
 - Calls end, and don't panic on a forest's own nodes. Random runs of every call are compared with a second model of parent pointers, which shares nothing with shape.stet.
+- Each refusal prints the reason for its own call.
 - The time bound. The tests count steps and calls of `combine` on awkward shapes. Scripts repeat each call from both ends of a long chain, and run a million nodes.
 - Folds in a row from a node to those below it get down to about one `combine` each, whatever came before, and only a node's new value, a cut or a move ends such a run. Runs of link folds use the same code, and are tested to get as cheap, and to be ended only by setting a link, a cut or a move.
 - A link's values are stored just once, and a forest keeps nothing for links until one has a value. The sizes and times above were measured by hand.

@@ -167,7 +167,7 @@ test "only a new value or a cut ends a run of folds that share an end" (seed: u6
     match rng.below(6) {
       0 => tree.reroot(a)
       1 => _ = (tree.parent(a), tree.root(a), tree.is_connected(a, b), tree.common_ancestor(a, b))
-      2 => expect tree.link(a, b) fails WouldCycle {}
+      2 => expect tree.link(a, b) fails WouldCycle { is_move: false }
       3 => expect tree.cut(tree.root(a)) is none and tree.cut_between(a, a) fails NotLinked {}
       4 => for _ in 0..rng.below(3000) { _ = tree.add(1) }
       else => {

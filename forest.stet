@@ -178,11 +178,15 @@ pub type LinkFold<T> = not_connected | no_value | value(T)
 
 // A link's two nodes were already in the same tree, or a moving node's new parent was in its
 // subtree.
-pub data WouldCycle {}
+pub data WouldCycle { is_move: Bool = false }
 
 WouldCycle is Shown {
   fn text(self) -> Text {
-    "the nodes are already connected, so a link would make a cycle"
+    if @is_move {
+      "the new parent is the node itself or is below it, so the move would make a cycle"
+    } else {
+      "the nodes are already connected, so a link would make a cycle"
+    }
   }
 }
 
@@ -245,6 +249,7 @@ pub fn Forest.link(edit self, child: Node<T>, parent: Node<T>) fails WouldCycle 
   spec before = (old self).shape()
 
   claim fails == before.is_connected(child.index(), parent.index())
+  claim never fails WouldCycle { is_move: true }
   claim if fails { @shape() == before }
   claim if succeeds { @shape() == before.linked(child.index(), parent.index()) }
   claim if succeeds {
@@ -277,6 +282,7 @@ pub fn Forest.link_with_value(edit self, child: Node<T>, parent: Node<T>, take v
   spec before = (old self).shape()
 
   claim fails == before.is_connected(child.index(), parent.index())
+  claim never fails WouldCycle { is_move: true }
   claim if fails { @shape() == before and @has_same_link_values(old self) }
   claim if succeeds {
     @shape() == before.linked(child.index(), parent.index())
@@ -299,6 +305,7 @@ pub fn Forest.link_with_values(edit self, child: Node<T>, parent: Node<T>, take 
   spec before = (old self).shape()
 
   claim fails == before.is_connected(child.index(), parent.index())
+  claim never fails WouldCycle { is_move: true }
   claim if fails { @shape() == before and @has_same_link_values(old self) }
   claim if succeeds {
     @shape() == before.linked(child.index(), parent.index())
@@ -403,6 +410,7 @@ pub fn Forest.move_under(edit self, node: Node<T>, parent: Node<T>) -> Node<T>? 
   spec before = (old self).shape()
 
   claim fails == before.is_ancestor(node.index(), parent.index())
+  claim never fails WouldCycle { is_move: false }
   claim if succeeds { result?.index() == before.parent(node.index()) }
   claim if succeeds { @shape().has_moved(before, node.index(), parent.index()) }
   claim if succeeds { @has_moved_link(old self, node.index(), parent.index()) }
@@ -410,7 +418,7 @@ pub fn Forest.move_under(edit self, node: Node<T>, parent: Node<T>) -> Node<T>? 
     @shape() == before and @has_same_link_values(old self)
   }
 
-  if @common_ancestor(node, parent) == node { fail WouldCycle {} }
+  if @common_ancestor(node, parent) == node { fail WouldCycle { is_move: true } }
   proof before.cut_and_link_is_move(node.id, parent.id)
   former = @parent(node) else {
     @link(node, parent)

@@ -74,7 +74,7 @@ fn Forest.ask(edit self, call: PairCall, a: Node<T>, b: Node<T>) {
       @sweep.note_new_value()
       expect @fold(a, b) is not none
     }
-    :refused_link => expect @link(a, b) fails WouldCycle {}
+    :refused_link => expect @link(a, b) fails WouldCycle { is_move: false }
   }
 }
 
@@ -177,7 +177,7 @@ test "lifting two nodes leaves both near the apex, so that their trails fit" (a:
 test "a forest keeps nothing for links until one is given a value" {
   var (forest, nodes) = grown(:chain, 10)
   (a, b) = (nodes[0], nodes[9])
-  expect forest.link_with_value(a, b, 1) fails WouldCycle {}
+  expect forest.link_with_value(a, b, 1) fails WouldCycle { is_move: false }
   expect forest.set_link_value(a, b, 1) fails NotLinked {}
   expect forest.link_value(a, nodes[1]) is none and forest.fold_links(a, b) == :no_value
   expect forest.move_under(b, a) == nodes[8]

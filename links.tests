@@ -80,7 +80,7 @@ test "runs of either kind are as cheap after a move, and a refused move doesn't 
 
   // This is for the folds that came before the sweeps started.
   fold_each(edit tree, paths, max_combines: 2 * 4, has_node_folds: true)
-  expect tree.move_under(nodes[2], nodes[size / 2]) fails WouldCycle {}
+  expect tree.move_under(nodes[2], nodes[size / 2]) fails WouldCycle { is_move: true }
   fold_each(edit tree, paths, max_combines: 0, has_node_folds: true)
 }
 
@@ -113,7 +113,7 @@ test "only a link's new value or a cut ends a run of link folds" (seed: u64) {
     match rng.below(7) {
       0 => tree.reroot(a)
       1 => _ = (tree.fold(a, b), tree.link_value(nodes[0], nodes[1]), tree.common_ancestor(a, b))
-      2 => expect tree.link_with_value(a, b, 1) fails WouldCycle {}
+      2 => expect tree.link_with_value(a, b, 1) fails WouldCycle { is_move: false }
       3 => expect tree.set_link_value(a, a, 1) fails NotLinked {}
       4 => tree.set_value(a, 2)
       else => {

@@ -25,7 +25,7 @@ test "links decide parents, roots and what's connected" {
 
 test "a link that would make a cycle is refused, and re-roots nothing" {
   var (letters, [a, b, c, d, _, _]) = sample()
-  expect letters.link(d, each(a, b, c, d)) fails WouldCycle {}
+  expect letters.link(d, each(a, b, c, d)) fails WouldCycle { is_move: false }
   expect letters.root(d) == a and letters.parent(d) == b
   expect "{WouldCycle {}}" == "the nodes are already connected, so a link would make a cycle"
 }

@@ -43,8 +43,8 @@ test "only nodes that are directly linked have values to read or set" {
 test "a link with values that would make a cycle is refused, and changes nothing" {
   var (letters, [a, b, c, _, e, _]) = sample()
   (child, parent) = each((c, e), (b, a), (a, b), (a, a))
-  expect letters.link_with_value(child, parent, "no") fails WouldCycle {}
-  expect letters.link_with_values(child, parent, "no", "no") fails WouldCycle {}
+  expect letters.link_with_value(child, parent, "no") fails WouldCycle { is_move: false }
+  expect letters.link_with_values(child, parent, "no", "no") fails WouldCycle { is_move: false }
   expect letters.link_value(a, b) == "ab" and letters.root(c) == a
 }
 
@@ -82,8 +82,8 @@ test "re-rooting and linking leave each value with its direction" {
 
 test "refusals change no link fold, and a copy has its own link values" {
   var (letters, [a, b, c, d, e, _]) = sample()
-  expect letters.link_with_value(c, e, "no") fails WouldCycle {}
-  expect letters.link_with_value(b, a, "no") fails WouldCycle {}
+  expect letters.link_with_value(c, e, "no") fails WouldCycle { is_move: false }
+  expect letters.link_with_value(b, a, "no") fails WouldCycle { is_move: false }
   expect letters.set_link_value(a, c, "no") fails NotLinked {}
   expect letters.fold_links(c, e) == :value("cb ba x")
   var draft = copy letters

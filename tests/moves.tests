@@ -62,7 +62,7 @@ test "folds follow a move after a long run of them, and a copy's don't" {
 test "a move under the node itself or one below it is refused, and changes nothing" {
   var (letters, [a, b, c, d, e, f]) = sample()
   (node, parent) = each((b, b), (b, c), (d, e), (a, a), (a, c), (f, f))
-  expect letters.move_under(node, parent) fails WouldCycle {}
+  expect letters.move_under(node, parent) fails WouldCycle { is_move: true }
   expect letters.root(c) == a and letters.parent(f) is none
   expect letters.fold(c, e) == "C B A D E"
   expect letters.fold_links(c, e) == :value("cb ba x")
