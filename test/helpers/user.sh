@@ -32,3 +32,18 @@ expect_lines() {
     diff expected "$scratch/log" || { echo "$title: $program printed the wrong lines"; exit 1; }
   done
 }
+
+# Ships the program with a function whose claim has nothing to do with the package. Any claim makes
+# a release prove many of the package's again, for each value type that the program mentions.
+ship_with_claim() {
+  cat > "$scratch/program"
+  cat >> "$scratch/program" <<'END'
+
+fn twice(n: u8) -> Int {
+  claim result >= 0
+
+  2 * Int(n)
+}
+END
+  ship "$1" < "$scratch/program"
+}
