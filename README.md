@@ -108,20 +108,20 @@ These are only tested:
 - Folds in a row from a node to those below it get down to about one `combine` each, whatever came before, and only a node's new value, a cut or a move ends such a run. Runs of link folds use the same code, and are tested to get as cheap, and to be ended only by setting a link, a cut or a move.
 - A link's values are stored just once, and a forest keeps nothing for links until one has a value. The sizes and times above were measured by hand.
 - A copy of a forest changes by itself, and has its own link values.
-- A program that adds the package can be released, and answers as its plain build does. Scripts release the examples, and a program that makes every call with each of 11 kinds of value.
+- A program that adds the package can be released, and answers as its plain build does. Scripts release the examples, and a program that makes every call with each of 11 kinds of value. Another has a claim, and an uncalled helper for each call.
 
 These are checked at run time, and panic: a node whose index the forest doesn't have, a full forest, and a count of steps or folds that reaches 2^63. Nothing checks that `combine` is associative.
 
 ### What your own release checks
 - **Checked again, for your value type:** each index and sum that the compiler can prove safe by itself. Every other one keeps a guard, which would panic and never read out of range or wrap. Those are the "unproved guards" that `stet add` counts.
 - **Not checked again:** that those guards never fail, and the claims above about answers. They're proved in this project, for the types above, and aren't proved for yours. Your own `must only panic explicitly` doesn't change that, since it covers just your code.
-- **If your program has proofs of its own,** its release also proves those of the package's claims that yours may depend on, for your value type. That can take about 40 seconds. It can also fail, and stop the release, if you have a generic function that uses a forest and that your program never calls. Call that function, or write it for your own value type. [REVIEWS.md](REVIEWS.md) has an example.
+- **If your program has proofs of its own,** its release also proves those of the package's claims that yours may depend on, for your value type. That can take about 40 seconds. A generic helper that you never call has them proved for Int.
 - **`stet prove deps`** proves all the claims and guards again on your machine, for Ints and Bools.
 
 A program that says `must not panic` can't count on the package, because of the panics above.
 
 ### Changing the code
-[proved.stet](proved.stet) has the `must only panic explicitly` that makes `stet prove` reject an index that may be out of range. Keep that line out of the modules that users load, or their releases will fail. Import proved.stet from a new benchmark or script, and add a new example to examples/guards.stet, so that the line covers its value type. test/guards_are_covered.sh checks that you have. Add a new call to proved.stet too.
+[proved.stet](proved.stet) has the `must only panic explicitly` that makes `stet prove` reject an index that may be out of range. Keep that line out of the modules that users load, or their releases will fail. Import proved.stet from a new benchmark or script, and add a new example to examples/guards.stet, so that the line covers its value type. test/guards_are_covered.sh checks that you have. Add a new call to proved.stet too, and to test/uncalled_helpers.sh.
 
 The proofs have three layers, and none of them runs. A `Shape` is the parent pointers, a `Layout` is textbook link-cut trees that stand for one, and `Trees` encodes a Layout in its lists. The cache and the sweeps work on any [`Measure`](measure.stet), which is the nodes' values or the links'. These say what the tuned code relies on, and every call is proved to keep them true:
 

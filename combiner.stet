@@ -1,14 +1,21 @@
 // The user's combining function, and what it means to fold a path with it.
 
 // The function is private, so that other modules can only call it through `join`.
-pub type Combiner<T: Owned + Copy> { combine: fn(T, T) -> T }
+//
+// It's always there, but its type is optional. A program may mention a forest of some T, as an
+// uncalled helper does, and store no function that combines those. The prover can't read code about
+// a record that has to hold one.
+pub type Combiner<T: Owned + Copy> { combine: (fn(T, T) -> T)? } where combine is not none
 
 pub fn Combiner.new(take combine: fn(T, T) -> T) -> Combiner<T> { Combiner { combine } }
 
-pub spec fn Combiner.function(self) -> fn(T, T) -> T { @combine }
+pub spec fn Combiner.function(self) -> (fn(T, T) -> T)? { @combine }
 
 // A claim can ask whether this returns, which it can't of a stored function.
-inline fn Combiner.call(self, first: T, second: T) -> T { @combine(first, second) }
+inline fn Combiner.call(self, first: T, second: T) -> T {
+  combine = @combine else never
+  combine(first, second)
+}
 
 pub inline fn Combiner.join(self, first: T, second: T) -> T {
   claim @joins(first, second, result)
@@ -19,7 +26,7 @@ pub inline fn Combiner.join(self, first: T, second: T) -> T {
 pub spec fn Combiner.joins(self, first: T, second: T, total: T) -> Bool {
   opaque
 
-  @call(first, second) returns _ and identical(@combine(first, second), total)
+  @call(first, second) returns _ and identical(@call(first, second), total)
 }
 
 // Joins whichever of two values there are.

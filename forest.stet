@@ -86,7 +86,8 @@ pub spec fn Forest.shape(self) -> Shape { @trees.shape() }
 
 pub spec fn Forest.values(self) -> [T] { @folds.values.items }
 
-pub spec fn Forest.combine(self) -> fn(T, T) -> T { @folds.values.combiner.function() }
+// This is never none. Combiner says why it has that type.
+pub spec fn Forest.combine(self) -> (fn(T, T) -> T)? { @folds.values.combiner.function() }
 
 // Two nodes have a fold just if they're connected. It combines the current values of the nodes on
 // their path, in order.
@@ -201,7 +202,7 @@ NotLinked is Shown {
 // be commutative or have an identity. Its first argument is the one from earlier in the path.
 pub fn Forest.new(take combine: fn(T, T) -> T) -> Forest<T> {
   claim result.size() == 0 and result.shape() == Shape.empty()
-  claim identical(result.combine(), old combine)
+  claim identical(result.combine(), some(old combine))
 
   Forest { trees: Trees.new(), folds: Folds.new(NodeValues.new(combine)), sweep: Sweep.new() }
 }

@@ -18,14 +18,13 @@ pub fn use_flags(flag: Bool) {
   make_every_call(Forest<Bool>.new(both), flag) catch _ {}
 }
 
-// A call that nothing makes is proved for Int anyway, but then the prover may fail to read its
-// helpers. So add each new call below.
 fn smaller(a: Int, b: Int) -> Int { min(a, b) }
 
 pub fn use_numbers(number: Int) {
   make_every_call(Forest<Int>.new(smaller), number) catch _ {}
 }
 
+// Add each new call here.
 fn make_every_call<T: Owned + Copy>(take forest: Forest<T>, value: T) {
   (a, b, c) = (forest.add(value), forest.add(value), forest.add(value))
   forest.set_value(b, forest.value(a))
