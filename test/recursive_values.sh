@@ -43,3 +43,11 @@ fn main() {
 }
 END
 echo '1 6' | expect_lines
+
+try_proving_with 'type Value { name: Text, parts: Forest<Value>? = none }' \
+  'Value { name: a.name + b.name, parts: a.parts else b.parts }' 'Value { name: "a" }'
+
+try_proving_with 'type Part = joint | group(Part, Part)
+type Value = Part where depth(it) < 50
+fn depth(part: Part) -> Int { if part is :group(a, b) { 1 + max(depth(a), depth(b)) } else { 0 } }' \
+  'if depth(a) < depth(b) { b } else { a }' ':joint'

@@ -47,3 +47,30 @@ fn twice(n: u8) -> Int {
 END
   ship "$1" < "$scratch/program"
 }
+
+# Ships a program that makes every call, and has a claim that rests on the package's claims about
+# folds. Takes a declaration of Value, the body of `combine`, and a value.
+try_proving_with() {
+  ship "a claim about a forest of \`$1\`" <<END
+import scope/forest { Forest }
+
+$1
+
+fn combine(a: Value, b: Value) -> Value { $2 }
+
+$(sed -n '/^fn make_every_call/,/^}/p' "$package/proved.stet")
+
+fn has_own_folds(take forest: Forest<Value>, value: Value) -> Bool {
+  claim result
+
+  node = forest.add(value)
+  forest.fold(node, node) is not none and forest.fold_links(node, node) is :no_value
+}
+
+fn main() {
+  make_every_call(Forest<Value>.new(combine), $3)
+  Console.print("{has_own_folds(Forest.new(combine), $3)}")
+}
+END
+  echo true | expect_lines
+}
