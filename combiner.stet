@@ -18,54 +18,53 @@ inline fn Combiner.call(self, first: T, second: T) -> T {
 }
 
 pub inline fn Combiner.join(self, first: T, second: T) -> T {
-  claim @joins(first, second, result)
+  claim identical(@joined(first, second), some(result))
 
   @call(first, second)
 }
 
-pub spec fn Combiner.joins(self, first: T, second: T, total: T) -> Bool {
+// What joining two values comes to, or none if that would panic or never end.
+pub spec fn Combiner.joined(self, first: T, second: T) -> T? {
   opaque
 
-  @call(first, second) returns _ and identical(@call(first, second), total)
+  if @call(first, second) returns _ { some(@call(first, second)) } else { none }
 }
 
 // Joins whichever of two values there are.
 pub inline fn Combiner.join_present(self, first: read T?, second: read T?) -> T? {
-  claim @joins_present(first, second, result)
+  claim identical(@joined_present(first, second), some(result))
 
   a = first else return second
   b = second else return first
   some(@join(a, b))
 }
 
-pub spec fn Combiner.joins_present(self, first: T?, second: T?, total: T?) -> Bool {
-  a = first else return identical(total, second)
-  b = second else return identical(total, first)
-  total is some(joined) and @joins(a, b, joined)
+// As for `joined`, this is none if the join doesn't return.
+pub spec fn Combiner.joined_present(self, first: T?, second: T?) -> T?? {
+  a = first else return some(second)
+  b = second else return some(first)
+  some(some(try @joined(a, b)))
 }
 
-// One placing of brackets among some nodes, with what each pair of them came to.
-pub spec type Grouping<T> = single(Int, T) | pair(Grouping<T>, Grouping<T>, T)
+// One placing of brackets among some nodes. It holds none of their values, so that an `every` or an
+// `any` can range over it. The prover can't range over a user's values if they hold forests of
+// their own type, or have a `where` that isn't proved to return.
+pub spec type Grouping = single(Int) | pair(Grouping, Grouping)
 
 pub spec fn Grouping.nodes(self) -> [Int] {
+  claim result.size > 0
+
   match self {
-    :single(node, _) => [node]
-    :pair(head, tail, _) => head.nodes() + tail.nodes()
+    :single(node) => [node]
+    :pair(head, tail) => head.nodes() + tail.nodes()
   }
 }
 
-pub spec fn Grouping.total(self) -> T {
-  match self {
-    :single(_, total) | :pair(_, _, total) => total
-  }
-}
-
-pub spec fn Combiner.is_right(self, values: [T], grouping: Grouping<T>) -> Bool {
+// What the nodes' values come to with those brackets, if they all have one and each join returns.
+pub spec fn Combiner.total(self, values: [T], grouping: Grouping) -> T? {
   match grouping {
-    :single(node, value) => 0 <= node < values.size and identical(values[node], value)
-    :pair(head, tail, total) => @is_right(values, head)
-      and @is_right(values, tail)
-      and @joins(head.total(), tail.total(), total)
+    :single(node) => if 0 <= node < values.size { some(values[node]) } else { none }
+    :pair(head, tail) => @joined(try @total(values, head), try @total(values, tail))
   }
 }
 
@@ -74,42 +73,24 @@ pub spec fn Combiner.is_right(self, values: [T], grouping: Grouping<T>) -> Bool 
 pub spec fn Combiner.is_fold(self, values: [T], path: [Int], total: T) -> Bool {
   opaque
 
-  any grouping: Grouping<T> { @shows_fold(grouping, values, path, total) }
+  any grouping: Grouping { @shows_fold(grouping, values, path, total) }
 }
 
 pub spec fn Combiner.shows_fold(
   self,
-  grouping: Grouping<T>,
+  grouping: Grouping,
   values: [T],
   path: [Int],
   total: T,
 ) -> Bool {
-  @is_right(values, grouping) and grouping.nodes() == path and identical(grouping.total(), total)
+  grouping.nodes() == path and identical(@total(values, grouping), some(total))
 }
 
 pub proof fn Combiner.value_is_fold(self, values: [T], node: Int) {
   require 0 <= node < values.size
   claim @is_fold(values, [node], values[node])
 
-  prove @shows_fold(:single(node, values[node]), values, [node], values[node])
-}
-
-// A fold depends on no value that's off its path.
-pub proof fn Combiner.fold_ignores_other_values(
-  self,
-  values: [T],
-  changed: [T],
-  path: [Int],
-  total: T,
-) {
-  require @is_fold(values, path, total) and agree_on(values, changed, path)
-  claim @is_fold(changed, path, total)
-
-  prove every grouping: Grouping<T> {
-    if @shows_fold(grouping, values, path, total) { @is_right(changed, grouping) }
-  } by {
-    @grouping_ignores_other_values(values, changed, grouping)
-  }
+  prove @shows_fold(:single(node), values, [node], values[node])
 }
 
 pub spec fn agree_on<T: Owned + Copy>(values: [T], changed: [T], nodes: [Int]) -> Bool {
@@ -118,18 +99,19 @@ pub spec fn agree_on<T: Owned + Copy>(values: [T], changed: [T], nodes: [Int]) -
   }
 }
 
-proof fn Combiner.grouping_ignores_other_values(
+// A fold depends on no value that's off its path.
+pub proof fn Combiner.total_ignores_other_values(
   self,
   values: [T],
   changed: [T],
-  grouping: Grouping<T>,
+  grouping: Grouping,
 ) {
-  require @is_right(values, grouping) and agree_on(values, changed, grouping.nodes())
-  claim @is_right(changed, grouping)
+  require @total(values, grouping) is not none and agree_on(values, changed, grouping.nodes())
+  claim identical(@total(changed, grouping), @total(values, grouping))
 
-  if grouping is :pair(head, tail, _) {
-    @grouping_ignores_other_values(values, changed, head)
-    @grouping_ignores_other_values(values, changed, tail)
+  if grouping is :pair(head, tail) {
+    @total_ignores_other_values(values, changed, head)
+    @total_ignores_other_values(values, changed, tail)
   }
 }
 
@@ -143,16 +125,16 @@ pub proof fn Combiner.folds_join(
   total: T,
 ) {
   require @is_fold(values, head, first) and @is_fold(values, tail, second)
-  require @joins(first, second, total)
+  require identical(@joined(first, second), some(total))
   claim @is_fold(values, head + tail, total)
 
-  prove every a: Grouping<T> {
-    every b: Grouping<T> {
+  prove every a: Grouping {
+    every b: Grouping {
       if @shows_fold(a, values, head, first) and @shows_fold(b, values, tail, second) {
         @is_fold(values, head + tail, total)
       }
     }
   } by {
-    prove @shows_fold(:pair(a, b, total), values, head + tail, total)
+    prove @shows_fold(:pair(a, b), values, head + tail, total)
   }
 }

@@ -5,7 +5,7 @@
 
 part proofs/link_values
 
-import ./combiner { Combiner }
+import ./combiner { Combiner, Grouping }
 import ./measure { Measure, Run }
 import ./shape { Shape }
 import ./splay { Id }
@@ -67,35 +67,14 @@ pub spec fn LinkValues.fits(self, shape: Shape) -> Bool {
   }
 }
 
-// One way to fold the links of a path. It stays at a node, or crosses the link between two shorter
-// paths. Then it has what the first path and that link came to, and what all three did.
-pub spec type Crossing<T> = stay(Int) | cross(Crossing<T>, Crossing<T>, T?, T?)
-
-pub spec fn Crossing.nodes(self) -> [Int] {
-  claim result.size > 0
-
-  match self {
-    :stay(node) => [node]
-    :cross(head, tail, _, _) => head.nodes() + tail.nodes()
-  }
-}
-
-pub spec fn Crossing.total(self) -> T? {
-  match self {
-    :stay(_) => none
-    :cross(_, _, _, total) => total
-  }
-}
-
-// The combiner is passed in, so that a proof can use the same one for the values before and after a
-// change.
-pub spec fn LinkValues.is_right(self, combiner: Combiner<T>, crossing: Crossing<T>) -> Bool {
-  :cross(head, tail, half, total) = crossing else return true
+// What the links of a path come to with some brackets, if each join returns. A pair joins its head,
+// the link between the two, and its tail. The combiner is passed in, so that a proof can use the
+// same one for the values before and after a change.
+pub spec fn LinkValues.total(self, combiner: Combiner<T>, grouping: Grouping) -> T?? {
+  :pair(head, tail) = grouping else return some(none)
   link = @between(head.nodes()[head.nodes().size - 1], tail.nodes()[0])
-  @is_right(combiner, head)
-    and @is_right(combiner, tail)
-    and combiner.joins_present(head.total(), link, half)
-    and combiner.joins_present(half, tail.total(), total)
+  half = try combiner.joined_present(try @total(combiner, head), link)
+  combiner.joined_present(half, try @total(combiner, tail))
 }
 
 // `total` combines the values for going from each node of the path to the next, in order, with some
@@ -103,17 +82,17 @@ pub spec fn LinkValues.is_right(self, combiner: Combiner<T>, crossing: Crossing<
 pub spec fn LinkValues.is_link_fold(self, combiner: Combiner<T>, path: [Int], total: T?) -> Bool {
   opaque
 
-  any crossing: Crossing<T> { @shows_fold(combiner, crossing, path, total) }
+  any grouping: Grouping { @shows_fold(combiner, grouping, path, total) }
 }
 
 pub spec fn LinkValues.shows_fold(
   self,
   combiner: Combiner<T>,
-  crossing: Crossing<T>,
+  grouping: Grouping,
   path: [Int],
   total: T?,
 ) -> Bool {
-  @is_right(combiner, crossing) and crossing.nodes() == path and identical(crossing.total(), total)
+  grouping.nodes() == path and identical(@total(combiner, grouping), some(total))
 }
 
 pub spec fn LinkValues.is_plain(self, path: [Int]) -> Bool {
@@ -201,6 +180,25 @@ pub LinkValues<T: Owned + Copy> is Measure {
       and path.first() == Int(whole.first)
       and path.last() == Int(whole.last)
       and @is_link_fold(@combiner, path, whole.total)
+  }
+
+  spec fn differs_only_at(self, before: LinkValues<T>, id: Int) -> Bool {
+    opaque
+
+    before.partners.size <= @partners.size and every grouping: Grouping {
+      grouping.nodes().has(id)
+        or identical(@total(@combiner, grouping), before.total(before.combiner, grouping))
+    }
+  }
+
+  spec fn keeps_fold(
+    self,
+    _before: LinkValues<T>,
+    _id: Int,
+    path: [Int],
+    whole: Stretch<T>,
+  ) -> Bool {
+    @is_fold(path, whole)
   }
 
   inline fn node_count(self) -> Size { @partners.size }

@@ -18,6 +18,14 @@ internal trait Measure {
 
   spec is_fold(self, path: [Int], total: Self.Total) -> Bool
 
+  // Any path that was folded before has the same fold now, unless it has this node.
+  spec differs_only_at(self, before: Self, id: Int) -> Bool
+
+  // Says that of one fold. It's a spec function because a trait can't have a lemma.
+  spec keeps_fold(self, before: Self, id: Int, path: [Int], total: Self.Total) -> Bool
+    require @differs_only_at(before, id) and before.is_fold(path, total) and not path.has(id)
+    claim result and @is_fold(path, total)
+
   // The number of nodes.
   node_count(self) -> Size
 
@@ -60,20 +68,4 @@ internal spec fn Measure.is_answer(
   total: Self.Total,
 ) -> Bool {
   shape.is_connected(from, to) and @is_fold(shape.path(from, to), total)
-}
-
-// Any path that was folded before has the same fold now, unless it has this node.
-internal spec fn Measure.differs_only_at(self, before: Self, id: Int) -> Bool {
-  opaque
-
-  every run: Run {
-    every total: Self.Total {
-      if before.is_fold(run.nodes, total) and not run.nodes.has(id) { @is_fold(run.nodes, total) }
-    }
-  }
-}
-
-internal proof fn Measure.keeps_fold(self, before: Self, id: Int, path: [Int], total: Self.Total) {
-  require @differs_only_at(before, id) and before.is_fold(path, total) and not path.has(id)
-  claim @is_fold(path, total)
 }

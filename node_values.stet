@@ -1,6 +1,6 @@
 // The nodes' values, which are what `Forest.fold` combines.
 
-import ./combiner { Combiner }
+import ./combiner { Combiner, Grouping }
 import ./measure { Measure, Run }
 import ./splay { Id }
 
@@ -37,6 +37,21 @@ pub NodeValues<T: Owned + Copy> is Measure {
 
   spec fn is_fold(self, path: [Int], total: T) -> Bool { @combiner.is_fold(@items, path, total) }
 
+  spec fn differs_only_at(self, before: NodeValues<T>, id: Int) -> Bool {
+    opaque
+
+    every grouping: Grouping {
+      if before.combiner.total(before.items, grouping) is some(total)
+          and not grouping.nodes().has(id) {
+        identical(@combiner.total(@items, grouping), some(total))
+      }
+    }
+  }
+
+  spec fn keeps_fold(self, _before: NodeValues<T>, _id: Int, path: [Int], total: T) -> Bool {
+    @is_fold(path, total)
+  }
+
   inline fn node_count(self) -> Size { @items.size }
 
   inline fn prefetch(self, id: Id) { @items.prefetch(id) }
@@ -71,13 +86,11 @@ proof fn NodeValues.keeps_other_folds(self, before: [T], id: Int) {
   require before.size <= @items.size
   require every other in 0..before.size { other == id or identical(@items[other], before[other]) }
 
-  claim every run: Run {
-    every total: T {
-      if @combiner.is_fold(before, run.nodes, total) and not run.nodes.has(id) {
-        @is_fold(run.nodes, total)
-      }
+  claim every grouping: Grouping {
+    if @combiner.total(before, grouping) is some(total) and not grouping.nodes().has(id) {
+      identical(@combiner.total(@items, grouping), some(total))
     }
   } by {
-    @combiner.fold_ignores_other_values(before, @items, run.nodes, total)
+    @combiner.total_ignores_other_values(before, @items, grouping)
   }
 }

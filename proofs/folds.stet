@@ -44,7 +44,7 @@ proof fn Folds.is_still_right(self, before: M, trees: Trees, id: Int, node: Int,
     trees.node_is_in_no_fold(id, node)
 
     // The node isn't in this span, so its fold is as it was.
-    @values.keeps_fold(before, id, trees.span(node, start), @cache[node][start])
+    prove @values.keeps_fold(before, id, trees.span(node, start), @cache[node][start])
   }
 }
 

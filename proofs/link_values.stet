@@ -16,7 +16,7 @@ pub proof fn LinkValues.only_links_have_values(self, shape: Shape, a: Id, b: Id)
 proof fn LinkValues.one_node_has_no_total(self, node: Int) {
   claim @is_link_fold(@combiner, [node], none)
 
-  prove @shows_fold(@combiner, :stay(node), [node], none)
+  prove @shows_fold(@combiner, :single(node), [node], none)
 }
 
 proof fn LinkValues.folds_join(
@@ -29,70 +29,50 @@ proof fn LinkValues.folds_join(
   whole: Stretch<T>,
 ) {
   require @is_fold(head, first) and @is_fold(tail, second)
-  require @combiner.joins_present(first.total, @between(first.last, second.first), half)
-  require @combiner.joins_present(half, second.total, whole.total)
+  require identical(
+    @combiner.joined_present(first.total, @between(first.last, second.first)),
+    some(half),
+  )
+  require identical(@combiner.joined_present(half, second.total), some(whole.total))
   require whole.first == first.first and whole.last == second.last
   claim @is_fold(head + tail, whole)
 
-  prove every a: Crossing<T> {
-    every b: Crossing<T> {
+  prove every a: Grouping {
+    every b: Grouping {
       if @shows_fold(@combiner, a, head, first.total)
           and @shows_fold(@combiner, b, tail, second.total) {
         @is_link_fold(@combiner, head + tail, whole.total)
       }
     }
   } by {
-    prove @shows_fold(@combiner, :cross(a, b, half, whole.total), head + tail, whole.total)
+    prove @shows_fold(@combiner, :pair(a, b), head + tail, whole.total)
   }
 }
 
 // A fold depends on no link that's off its path.
 proof fn LinkValues.keeps_other_folds(self, before: LinkValues<T>, a: Int, b: Int) {
   require @keeps_all_but(before, a, b)
-  claim every run: Run {
-    every whole: Stretch<T> {
-      if before.is_link_fold(@combiner, run.nodes, whole.total) and not run.nodes.has(a) {
-        @is_link_fold(@combiner, run.nodes, whole.total)
-      }
-    }
+  claim every grouping: Grouping {
+    grouping.nodes().has(a)
+      or identical(@total(@combiner, grouping), before.total(@combiner, grouping))
   } by {
-    @keeps_other_fold(before, a, b, run.nodes, whole.total)
+    @keeps_other_total(before, a, b, grouping)
   }
 }
 
-proof fn LinkValues.keeps_other_fold(
+proof fn LinkValues.keeps_other_total(
   self,
   before: LinkValues<T>,
   a: Int,
   b: Int,
-  path: [Int],
-  total: T?,
+  grouping: Grouping,
 ) {
-  require @keeps_all_but(before, a, b)
-  require before.is_link_fold(@combiner, path, total) and not path.has(a)
-  claim @is_link_fold(@combiner, path, total)
+  require @keeps_all_but(before, a, b) and not grouping.nodes().has(a)
+  claim identical(@total(@combiner, grouping), before.total(@combiner, grouping))
 
-  prove every crossing: Crossing<T> {
-    if before.shows_fold(@combiner, crossing, path, total) { @is_right(@combiner, crossing) }
-  } by {
-    @keeps_other_crossing(before, a, b, crossing)
-  }
-}
-
-proof fn LinkValues.keeps_other_crossing(
-  self,
-  before: LinkValues<T>,
-  a: Int,
-  b: Int,
-  crossing: Crossing<T>,
-) {
-  require @keeps_all_but(before, a, b)
-  require before.is_right(@combiner, crossing) and not crossing.nodes().has(a)
-  claim @is_right(@combiner, crossing)
-
-  if crossing is :cross(head, tail, _, _) {
-    @keeps_other_crossing(before, a, b, head)
-    @keeps_other_crossing(before, a, b, tail)
+  if grouping is :pair(head, tail) {
+    @keeps_other_total(before, a, b, head)
+    @keeps_other_total(before, a, b, tail)
   }
 }
 
@@ -101,19 +81,19 @@ pub proof fn LinkValues.only_plain_paths_have_no_total(self, path: [Int], total:
   require @is_link_fold(@combiner, path, total)
   claim (total is none) == @is_plain(path)
 
-  prove every crossing: Crossing<T> {
-    if @shows_fold(@combiner, crossing, path, total) { (total is none) == @is_plain(path) }
+  prove every grouping: Grouping {
+    if @shows_fold(@combiner, grouping, path, total) { (total is none) == @is_plain(path) }
   } by {
-    @only_plain_crossings_have_no_total(crossing)
+    @only_plain_groupings_have_no_total(grouping)
   }
 }
 
-proof fn LinkValues.only_plain_crossings_have_no_total(self, crossing: Crossing<T>) {
-  require @is_right(@combiner, crossing)
-  claim (crossing.total() is none) == @is_plain(crossing.nodes())
+proof fn LinkValues.only_plain_groupings_have_no_total(self, grouping: Grouping) {
+  require @total(@combiner, grouping) is not none
+  claim (@total(@combiner, grouping) is some(none)) == @is_plain(grouping.nodes())
 
-  if crossing is :cross(head, tail, _, _) {
-    @only_plain_crossings_have_no_total(head)
-    @only_plain_crossings_have_no_total(tail)
+  if grouping is :pair(head, tail) {
+    @only_plain_groupings_have_no_total(head)
+    @only_plain_groupings_have_no_total(tail)
   }
 }

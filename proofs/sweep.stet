@@ -114,7 +114,7 @@ pub proof fn Sweep.ignores_change(self, before: M, values: M, shape: Shape, chan
       shape.path_back_has_same_nodes(anchor, id, changed)
 
       // All of this path has been reached, so the changed node isn't on it.
-      values.keeps_fold(before, changed, @path_of(shape, id), @folds[id])
+      prove values.keeps_fold(before, changed, @path_of(shape, id), @folds[id])
     }
   }
 }
