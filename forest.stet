@@ -627,6 +627,9 @@ fn Forest.expose(edit self, id: Id) -> Id {
   var top = id, tail: Id? = none
   loop {
     invariant top < @size() and @shape() == (old self).shape()
+
+    // The prover doesn't find this by itself if the values hold forests of their own type.
+    invariant @trees.keeps_folds_true(old @trees)
     invariant if tail is some(below) {
       @trees.layout.hangs_from(below, top) and @trees.layout.at(below).last == id
     } else {

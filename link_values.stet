@@ -161,6 +161,12 @@ internal fn LinkValues.remove(edit self, a: Id, b: Id) {
   if @partners.get(a) == b { (@partners[a], @held[a]) = (a, none) }
   if @partners.get(b) == a { (@partners[b], @held[b]) = (b, none) }
   @spilled.swap_remove(key(a, b))
+
+  // The prover needs this if the values hold forests of their own type.
+  prove every other: (Id, Id) {
+    other == key(a, b) or identical(@spilled.get(other), (old @spilled).get(other))
+  }
+
   proof @keeps_other_folds(old self, a, b)
 }
 
