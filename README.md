@@ -1,7 +1,7 @@
 # forest
 A Stet package for a forest whose shape keeps changing. It links, cuts, moves and re-roots nodes, says whether two are connected, finds their lowest common ancestor, and folds the values on the path between them. Every node has a value, and a link may have one for each direction. It's built on link-cut trees, so each call takes amortized logarithmic time.
 
-Add it to a project with `stet add PATH/TO/forest scope/forest`, using any scope that you like. You can then `stet release` your program with any value type, and needn't write a proof.
+Add it to a project with `stet add PATH/TO/forest scope/forest`, using any scope that you like. You can then `stet release` your program with any value type, and needn't write a proof. If it has claims of its own, there are [two exceptions](#two-kinds-of-value-that-can-stop-a-release).
 
 ```stet
 import scope/forest { Forest }
@@ -108,7 +108,7 @@ These are only tested:
 - Folds in a row from a node to those below it get down to about one `combine` each, whatever came before, and only a node's new value, a cut or a move ends such a run. Runs of link folds use the same code, and are tested to get as cheap, and to be ended only by setting a link, a cut or a move.
 - A link's values are stored just once, and a forest keeps nothing for links until one has a value. The sizes and times above were measured by hand.
 - A copy of a forest changes by itself, and has its own link values.
-- A program that adds the package can be released, and answers as its plain build does. Scripts release the examples, and a program that makes every call with each of 11 kinds of value. Another has a claim, and an uncalled helper for each call.
+- A program that adds the package can be released, and answers as its plain build does. Scripts release the examples, and a program that makes every call with each of 11 kinds of value. Others have a claim, with an uncalled helper for each call, or with one of 16 kinds of value. They also release both ways round the exceptions below.
 
 These are checked at run time, and panic: a node whose index the forest doesn't have, a full forest, and a count of steps or folds that reaches 2^63. Nothing checks that `combine` is associative.
 
@@ -120,8 +120,14 @@ These are checked at run time, and panic: a node whose index the forest doesn't 
 
 A program that says `must not panic` can't count on the package, because of the panics above.
 
+### Two kinds of value that can stop a release
+These only matter if your code has a claim. The release then says that some of the package's claims aren't proved, and may not name your type.
+
+- **A value that can hold a forest of its own type,** such as `type Rig { name: Text, parts: Forest<Rig>? }`. A program is released if `combine` picks one of its two values, or builds one from their fields and passes their forests on as they are. It can fail if `combine` loops, calls itself, or makes a new forest or list of forests. In a library, it can fail whatever `combine` does. To get round this, keep the inner forests in a list of yours, and give the value an index into it, as in `type Rig { name: Text, parts: Size? }`.
+- **In a library, a value whose `where` counts by recursion,** such as `Part where depth(it) < 50`, or is recursive and might panic in another way. A program is released with these. In a library, keep the count in a field and put the `where` on that, as in `type Rig { part: Part, depth: Int } where depth < 50`.
+
 ### Changing the code
-[proved.stet](proved.stet) has the `must only panic explicitly` that makes `stet prove` reject an index that may be out of range. Keep that line out of the modules that users load, or their releases will fail. Import proved.stet from a new benchmark or script, and add a new example to examples/guards.stet, so that the line covers its value type. test/guards_are_covered.sh checks that you have. Add a new call to proved.stet too, and to test/uncalled_helpers.sh.
+[proved.stet](proved.stet) has the `must only panic explicitly` that makes `stet prove` reject an index that may be out of range. Keep that line out of the modules that users load, or their releases will fail. Import proved.stet from a new benchmark or script, and add a new example to examples/guards.stet, so that the line covers its value type. test/guards_are_covered.sh checks that you have. Add a new call to proved.stet too, and to test/uncalled_helpers.sh. Don't let an `every` or an `any` range over a user's values, and run slow/claims_with_value_types.sh after changing a proof, since the gate doesn't.
 
 The proofs have three layers, and none of them runs. A `Shape` is the parent pointers, a `Layout` is textbook link-cut trees that stand for one, and `Trees` encodes a Layout in its lists. The cache and the sweeps work on any [`Measure`](measure.stet), which is the nodes' values or the links'. These say what the tuned code relies on, and every call is proved to keep them true:
 

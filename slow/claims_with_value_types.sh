@@ -18,7 +18,7 @@ try_proving_with 'type Value { step: fn(Int) -> Int, rank: Int }
 fn plus(a: Int, b: Int) -> Int { a + b }' 'if a.rank < b.rank { b } else { a }' \
   'Value { step: plus(_, 1), rank: 0 }'
 
-# These hold forests.
+# These hold forests. README.md says what `combine` may do with those of their own type.
 larger='if a.size() < b.size() { b } else { a }'
 try_proving_with 'type Value = Forest<Int>
 fn plus(a: Int, b: Int) -> Int { a + b }' "$larger" 'Forest.new(plus)'
@@ -26,7 +26,7 @@ fn plus(a: Int, b: Int) -> Int { a + b }' "$larger" 'Forest.new(plus)'
 try_proving_with 'type Value = leaf | branch(Forest<Value>)' 'if a is :leaf { b } else { a }' ':leaf'
 
 try_proving_with 'type Value { parts: List<Forest<Value>> = [] }' \
-  'Value { parts: a.parts + b.parts }' 'Value {}'
+  'if a.parts.size < b.parts.size { b } else { a }' 'Value {}'
 
 try_proving_with 'type Value { inner: Forest<Other>? = none }
 type Other { inner: Forest<Value>? = none }' 'Value { inner: a.inner else b.inner }' 'Value {}'

@@ -24,6 +24,18 @@ ship() {
   quietly stet release
 }
 
+# Releases the library on standard input, under a title. That runs its tests too.
+release_library() {
+  title=$1
+  cd "$scratch"
+  rm -rf rigs
+  quietly stet new rigs package empty < /dev/null
+  cd rigs
+  cat > rigs.stet
+  quietly stet add "$package" scope/forest
+  quietly stet release
+}
+
 # The built program and the released one both end well, and print just the lines on standard input.
 expect_lines() {
   cat > expected
