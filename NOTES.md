@@ -25,5 +25,6 @@ None.
 - **Are values on nodes or on links?** On both. Every node has one, and a fold includes both ends of its path. A link is plain, or has a value for each direction, which only link folds combine. A link isn't a node.
 - **Can a node be removed?** The spec doesn't ask for it, so no. One that's been cut loose can be given a new value and used again.
 - **Do values that grow as they're combined have to be cheap on long paths?** No. They give the right answers, and README.md warns of their cost.
+- **May one large value be copied to every node?** Yes. README.md warns of it, and shows how to share it with `Frozen`.
 - **Must folds be stable if `combine` isn't exactly associative?** No. Rules 3 and 5 cover folds and link folds only if it is, and nothing checks that. README.md warns of floats and of overflow.
 - **Must a node from another forest be refused?** No. It means the node with the same index, or panics if there's none, as README.md warns.

@@ -62,6 +62,18 @@ One call may take linear time, but a run of calls averages logarithmic time. Tha
 
 **Keep values to a fixed size if your paths are long.** The forest keeps folds of parts of a path, so ever longer texts like those above can take time and memory in the square of its length. One fold of 100,000 one-letter texts in a chain took 2.4 GB.
 
+**Any one value may be copied to every node,** even if no value grows. That happens if `combine` keeps picking it. So put anything large in a `Frozen`, whose copies share it:
+
+```stet
+data Cable { width: Int, note: Frozen<Text> }
+
+fn new_cable(width: Int, note: Str) -> Cable { Cable { width, note: Frozen.of(note) } }
+
+fn narrower(a: Cable, b: Cable) -> Cable { if b.width < a.width { b } else { a } }
+```
+
+In a chain of 20,000 cables whose first is the narrowest and has a 50 KB note, folding from it to each in turn took 960 MB with a plain Text, and under 3 MB like this.
+
 **Many folds in a row from one node to those below it are cheaper,** and so are folds from them up to it. Once such a run is under way, each takes about one `combine`, if you ask about parents before their children. That usually takes four folds, but a forest's first run can take up to about four more for every thousand nodes, and one that follows folds to nodes elsewhere takes longer too. If the shared end isn't above the others, re-root at it first. The same goes for link folds, whose runs are apart from those of `fold`. A cut ends a run of either kind, and a move may too. A node's new value ends one of folds, and setting a link's values ends one of link folds. So make those changes first and then ask.
 
 A forest holds up to 2^32 nodes. Each takes 13 bytes and its value. The first fold that needs a cache adds room for two more values to each node, and the first long run of folds that share an end adds one more value and 8 bytes.

@@ -8,7 +8,13 @@ ship_example() {
   ship "the $1 example" < "$scratch/example"
 }
 
-sed -n '/^```stet$/,/^```$/p' README.md | grep -v '^```' > "$scratch/example"
+# Prints one of README.md's blocks of code, counting from 1.
+readme_code() {
+  awk -v wanted="$1" '/^```$/ { shown = 0 } shown; /^```stet$/ { shown = ++seen == wanted }' \
+    "$package/README.md"
+}
+
+readme_code 1 > "$scratch/example"
 ship "the README's example" < "$scratch/example"
 expect_lines <<'END'
 mill>town>farm
@@ -16,6 +22,31 @@ the nodes are already connected, so a link would make a cycle
 no route
 level>downhill
 END
+
+ship "the README's cables with a frozen note" <<END
+import scope/forest { Forest, Node }
+
+$(readme_code 2)
+
+fn main() {
+  var chain = Forest<Cable>.new(narrower)
+  note = "n".repeat(50_000)
+  var nodes: List<Node<Cable>> = [chain.add(new_cable(1, note))]
+  for index in 1..20_000 {
+    nodes.push(chain.add(new_cable(10, "")))
+    chain.link(nodes[index], nodes[index - 1])
+  }
+
+  var right = 0
+  for node in nodes {
+    narrowest = chain.fold(nodes[0], node) else panic("the chain is broken")
+    if narrowest.width == 1 and narrowest.note.value == note { right += 1 }
+  }
+
+  Console.print("right folds: {right}")
+}
+END
+echo 'right folds: 20000' | expect_lines
 
 ship_example network
 expect_lines <<'END'
