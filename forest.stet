@@ -629,7 +629,15 @@ fn Forest.expose(edit self, id: Id) -> Id {
     invariant top < @size() and @shape() == (old self).shape()
 
     // The prover doesn't find this by itself if the values hold forests of their own type.
-    invariant @trees.keeps_folds_true(old @trees)
+    invariant @trees.is_sound() and @folds.matches(@trees)
+
+    // Nor does it find the same for the links' cache.
+    invariant if @links is some(links) {
+      links.matches(@trees)
+    } else {
+      @trees.has_no_folds(:links)
+    }
+
     invariant if tail is some(below) {
       @trees.layout.hangs_from(below, top) and @trees.layout.at(below).last == id
     } else {
