@@ -62,6 +62,7 @@ internal fn Folds.fold(edit self, edit trees: Trees, from: Trail, to: Trail) -> 
   for stop in 0..back.size {
     spec done = Run { nodes: trees.shape().path(back.reached(fork, stop), fork) }
 
+    // The total so far runs from the last stop to the fork.
     invariant @is_fold(done.nodes, total)
 
     proof stop_extends_path(trees, back, fork, fork, stop, 1)
@@ -203,6 +204,8 @@ fn Folds.refresh(edit self, edit trees: Trees) {
   spec plan = @stale
   while @stale.pop() is some(whole) {
     invariant @cache.size >= @size() and @stale.is_prefix_of(plan)
+
+    // Working out a fold changes no link, and leaves the cache right.
     invariant trees.is_sound() and trees.only_gains_folds(old trees, M.kind) and @matches(trees)
     invariant every at in @stale.size..plan.size { is_ready(trees, M.kind, plan[at]) }
 
@@ -231,6 +234,7 @@ inline fn Folds.request_parts(edit self, trees: Trees) {
 
   var next = 0
   while next < @stale.size {
+    // Each fold before `next` has had its stale parts listed.
     invariant every at in 0..next { has_parts_planned(trees, M.kind, @stale, at) }
 
     whole = @stale[next]

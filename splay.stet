@@ -203,6 +203,8 @@ internal fn Trees.reverse(edit self, top: Id) {
   @layout = proof_only(@layout.reversed(top))
   prove every node in 0..@size() { @encodes(node, -1, -1) } by {
     (old self).look_at(node)
+
+    // Only the nodes of this path are turned around.
     cases (old @layout).top(node) == top
   }
 

@@ -119,7 +119,6 @@ proof fn Layout.earlier_entry_is_common_ancestor(self, a: Int, entry: Int, head:
   require @has_climbed(a, entry, head) and @is_head(head) and @shape.is_ancestor(@at(head).above, b)
   claim @shape.common_ancestor(a, b) == entry and @shape.common_ancestor(b, a) == entry
 
-  @look_above(head)
   @descent_follows_path(entry, @at(head).above, b)
   @shape.fork_is_common_ancestor(entry, a, b)
 }

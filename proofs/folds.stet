@@ -123,11 +123,6 @@ spec fn Folds.holds(self, trees: Trees, part: Reading) -> Bool {
 proof fn Folds.ready_fold_is_right(self, trees: Trees, subtree: Reading?) {
   require @matches(trees) and is_ready(trees, M.kind, subtree)
   claim if subtree is some(part) { @holds(trees, part) }
-
-  if subtree is some(part) {
-    prove @is_right(trees, @values, part.id, part.start)
-    unfold trees.cached_span(part.id, M.kind, part.start)
-  }
 }
 
 // A route that was found `before` the stale folds were worked out is still the same one.

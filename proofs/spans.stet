@@ -114,7 +114,6 @@ pub proof fn Layout.path_goes_below(
     @enters(start, node, below, not @is_head(below))
   }
 
-  unfold @enters(start, reached, node, is_down)
   @look_above(below)
   @is_in_one_tree(below)
   @ends_are_in_path(node)

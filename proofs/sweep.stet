@@ -89,10 +89,6 @@ proof fn Sweep.has_grown(self, before: Sweep<M>, values: M, shape: Shape, neighb
   claim @matches(values, shape)
 
   before.path_goes_through_neighbor(values, shape, neighbor, id)
-  prove every node in 0..@size() { @is_right(values, shape, node) } by {
-    prove before.is_right(values, shape, node)
-    cases node == id
-  }
 }
 
 // New links and re-rooting leave a sweep right.
