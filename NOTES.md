@@ -12,7 +12,7 @@ None.
 6. A node keeps its value until I set another.
 7. Any run of calls takes logarithmic time per call on average, however deep my trees are, and however many nodes a move takes along.
 8. No index in the package is ever out of range, and the package's own checks reject a change that breaks that.
-9. If my program is correct and adds the package as README.md says, I can release it with a value type of my own, without editing the package or writing proofs about it, even if it has claims of its own or helpers that it doesn't call. It then answers as its plain build does. README.md names each exception, and a way round it. There are two, for code with a claim: a value that can hold a forest of its own type, in a library or if `combine` loops, recurses or makes forests or lists of them; and in a library, a value whose `where` is recursive and might panic, as one that counts can.
+9. If my program is correct and adds the package as README.md says, I can release it with a value type of my own, without editing the package or writing proofs about it, even if it has claims of its own or helpers that it doesn't call. It then answers as its plain build does. README.md names each exception, and a way round it. There are two, for code with a claim: a value that can hold a forest of its own type, in a library or if `combine` or a function that it calls loops, recurses or makes forests or lists of them; and in a library, a value whose `where` is recursive and might panic, as one that counts can.
 10. A link fold is what I'd get by walking plain parent pointers and combining each link's current value for the direction that I cross it.
 11. A link keeps its value for each direction until I replace it, cut that link or move its child, whatever else is re-rooted, linked, moved, refused or asked meanwhile.
 12. Memory follows the number of nodes, however often links are cut and remade, or nodes are moved. A forest that never gives a link a value pays nothing for link values, in time or memory.

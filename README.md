@@ -135,7 +135,7 @@ A program that says `must not panic` can't count on the package, because of the 
 ### Two kinds of value that can stop a release
 These only matter if your code has a claim. The release then says that some of the package's claims aren't proved, and may not name your type.
 
-- **A value that can hold a forest of its own type,** such as `type Rig { name: Text, parts: Forest<Rig>? }`. A program is released if `combine` picks one of its two values, or builds one from their fields and passes their forests on as they are. It can fail if `combine` loops, calls itself, or makes a new forest or list of forests. In a library, it can fail whatever `combine` does. To get round this, keep the inner forests in a list of yours, and give the value an index into it, as in `type Rig { name: Text, parts: Size? }`.
+- **A value that can hold a forest of its own type,** such as `type Rig { name: Text, parts: Forest<Rig>? }`. A program's release can fail if `combine`, or a function that it calls, loops, recurses, or makes a new forest or list of forests. Picking one of the two values, or building one from their fields, is otherwise fine. In a library, it can fail whatever `combine` does. To get round this, keep the inner forests in a list of yours, and give the value an index into it, as in `type Rig { name: Text, parts: Size? }`.
 - **In a library, a value whose `where` counts by recursion,** such as `Part where depth(it) < 50`, or is recursive and might panic in another way. A program is released with these. In a library, keep the count in a field and put the `where` on that, as in `type Rig { part: Part, depth: Int } where depth < 50`.
 
 ### Changing the code
