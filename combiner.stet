@@ -23,11 +23,13 @@ pub inline fn Combiner.join(self, first: T, second: T) -> T {
   @call(first, second)
 }
 
-// What joining two values comes to, or none if that would panic or never end.
-pub spec fn Combiner.joined(self, first: T, second: T) -> T? {
+// What joining two values comes to, or none if that would panic or never end. It applies the
+// function itself, since a result that came from `call` would share any mistake in that.
+pub spec fn Combiner.joined(self, earlier: T, later: T) -> T? {
   opaque
 
-  if @call(first, second) returns _ { some(@call(first, second)) } else { none }
+  function = try @function()
+  if @call(earlier, later) returns _ { some(function(earlier, later)) } else { none }
 }
 
 // Joins whichever of two values there are.
