@@ -146,7 +146,7 @@ The proofs have three layers, and none of them runs. A `Shape` is the parent poi
 | Definition | In proofs/ | What it says |
 |-|-|-|
 | `fits` | layout.stet | The splay trees hold the paths of the parent pointers, in order. |
-| `Trees.encodes` | splay.stet | The links and flags match the layout. A node that's flagged as never linked has no links, and a fold is only cached if those below it are. |
+| `Trees.encodes` | splay.stet | The pointers and flags match the layout. A node that's flagged as never linked has no links, and a fold is only cached if those below it are. |
 | `Folds.matches` | folds.stet | Each cached fold is the fold of its subtree's current values. |
 | `Sweep.matches` | sweep.stet | A mark's neighbor is linked to its node. The reached nodes are connected, and each has the fold of its path. |
 | `Links.matches` | ../links.stet | Only nodes that are linked have values between them, and the links' own cache and sweep match. |

@@ -27,7 +27,7 @@ pub spec fn Kind.other(self) -> Kind {
   if self is :nodes { :links } else { :nodes }
 }
 
-// All that's known about a node, apart from its links, in one byte.
+// All that's known about a node, apart from its pointers, in one byte.
 pub type Flags { bits: u8 }
 
 const side_bit: u8 = 1

@@ -205,7 +205,7 @@ fn Folds.refresh(edit self, edit trees: Trees) {
   while @stale.pop() is some(whole) {
     invariant @cache.size >= @size() and @stale.is_prefix_of(plan)
 
-    // Working out a fold changes no link, and leaves the cache right.
+    // Working out a fold changes no pointer, and leaves the cache right.
     invariant trees.is_sound() and trees.only_gains_folds(old trees, M.kind) and @matches(trees)
     invariant every at in @stale.size..plan.size { is_ready(trees, M.kind, plan[at]) }
 

@@ -440,8 +440,8 @@ pub fn Forest.reroot(edit self, node: Node<T>) {
 
   id = @id_of(node)
 
-  // A splay would wait for each node's links in turn, so they're all asked for first.
-  _ = @trees.climb(id, at => @prefetch_links(at))
+  // A splay would wait for each node's pointers in turn, so they're all asked for first.
+  _ = @trees.climb(id, at => @prefetch_pointers(at))
   _ = @make_root(id)
 }
 
@@ -564,7 +564,7 @@ inline fn Forest.find_trails(
 
   loop {
     fits = climb_both(@trees, a, b, edit first, edit second, id => {
-      if kind is not none { @prefetch_links(id) }
+      if kind is not none { @prefetch_pointers(id) }
       if kind == :nodes { @folds.values.prefetch(id) }
       if kind == :links and @links is some(links) { links.folds.values.prefetch(id) }
     })
@@ -575,7 +575,7 @@ inline fn Forest.find_trails(
   }
 }
 
-inline fn Forest.prefetch_links(self, id: Id) {
+inline fn Forest.prefetch_pointers(self, id: Id) {
   @trees.children.prefetch(id)
   @trees.flags.prefetch(id)
 }

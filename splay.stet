@@ -3,6 +3,9 @@
 //
 // A splay tree's own root is called its top here, to keep "root" for the forest. Of the splay trees
 // that make up one tree of the forest, just one hangs from nothing, and its top is the apex.
+//
+// Pointers lead from a node to its children in a splay tree, and to the node above it. "Link" is
+// kept for the forest too.
 
 part proofs/splay, proofs/subtrees
 
@@ -10,7 +13,7 @@ import ./flags { Flags, Kind, Side, flip, flipped, opposite }
 import ./proofs/layout { Layout }
 import ./shape { Shape }
 
-// Ids have 32 bits to keep the links small, since a large forest spends its time on cache misses.
+// Ids have 32 bits to keep the lists small, since a large forest spends its time on cache misses.
 pub type Id = u32
 
 // Walking through a tree costs far less than splaying it, and keeps its cached folds, so a query
@@ -24,7 +27,7 @@ const max_debt = 1500
 type Debt = Int where 0 <= it <= max_debt
 
 // The lists are apart because a climb only waits for `above`, and so more of it stays in the cache.
-// Every 32-bit number can be an id, so a link that's missing leads to the node itself.
+// Every 32-bit number can be an id, so a pointer that's missing leads to the node itself.
 pub type Trees {
   // For a top, this is the node that its path hangs from, and for an apex it's the apex.
   pub readonly above: List<Id> = [],
@@ -41,7 +44,7 @@ pub type Trees {
   claim @children.size == @above.size and @flags.size == @above.size and @above.size <= 1 << 32
   claim @layout.shape.size() == @above.size and @head_sides.size == @above.size
 
-  // No link leads outside the lists.
+  // No pointer leads outside the lists.
   claim every id in @above { id < @above.size }
   claim every pair in @children { pair[0] < @above.size and pair[1] < @above.size }
   claim every method except [add] { @above.size == old @above.size }
@@ -49,8 +52,8 @@ pub type Trees {
 
 pub spec fn Trees.shape(self) -> Shape { @layout.shape }
 
-pub spec fn is_within(link: Id?, size: Int) -> Bool {
-  if link is some(id) { id < size } else { true }
+pub spec fn is_within(pointer: Id?, size: Int) -> Bool {
+  if pointer is some(id) { id < size } else { true }
 }
 
 internal fn Trees.new() -> Trees {
@@ -146,8 +149,8 @@ inline fn Trees.splay_step(edit self, id: Id) {
 }
 
 // Puts a node in the place of the one above it, which becomes its child. The node above those two
-// isn't told of its new child, since the rest of the splay always replaces that link. `loose` is
-// another node that such a link may have left behind, or else this one.
+// isn't told of its new child, since the rest of the splay always replaces that pointer. `loose`
+// is another node that such a pointer may have left behind, or else this one.
 inline fn Trees.rotate(edit self, id: Id, loose: ProofOnly<Id>) {
   spec still_loose = if loose == (old @layout).at(id).above { id } else { loose }
 

@@ -67,7 +67,7 @@ test "splaying the deepest node halves a chain's height" {
   expect trees.height(99) <= 52
 }
 
-test "a chain is halved even if its links only look like a zigzag" {
+test "a chain is halved even if its pointers only look like a zigzag" {
   var trees = Trees.new()
   for _ in 0..100 { _ = trees.add() }
   for index in 0..100 by 2 { trees.reverse(Id(index)) }

@@ -2,11 +2,11 @@
 //
 // Going down a link gives a joint's placement relative to its parent, and going up gives the
 // inverse. So the link fold from one joint to another is the second's placement as the first sees
-// it. Order matters: turning and then moving isn't moving and then turning.
+// it. Order matters: turning and then shifting isn't shifting and then turning.
 
 import forest { Forest, Node }
 
-// A move, followed by a number of quarter turns to the left.
+// A shift, followed by a number of quarter turns to the left.
 data Placement { x: Int = 0, y: Int = 0, turns: Int = 0 }
 
 fn compose(outer: Placement, inner: Placement) -> Placement {
@@ -15,7 +15,7 @@ fn compose(outer: Placement, inner: Placement) -> Placement {
   Placement { x: outer.x + x, y: outer.y + y, turns: (outer.turns + inner.turns) % 4 }
 }
 
-// Undoes the turn, and then the move.
+// Undoes the turn, and then the shift.
 fn inverse(place: Placement) -> Placement {
   compose(Placement { turns: (4 - place.turns) % 4 }, Placement { x: -place.x, y: -place.y })
 }
@@ -27,7 +27,7 @@ fn Scene.attach(edit self, child: Joint, parent: Joint, place: Placement) {
   @joints.link_with_values(child, parent, up: inverse(place), down: place)
 }
 
-fn Scene.move(edit self, child: Joint, parent: Joint, place: Placement) {
+fn Scene.set_placement(edit self, child: Joint, parent: Joint, place: Placement) {
   @joints.set_link_values(parent, child, place, inverse(place))
 }
 
@@ -54,12 +54,12 @@ fn main() {
   scene.report("At first")
   scene.attach(cup, hand, Placement { x: 1 })
   scene.report("Picked up")
-  scene.move(shoulder, floor, Placement { x: 1, turns: 1 })
+  scene.set_placement(shoulder, floor, Placement { x: 1, turns: 1 })
   scene.report("Swung round")
 
   // The cup's placement goes with it, so it sits on the trolley as it sat in the hand.
   _ = scene.joints.move_under(cup, trolley)
   scene.report("Handed over")
-  scene.move(shoulder, floor, Placement { x: 1 })
+  scene.set_placement(shoulder, floor, Placement { x: 1 })
   scene.report("Swung back")
 }

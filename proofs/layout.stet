@@ -1,7 +1,7 @@
 // Link-cut trees as a textbook draws them, with no bits or mirrors, and how they stand for a forest
 // of parent pointers. splay.stet proves that its lists encode one of these.
 
-part climbs, moves, spans
+part climbs, layout_changes, spans
 
 import ../shape { Shape }
 
@@ -73,7 +73,8 @@ pub spec fn Layout.has(self, node: Int) -> Bool { @shape.has(node) }
 
 pub spec fn Layout.fits_at(self, node: Int) -> Bool { fits(@shape, @spots, node) }
 
-// `all_fit` is opaque so that a proof doesn't follow links forever. These say which nodes matter.
+// `all_fit` is opaque so that a proof doesn't follow pointers forever. These say which nodes
+// matter.
 pub proof fn Layout.look_at(self, node: Int) {
   require @has(node)
   claim @fits_at(node)

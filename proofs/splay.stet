@@ -4,7 +4,7 @@ part of splay
 
 pub spec fn Trees.is_sound(self) -> Bool { @is_sound_except(-1, -1) }
 
-// During a splay, the links down to two nodes may be out of date. So may the link up from either,
+// During a splay, the pointers down to two nodes may be out of date. So may the one up from either,
 // if it has become an apex, and the folds above them may not have been forgotten yet.
 spec fn Trees.is_sound_except(self, a: Int, b: Int) -> Bool {
   opaque

@@ -31,9 +31,9 @@ pub spec fn Trees.has_no_folds(self, kind: Kind) -> Bool {
 
 // The only change is that more folds of this kind are cached.
 pub spec fn Trees.only_gains_folds(self, before: Trees, kind: Kind) -> Bool {
-  has_same_links =
+  has_same_pointers =
     @layout == before.layout and @head_sides == before.head_sides and @children == before.children
-  has_same_links and every node in 0..@size() {
+  has_same_pointers and every node in 0..@size() {
     (now, was) = (@flags[node].meaning(), before.flags[node].meaning())
     now.mirror == was.mirror
       and now.has_fold(kind, 0) >= was.has_fold(kind, 0)

@@ -123,7 +123,7 @@ test "a bottleneck needs no node for a cable, and no neutral value for a site" {
   expect network.fold_links(oslo, berlin) == :value(80) and network.size() == 4
 }
 
-// A move along x and y, followed by a number of quarter turns to the left.
+// A shift along x and y, followed by a number of quarter turns to the left.
 type Placement = (Int, Int, Int)
 
 fn compose(outer: Placement, inner: Placement) -> Placement {
