@@ -1,6 +1,6 @@
 import forest { Forest, Node, NotLinked, WouldCycle }
 
-fn spaced(first: Text, second: Text) -> Text { "{first} {second}" }
+pub fn spaced(first: Text, second: Text) -> Text { "{first} {second}" }
 
 //     A      F
 //    / \
