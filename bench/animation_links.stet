@@ -50,11 +50,8 @@ fn main() {
 
     for _ in 0..moves_per_frame {
       limb = joints[rng.below(rig_count) * rig_size + rng.between(1, limbs_per_rig - 1) * limb_size]
-      parent = scene.parent(limb) else panic("every joint has a parent")
-      pose = scene.link_value(parent, limb) else panic("every link has a pose")
-      _ = scene.cut(limb)
       spine = joints[rng.below(rig_count) * rig_size + rng.below(4)]
-      scene.link_with_values(limb, spine, up: inverse(pose), down: pose)
+      _ = scene.move_under(limb, spine)
     }
 
     for joint in joints {

@@ -1,4 +1,6 @@
-// Makes two million random calls, of every kind, on a million nodes in deep and bushy trees.
+// Makes two million random calls on a million nodes in deep and bushy trees. They cut, link,
+// re-root, set nodes' values, fold and ask about the shape. None moves a node or gives a link a
+// value.
 
 import forest { Forest }
 import random

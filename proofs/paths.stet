@@ -2,12 +2,6 @@
 
 part of shape
 
-// The path between `a` and `b` is the one between `a` and `x` joined to the one between `y` and
-// `b`, whichever way it's read.
-pub spec fn Shape.goes_through(self, a: Int, x: Int, y: Int, b: Int) -> Bool {
-  @path(a, b) == @path(a, x) + @path(y, b) and @path(b, a) == @path(b, y) + @path(x, a)
-}
-
 // The only way into a subtree is by the link above it.
 pub proof fn Shape.path_crosses_link(self, outer: Int, parent: Int, child: Int, inner: Int) {
   require @parent(child) == parent and @is_connected(outer, parent)
