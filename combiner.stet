@@ -11,7 +11,7 @@ pub fn Combiner.new(take combine: fn(T, T) -> T) -> Combiner<T> { Combiner { com
 
 pub spec fn Combiner.function(self) -> (fn(T, T) -> T)? { @combine }
 
-// A claim can ask whether this returns, which it can't of a stored function.
+// This is the only code that runs the function.
 inline fn Combiner.call(self, first: T, second: T) -> T {
   combine = @combine else never
   combine(first, second)
@@ -23,13 +23,19 @@ pub inline fn Combiner.join(self, first: T, second: T) -> T {
   @call(first, second)
 }
 
-// What joining two values comes to, or none if that would panic or never end. It applies the
-// function itself, since a result that came from `call` would share any mistake in that.
+// What joining two values comes to, or none if that would panic or never end.
 pub spec fn Combiner.joined(self, earlier: T, later: T) -> T? {
   opaque
 
-  function = try @function()
-  if @call(earlier, later) returns _ { some(function(earlier, later)) } else { none }
+  if @applied(earlier, later) returns _ { some(@applied(earlier, later)) } else { none }
+}
+
+// What the function gives for two values, in their path's order. Only claims use this, and they
+// mustn't use `call` in its place, or they'd share any mistake in that. It isn't a spec function,
+// since a claim can only ask whether a call returns if it's a call of an ordinary one.
+inline fn Combiner.applied(self, earlier: T, later: T) -> T {
+  function = @combine else never
+  function(earlier, later)
 }
 
 // Joins whichever of two values there are.
