@@ -7,7 +7,7 @@
 part proofs/folds
 
 import ./flags { Kind, Side, flip, opposite }
-import ./measure { Measure, Run }
+import ./measure { Direction, Measure, Run }
 import ./splay { Id, Trees, is_within }
 import ./trail { Route, Step, Trail }
 
@@ -50,13 +50,14 @@ internal fn Folds.fold(edit self, edit trees: Trees, from: Trail, to: Trail) -> 
   back.follow(trees, from, from_step, proof_only(fork))
   forth.follow(trees, to, to_step, proof_only(from.ids[0]))
 
+  // Both routes start at the fork, so the path reads one inward and then the other outward.
   // Everything is asked for before any of it is used, so that the waits for memory overlap.
-  @request_all(trees, back, 1)
-  @request_all(trees, forth, 0)
+  @request_all(trees, back, :inward)
+  @request_all(trees, forth, :outward)
   if not @stale.is_empty() { @refresh(edit trees) }
   proof trees.other_cache_stays_true(old trees, M.kind)
-  proof route_is_ready(old trees, trees, M.kind, back, fork, fork, 1)
-  proof route_is_ready(old trees, trees, M.kind, forth, from.ids[0], fork, 0)
+  proof route_is_ready(old trees, trees, M.kind, back, fork, fork, :inward)
+  proof route_is_ready(old trees, trees, M.kind, forth, from.ids[0], fork, :outward)
 
   var total = @values.single(fork)
   for stop in 0..back.size {
@@ -65,11 +66,11 @@ internal fn Folds.fold(edit self, edit trees: Trees, from: Trail, to: Trail) -> 
     // The total so far runs from the last stop to the fork.
     invariant @is_fold(done.nodes, total)
 
-    proof stop_extends_path(trees, back, fork, fork, stop, 1)
+    proof stop_extends_path(trees, back, fork, fork, stop, :inward)
     @prepend_stop(
       trees,
       back.ids[stop],
-      subtree(trees, back, stop, 1),
+      subtree(trees, back, stop, :inward),
       edit total,
       proof_only(done),
     )
@@ -80,11 +81,11 @@ internal fn Folds.fold(edit self, edit trees: Trees, from: Trail, to: Trail) -> 
 
     invariant @is_fold(done.nodes, total)
 
-    proof stop_extends_path(trees, forth, from.ids[0], fork, stop, 0)
+    proof stop_extends_path(trees, forth, from.ids[0], fork, stop, :outward)
     @append_stop(
       trees,
       edit total,
-      subtree(trees, forth, stop, 0),
+      subtree(trees, forth, stop, :outward),
       forth.ids[stop],
       proof_only(done),
     )
@@ -136,12 +137,17 @@ inline fn Folds.append_stop(
 // A subtree, and the side that it's read from.
 type Reading { id: Id, start: Side }
 
-// The subtree at one of a route's stops. It's read against the route if `mirror` is 1.
-inline fn subtree(trees: Trees, route: Route, stop: Int, mirror: Side) -> Reading? {
+// The subtree at one of a route's stops. A route leads outward from the fork.
+inline fn subtree(trees: Trees, route: Route, stop: Int, direction: Direction) -> Reading? {
   proved require 0 <= stop < route.size and route.is_within(trees.size())
 
   side = route.sides[stop]
-  Reading { id: route.ids[stop], start: flip(side, mirror) }.child(trees, side)
+  Reading { id: route.ids[stop], start: start_of(side, direction) }.child(trees, side)
+}
+
+// The side that a stop is read from, given the one that faces the fork.
+inline fn start_of(near: Side, direction: Direction) -> Side {
+  if direction is :outward { near } else { opposite(near) }
 }
 
 // What's read before the subtree's own node.
@@ -165,14 +171,14 @@ inline fn Reading.child(self, trees: Trees, side: Side) -> Reading? {
   Reading { id, start: flip(@start, trees.flags[id].mirror()) }
 }
 
-inline fn Folds.request_all(edit self, trees: Trees, route: Route, mirror: Side) {
+inline fn Folds.request_all(edit self, trees: Trees, route: Route, direction: Direction) {
   proved require @is_within(trees.size()) and route.is_within(trees.size())
   claim @is_within(trees.size()) and (old @stale).is_prefix_of(@stale)
   claim every stop in 0..route.size {
-    is_planned(trees, M.kind, subtree(trees, route, stop, mirror), @stale, 0)
+    is_planned(trees, M.kind, subtree(trees, route, stop, direction), @stale, 0)
   }
 
-  for stop in 0..route.size { @request(trees, subtree(trees, route, stop, mirror)) }
+  for stop in 0..route.size { @request(trees, subtree(trees, route, stop, direction)) }
 }
 
 // Starts to load a subtree's fold, and lists it if it's out of date.

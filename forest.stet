@@ -15,7 +15,7 @@ import ./link_values { Stretch, is_same_link }
 import ./links { Links }
 import ./measure { Measure }
 import ./node_values { NodeValues }
-import ./shape
+import ./shape { no_node }
 import ./splay { Id, Trees, max_walk }
 import ./sweep { Sweep }
 import ./trail { Trail, climb_both }
@@ -127,7 +127,7 @@ pub spec fn Forest.is_link_fold(self, from: Int, to: Int, answer: LinkFold<T>) -
 }
 
 pub spec fn Forest.has_same_link_values(self, before: Forest<T>) -> Bool {
-  @keeps_link_values_except(before, -1, -1)
+  @keeps_link_values_except(before, no_node, no_node)
 }
 
 pub spec fn Forest.keeps_link_values_except(self, before: Forest<T>, a: Int, b: Int) -> Bool {

@@ -7,7 +7,7 @@ part proofs/link_values
 
 import ./combiner { Combiner, Grouping }
 import ./measure { Measure, Run }
-import ./shape { Shape }
+import ./shape { Shape, no_node }
 import ./splay { Id }
 
 // A tree has fewer links than nodes, so each node has room to hold one link's values. A new link
@@ -112,14 +112,14 @@ internal fn LinkValues.new(take combiner: Combiner<T>) -> LinkValues<T> {
 internal fn LinkValues.grow_to(edit self, size: Size) {
   proved require @node_count() <= size <= 1 << 32
   claim @node_count() == size
-  claim @keeps_all_but(old self, -1, -1) and @differs_only_at(old self, -1)
+  claim @keeps_all_but(old self, no_node, no_node) and @differs_only_at(old self, no_node)
 
   for id in @partners.size..size {
     @partners.push(Id(id))
     @held.push(none)
   }
 
-  proof @keeps_other_folds(old self, -1, -1)
+  proof @keeps_other_folds(old self, no_node, no_node)
 }
 
 internal inline fn LinkValues.get(self, from: Id, to: Id) -> read T? {

@@ -4,7 +4,7 @@ import ./combiner { Combiner }
 import ./folds { Folds }
 import ./link_values { LinkValues }
 import ./measure { Measure }
-import ./shape { Shape }
+import ./shape { Shape, no_node }
 import ./splay { Id, Trees }
 import ./sweep { Sweep }
 
@@ -45,11 +45,11 @@ internal fn Links.new(take combiner: Combiner<T>, trees: ProofOnly<Trees>) -> Li
 internal fn Links.make_room(edit self, trees: Trees) {
   proved require trees.is_sound() and @matches(trees)
   claim @matches(trees) and @folds.size() == trees.size()
-  claim @values().keeps_all_but((old self).values(), -1, -1)
+  claim @values().keeps_all_but((old self).values(), no_node, no_node)
 
   @folds.values.grow_to(trees.size())
-  proof @folds.still_matches(old @folds.values, trees, -1)
-  proof @sweep.ignores_change(old @folds.values, @values(), trees.shape(), -1)
+  proof @folds.still_matches(old @folds.values, trees, no_node)
+  proof @sweep.ignores_change(old @folds.values, @values(), trees.shape(), no_node)
 }
 
 // If the sweep may have crossed the link, the caller has to end it first. It can't have crossed a

@@ -4,6 +4,10 @@ import ./flags { Kind }
 import ./shape { Shape }
 import ./splay { Id }
 
+// Which way a fold reads a path, as seen from a node at one end of it: away from that node, or
+// toward it.
+pub type Direction = outward | inward
+
 // Some nodes in a row. A ProofOnly list's own Ints would have to be proved to fit in 64 bits.
 pub spec data Run { nodes: List<Int> }
 

@@ -3,6 +3,9 @@
 
 part proofs/paths, proofs/shape
 
+// No node has this index. A claim that lets some nodes off is given it to let none off.
+pub const no_node = -1
+
 // A node's rank is greater than its parent's, which is why no node is its own ancestor. Ranks show
 // that each walk ends, and no answer depends on them.
 pub spec type Shape { parents: List<Int?> = [], ranks: List<Int> = [] }

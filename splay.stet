@@ -11,7 +11,7 @@ part proofs/splay, proofs/subtrees
 
 import ./flags { Flags, Kind, Side, flip, flipped, opposite }
 import ./proofs/layout { Layout }
-import ./shape { Shape }
+import ./shape { Shape, no_node }
 
 // Ids have 32 bits to keep the lists small, since a large forest spends its time on cache misses.
 pub type Id = u32
@@ -77,7 +77,7 @@ internal fn Trees.add(edit self) -> Id {
   @flags.push(Flags.of_new_node())
   @layout = proof_only(@layout.with_new_node())
   @head_sides = proof_only(@head_sides + [0])
-  prove every node in 0..@size() { @encodes(node, -1, -1) } by {
+  prove every node in 0..@size() { @encodes(node, no_node, no_node) } by {
     if node != id { (old self).look_at(node) }
   }
 
@@ -109,7 +109,7 @@ internal fn Trees.splay(edit self, id: Id) {
   spec splayed = self
   proof @look_during_splay(id, id, id)
   if @flags[id].is_apex() { @above[id] = id }
-  prove every node in 0..@size() { @encodes(node, -1, -1) } by {
+  prove every node in 0..@size() { @encodes(node, no_node, no_node) } by {
     splayed.look_during_splay(node, id, id)
   }
 }
@@ -204,7 +204,7 @@ internal fn Trees.reverse(edit self, top: Id) {
   @flags[top] = @flags[top].mirrored(1)
   @head_sides = proof_only(@reversed_head_sides(top))
   @layout = proof_only(@layout.reversed(top))
-  prove every node in 0..@size() { @encodes(node, -1, -1) } by {
+  prove every node in 0..@size() { @encodes(node, no_node, no_node) } by {
     (old self).look_at(node)
 
     // Only the nodes of this path are turned around.
@@ -235,7 +235,7 @@ internal inline fn Trees.replace_tail(edit self, top: Id, tail: Id?) {
   @attach(top, tail_side, tail, mirror)
   @flags[top] = @flags[top].without_folds()
   @layout = proof_only(@layout.with_tail(top, tail))
-  prove every node in 0..@size() { @encodes(node, -1, -1) } by {
+  prove every node in 0..@size() { @encodes(node, no_node, no_node) } by {
     (old self).look_at(node)
     (old self).look_at(top)
     if tail is some(child) { (old self).look_at(child) }
@@ -255,7 +255,7 @@ internal fn Trees.hang(edit self, apex: Id, above: Id) {
   @flags[apex] = @flags[apex].hung()
   @flags[above] = @flags[above].linked()
   @layout = proof_only(@layout.hung(apex, above))
-  prove every node in 0..@size() { @encodes(node, -1, -1) } by {
+  prove every node in 0..@size() { @encodes(node, no_node, no_node) } by {
     (old self).look_at(node)
     (old @layout).is_in_one_tree(apex)
     if (old self).shape().has_no_links(node) and node != apex {
@@ -291,7 +291,7 @@ inline fn Trees.split_top(edit self, id: Id) {
   @flags[id] = @flags[id].as_apex()
   @above[id] = id
   @layout = proof_only(@layout.split(id))
-  prove every node in 0..@size() { @encodes(node, -1, -1) } by {
+  prove every node in 0..@size() { @encodes(node, no_node, no_node) } by {
     (old self).look_at(node)
     (old self).look_at(id)
   }
@@ -477,10 +477,10 @@ internal fn Trees.forget_folds(edit self, id: Id) {
 
   // A fold is only cached if those below it are, so this can stop at a node that has none.
   var at = id, steps = 0
-  spec var below = -1
+  spec var below = no_node
   while @flags[at].has_any_fold() {
     invariant at < @size() and @is_sound_except(below, below)
-    invariant if below == -1 {
+    invariant if below == no_node {
       at == id
     } else {
       @layout.at(below).above == at and not @has_any_fold(id)
@@ -499,7 +499,7 @@ internal fn Trees.forget_folds(edit self, id: Id) {
     steps += 1
   }
 
-  prove every node in 0..@size() { @encodes(node, -1, -1) } by {
+  prove every node in 0..@size() { @encodes(node, no_node, no_node) } by {
     @look_during_splay(node, below, below)
   }
 

@@ -6,8 +6,7 @@
 
 part proofs/sweep
 
-import ./flags { Side }
-import ./measure { Measure, Run }
+import ./measure { Direction, Measure, Run }
 import ./shape { Shape }
 import ./splay { Id, Trees, max_walk }
 
@@ -51,8 +50,8 @@ pub type Sweep<M: Measure> {
   marks: List<Mark> = [],
   folds: List<M.Total> = [],
 
-  // This is 0 if the folds start at the anchor, and 1 if they end there.
-  anchor_end: Side = 0,
+  // Whether the folds start at the anchor, or end there.
+  direction: Direction = :outward,
 
   pause: Pause = 0,
   pause_left: Pause = 0,
@@ -139,7 +138,7 @@ internal fn Sweep.search(edit self, edit trees: Trees, values: M, from: Id, to: 
 
 // If a path has the anchor at the right end, this is its other end.
 inline fn Sweep.far_end(self, from: Id, to: Id) -> Id? {
-  (near, far) = if @anchor_end == 0 { (from, to) } else { (to, from) }
+  (near, far) = if @direction is :outward { (from, to) } else { (to, from) }
   if @anchor == near { far } else { none }
 }
 
@@ -157,13 +156,13 @@ inline fn Sweep.watch(edit self, values: M, from: Id, to: Id, shape: ProofOnly<S
   (@last_from, @last_to) = (from, to)
   needed = min_run + (values.node_count() - @marks.size) / nodes_per_first_fold
   if @from_run >= needed {
-    @start(values, from, 0, shape)
+    @start(values, from, :outward, shape)
   } else if @to_run >= needed {
-    @start(values, to, 1, shape)
+    @start(values, to, :inward, shape)
   }
 }
 
-fn Sweep.start(edit self, values: M, anchor: Id, end: Side, shape: ProofOnly<Shape>) {
+fn Sweep.start(edit self, values: M, anchor: Id, direction: Direction, shape: ProofOnly<Shape>) {
   proved require @size() <= values.node_count() <= 1 << 32 and anchor < values.node_count()
   proved require @matches(values, shape)
   claim @matches(values, shape)
@@ -175,7 +174,7 @@ fn Sweep.start(edit self, values: M, anchor: Id, end: Side, shape: ProofOnly<Sha
     @round = 0
   }
 
-  (@anchor, @anchor_end, @from_run, @to_run) = (anchor, end, 0, 0)
+  (@anchor, @direction, @from_run, @to_run) = (anchor, direction, 0, 0)
   (@credit, @long_climb) = (0, first_long_climb)
   @round += 1
   @keep(anchor, values.single(anchor))
@@ -207,7 +206,7 @@ inline fn Sweep.extended(
 
   proof @path_goes_through_neighbor(values, shape, neighbor, id)
   spec near = Run { nodes: @path_of(shape, neighbor) }
-  if @anchor_end == 0 {
+  if @direction is :outward {
     values.append(@folds[neighbor], id, proof_only(near))
   } else {
     values.prepend(id, @folds[neighbor], proof_only(near))

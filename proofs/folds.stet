@@ -133,16 +133,18 @@ proof fn route_is_ready(
   route: Route,
   start: Id,
   fork: Id,
-  mirror: Side,
+  direction: Direction,
 ) {
   require trees.only_gains_folds(before, kind) and route.is_within(trees.size())
   require route.carries_on(before, start, fork, route.size)
   require every stop in 0..route.size {
-    is_ready(trees, kind, subtree(before, route, stop, mirror))
+    is_ready(trees, kind, subtree(before, route, stop, direction))
   }
 
   claim route.carries_on(trees, start, fork, route.size)
-  claim every stop in 0..route.size { is_ready(trees, kind, subtree(trees, route, stop, mirror)) }
+  claim every stop in 0..route.size {
+    is_ready(trees, kind, subtree(trees, route, stop, direction))
+  }
 }
 
 proof fn stop_extends_path(
@@ -151,21 +153,21 @@ proof fn stop_extends_path(
   start: Id,
   fork: Id,
   stop: Step,
-  mirror: Side,
+  direction: Direction,
 ) {
   spec (shape, node, reached) = (trees.shape(), Int(route.ids[stop]), route.reached(fork, stop))
-  spec part = subtree(trees, route, stop, mirror)
+  spec part = subtree(trees, route, stop, direction)
 
   require trees.is_sound() and route.is_within(trees.size()) and stop < route.size
   require route.carries_on(trees, start, fork, route.size)
 
-  claim if mirror == 0 {
+  claim if direction is :outward {
     shape.path(start, node) == appended(trees, shape.path(start, reached), part) + [node]
   } else {
     shape.path(node, start) == [node] + prepended(trees, part, shape.path(reached, start))
   }
 
   side = route.sides[stop]
-  whole = Reading { id: route.ids[stop], start: flip(side, mirror) }
+  whole = Reading { id: route.ids[stop], start: start_of(side, direction) }
   whole.child_has_its_span(trees, side)
 }

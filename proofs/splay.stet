@@ -2,7 +2,7 @@
 
 part of splay
 
-pub spec fn Trees.is_sound(self) -> Bool { @is_sound_except(-1, -1) }
+pub spec fn Trees.is_sound(self) -> Bool { @is_sound_except(no_node, no_node) }
 
 // During a splay, the pointers down to two nodes may be out of date. So may the one up from either,
 // if it has become an apex, and the folds above them may not have been forgotten yet.
@@ -64,7 +64,7 @@ spec fn Trees.reversed_head_side(self, apex: Int, node: Int) -> Side {
 // Makes known all that's true of one node.
 pub proof fn Trees.look_at(self, node: Int) {
   require @is_sound() and 0 <= node < @size()
-  claim @encodes(node, -1, -1) and @layout.fits_at(node)
+  claim @encodes(node, no_node, no_node) and @layout.fits_at(node)
 }
 
 proof fn Trees.look_during_splay(self, node: Int, a: Int, b: Int) {
@@ -74,7 +74,7 @@ proof fn Trees.look_during_splay(self, node: Int, a: Int, b: Int) {
 
 proof fn Trees.loosen(self, a: Int, b: Int, c: Int, d: Int) {
   require @is_sound_except(a, b)
-  require (a == -1 or a == c or a == d) and (b == -1 or b == c or b == d)
+  require (a == no_node or a == c or a == d) and (b == no_node or b == c or b == d)
   claim @is_sound_except(c, d)
 }
 

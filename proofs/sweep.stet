@@ -32,7 +32,7 @@ pub spec fn Sweep.is_right(self, values: M, shape: Shape, id: Int) -> Bool {
 
 pub spec fn Sweep.path_of(self, shape: Shape, id: Int) -> [Int] {
   anchor = @anchor else return []
-  if @anchor_end == 0 { shape.path(anchor, id) } else { shape.path(id, anchor) }
+  if @direction is :outward { shape.path(anchor, id) } else { shape.path(id, anchor) }
 }
 
 spec fn are_marked(marks: [Mark], round: u32, nodes: [Int]) -> Bool {
@@ -82,7 +82,7 @@ spec fn Sweep.is_new_climb(self, shape: Shape, path: [Id], end: Id) -> Bool {
 
 proof fn Sweep.has_grown(self, before: Sweep<M>, values: M, shape: Shape, neighbor: Id, id: Id) {
   require before.matches(values, shape) and before.can_reach(shape, neighbor, id)
-  require @anchor == before.anchor and @anchor_end == before.anchor_end and @round == before.round
+  require @anchor == before.anchor and @direction == before.direction and @round == before.round
   require @marks == before.marks.with_item_at(id, Mark { ..before.marks[id], round: @round })
   require identical(@folds, before.folds.with_item_at(id, @folds[id]))
   require values.is_fold(@path_of(shape, id), @folds[id])
