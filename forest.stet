@@ -9,16 +9,15 @@
 pub module
 
 import ./combiner { Combiner }
-import ./flags { Kind }
 import ./folds { Folds }
 import ./link_values { Stretch, is_same_link }
 import ./links { Links }
 import ./measure { Measure }
 import ./node_values { NodeValues }
 import ./shape { no_node }
-import ./splay { Id, Trees, max_walk }
+import ./splay { Id, Trees }
 import ./sweep { Sweep }
-import ./trail { Trail, climb_both }
+import ./trail { Trail, find_common_ancestor, find_trails }
 
 // Plain parent pointers, for claims.
 pub type Shape = shape.Shape
@@ -258,23 +257,12 @@ pub fn Forest.link(edit self, child: Node<T>, parent: Node<T>) fails WouldCycle 
   }
 
   (child_id, parent_id) = (@id_of(child), @id_of(parent))
-
-  // The time bound depends on few nodes gaining much weight. A new node has little, and otherwise
-  // the test for a cycle leaves the parent near its apex.
-  is_new = @trees.flags[child_id].was_never_linked() and child != parent
-  proof if is_new { before.unlinked_node_is_apart(child_id, parent_id) }
-  if not is_new and @is_connected(child, parent) { fail WouldCycle {} }
-  prove @value_between(child_id, parent_id) is none
-      and @value_between(parent_id, child_id) is none by {
-    if @links is some(links) {
-      links.values().only_links_have_values(before, child_id, parent_id)
-    }
+  if not @trees.try_link(child_id, parent_id) { fail WouldCycle {} }
+  proof @sweep.outlasts(@folds.values, before, @trees.shape())
+  proof if @links is some(links) {
+    links.values().only_links_have_values(before, child_id, parent_id)
+    links.outlasts(before, @trees.shape())
   }
-
-  proof before.rerooting_keeps_connections(child_id, child_id, parent_id)
-  @trees.hang(@make_root(child_id), parent_id)
-  proof @sweep.outlasts(@folds.values, before.rerooted(child_id), @trees.shape())
-  proof if @links is some(links) { links.outlasts(before.rerooted(child_id), @trees.shape()) }
 }
 
 // Links two nodes as `link` does, with one value for both directions.
@@ -438,11 +426,9 @@ pub fn Forest.move_under(edit self, node: Node<T>, parent: Node<T>) -> Node<T>? 
 pub fn Forest.reroot(edit self, node: Node<T>) {
   claim @shape() == (old self).shape().rerooted(node.index())
 
-  id = @id_of(node)
-
-  // A splay would wait for each node's pointers in turn, so they're all asked for first.
-  _ = @trees.climb(id, at => @prefetch_pointers(at))
-  _ = @make_root(id)
+  @trees.reroot(@id_of(node))
+  proof @sweep.outlasts(@folds.values, (old self).shape(), @trees.shape())
+  proof if @links is some(links) { links.outlasts((old self).shape(), @trees.shape()) }
 }
 
 // Returns none for a root.
@@ -456,21 +442,14 @@ pub fn Forest.parent(edit self, node: Node<T>) -> Node<T>? {
 pub fn Forest.root(edit self, node: Node<T>) -> Node<T> {
   claim result.index() == @shape().root(node.index())
 
-  id = @id_of(node)
-  var (apex, steps) = @trees.climb(id, _ => {})
-  if @trees.should_splay(steps) { apex = @expose(id) }
-  proof @trees.layout.is_in_one_tree(apex)
-  Node { id: @trees.first(apex) }
+  Node { id: @trees.root(@id_of(node)) }
 }
 
 // Whether two nodes are in the same tree.
 pub fn Forest.is_connected(edit self, a: Node<T>, b: Node<T>) -> Bool {
   claim result == @shape().is_connected(a.index(), b.index())
 
-  (a_id, b_id) = (@id_of(a), @id_of(b))
-  (is_shared, steps) = @trees.share_apex(a_id, b_id)
-  if @trees.should_splay(steps) { @lift_both(a_id, b_id) }
-  is_shared
+  @trees.is_connected(@id_of(a), @id_of(b))
 }
 
 // The lowest node that has both of these in its subtree, which may be one of them. Returns none if
@@ -478,9 +457,7 @@ pub fn Forest.is_connected(edit self, a: Node<T>, b: Node<T>) -> Bool {
 pub fn Forest.common_ancestor(edit self, a: Node<T>, b: Node<T>) -> Node<T>? {
   claim result?.index() == @shape().common_ancestor(a.index(), b.index())
 
-  var first = Trail.new(), second = Trail.new()
-  @find_trails(@id_of(a), @id_of(b), edit first, edit second, kind: none)
-  Node { id: try first.common_ancestor(second, @trees) }
+  Node { id: try find_common_ancestor(edit @trees, @id_of(a), @id_of(b)) }
 }
 
 // Combines the values on the path between two nodes, in order, with both ends included. Returns
@@ -502,7 +479,11 @@ fn Forest.search_and_fold(edit self, from: Id, to: Id) -> T? {
 
   if @sweep.search(edit @trees, @folds.values, from, to) is some(total) { return total }
   var up = Trail.new(), down = Trail.new()
-  @find_trails(from, to, edit up, edit down, kind: :nodes)
+  find_trails(edit @trees, from, to, edit up, edit down, (trees, id) => {
+    trees.prefetch(id)
+    @folds.values.prefetch(id)
+  })
+
   @folds.fold(edit @trees, up, down)
 }
 
@@ -540,121 +521,12 @@ fn Forest.search_and_fold_links(edit self, from: Id, to: Id) -> Stretch<T>? {
   }
 
   var up = Trail.new(), down = Trail.new()
-  @find_trails(from, to, edit up, edit down, kind: :links)
-  edit links = @links else never
-  links.folds.fold(edit @trees, up, down)
-}
+  find_trails(edit @trees, from, to, edit up, edit down, (trees, id) => {
+    trees.prefetch(id)
+    searched.folds.values.prefetch(id)
+  })
 
-// Finds two nodes' trails, and first lifts the nodes if they're too deep. If the trails are for a
-// fold of some kind, it starts to load what that will need.
-inline fn Forest.find_trails(
-  edit self,
-  a: Id,
-  b: Id,
-  edit first: Trail,
-  edit second: Trail,
-  kind: Kind?,
-) {
-  proved require a < @size() and b < @size()
-  proved require first.is_within(@size()) and second.is_within(@size())
-  claim first.is_within(@size()) and second.is_within(@size())
-  claim @shape() == (old self).shape()
-  claim first.ids[0] == a and first.climbs(@trees.layout)
-  claim second.ids[0] == b and second.climbs(@trees.layout)
-
-  loop {
-    fits = climb_both(@trees, a, b, edit first, edit second, id => {
-      if kind is not none { @prefetch_pointers(id) }
-      if kind == :nodes { @folds.values.prefetch(id) }
-      if kind == :links and @links is some(links) { links.folds.values.prefetch(id) }
-    })
-
-    steps = if fits { max(first.last, second.last) } else { max_walk + 1 }
-    if not @trees.should_splay(steps) { return }
-    @lift_both(a, b)
-  }
-}
-
-inline fn Forest.prefetch_pointers(self, id: Id) {
-  @trees.children.prefetch(id)
-  @trees.flags.prefetch(id)
-}
-
-// Makes each node an apex in turn, which leaves the first at most four steps below one.
-fn Forest.lift_both(edit self, a: Id, b: Id) {
-  proved require a < @size() and b < @size()
-  claim @shape() == (old self).shape()
-
-  for id in [a, b] {
-    _ = @expose(id)
-    @trees.splay(id)
-  }
-}
-
-// Re-roots a node's tree at it, and returns that tree's apex.
-inline fn Forest.make_root(edit self, id: Id) -> Id {
-  spec before = (old self).shape()
-
-  proved require id < @size()
-  claim @shape() == before.rerooted(id)
-  claim result < @size() and @trees.layout.at(result).role is :apex and @shape().root(result) == id
-
-  proof @trees.look_at(id)
-  flags = @trees.flags[id]
-  if flags.is_apex() and @trees.child(id, flags.mirror()) is none { return id }
-  apex = @expose(id)
-  @trees.reverse(apex)
-  proof {
-    before.root_after_rerooting(id, apex)
-    before.rerooting_keeps_paths(id)
-    @sweep.outlasts(@folds.values, before, @trees.shape())
-    if @links is some(links) { links.outlasts(before, @trees.shape()) }
-  }
-
-  apex
-}
-
-// Rearranges the paths so that one runs from the root to this node and ends there. Returns the
-// apex.
-//
-// Textbooks go on to splay the node, but the time bound doesn't need that, and most callers don't.
-fn Forest.expose(edit self, id: Id) -> Id {
-  proved require id < @size()
-  claim @shape() == (old self).shape()
-  claim result < @size() and @shape().is_connected(result, id)
-  claim @trees.layout.at(result).role is :apex and @trees.layout.at(result).last == id
-
-  var top = id, tail: Id? = none
-  loop {
-    invariant top < @size() and @shape() == (old self).shape()
-
-    // The prover doesn't find this by itself if the values hold forests of their own type.
-    invariant @trees.is_sound() and @folds.matches(@trees)
-
-    // Nor does it find the same for the links' cache.
-    invariant if @links is some(links) {
-      links.matches(@trees)
-    } else {
-      @trees.has_no_folds(:links)
-    }
-
-    invariant if tail is some(below) {
-      @trees.layout.hangs_from(below, top) and @trees.layout.at(below).last == id
-    } else {
-      top == id
-    }
-
-    @trees.splay(top)
-    @trees.replace_tail(top, tail)
-    tail = top
-    proof {
-      @trees.look_at(top)
-      @trees.layout.is_in_one_tree(top)
-    }
-
-    if @trees.flags[top].is_apex() { return top }
-    top = @trees.above[top]
-  }
+  searched.folds.fold(edit @trees, up, down)
 }
 
 fn Forest.detach(edit self, child: Id, parent: Id) {

@@ -1,6 +1,7 @@
 // Counts steps in place of timing them. test/million_nodes.stet does the same jobs at a real size.
 
 import random
+import ./splay { max_walk }
 
 const size_bits = 10
 const node_count = 1 << size_bits
@@ -94,7 +95,7 @@ test "a call on two nodes takes logarithmically many steps on average, whichever
 // A chain that's all in one splay tree, which is as deep as it can be, with one end at the bottom.
 fn lopsided_chain(is_root_deep: Bool) -> (Forest<Int>, List<Node<Int>>) {
   var (forest, nodes) = grown(:chain, node_count)
-  _ = forest.expose(node_count - 1)
+  _ = forest.trees.expose(node_count - 1)
   for index in visits(if is_root_deep { :downward } else { :upward }) {
     forest.trees.splay(Id(index))
   }
@@ -170,7 +171,7 @@ test "a link adds a tree's weight to few nodes, however deep the parent was" {
 
 test "lifting two nodes leaves both near the apex, so that their trails fit" (a: u8, b: u8) {
   var (forest, nodes) = grown(:caterpillar, 256)
-  forest.lift_both(a, b)
+  forest.trees.lift_both(a, b)
   expect forest.steps_to(nodes[a]) <= 4 and forest.steps_to(nodes[b]) == 0
 }
 

@@ -7,7 +7,7 @@
 // Pointers lead from a node to its children in a splay tree, and to the node above it. "Link" is
 // kept for the forest too.
 
-part proofs/splay, proofs/subtrees
+part expose, proofs/splay, proofs/subtrees
 
 import ./flags { Flags, Kind, Side, flip, flipped, opposite }
 import ./proofs/layout { Layout }
@@ -91,6 +91,12 @@ internal inline fn Trees.child(self, id: Id, side: Side) -> Id? {
 
   child = @children[id][side]
   if child == id { none } else { child }
+}
+
+// Starts to load what a splay or a fold reads of a node, beyond what a climb does.
+internal inline fn Trees.prefetch(self, id: Id) {
+  @children.prefetch(id)
+  @flags.prefetch(id)
 }
 
 // Makes a node the top of its tree. The path keeps its order, and hangs from the same node.

@@ -23,10 +23,48 @@ pub spec fn Trail.is_within(self, size: Int) -> Bool {
   every id in @ids { id < size }
 }
 
+// Returns none if the nodes are in different trees.
+internal inline fn find_common_ancestor(edit trees: Trees, a: Id, b: Id) -> Id? {
+  proved require a < trees.size() and b < trees.size() and trees.is_sound()
+  claim trees.is_sound() and trees.shape() == (old trees).shape()
+  claim trees.keeps_folds_true(old trees)
+  claim result == trees.shape().common_ancestor(a, b)
+
+  var first = Trail.new(), second = Trail.new()
+  find_trails(edit trees, a, b, edit first, edit second, (_, _) => {})
+  first.common_ancestor(second, trees)
+}
+
+// Finds two nodes' trails, and first lifts the nodes if they're too deep. It calls `visit` for each
+// node on the way, so that a fold can start to load what it will need.
+internal inline fn find_trails(
+  edit trees: Trees,
+  a: Id,
+  b: Id,
+  edit first: Trail,
+  edit second: Trail,
+  visit: fn(Trees, Id),
+) {
+  proved require a < trees.size() and b < trees.size() and trees.is_sound()
+  proved require first.is_within(trees.size()) and second.is_within(trees.size())
+  claim first.is_within(trees.size()) and second.is_within(trees.size())
+  claim trees.is_sound() and trees.shape() == (old trees).shape()
+  claim trees.keeps_folds_true(old trees)
+  claim first.ids[0] == a and first.climbs(trees.layout)
+  claim second.ids[0] == b and second.climbs(trees.layout)
+
+  loop {
+    fits = climb_both(trees, a, b, edit first, edit second, id => visit(trees, id))
+    steps = if fits { max(first.last, second.last) } else { max_walk + 1 }
+    if not trees.should_splay(steps) { return }
+    trees.lift_both(a, b)
+  }
+}
+
 // Climbs from two nodes side by side, so that their waits for memory overlap. It calls `visit` for
 // each node on the way, and returns false if either is too deep. An apex is above itself, so the
 // one that arrives first waits there, and the loop needs just one branch.
-internal inline fn climb_both(
+inline fn climb_both(
   trees: Trees,
   a: Id,
   b: Id,
@@ -85,7 +123,7 @@ internal inline fn Trail.meet(self, other: Trail) -> (Step, Step)? {
 
 // Both trails enter the splay tree that they meet in, and the entry that's earlier in its path is
 // the lowest common ancestor of their nodes.
-internal inline fn Trail.common_ancestor(self, other: Trail, trees: Trees) -> Id? {
+inline fn Trail.common_ancestor(self, other: Trail, trees: Trees) -> Id? {
   proved require @is_within(trees.size()) and other.is_within(trees.size()) and trees.is_sound()
   proved require @climbs(trees.layout) and other.climbs(trees.layout)
   claim result == trees.shape().common_ancestor(@ids[0], other.ids[0])
