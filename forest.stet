@@ -9,15 +9,12 @@
 pub module
 
 import ./combiner { Combiner }
-import ./folds { Folds }
-import ./link_values { Stretch, is_same_link }
+import ./link_values { is_same_link }
 import ./links { Links }
-import ./measure { Measure }
-import ./node_values { NodeValues }
+import ./nodes { Nodes }
 import ./shape { no_node }
 import ./splay { Id, Trees }
-import ./sweep { Sweep }
-import ./trail { Trail, find_common_ancestor, find_trails }
+import ./trail { find_common_ancestor }
 
 // Plain parent pointers, for claims.
 pub type Shape = shape.Shape
@@ -33,17 +30,15 @@ pub fn Node.index(self) -> Size { @id }
 
 pub type Forest<T: Owned + Copy> {
   trees: Trees,
-  folds: Folds<NodeValues<T>>,
-  sweep: Sweep<NodeValues<T>>,
+  nodes: Nodes<T>,
 
   // This is none until a link is given a value, so that other forests don't pay for it.
   links: Box<Links<T>>? = none,
 }
-  claim @trees.size() == @folds.size() and @sweep.size() <= @trees.size()
-  claim @trees.is_sound() and @folds.matches(@trees)
-  claim @sweep.matches(@folds.values, @trees.shape())
+  claim @trees.size() == @nodes.size()
+  claim @trees.is_sound() and @nodes.matches(@trees)
   claim if @links is some(links) {
-    links.matches(@trees) and identical(links.values().combiner, @folds.values.combiner)
+    links.matches(@trees) and identical(links.values().combiner, @nodes.values().combiner)
   } else {
     @trees.has_no_folds(:links)
   }
@@ -83,17 +78,17 @@ pub type Forest<T: Owned + Copy> {
 // The plain parent pointers that a forest stands for, by its nodes' indexes.
 pub spec fn Forest.shape(self) -> Shape { @trees.shape() }
 
-pub spec fn Forest.values(self) -> [T] { @folds.values.items }
+pub spec fn Forest.values(self) -> [T] { @nodes.values().items }
 
 // This is never none. Combiner says why it has that type.
-pub spec fn Forest.combine(self) -> (fn(T, T) -> T)? { @folds.values.combiner.function() }
+pub spec fn Forest.combine(self) -> (fn(T, T) -> T)? { @nodes.values().combiner.function() }
 
 // Two nodes have a fold just if they're connected. It combines the current values of the nodes on
 // their path, in order.
 pub spec fn Forest.is_fold(self, from: Int, to: Int, answer: T?) -> Bool {
   total = answer else return not @shape().is_connected(from, to)
   @shape().is_connected(from, to)
-    and @folds.values.combiner.is_fold(@values(), @shape().path(from, to), total)
+    and @nodes.values().combiner.is_fold(@values(), @shape().path(from, to), total)
 }
 
 pub spec fn Forest.has_same_nodes(self, before: Forest<T>) -> Bool {
@@ -203,7 +198,7 @@ pub fn Forest.new(take combine: fn(T, T) -> T) -> Forest<T> {
   claim result.size() == 0 and result.shape() == Shape.empty()
   claim identical(result.combine(), some(old combine))
 
-  Forest { trees: Trees.new(), folds: Folds.new(NodeValues.new(combine)), sweep: Sweep.new() }
+  Forest { trees: Trees.new(), nodes: Nodes.new(combine) }
 }
 
 // The number of nodes.
@@ -217,11 +212,9 @@ pub fn Forest.add(edit self, take value: T) -> Node<T> {
   claim @shape() == (old self).shape().with_new_node()
 
   id = @trees.add()
-  @folds.values.add(value)
-  proof @folds.still_matches(old @folds.values, @trees, id)
-  proof @sweep.ignores_change(old @folds.values, @folds.values, (old self).shape(), id)
-  proof @sweep.outlasts(@folds.values, (old self).shape(), @trees.shape())
+  proof @nodes.outlasts((old self).shape(), @trees.shape())
   proof if @links is some(links) { links.outlasts((old self).shape(), @trees.shape()) }
+  @nodes.add(value, proof_only(@trees))
   Node { id }
 }
 
@@ -229,7 +222,7 @@ pub fn Forest.value(self, node: Node<T>) -> read T {
   // This is the same value that folds use.
   claim node.index() < @size() and identical(result, @values()[node.index()])
 
-  @folds.values.items[@id_of(node)]
+  @nodes.get(@id_of(node))
 }
 
 pub fn Forest.set_value(edit self, node: Node<T>, take value: T) {
@@ -237,10 +230,7 @@ pub fn Forest.set_value(edit self, node: Node<T>, take value: T) {
   claim every other: Node<T> { other == node or @keeps(old self, other) }
 
   id = @id_of(node)
-  @folds.values.set(id, value)
-  @trees.forget_folds(id)
-  proof @folds.still_matches(old @folds.values, @trees, id)
-  @sweep.note_new_value()
+  @nodes.set(edit @trees, id, value)
 }
 
 // Makes `child` a child of `parent`. If it isn't the root of its tree, that tree is re-rooted at it
@@ -258,7 +248,7 @@ pub fn Forest.link(edit self, child: Node<T>, parent: Node<T>) fails WouldCycle 
 
   (child_id, parent_id) = (@id_of(child), @id_of(parent))
   if not @trees.try_link(child_id, parent_id) { fail WouldCycle {} }
-  proof @sweep.outlasts(@folds.values, before, @trees.shape())
+  proof @nodes.outlasts(before, @trees.shape())
   proof if @links is some(links) {
     links.values().only_links_have_values(before, child_id, parent_id)
     links.outlasts(before, @trees.shape())
@@ -302,7 +292,7 @@ pub fn Forest.link_with_values(edit self, child: Node<T>, parent: Node<T>, take 
   }
 
   @link(child, parent)
-  @store_link_values(child.id, parent.id, up, down)
+  @add_link_values(child.id, parent.id, up, down)
 }
 
 // The value for going from one node to another that it's directly linked to, or none if their link
@@ -312,9 +302,7 @@ pub fn Forest.link_value(edit self, from: Node<T>, to: Node<T>) -> T? fails NotL
   claim if succeeds { identical(result, @value_between(from.index(), to.index())) }
 
   (from_id, to_id) = (@id_of(from), @id_of(to))
-  if @links is some(links) and links.folds.values.get(from_id, to_id) is some(value) {
-    return some(value)
-  }
+  if @links is some(links) and links.get(from_id, to_id) is some(value) { return some(value) }
 
   if @parent(from) != to and @parent(to) != from { fail NotLinked {} }
   none
@@ -343,11 +331,12 @@ pub fn Forest.set_link_values(edit self, from: Node<T>, to: Node<T>, take forth:
 
   is_upward = @parent(from) == to
   if not is_upward and @parent(to) != from { fail NotLinked {} }
-  if edit @links is some(links) { links.sweep.note_new_value() }
+  @make_links()
+  edit links = @links else never
   if is_upward {
-    @store_link_values(from.id, to.id, forth, back)
+    links.set(edit @trees, from.id, to.id, forth, back)
   } else {
-    @store_link_values(to.id, from.id, back, forth)
+    links.set(edit @trees, to.id, from.id, back, forth)
   }
 }
 
@@ -418,7 +407,7 @@ pub fn Forest.move_under(edit self, node: Node<T>, parent: Node<T>) -> Node<T>? 
   values = @copy_link_values(node.id, former.id)
   @detach(node.id, former.id)
   @link(node, parent)
-  if take values is some((up, down)) { @store_link_values(node.id, parent.id, up, down) }
+  if take values is some((up, down)) { @add_link_values(node.id, parent.id, up, down) }
   former
 }
 
@@ -427,7 +416,7 @@ pub fn Forest.reroot(edit self, node: Node<T>) {
   claim @shape() == (old self).shape().rerooted(node.index())
 
   @trees.reroot(@id_of(node))
-  proof @sweep.outlasts(@folds.values, (old self).shape(), @trees.shape())
+  proof @nodes.outlasts((old self).shape(), @trees.shape())
   proof if @links is some(links) { links.outlasts((old self).shape(), @trees.shape()) }
 }
 
@@ -466,25 +455,7 @@ pub fn Forest.fold(edit self, from: Node<T>, to: Node<T>) -> T? {
   claim @is_fold(from.index(), to.index(), result)
 
   (from_id, to_id) = (@id_of(from), @id_of(to))
-  if @sweep.step(@folds.values, from_id, to_id, proof_only(@trees.shape())) is some(total) {
-    return total
-  }
-
-  @search_and_fold(from_id, to_id)
-}
-
-fn Forest.search_and_fold(edit self, from: Id, to: Id) -> T? {
-  proved require from < @size() and to < @size() and not @sweep.knows(from, to)
-  claim @shape() == (old self).shape() and @is_fold(from, to, result)
-
-  if @sweep.search(edit @trees, @folds.values, from, to) is some(total) { return total }
-  var up = Trail.new(), down = Trail.new()
-  find_trails(edit @trees, from, to, edit up, edit down, (trees, id) => {
-    trees.prefetch(id)
-    @folds.values.prefetch(id)
-  })
-
-  @folds.fold(edit @trees, up, down)
+  @nodes.fold(edit @trees, from_id, to_id)
 }
 
 // Combines the values of the links on the path between two nodes, in order. Each gives its value
@@ -494,39 +465,12 @@ pub fn Forest.fold_links(edit self, from: Node<T>, to: Node<T>) -> LinkFold<T> {
 
   (from_id, to_id) = (@id_of(from), @id_of(to))
   edit links = @links else return if @is_connected(from, to) { :no_value } else { :not_connected }
-  whole = links.sweep.step(links.folds.values, from_id, to_id, proof_only(@trees.shape()))
-    else @search_and_fold_links(from_id, to_id)
-    else return :not_connected
+  whole = links.fold(edit @trees, from_id, to_id) else return :not_connected
   proof if @links is some(now) {
     now.values().only_plain_paths_have_no_total(@shape().path(from_id, to_id), whole.total)
   }
 
   :value(whole.total else return :no_value)
-}
-
-fn Forest.search_and_fold_links(edit self, from: Id, to: Id) -> Stretch<T>? {
-  proved require from < @size() and to < @size()
-  proved require @links is some(links) and not links.sweep.knows(from, to)
-  claim @shape() == (old self).shape() and @has_same_link_values(old self)
-  claim if result is some(whole) {
-    @links is some(links) and links.values().is_answer(@shape(), from, to, whole)
-  } else {
-    not @shape().is_connected(from, to)
-  }
-
-  edit searched = @links else never
-  searched.make_room(@trees)
-  if searched.sweep.search(edit @trees, searched.folds.values, from, to) is some(whole) {
-    return whole
-  }
-
-  var up = Trail.new(), down = Trail.new()
-  find_trails(edit @trees, from, to, edit up, edit down, (trees, id) => {
-    trees.prefetch(id)
-    searched.folds.values.prefetch(id)
-  })
-
-  searched.folds.fold(edit @trees, up, down)
 }
 
 fn Forest.detach(edit self, child: Id, parent: Id) {
@@ -535,7 +479,7 @@ fn Forest.detach(edit self, child: Id, parent: Id) {
   claim @has_changed_link(old self, child, parent, none, none)
 
   @trees.split_before(child)
-  @sweep.note_cut(child, parent)
+  @nodes.note_cut(child, parent)
   if edit @links is some(links) {
     links.note_cut(edit @trees, child, parent, proof_only((old self).shape()))
   }
@@ -547,23 +491,25 @@ fn Forest.copy_link_values(self, child: Id, parent: Id) -> (T, T)? {
   claim identical(result?.1, @value_between(parent, child))
 
   links = try @links
-  (try links.folds.values.get(child, parent), try links.folds.values.get(parent, child))
+  (try links.get(child, parent), try links.get(parent, child))
 }
 
-fn Forest.store_link_values(edit self, child: Id, parent: Id, take up: T, take down: T) {
+// Gives values to a link that has just been made.
+fn Forest.add_link_values(edit self, child: Id, parent: Id, take up: T, take down: T) {
   proved require @shape().is_linked(child, parent)
-  proved require if @links is some(links) {
-    not (links.sweep.has_reached(child) and links.sweep.has_reached(parent))
-  }
-
+  proved require if @links is some(links) { not links.may_have_crossed(child, parent) }
   claim @shape() == (old self).shape()
   claim @has_changed_link(old self, child, parent, some(old up), some(old down))
 
-  if @links is none {
-    @links = Box.of(Links.new(@folds.values.combiner, proof_only(@trees)))
-  }
+  @make_links()
+  if edit @links is some(links) { links.add(edit @trees, child, parent, up, down) }
+}
 
-  if edit @links is some(links) { links.set(edit @trees, child, parent, up, down) }
+// Makes `links`, unless a link has had a value before.
+inline fn Forest.make_links(edit self) {
+  if @links is none {
+    @links = Box.of(Links.new(@nodes.combiner(), proof_only(@trees)))
+  }
 }
 
 fn Forest.id_of(self, node: Node<T>) -> Id {

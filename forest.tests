@@ -71,8 +71,8 @@ fn Forest.ask(edit self, call: PairCall, a: Node<T>, b: Node<T>) {
     :is_connected => expect @is_connected(a, b)
     :common_ancestor => expect @common_ancestor(a, b) is not none
     :fold => {
-      // A sweep would answer without a climb.
-      @sweep.note_new_value()
+      // A sweep would answer without a climb. This ends it, and leaves the trees alone.
+      @nodes.note_cut(a.id, a.id)
       expect @fold(a, b) is not none
     }
     :refused_link => expect @link(a, b) fails WouldCycle { is_move: false }

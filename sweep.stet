@@ -69,7 +69,7 @@ internal fn Sweep.new() -> Sweep<M> { Sweep {} }
 internal fn Sweep.size(self) -> Size { @marks.size }
 
 // New nodes, links and re-rooting change no path, so only new values and cuts end a sweep.
-internal fn Sweep.note_new_value(edit self) { @stop() }
+internal fn Sweep.stop(edit self) { (@anchor, @from_run, @to_run) = (none, 0, 0) }
 
 internal fn Sweep.note_cut(edit self, a: Id, b: Id) {
   claim @anchor is none and @size() == (old self).size()
@@ -82,8 +82,6 @@ internal fn Sweep.note_cut(edit self, a: Id, b: Id) {
     if id < @marks.size { @marks[id].neighbor = id }
   }
 }
-
-fn Sweep.stop(edit self) { (@anchor, @from_run, @to_run) = (none, 0, 0) }
 
 // Folds a path whose far end has been reached, or is next to a node that has. That's the usual
 // case, and it's apart from `search` so that it compiles to a small function.

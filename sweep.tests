@@ -67,7 +67,7 @@ test "old folds aren't trusted when the count of rounds starts again" {
   chain.sweep.round = u32.max_value() - each(u32(0), 1)
   for value in 2..5 {
     chain.values.set(0, value)
-    chain.sweep.note_new_value()
+    chain.sweep.stop()
     expect chain.fold_all() > 0
   }
 }

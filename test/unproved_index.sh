@@ -7,12 +7,12 @@ copy=$(mktemp -d)
 trap 'rm -rf "$copy"' EXIT
 cp -R ./*.stet proofs "$copy"
 cd "$copy"
-cat >> forest.stet <<'END'
+cat >> nodes.stet <<'END'
 
-pub fn Forest.planted(self, index: Size) -> read T { @folds.values.items[index] }
+pub fn Nodes.planted(self, index: Size) -> read T { @state.values().items[index] }
 END
 
-if stet prove Forest.planted > log 2>&1 || ! grep -q 'unproved: .*`@folds.values.items\[index\]`' log; then
+if stet prove Nodes.planted > log 2>&1 || ! grep -q 'unproved: .*`@state.values().items\[index\]`' log; then
   echo "the planted index wasn't rejected"
   cat log
   exit 1
