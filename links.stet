@@ -89,12 +89,20 @@ internal fn Links.note_cut(
 // Returns none if the nodes are in different trees.
 internal inline fn Links.fold(edit self, edit trees: Trees, from: Id, to: Id) -> Stretch<T>? {
   proved require trees.is_sound() and @matches(trees) and from < trees.size() and to < trees.size()
+
+  if @state.step(from, to, proof_only(trees.shape())) is some(whole) { return whole }
+  @search(edit trees, from, to)
+}
+
+// This is apart from `fold`, so that a fold in a run compiles to a small function.
+fn Links.search(edit self, edit trees: Trees, from: Id, to: Id) -> Stretch<T>? {
+  proved require trees.is_sound() and @matches(trees) and from < trees.size() and to < trees.size()
+  proved require not @state.knows(from, to)
   claim trees.is_sound() and trees.shape() == (old trees).shape()
   claim @matches(trees) and trees.keeps_cache_true(old trees, :nodes)
   claim @values().keeps_all_but((old self).values(), no_node, no_node)
   claim @state.is_answer(trees.shape(), from, to, result)
 
-  if @state.step(from, to, proof_only(trees.shape())) is some(whole) { return whole }
   @make_room(trees)
   @state.search(edit trees, from, to)
 }
