@@ -2,47 +2,14 @@
 
 import forest { LinkFold }
 import random
-import ./pair { Call, Pair, calls_on, link_calls_on }
-
-fn random_link(child: Int, parent: Int, edit rng: random.Rng) -> Call {
-  match rng.below(4) {
-    0 => :link(child, parent)
-    1 => :link_with(child, parent, :one)
-    else => :link_with(child, parent, :two)
-  }
-}
-
-// Each node is linked to one of the `reach` nodes before it, so a small reach makes a deep tree.
-fn grown_tree(size: Size, reach: Int, edit rng: random.Rng) -> Pair {
-  var pair = Pair.new(size)
-  for child in 1..size {
-    pair.check(random_link(child, child - 1 - rng.below(min(child, reach)), edit rng))
-  }
-
-  pair
-}
-
-fn check_random_call(edit pair: Pair, edit rng: random.Rng) {
-  var a = rng.below(pair.nodes.size), b = rng.below(pair.nodes.size)
-
-  // Two random nodes are seldom linked.
-  if rng.chance(0.4) { b = pair.model.parents[a] else b }
-  if rng.chance(0.5) { swap(edit a, edit b) }
-  calls = calls_on(a, b) + link_calls_on(a, b)
-  call = calls[rng.below(calls.size)]
-  pair.check(call)
-
-  // Most cuts are followed by a link, or the trees would soon crumble into single nodes.
-  if call is :cut(_) | :cut_between(_, _) and rng.chance(0.8) {
-    pair.check(random_link(a, b, edit rng))
-  }
-}
+import ./pair { Pair }
+import ./runs { check_random_call, check_sweep, grown_tree, random_link }
 
 test "a growing forest's links have the right values after every call" (seed: u64) {
   var rng = random.new(seed), pair = Pair.new(1)
   for step in 0..200 {
     if step % 10 == 0 { pair.add() }
-    check_random_call(edit pair, edit rng)
+    check_random_call(edit pair, :valued, edit rng)
     pair.check_nodes()
   }
 }
@@ -50,29 +17,29 @@ test "a growing forest's links have the right values after every call" (seed: u6
 test "deep and bushy trees with values on links agree with parent pointers" (seed: u64) {
   var rng = random.new(seed)
   for reach in [1, 3, 100] {
-    var pair = grown_tree(100, reach, edit rng)
-    for _ in 0..200 { check_random_call(edit pair, edit rng) }
+    var pair = grown_tree(:valued, 100, reach, edit rng)
+    for _ in 0..200 { check_random_call(edit pair, :valued, edit rng) }
     pair.check_nodes()
   }
 }
 
 // These trees are too deep for a walk, so queries have to splay them.
 test "very deep trees with values on links agree with parent pointers" (seed: u64) {
-  var rng = random.new(seed), pair = grown_tree(300, rng.between(1, 2), edit rng)
+  var rng = random.new(seed), pair = grown_tree(:valued, 300, rng.between(1, 2), edit rng)
   for _ in 0..20 {
-    check_random_call(edit pair, edit rng)
+    check_random_call(edit pair, :valued, edit rng)
     pair.check(:fold_links(rng.below(300), rng.below(300)))
   }
 }
 
 // Both kinds of fold fill their caches here, and share the flags that say what's in them.
 test "cached link folds are forgotten when a link is set, cut or made" (seed: u64) {
-  var rng = random.new(seed), pair = grown_tree(12, 2, edit rng)
+  var rng = random.new(seed), pair = grown_tree(:valued, 12, 2, edit rng)
   for _ in 0..40 {
     node = rng.below(12)
     if rng.chance(0.3) { pair.check(:cut(node)) }
     if rng.chance(0.5) { pair.check(:reroot(rng.below(12))) }
-    pair.check(random_link(node, rng.below(12), edit rng))
+    pair.check(random_link(:valued, node, rng.below(12), edit rng))
     for _ in 0..15 {
       (a, b) = (rng.below(12), rng.below(12))
       pair.check(match rng.below(8) {
@@ -87,7 +54,7 @@ test "cached link folds are forgotten when a link is set, cut or made" (seed: u6
 
 // Re-rooting leaves links' values at their parents or in the hash table, so moves find them there.
 test "moves among re-rootings leave no stale parent, link value or fold" (seed: u64) {
-  var rng = random.new(seed), pair = grown_tree(12, 2, edit rng)
+  var rng = random.new(seed), pair = grown_tree(:valued, 12, 2, edit rng)
   for _ in 0..40 {
     if rng.chance(0.1) { pair.check(:cut(rng.below(12))) }
     if rng.chance(0.5) { pair.check(:reroot(rng.below(12))) }
@@ -103,28 +70,13 @@ test "moves among re-rootings leave no stale parent, link value or fold" (seed: 
   }
 }
 
-// Link folds between one node and many others, in order or not, and in one direction or the other.
-fn check_sweep(edit pair: Pair, anchor: Int, edit rng: random.Rng) {
-  var others = List.filled_by(pair.nodes.size, index => index)
-  if rng.chance(0.5) { rng.shuffle(edit others) }
-  (is_outward, has_folds_too) = (rng.chance(0.7), rng.chance(0.3))
-  for other in others {
-    (from, to) = if is_outward { (anchor, other) } else { (other, anchor) }
-    pair.check(:fold_links(from, to))
-    if has_folds_too { pair.check(:fold(from, to)) }
-    if rng.chance(0.05) { check_random_call(edit pair, edit rng) }
-    if rng.chance(0.02) {
-      pair.add()
-      pair.check(random_link(pair.nodes.size - 1, other, edit rng))
-    }
-  }
-}
-
 test "runs of link folds with one end in common agree with parent pointers" (seed: u64) {
-  var rng = random.new(seed), pair = grown_tree(25, rng.between(1, 10), edit rng), anchor = 0
+  var rng = random.new(seed)
+  var pair = grown_tree(:valued, 25, rng.between(1, 10), edit rng)
+  var anchor = 0
   for _ in 0..10 {
-    check_sweep(edit pair, anchor, edit rng)
-    for _ in 0..rng.below(6) { check_random_call(edit pair, edit rng) }
+    check_sweep(edit pair, :valued, anchor, edit rng)
+    for _ in 0..rng.below(6) { check_random_call(edit pair, :valued, edit rng) }
     if rng.chance(0.3) { anchor = rng.below(pair.nodes.size) }
     if rng.chance(0.3) { anchor = pair.model.root(anchor) }
   }
@@ -132,8 +84,8 @@ test "runs of link folds with one end in common agree with parent pointers" (see
 
 // This doesn't consult the model, so it would catch a mistake that the two share.
 test "re-rooting changes no link fold" (seed: u64) {
-  var rng = random.new(seed), pair = grown_tree(10, 3, edit rng)
-  for _ in 0..20 { check_random_call(edit pair, edit rng) }
+  var rng = random.new(seed), pair = grown_tree(:valued, 10, 3, edit rng)
+  for _ in 0..20 { check_random_call(edit pair, :valued, edit rng) }
   before = every_link_fold(pair)
   for node in pair.nodes {
     pair.forest.reroot(node)
@@ -142,8 +94,8 @@ test "re-rooting changes no link fold" (seed: u64) {
 }
 
 test "moving a node away and back changes no link fold" (seed: u64) {
-  var rng = random.new(seed), pair = grown_tree(10, 3, edit rng)
-  for _ in 0..20 { check_random_call(edit pair, edit rng) }
+  var rng = random.new(seed), pair = grown_tree(:valued, 10, 3, edit rng)
+  for _ in 0..20 { check_random_call(edit pair, :valued, edit rng) }
   before = every_link_fold(pair)
   for node in pair.nodes {
     former = pair.forest.parent(node) else continue

@@ -1,30 +1,14 @@
+// Random runs on forests that never give a link a value.
+
 import random
-import ./pair { Pair, calls_on }
-
-// Each node is linked to one of the `reach` nodes before it, so a small reach makes a deep tree.
-fn grown_tree(size: Size, reach: Int, edit rng: random.Rng) -> Pair {
-  var pair = Pair.new(size)
-  for child in 1..size {
-    pair.check(:link(child, child - 1 - rng.below(min(child, reach))))
-  }
-
-  pair
-}
-
-fn check_random_call(edit pair: Pair, edit rng: random.Rng) {
-  calls = calls_on(rng.below(pair.nodes.size), rng.below(pair.nodes.size))
-  call = calls[rng.below(calls.size)]
-  pair.check(call)
-
-  // Most cuts are followed by a link, or the trees would soon crumble into single nodes.
-  if call is :cut(node) and rng.chance(0.8) { pair.check(:link(node, rng.below(pair.nodes.size))) }
-}
+import ./pair { Pair }
+import ./runs { check_random_call, check_sweep, grown_tree }
 
 test "a growing forest agrees with parent pointers after every call" (seed: u64) {
   var rng = random.new(seed), pair = Pair.new(1)
   for step in 0..200 {
     if step % 10 == 0 { pair.add() }
-    check_random_call(edit pair, edit rng)
+    check_random_call(edit pair, :plain, edit rng)
     pair.check_nodes()
   }
 }
@@ -32,22 +16,22 @@ test "a growing forest agrees with parent pointers after every call" (seed: u64)
 test "deep and bushy trees agree with parent pointers" (seed: u64) {
   var rng = random.new(seed)
   for reach in [1, 3, 100] {
-    var pair = grown_tree(100, reach, edit rng)
-    for _ in 0..300 { check_random_call(edit pair, edit rng) }
+    var pair = grown_tree(:plain, 100, reach, edit rng)
+    for _ in 0..300 { check_random_call(edit pair, :plain, edit rng) }
     pair.check_nodes()
   }
 }
 
 // These trees are too deep for a walk, so queries have to splay them.
 test "very deep trees agree with parent pointers" (seed: u64) {
-  var rng = random.new(seed), pair = grown_tree(300, rng.between(1, 2), edit rng)
-  for _ in 0..40 { check_random_call(edit pair, edit rng) }
+  var rng = random.new(seed), pair = grown_tree(:plain, 300, rng.between(1, 2), edit rng)
+  for _ in 0..40 { check_random_call(edit pair, :plain, edit rng) }
 }
 
 // Most calls splay nothing, so it takes many re-rootings and folds to fill the cache and then test
 // it.
 test "cached folds are forgotten when their paths are split or joined" (seed: u64) {
-  var rng = random.new(seed), pair = grown_tree(12, 2, edit rng)
+  var rng = random.new(seed), pair = grown_tree(:plain, 12, 2, edit rng)
   for _ in 0..40 {
     node = rng.below(12)
     if rng.chance(0.5) { pair.check(:cut(node)) }
@@ -57,23 +41,13 @@ test "cached folds are forgotten when their paths are split or joined" (seed: u6
   }
 }
 
-// Folds between one node and many others, in order or not, and in one direction or the other.
-fn check_sweep(edit pair: Pair, anchor: Int, edit rng: random.Rng) {
-  var others = List.filled_by(pair.nodes.size, index => index)
-  if rng.chance(0.5) { rng.shuffle(edit others) }
-  is_outward = rng.chance(0.7)
-  for other in others {
-    pair.check(if is_outward { :fold(anchor, other) } else { :fold(other, anchor) })
-    if rng.chance(0.03) { check_random_call(edit pair, edit rng) }
-    if rng.chance(0.01) { pair.add() }
-  }
-}
-
 test "runs of folds with one end in common agree with parent pointers" (seed: u64) {
-  var rng = random.new(seed), pair = grown_tree(25, rng.between(1, 10), edit rng), anchor = 0
+  var rng = random.new(seed)
+  var pair = grown_tree(:plain, 25, rng.between(1, 10), edit rng)
+  var anchor = 0
   for _ in 0..10 {
-    check_sweep(edit pair, anchor, edit rng)
-    for _ in 0..rng.below(6) { check_random_call(edit pair, edit rng) }
+    check_sweep(edit pair, :plain, anchor, edit rng)
+    for _ in 0..rng.below(6) { check_random_call(edit pair, :plain, edit rng) }
     if rng.chance(0.3) { anchor = rng.below(pair.nodes.size) }
     if rng.chance(0.3) { anchor = pair.model.root(anchor) }
   }
@@ -81,8 +55,8 @@ test "runs of folds with one end in common agree with parent pointers" (seed: u6
 
 // This doesn't consult the model, so it would catch a mistake that the two share.
 test "re-rooting changes no fold, and so nothing that's connected" (seed: u64) {
-  var rng = random.new(seed), pair = grown_tree(10, 3, edit rng)
-  for _ in 0..20 { check_random_call(edit pair, edit rng) }
+  var rng = random.new(seed), pair = grown_tree(:plain, 10, 3, edit rng)
+  for _ in 0..20 { check_random_call(edit pair, :plain, edit rng) }
   before = every_fold(pair)
   for node in pair.nodes {
     pair.forest.reroot(node)
