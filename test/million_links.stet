@@ -2,6 +2,7 @@
 
 import forest { Forest, Node }
 import random
+import ./helpers/timing { check, time }
 import /proved  // This has the package's guards proved for this program's values.
 
 const size = 1_000_000
@@ -10,18 +11,6 @@ const size = 1_000_000
 const forest_limit = 10s
 
 fn add(a: Int, b: Int) -> Int { a + b }
-
-fn check(is_right: Bool) {
-  if not is_right { panic("wrong answer") }
-}
-
-fn time<E>(job: Str, run: fn() fails E) fails E {
-  start = Clock.monotonic()
-  run()
-  taken = Clock.monotonic() - start
-  if taken > forest_limit { panic("{job} is too slow") }
-  Console.print("{job.pad_end(50)} {taken.ms()} ms")
-}
 
 // Each node is under the one before, with 1 going down and 2 going up.
 fn new_chain() -> (Forest<Int>, List<Node<Int>>) {
@@ -119,11 +108,17 @@ fn move_away_and_back_at_random() {
   }
 }
 
+// A forest's whole job is one step, so that the limit covers making it too.
+fn time_forest<E>(job: Str, run: fn() fails E) fails E { time(job, forest_limit, 1, _ => run()) }
+
 fn main() {
-  time("chain: re-root at each end, and fold both ways", () => reroot_at_each_end())
-  time("chain: fold from the root to each node, and back", () => fold_to_each_node_and_back())
-  time("chain: re-root, set and fold, at random", () => set_and_fold_at_random())
-  time("star: cut and link each leaf", () => relink_each_leaf())
-  time("two chains: move one onto the other, and back", () => move_one_chain_onto_another())
-  time("chain: move a node away and back, at random", () => move_away_and_back_at_random())
+  time_forest("chain: re-root at each end, and fold both ways", () => reroot_at_each_end())
+  time_forest(
+    "chain: fold from the root to each node, and back",
+    () => fold_to_each_node_and_back(),
+  )
+  time_forest("chain: re-root, set and fold, at random", () => set_and_fold_at_random())
+  time_forest("star: cut and link each leaf", () => relink_each_leaf())
+  time_forest("two chains: move one onto the other, and back", () => move_one_chain_onto_another())
+  time_forest("chain: move a node away and back, at random", () => move_away_and_back_at_random())
 }

@@ -3,6 +3,7 @@
 
 import forest { Forest, Node }
 import random
+import ./helpers/timing { check, time }
 import /proved  // This has the package's guards proved for this program's values.
 
 const size = 1_000_000
@@ -20,50 +21,41 @@ fn join(a: Span, b: Span) -> Span {
 
 fn single(index: Int) -> Span { Span { first: u32(index), last: u32(index), count: 1 } }
 
-fn check(is_right: Bool) {
-  if not is_right { panic("wrong answer") }
-}
-
-fn time<E>(job: Str, steps: Int, step: fn(Int) fails E) fails E {
-  start = Clock.monotonic()
-  for index in 0..steps {
-    step(index)
-    if index % 1024 == 0 and Clock.monotonic() - start > job_limit { panic("{job} is too slow") }
-  }
-
-  Console.print("{job.pad_end(50)} {(Clock.monotonic() - start).micros() * 1000 / steps} ns each")
-}
-
 fn run_chain() {
   var chain = Forest<Span>.new(join), nodes = List<Node<Span>>(), rng = random.new(1)
-  time("chain: add and link", size, index => {
+  time("chain: add and link", job_limit, size, index => {
     nodes.push(chain.add(single(index)))
     if index > 0 { chain.link(nodes[index], nodes[index - 1]) }
   })
 
-  time("chain: fold between its ends, moving inward", size, from => {
+  time("chain: fold between its ends, moving inward", job_limit, size, from => {
     to = size - 1 - from
     check(chain.fold(nodes[from], nodes[to]) == chain_span(from, to))
   })
 
-  time("chain: root, in order", size, index => check(chain.root(nodes[index]) == nodes[0]))
-  time("chain: parent, in order", size, index => {
+  time(
+    "chain: root, in order",
+    job_limit,
+    size,
+    index => check(chain.root(nodes[index]) == nodes[0]),
+  )
+  time("chain: parent, in order", job_limit, size, index => {
     check(chain.parent(nodes[index]) == if index > 0 { some(nodes[index - 1]) } else { none })
   })
 
-  time("chain: common_ancestor, at random", random_steps, _ => {
+  time("chain: common_ancestor, at random", job_limit, random_steps, _ => {
     (a, b) = (rng.below(size), rng.below(size))
     check(chain.common_ancestor(nodes[a], nodes[b]) == nodes[min(a, b)])
   })
 
-  time("chain: reroot, set_value and fold, at random", random_steps, index => {
+  time("chain: reroot, set_value and fold, at random", job_limit, random_steps, index => {
     (from, to) = (rng.below(size), rng.below(size))
     chain.reroot(nodes[rng.below(size)])
     chain.set_value(nodes[index], single(index))
     check(chain.fold(nodes[from], nodes[to]) == chain_span(from, to))
   })
 
-  time("chain: cut_between, in order", size, index => if index > 0 {
+  time("chain: cut_between, in order", job_limit, size, index => if index > 0 {
     chain.cut_between(nodes[index - 1], nodes[index])
     check(not chain.is_connected(nodes[index - 1], nodes[size - 1]))
   })
@@ -77,19 +69,19 @@ fn chain_span(from: Int, to: Int) -> Span {
 fn run_tree(name: Str, reach: Int) {
   var tree = Forest<Span>.new(join), parents = List.filled(size, 0), rng = random.new(2)
   nodes = List.filled_by(size, index => tree.add(single(index)))
-  time("{name}: link", size, child => if child > 0 {
+  time("{name}: link", job_limit, size, child => if child > 0 {
     parents[child] = child - 1 - rng.below(min(child, reach))
     tree.link(nodes[child], nodes[parents[child]])
   })
 
-  time("{name}: cut and link, at random", random_steps, _ => {
+  time("{name}: cut and link, at random", job_limit, random_steps, _ => {
     child = rng.between(1, size - 1)
     check(tree.cut(nodes[child]) == nodes[parents[child]])
     parents[child] = child - 1 - rng.below(min(child, reach))
     tree.link(nodes[child], nodes[parents[child]])
   })
 
-  time("{name}: fold, at random", random_steps, step => {
+  time("{name}: fold, at random", job_limit, random_steps, step => {
     (from, to) = (rng.below(size), rng.below(size))
     span = tree.fold(nodes[from], nodes[to]) else panic("the tree came apart")
     check(span.first == from and span.last == to)
