@@ -16,3 +16,5 @@ None.
 
 ## Other rules
 - A node can't be removed. One that's been cut loose can be given a new value and used again.
+- A cheap run of folds that share an end usually starts after four of them. A forest's first can take about four more for every thousand nodes, and one that follows folds to nodes elsewhere takes longer too. If the shared end isn't above the others, re-root at it first.
+- Runs of folds and runs of link folds are apart. A cut ends both kinds, and a move may too. A node's new value only ends a run of folds, and setting a link's values only ends a run of link folds. No other change ends either.

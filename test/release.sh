@@ -8,13 +8,22 @@ ship_example() {
   ship "the $1 example" < "$scratch/example"
 }
 
-# Prints one of README.md's blocks of code, counting from 1.
-readme_code() {
-  awk -v wanted="$1" '/^```$/ { shown = 0 } shown; /^```stet$/ { shown = ++seen == wanted }' \
-    "$package/README.md"
+# Prints one of README.md's blocks in some language, counting from 1.
+readme_block() {
+  awk -v fence='```'"$1" -v wanted="$2" \
+    '/^```$/ { shown = 0 } shown; $0 == fence { shown = ++seen == wanted }' "$package/README.md"
 }
 
-readme_code 1 > "$scratch/example"
+title="the README's first fold"
+cd "$scratch"
+readme_block sh 1 | sed 's|PATH/TO/forest|"$1"|' > commands
+quietly sh -eu commands "$package" < /dev/null
+cd roads
+readme_block stet 1 > src/main.stet
+stet run > printed
+readme_block text 1 | diff - printed || { echo "$title isn't as shown"; exit 1; }
+
+readme_block stet 1 > "$scratch/example"
 ship "the README's example" < "$scratch/example"
 expect_lines <<'END'
 mill>town>farm
@@ -26,7 +35,7 @@ END
 ship "the README's cables with a frozen note" <<END
 import scope/forest { Forest, Node }
 
-$(readme_code 2)
+$(readme_block stet 2)
 
 fn main() {
   var chain = Forest<Cable>.new(narrower)
