@@ -176,6 +176,9 @@ pub fn Forest.link_with_values(edit self, child: Node<T>, parent: Node<T>, take 
   }
 
   @link(child, parent)
+
+  // Without this, the proof takes a long search for each value type.
+  prove @shape().parent(child.id) == Int(parent.id)
   @add_link_values(child.id, parent.id, up, down)
 }
 
@@ -215,12 +218,10 @@ pub fn Forest.set_link_values(edit self, from: Node<T>, to: Node<T>, take forth:
 
   is_upward = @parent(from) == to
   if not is_upward and @parent(to) != from { fail NotLinked {} }
-  @make_links()
-  edit links = @links else never
   if is_upward {
-    links.set(edit @trees, from.id, to.id, forth, back)
+    @replace_link_values(from.id, to.id, forth, back)
   } else {
-    links.set(edit @trees, to.id, from.id, back, forth)
+    @replace_link_values(to.id, from.id, back, forth)
   }
 }
 
@@ -412,6 +413,16 @@ fn Forest.add_link_values(edit self, child: Id, parent: Id, take up: T, take dow
 
   @make_links()
   if edit @links is some(links) { links.add(edit @trees, child, parent, up, down) }
+}
+
+// Gives values to a link that was there already.
+fn Forest.replace_link_values(edit self, child: Id, parent: Id, take up: T, take down: T) {
+  proved require @shape().is_linked(child, parent)
+  claim @shape() == (old self).shape()
+  claim @has_changed_link(old self, child, parent, some(old up), some(old down))
+
+  @make_links()
+  if edit @links is some(links) { links.set(edit @trees, child, parent, up, down) }
 }
 
 // Makes `links`, unless a link has had a value before.
