@@ -63,11 +63,7 @@ inline fn Trees.make_root(edit self, id: Id) -> Id {
   claim @is_sound() and @shape() == before.rerooted(id) and @shape().has_links_of(before)
   claim result < @size() and @layout.at(result).role is :apex and @shape().root(result) == id
 
-  proof {
-    @look_at(id)
-    before.rerooting_keeps_paths(id)
-  }
-
+  proof before.rerooting_keeps_paths(id)
   flags = @flags[id]
   if flags.is_apex() and @child(id, flags.mirror()) is none { return id }
   apex = @expose(id)
